@@ -1,0 +1,59 @@
+// Clauses, and whether they hold. A clause names a setting by its position, and a configuration is
+// a list with a value for each setting.
+import ./settings { Setting, Value }
+
+pub table Relation | symbol: Str | opposite: Relation {
+  at_most          | "≤"         | :above
+  below            | "<"         | :at_least
+  at_least         | "≥"         | :below
+  above            | ">"         | :at_most
+  equal            | "="         | :unequal
+  unequal          | "≠"         | :equal
+}
+
+// Compares a setting with `amount`, or with the `other` setting plus `amount`.
+pub data Comparison { setting: Size, relation: Relation, other: Size? = none, amount: Value = 0 }
+
+// When all the `conditions` are true, at least one of the `needs` has to be. A clause with a
+// `locked` setting applies only just before that setting changes, and any other applies always.
+pub data Clause {
+  conditions: List<Comparison> = [],
+  locked: Size? = none,
+  needs: List<Comparison>,
+  is_on: Bool = true,
+}
+
+pub fn Comparison.holds(self, values: [Value]) -> Bool {
+  left = values[@setting]
+  right: Int = if @other is some(other) { values[other] + @amount } else { @amount }
+  match @relation {
+    :at_most => left <= right
+    :below => left < right
+    :at_least => left >= right
+    :above => left > right
+    :equal => left == right
+    :unequal => left != right
+  }
+}
+
+pub fn Clause.holds(self, values: [Value]) -> Bool {
+  @needs.any(need => need.holds(values)) or not @conditions.all(each => each.holds(values))
+}
+
+// A mode is only compared with one of its options, and a quantity with another of its kind.
+pub fn Comparison.suits(self, settings: [Setting]) -> Bool {
+  left = settings.get(@setting) else return false
+  if left.kind == :mode {
+    return @other is none and @relation is :equal | :unequal and 0 <= @amount <= left.high
+  }
+
+  other = @other else return true
+  other < settings.size and other != @setting and settings[other].kind == left.kind
+}
+
+pub fn Clause.suits(self, settings: [Setting]) -> Bool {
+  if @locked is some(locked) and locked >= settings.size { return false }
+  not @needs.is_empty()
+    and @needs.all(need => need.suits(settings))
+    and @conditions.all(condition => condition.suits(settings))
+}

@@ -1,0 +1,54 @@
+// A controller's settings, and how their values are shown and read.
+
+// A register holds nine digits and a sign.
+pub const max_value = 999_999_999
+
+// A value as its register holds it. That's a count of the kind's smallest unit, so 12.5 A is 125,
+// or for a mode the position of one of its options.
+pub type Value = Int where -max_value <= it <= max_value
+
+pub table Kind | label: Str | unit: Str | has_tenths: Bool {
+  speed        | "Speed"    | "rpm"     | false
+  current      | "Current"  | "A"       | true
+  voltage      | "Voltage"  | "V"       | true
+  number       | "Number"   | ""        | false
+  mode         | "Mode"     | ""        | false
+}
+
+// A setting that `may_detour` can be given any value in its range on the way. Any other is only
+// ever given its desired value.
+pub data Setting {
+  name: Text,
+  kind: Kind,
+  options: List<Text> = [],
+  low: Value,
+  high: Value,
+  current: Value,
+  desired: Value,
+  may_detour: Bool = false,
+}
+  where low <= current <= high and low <= desired <= high,
+    kind != :mode or (low == 0 and high == options.size - 1)
+
+type Tenths = Decimal(1)
+
+// A number without its unit, as it's typed in a field.
+pub fn Kind.digits(self, value: Value) -> Text {
+  if @has_tenths and value % 10 != 0 { return "{Tenths.units(value)}" }
+  "{if @has_tenths { value / 10 } else { value }}"
+}
+
+pub fn Kind.with_unit(self, value: Value) -> Text {
+  if @unit.is_empty() { @digits(value) } else { "{@digits(value)} {@unit}" }
+}
+
+// Returns none for a number that the register can't hold exactly, and never rounds one.
+pub fn Kind.parse(self, text: Str) -> Value? {
+  Value.of(
+    if @has_tenths { (try Tenths.read(text.trim())).units } else { try text.trim().to_int() }
+  )
+}
+
+pub fn Setting.show(self, value: Value) -> Text {
+  if @kind == :mode { @options[value] } else { @kind.with_unit(value) }
+}
