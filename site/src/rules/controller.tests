@@ -1,0 +1,43 @@
+import ./samples { always, dial, lock, versus, versus_value }
+
+// The speed stays within the limit, and the limit changes only while the speed is 0.
+const motor = Problem {
+  settings: [dial("speed", 5, 5), dial("limit", 9, 9)],
+  clauses: [always(versus(0, :at_most, 1)), lock(1, versus_value(0, :equal, 0))],
+}
+
+fn answer(problem: Problem, speed: Value, setting: Size, value: Value) -> List<Size> {
+  require problem.settings.size == 2
+
+  before: List<Value> = [speed, 9]
+  objections(problem, setting, before, written(before, setting, value))
+}
+
+test "a write is rejected by each clause that it breaks" {
+  expect answer(motor, 5, 0, 9) == []
+  expect answer(motor, 5, 0, 10) == [0]
+  expect answer(motor, 5, 1, 8) == [1]
+  expect answer(motor, 5, 1, 4) == [0, 1]
+  expect answer(motor, 0, 1, 4) == []
+}
+
+test "a locked setting can be written with the value that it has" {
+  expect answer(motor, 5, 1, 9) == []
+}
+
+test "a lock is judged by the values before the write" {
+  problem = Problem { ..motor, clauses: [lock(0, versus_value(0, :equal, 0))] }
+  expect answer(problem, 0, 0, 5) == []
+  expect answer(problem, 5, 0, 0) == [0]
+}
+
+test "a clause that's switched off rejects nothing" {
+  problem = Problem { ..motor, clauses: motor.clauses.map(it => Clause { ..it, is_on: false }) }
+  expect answer(problem, 5, 1, 4) == []
+  expect broken_clauses(problem, [5, 4]) == []
+}
+
+test "a lock doesn't make a configuration invalid" {
+  expect broken_clauses(motor, [5, 9]) == []
+  expect broken_clauses(motor, [5, 4]) == [0]
+}

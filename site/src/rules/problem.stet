@@ -1,0 +1,14 @@
+// All that the engineer has entered.
+import ./clauses { Clause }
+import ./settings { Setting, Value }
+
+pub data Problem { settings: List<Setting> = [], clauses: List<Clause> = [] }
+  where clauses.all(clause => clause.suits(settings))
+
+// One write of an order: the setting that's written, and the whole configuration after it.
+pub data Step { setting: Size, values: List<Value> }
+
+pub fn Problem.current(self) -> List<Value> { @settings.map(setting => setting.current) }
+pub fn Problem.desired(self) -> List<Value> { @settings.map(setting => setting.desired) }
+
+pub fn Step.value(self) -> Value { @values[@setting] }
