@@ -36,6 +36,10 @@ pub fn Comparison.holds(self, values: [Value]) -> Bool {
   }
 }
 
+pub fn Comparison.negated(self) -> Comparison {
+  Comparison { ..self, relation: @relation.opposite }
+}
+
 pub fn Clause.holds(self, values: [Value]) -> Bool {
   @needs.any(need => need.holds(values)) or not @conditions.all(each => each.holds(values))
 }

@@ -1,0 +1,190 @@
+// The proof that a search of the stops misses nothing. Each step of any order, rounded down to the
+// stops, is a step too. So if the configurations that the stops lead to don't include the desired
+// one, no order reaches it. None of this is compiled.
+import ./clauses { Clause, Comparison }
+import ./meaning {
+  is_path, is_satisfied, is_step, is_true, is_unlocked, is_valid, is_workable, values_after,
+}
+import ./controller { written }
+import ./problem { Problem, Step }
+import ./settings { Setting, Value }
+import ./stops { are_enough, covers, covers_clause, has_basics }
+
+spec fn rounds_to(setting: Setting, stops: [Value], value: Value, rounded: Value) -> Bool {
+  if not stops.has(rounded) { return false }
+  if not setting.may_detour { return rounded == value }
+  setting.low <= rounded <= value <= setting.high
+    and every stop in stops { stop <= rounded or stop > value }
+}
+
+spec fn all_round_to(
+  settings: [Setting],
+  stops: [List<Value>],
+  values: [Value],
+  rounded: [Value],
+) -> Bool {
+  settings.size == stops.size == values.size == rounded.size
+    and every at, setting in settings { rounds_to(setting, stops[at], values[at], rounded[at]) }
+}
+
+// The highest stop from `low` to `value`, or `low` if there's none.
+spec fn round_down(stops: [Value], low: Value, value: Value) -> Value {
+  require low <= value
+  claim low <= result <= value and (result == low or stops.has(result))
+  claim every stop in stops { stop <= result or stop > value }
+
+  last = stops.last() else return low
+  others = round_down(stops[..stops.size - 1], low, value)
+  if others < last <= value { last } else { others }
+}
+
+pub spec fn is_step_to_stop(
+  problem: Problem,
+  stops: [List<Value>],
+  before: [Value],
+  step: Step,
+) -> Bool {
+  is_step(problem, before, step)
+    and step.setting < stops.size
+    and stops[step.setting].has(step.values[step.setting])
+}
+
+// Whether no write of a stop leads out of the configurations in `reached`.
+pub spec fn is_closed(
+  problem: Problem,
+  stops: [List<Value>],
+  reached: Map<List<Value>, Size>,
+) -> Bool {
+  every before, _ in reached {
+    every step: Step {
+      if is_step_to_stop(problem, stops, before, step) { reached.has(step.values) }
+    }
+  }
+}
+
+proof fn comparison_survives(
+  settings: [Setting],
+  stops: [List<Value>],
+  comparison: Comparison,
+  values: [Value],
+  rounded: [Value],
+) {
+  require all_round_to(settings, stops, values, rounded), covers(settings, stops, comparison)
+  claim if is_true(comparison, values) { is_true(comparison, rounded) }
+
+  left = comparison.setting
+  prove rounds_to(settings[left], stops[left], values[left], rounded[left])
+  if comparison.other is some(right) {
+    prove rounds_to(settings[right], stops[right], values[right], rounded[right])
+  }
+}
+
+proof fn clause_survives(
+  settings: [Setting],
+  stops: [List<Value>],
+  clause: Clause,
+  values: [Value],
+  rounded: [Value],
+) {
+  require all_round_to(settings, stops, values, rounded), covers_clause(settings, stops, clause)
+  claim if is_satisfied(clause, values) { is_satisfied(clause, rounded) }
+
+  prove every need in clause.needs {
+    if is_true(need, values) { is_true(need, rounded) }
+  } by {
+    comparison_survives(settings, stops, need, values, rounded)
+  }
+
+  prove every condition in clause.conditions {
+    if is_true(condition, rounded) { is_true(condition, values) }
+  } by {
+    comparison_survives(settings, stops, condition.negated(), values, rounded)
+  }
+}
+
+proof fn step_survives(
+  problem: Problem,
+  stops: [List<Value>],
+  before: [Value],
+  rounded: List<Value>,
+  step: Step,
+) {
+  require are_enough(problem, stops), is_step(problem, before, step)
+  require all_round_to(problem.settings, stops, before, rounded)
+  claim any twin: Step {
+    is_step_to_stop(problem, stops, rounded, twin)
+      and all_round_to(problem.settings, stops, step.values, twin.values)
+  }
+
+  at = step.setting
+  (setting, value) = (problem.settings[at], step.values[at])
+  stop = if setting.may_detour { round_down(stops[at], setting.low, value) } else { value }
+  prove has_basics(setting, stops[at])
+  prove rounds_to(setting, stops[at], value, stop)
+  twin = Step { setting: at, values: written(rounded, at, stop) }
+  prove all_round_to(problem.settings, stops, step.values, twin.values)
+  prove every clause in problem.clauses {
+    if clause.is_on and is_satisfied(clause, step.values) { is_satisfied(clause, twin.values) }
+  } by {
+    clause_survives(problem.settings, stops, clause, step.values, twin.values)
+  }
+
+  prove every clause in problem.clauses {
+    if clause.is_on and is_satisfied(clause, before) { is_satisfied(clause, rounded) }
+  } by {
+    clause_survives(problem.settings, stops, clause, before, rounded)
+  }
+
+  prove is_step_to_stop(problem, stops, rounded, twin)
+}
+
+proof fn path_stays_inside(
+  problem: Problem,
+  stops: [List<Value>],
+  reached: Map<List<Value>, Size>,
+  steps: [Step],
+  count: Int,
+) {
+  require are_enough(problem, stops),
+    is_closed(problem, stops, reached),
+    reached.has(problem.current())
+  require is_path(problem, steps), 0 <= count <= steps.size
+  claim any rounded, _ in reached {
+    all_round_to(problem.settings, stops, values_after(problem, steps, count), rounded)
+  }
+
+  if count == 0 {
+    prove all_round_to(problem.settings, stops, values_after(problem, steps, 0), problem.current())
+  } else {
+    path_stays_inside(problem, stops, reached, steps, count - 1)
+    (before, step) = (values_after(problem, steps, count - 1), steps[count - 1])
+    prove every rounded, _ in reached {
+      if all_round_to(problem.settings, stops, before, rounded) {
+        any next, _ in reached { all_round_to(problem.settings, stops, step.values, next) }
+      }
+    } by {
+      step_survives(problem, stops, before, rounded, step)
+    }
+  }
+}
+
+pub proof fn no_order_exists(
+  problem: Problem,
+  stops: [List<Value>],
+  reached: Map<List<Value>, Size>,
+) {
+  require are_enough(problem, stops), is_closed(problem, stops, reached)
+  require reached.has(problem.current()), not reached.has(problem.desired())
+  claim every steps: List<Step> { not is_workable(problem, steps) }
+
+  // The desired values are stops, so they round to themselves.
+  prove every rounded, _ in reached {
+    if all_round_to(problem.settings, stops, problem.desired(), rounded) {
+      rounded == problem.desired()
+    }
+  }
+
+  prove every steps: List<Step> { not is_workable(problem, steps) } by {
+    path_stays_inside(problem, stops, reached, steps, steps.size)
+  }
+}
