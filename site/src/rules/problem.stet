@@ -12,3 +12,13 @@ pub fn Problem.current(self) -> List<Value> { @settings.map(setting => setting.c
 pub fn Problem.desired(self) -> List<Value> { @settings.map(setting => setting.desired) }
 
 pub fn Step.value(self) -> Value { @values[@setting] }
+
+// The positions of the settings that aren't at their desired values in a configuration.
+pub fn Problem.changes_left(self, values: [Value]) -> List<Size> {
+  var left = List<Size>()
+  for at, setting in @settings {
+    if values[at] != setting.desired { left.push(at) }
+  }
+
+  left
+}

@@ -49,6 +49,10 @@ pub fn Kind.parse(self, text: Str) -> Value? {
   )
 }
 
+pub fn Setting.allows(self, value: Value) -> Bool {
+  value == @desired or (@may_detour and @low <= value <= @high)
+}
+
 pub fn Setting.show(self, value: Value) -> Text {
   if @kind == :mode { @options[value] } else { @kind.with_unit(value) }
 }

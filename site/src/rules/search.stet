@@ -1,0 +1,190 @@
+// The search for a shortest workable order.
+import ./controller { accepts, written }
+import ./meaning { is_path, is_workable }
+import ./problem { Problem, Step }
+import ./reached { Node, Reached, extends }
+import ./rounding { is_closed, is_step_to_stop, no_order_exists }
+import ./settings { Setting, Value }
+import ./stops { choose }
+
+// How many writes the search may try, and how many values it may list for one setting.
+pub data Limits { trials: Size, stops: Size }
+
+// The last two say which limit the search stopped at.
+pub type Verdict = found | impossible | out_of_trials | out_of_stops
+
+// If no order was found, `steps` leads as close to the desired values as the search came.
+pub data Outcome { verdict: Verdict, steps: List<Step>, configurations: Size }
+
+// How many writes longer a write makes an order than one that's made only of the desired changes.
+type Waste = Int where 0 <= it <= 2
+
+fn waste_of(setting: Setting, before: Value, after: Value) -> Waste {
+  if after == setting.desired { 0 } else if before == setting.desired { 2 } else { 1 }
+}
+
+pub fn search(problem: Problem, limits: Limits) -> Outcome {
+  // The controller accepts every step that's returned, even if they don't go all the way.
+  claim is_path(problem, result.steps)
+  claim if result.verdict == :found { is_workable(problem, result.steps) }
+
+  // However low the limits are, nobody is told to give up on a change that could be made.
+  claim if result.verdict == :impossible {
+    every steps: List<Step> { not is_workable(problem, steps) }
+  }
+
+  stops = choose(problem, limits.stops)
+  var reached = Reached(problem)
+  is_exhausted = explore(edit reached, stops.values, limits.trials)
+  configurations = reached.nodes.size
+  if reached.places.get(problem.desired()) is some(goal) {
+    return Outcome { verdict: :found, steps: reached.path_to(goal), configurations }
+  }
+
+  verdict: Verdict = if not is_exhausted {
+    :out_of_trials
+  } else if not stops.is_complete {
+    :out_of_stops
+  } else {
+    proof no_order_exists(problem, stops.values, reached.places)
+    :impossible
+  }
+
+  Outcome { verdict, steps: reached.path_to(reached.closest()), configurations }
+}
+
+// Whether all the writes of one waste have been followed from the first `count` nodes.
+spec fn is_followed(reached: Reached, stops: [List<Value>], count: Int, waste: Int) -> Bool {
+  0 <= count <= reached.nodes.size and every at in 0..count {
+    every step: Step {
+      if is_move(reached.problem, stops, reached.nodes[at].step.values, step, waste) {
+        reached.places.has(step.values)
+      }
+    }
+  }
+}
+
+spec fn is_move(
+  problem: Problem,
+  stops: [List<Value>],
+  before: [Value],
+  step: Step,
+  waste: Int,
+) -> Bool {
+  is_step_to_stop(problem, stops, before, step)
+    and step.values[step.setting] != before[step.setting]
+    and waste_of(problem.settings[step.setting], before[step.setting], step.values[step.setting])
+      == waste
+}
+
+// Adds configurations until the desired one is among them or the trials run out, or returns true if
+// there are no more to add. They're added in order of waste, so the first way to each is a shortest
+// one. With only three wastes, a cursor into the nodes for each does the work of a priority queue.
+fn explore(edit reached: Reached, stops: [List<Value>], max_trials: Size) -> Bool {
+  require stops.size == reached.problem.settings.size
+  claim identical(reached.problem, old reached.problem)
+  claim if result { is_closed(reached.problem, stops, reached.places) }
+
+  desired = reached.problem.desired()
+  var cursors: [Size; 3] = [0; 3], trials = 0
+  while not reached.places.has(desired) {
+    invariant identical(reached.problem, old reached.problem)
+    invariant every waste in 0..3 { is_followed(reached, stops, cursors[waste], waste) }
+
+    waste = next_waste(reached.nodes, cursors) else return true
+    if trials >= max_trials { return false }
+    trials += follow(edit reached, stops, cursors[waste], waste)
+    cursors[waste] += 1
+  }
+
+  false
+}
+
+// Which cursor's writes lead to the least waste in all, or none if every cursor is at the end.
+fn next_waste(nodes: [Node], cursors: [Size; 3]) -> Waste? {
+  claim if result is some(waste) {
+    cursors[waste] < nodes.size
+  } else {
+    every at in cursors { at >= nodes.size }
+  }
+
+  wastes: [Waste; 3] = [0, 1, 2]
+  wastes
+    .filter(waste => cursors[waste] < nodes.size)
+    .min_by(waste => nodes[cursors[waste]].waste + waste)
+}
+
+// Tries each write of one waste from a node, and returns how many there were.
+fn follow(edit reached: Reached, stops: [List<Value>], parent: Size, waste: Waste) -> Int {
+  require stops.size == reached.problem.settings.size and parent < reached.nodes.size
+  claim extends(reached, old reached)
+  claim every step: Step {
+    if is_move(reached.problem, stops, reached.nodes[parent].step.values, step, waste) {
+      reached.places.has(step.values)
+    }
+  }
+
+  total = reached.nodes[parent].waste + waste
+  (steps, trials) = moves(reached.problem, stops, reached.nodes[parent].step.values, waste)
+  for at, step in steps {
+    invariant extends(reached, old reached)
+    invariant every done in steps[..at] { reached.places.has(done.values) }
+
+    reached.add(Node { step, parent, waste: total })
+  }
+
+  trials
+}
+
+// The writes of one waste that the controller accepts, and how many were tried.
+fn moves(
+  problem: Problem,
+  stops: [List<Value>],
+  before: [Value],
+  waste: Waste,
+) -> (List<Step>, Int) {
+  require stops.size == problem.settings.size == before.size
+  claim every step in result.0 { is_move(problem, stops, before, step, waste) }
+  claim every step: Step {
+    if is_move(problem, stops, before, step, waste) { result.0.has(step) }
+  }
+
+  var steps = List<Step>(), trials = 0
+  for at, setting in problem.settings {
+    invariant every step in steps { is_move(problem, stops, before, step, waste) }
+    invariant every step: Step {
+      if step.setting < at and is_move(problem, stops, before, step, waste) { steps.has(step) }
+    }
+
+    for done, value in stops[at] {
+      invariant every step in steps { is_move(problem, stops, before, step, waste) }
+      invariant every step: Step {
+        if is_move(problem, stops, before, step, waste)
+            and (step.setting < at
+              or (step.setting == at and stops[at][..done].has(step.values[at]))) {
+          steps.has(step)
+        }
+      }
+
+      if value == before[at]
+          or waste_of(setting, before[at], value) != waste
+          or not setting.allows(value) {
+        continue
+      }
+
+      trials += 1
+      after = written(before, at, value)
+      prove every step: Step {
+        if is_move(problem, stops, before, step, waste)
+            and step.setting == at
+            and step.values[at] == value {
+          step.values == after
+        }
+      }
+
+      if accepts(problem, at, before, after) { steps.push(Step { setting: at, values: after }) }
+    }
+  }
+
+  (steps, trials)
+}

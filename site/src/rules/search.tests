@@ -1,0 +1,95 @@
+import ./samples { SmallProblem, always, dial, lock, versus, versus_value }
+
+const roomy = Limits { trials: 1_000_000, stops: 200 }
+
+fn writes(problem: Problem) -> Text {
+  outcome = search(problem, roomy)
+  if outcome.verdict != :found { return outcome.verdict.name }
+  outcome.steps.map(step => "{problem.settings[step.setting].name}={step.value()}").join(" ")
+}
+
+test "a ceiling rises first and falls last" {
+  clauses = [always(versus(0, :at_most, 1))]
+  expect writes(Problem { settings: [dial("a", 1, 8), dial("b", 2, 9)], clauses }) == "b=9 a=8"
+  expect writes(Problem { settings: [dial("a", 8, 1), dial("b", 9, 2)], clauses }) == "a=1 b=2"
+}
+
+test "with nothing to change, the order is empty" {
+  expect writes(Problem {}) == ""
+  expect writes(Problem { settings: [dial("a", 3, 3, may_detour: true)] }) == ""
+}
+
+fn locked_mode(may_stop: Bool) -> Problem {
+  Problem {
+    settings: [dial("run", 1, 1, may_detour: may_stop), dial("mode", 1, 2)],
+    clauses: [lock(1, versus_value(0, :equal, 0))],
+  }
+}
+
+test "the motor is stopped and restarted, but only if it may be" {
+  expect writes(locked_mode(true)) == "run=0 mode=2 run=1"
+  expect writes(locked_mode(false)) == "impossible"
+}
+
+// The two have to stay from 10 to 30 apart.
+const window = Problem {
+  settings: [dial("low", 0, 60, may_detour: true), dial("high", 10, 70, may_detour: true)],
+  clauses: [always(versus(1, :at_least, 0, plus: 10)), always(versus(1, :at_most, 0, plus: 30))],
+}
+
+test "a window is walked along through values that nobody entered" {
+  expect writes(window) == "high=30 low=20 high=50 low=40 high=70 low=60"
+}
+
+test "a search that reaches a limit says which" {
+  expect search(window, Limits { ..roomy, trials: each(0, 1, 20) }).verdict == :out_of_trials
+  expect search(window, Limits { ..roomy, stops: each(0, 2) }).verdict == :out_of_stops
+}
+
+test "a blocked search goes as far as it can" {
+  problem = locked_mode(false)
+  outcome = search(Problem { ..problem, settings: problem.settings + [dial("free", 1, 7)] }, roomy)
+  expect outcome.verdict == :impossible
+  expect outcome.steps == [Step { setting: 2, values: [1, 1, 7] }]
+}
+
+// Tries every value of every setting, a write at a time.
+fn fewest_writes(problem: Problem) -> Int? {
+  var seen = Set.of([problem.current()]), waiting = Deque<(List<Value>, Int)>()
+  waiting.push_back((problem.current(), 0))
+  while waiting.pop_front() is some((before, count)) {
+    if before == problem.desired() { return count }
+    for at, setting in problem.settings {
+      for value in setting.low..=setting.high {
+        after = written(before, at, value)
+        if (setting.may_detour or value == setting.desired)
+            and not seen.has(after)
+            and accepts(problem, at, before, after) {
+          seen.add(after)
+          waiting.push_back((after, count + 1))
+        }
+      }
+    }
+  }
+
+  none
+}
+
+test "the search agrees with trying every value, and its order is as short" (small: SmallProblem) {
+  problem = small.built()
+  outcome = search(problem, roomy)
+  if fewest_writes(problem) is some(count) {
+    expect outcome.verdict == :found and outcome.steps.size == count
+  } else {
+    expect outcome.verdict == :impossible
+  }
+}
+
+test "a lower limit never changes the answer, other than to stop" (
+  small: SmallProblem,
+  trials: u8,
+) {
+  problem = small.built()
+  outcome = search(problem, Limits { ..roomy, trials })
+  expect outcome.verdict == :out_of_trials or outcome == search(problem, roomy)
+}
