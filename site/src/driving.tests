@@ -1,0 +1,29 @@
+// Steps and questions that the page tests share.
+import test_tabs { BrowserTab, css, open_tab, wait }
+
+// Lets the search finish.
+pub fn settle() { wait(100ms) }
+
+pub fn open_page() -> BrowserTab {
+  tab = open_tab("/")
+  settle()
+  tab
+}
+
+pub fn open_example(title: Str) -> BrowserTab {
+  tab = open_page()
+  tab.click("Examples")
+  tab.click(title)
+  settle()
+  tab
+}
+
+pub fn verdict(tab: BrowserTab) -> Text {
+  settle()
+  tab.texts(css(".banner h3")).join("")
+}
+
+pub fn writes(tab: BrowserTab) -> List<Text> {
+  settle()
+  tab.texts(css(".steps .write"))
+}

@@ -1,0 +1,44 @@
+// The answer that the page shows, kept together with the problem that it answers.
+import ./controller { broken_clauses }
+import ./meaning { is_path, is_valid, is_workable }
+import ./problem { Problem, Step }
+import ./search { Limits, Outcome }
+
+pub table Effort | label: Str | trials: Size | stops: Size | next: Effort? {
+  quick          | "Quick"    | 2_000        | 20          | :standard
+  standard       | "Standard" | 200_000      | 100         | :deep
+  deep           | "Deep"     | 5_000_000    | 1_000       | none
+}
+
+// There's no search while the current or the desired values break a clause themselves.
+pub type Answer = invalid(current: List<Size>, desired: List<Size>) | searched(Outcome)
+
+// No handler can pair an order with a problem that it doesn't solve, since only this file can make
+// a Report.
+pub type Report {
+  pub readonly problem: Problem,
+  pub readonly effort: Effort,
+  pub readonly answer: Answer,
+}
+  claim if @answer is :searched(outcome) { is_path(@problem, outcome.steps) }
+  claim if @answer is :searched(outcome) and outcome.verdict == :found {
+    is_workable(@problem, outcome.steps)
+  }
+  claim if @answer is :searched(outcome) and outcome.verdict == :impossible {
+    every steps: List<Step> { not is_workable(@problem, steps) }
+  }
+
+pub fn Report.new(problem: Problem, effort: Effort) -> Report {
+  claim identical(result.problem, problem) and result.effort == effort
+  claim (result.answer is :searched(_))
+    == (is_valid(problem, problem.current()) and is_valid(problem, problem.desired()))
+
+  current = broken_clauses(problem, problem.current())
+  desired = broken_clauses(problem, problem.desired())
+  if not current.is_empty() or not desired.is_empty() {
+    return Report { problem, effort, answer: :invalid(current, desired) }
+  }
+
+  limits = Limits { trials: effort.trials, stops: effort.stops }
+  Report { problem, effort, answer: :searched(search.search(problem, limits)) }
+}

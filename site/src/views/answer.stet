@@ -1,0 +1,108 @@
+// The verdict, and what goes with it.
+import icons { Icon }
+import ../rules/report { Effort, Report }
+import ../rules/search { Outcome }
+import ../rules/wording { tags }
+import ../state/solver
+import ./order { StepList }
+
+pub view AnswerPanel() {
+  <section class="panel" aria-labelledby="answer-title">
+    <header>
+      <h2 id="answer-title">"Write order"</h2>
+      <label class="effort">
+        "Search"
+        <select value={solver.effort} on.change={solver.set_effort(value)}>
+          for effort in Effort.all { <option value={effort.name}>{effort.label}</option> }
+        </select>
+      </label>
+    </header>
+    <div role="status">
+      if solver.latest is some(report) and solver.is_up_to_date {
+        <Verdict report={report}/>
+      } else {
+        <Banner tone="busy" icon={icons.loader_circle} title="Searching…">
+          "It will try up to {solver.effort.trials.with_commas()} writes."
+        </Banner>
+      }
+    </div>
+    if solver.latest is some(report) and report.answer is :searched(outcome) {
+      <div class="stack" class.stale={not solver.is_up_to_date} inert={not solver.is_up_to_date}>
+        <Findings report={report} outcome={outcome}/>
+      </div>
+    }
+  </section>
+}
+
+view Findings(report: Report, outcome: Outcome) {
+  match outcome.verdict {
+    :found => <StepList problem={report.problem} steps={outcome.steps}/>
+    :impossible => {}
+    :out_of_trials | :out_of_stops => <SearchFurther effort={report.effort}/>
+  }
+}
+
+view Verdict(report: Report) {
+  match report.answer {
+    :invalid(current, desired) => <Invalid current={current} desired={desired}/>
+    :searched(outcome) => match outcome.verdict {
+      :found => <Found
+        changes={report.problem.changes_left(report.problem.current()).size}
+        writes={outcome.steps.size}
+      />
+      :impossible => <Banner tone="bad" icon={icons.octagon_x} title="No order exists">
+        "The desired values are valid, but no writes that you allow can reach them."
+      </Banner>
+      :out_of_trials => <Stopped limit="{report.effort.trials.with_commas()} trial writes"/>
+      :out_of_stops => <Stopped limit="{report.effort.stops.with_commas()} values to try for a setting"/>
+    }
+  }
+}
+
+view Invalid(current: [Size], desired: [Size]) {
+  <Banner tone="bad" icon={icons.triangle_alert} title="These values aren't valid">
+    if not current.is_empty() { "The current values break {tags(current)}. " }
+    if not desired.is_empty() { "The desired values break {tags(desired)}. " }
+    "Correct them, or the clause, to get an order."
+  </Banner>
+}
+
+view Found(changes: Size, writes: Size) {
+  if writes == 0 {
+    <Banner tone="good" icon={icons.circle_check} title="Nothing to write">
+      "No setting has a desired value that differs from its current one."
+    </Banner>
+  } else {
+    <Banner
+      tone="good"
+      icon={icons.circle_check}
+      title="Loads in {writes.with_noun("write", "writes")}"
+    >
+      "That's {changes.with_noun("change", "changes")}"
+      if writes > changes { ", and {writes - changes} more for detours" }
+      ". Every step satisfies every clause that's on."
+    </Banner>
+  }
+}
+
+view Stopped(limit: Str) {
+  <Banner tone="unsure" icon={icons.hourglass} title="The search stopped at its limit">
+    "It reached {limit}. An order may still exist."
+  </Banner>
+}
+
+view SearchFurther(effort: Effort) {
+  <div class="row">
+    if effort.next is some(next) {
+      <button class="primary" on.click={solver.set_effort(next)}>"Search further"</button>
+    }
+    <span class="muted">"Allowing fewer detours makes a search smaller."</span>
+  </div>
+}
+
+view Banner(tone: Literal, icon: icons.Drawing, title: Str, children: view()) {
+  <div class="banner {tone}">
+    <Icon name={icon}/>
+    <div><h3>{title}</h3><p>children()</p></div>
+  </div>
+}
