@@ -10,6 +10,13 @@
   --detour: light-dark(#925400, #fbbf24);
 }
 
+/* Each kind of setting has one color, wherever it's drawn. */
+.kind-speed { --kind: light-dark(#0b6bc2, #6cc4ff); }
+.kind-current { --kind: light-dark(#0c7c6c, #5eead4); }
+.kind-voltage { --kind: light-dark(#b5317d, #f9a8d4); }
+.kind-number { --kind: light-dark(#55657a, #cbd5e1); }
+.kind-mode { --kind: light-dark(#7343d1, #c4b0ff); }
+
 body { background: light-dark(#eef1f4, #0b0f14); }
 
 .page { max-width: 92rem; margin-inline: auto; padding: 1rem clamp(0.6rem, 2vw, 1.5rem) 3rem; }
@@ -22,7 +29,7 @@ body { background: light-dark(#eef1f4, #0b0f14); }
 .logo { display: grid; padding: 0.6rem; border-radius: 0.7rem; background: #10202b; color: #5eead4; }
 .logo svg { width: 1.6rem; height: 1.6rem; }
 
-main { display: grid; grid-template-columns: minmax(0, 1fr); align-items: start; gap: 1rem; }
+main, .entries { display: grid; grid-template-columns: minmax(0, 1fr); align-items: start; gap: 1rem; }
 
 @media (min-width: 72rem) {
   main { grid-template-columns: repeat(2, minmax(0, 1fr)); }

@@ -1,10 +1,31 @@
 // Builds clauses among a motor controller's settings, and finds an order in which to write them.
 import icons { Icon }
+import widgets/shortcuts
+import widgets/toasts
+import widgets/tooltips
+import ./state/workspace
 import ./views/answer { AnswerPanel }
+import ./views/settings_panel { SettingsPanel }
 import ./views/toolbar { Toolbar }
 
+type Shortcut = undo | redo
+
+const commands = [
+  shortcuts.Command { id: Shortcut.undo, label: "Undo", keys: "mod+z" },
+  shortcuts.Command { id: Shortcut.redo, label: "Redo", keys: "mod+shift+z" },
+]
+
 view Page() {
-  <div class="page">
+  var listener = shortcuts.Listener()
+
+  fn press(key: KeyEvent) {
+    match @listener.press(key, commands) else return {
+      :undo => workspace.step_back()
+      :redo => workspace.step_forward()
+    }
+  }
+
+  <div class="page" on.keydown={press(event)}>
     <header class="masthead">
       <span class="logo"><Icon name={icons.cpu}/></span>
       <hgroup>
@@ -14,7 +35,12 @@ view Page() {
       <Toolbar/>
     </header>
     <main>
+      <div class="entries">
+        <SettingsPanel/>
+      </div>
       <AnswerPanel/>
     </main>
+    <toasts.ToastList/>
+    <tooltips.Tooltips/>
   </div>
 }

@@ -27,3 +27,8 @@ pub fn writes(tab: BrowserTab) -> List<Text> {
   settle()
   tab.texts(css(".steps .write"))
 }
+
+pub fn enter(tab: BrowserTab, field: Str, text: Str) {
+  tab.type(field, text)
+  tab.press("enter")
+}

@@ -1,9 +1,12 @@
 // All that the engineer has entered.
+import json { Json }
 import ./clauses { Clause }
 import ./settings { Setting, Value }
 
 pub data Problem { settings: List<Setting> = [], clauses: List<Clause> = [] }
   where clauses.all(clause => clause.suits(settings))
+
+Problem is Json
 
 // One write of an order: the setting that's written, and the whole configuration after it.
 pub data Step { setting: Size, values: List<Value> }

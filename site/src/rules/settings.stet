@@ -56,3 +56,7 @@ pub fn Setting.allows(self, value: Value) -> Bool {
 pub fn Setting.show(self, value: Value) -> Text {
   if @kind == :mode { @options[value] } else { @kind.with_unit(value) }
 }
+
+pub fn Setting.range(self) -> Text {
+  if @kind == :mode { @options.join(", ") } else { "{@kind.digits(@low)} to {@show(@high)}" }
+}

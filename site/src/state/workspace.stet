@@ -1,7 +1,38 @@
-// The problem that's being edited.
+// The problem that's being edited. It's saved in the browser, and every change can be undone.
+import storage
+import extra/undo
 import ../rules/examples { Example }
 import ../rules/problem { Problem }
 
-pub var problem = Example.conveyor.problem()
+// Undoing past another tab's change would erase it.
+live saved =
+  storage.slot("problem", Example.conveyor.problem(), on.outside_change: @history.clear())
 
-pub fn open(take opened: Problem) { @problem = opened }
+var history = undo.History<Problem>.new()
+
+pub live problem = @saved.value
+pub live can_undo = @history.can_undo()
+pub live can_redo = @history.can_redo()
+
+// A change that fails leaves the problem as it was.
+pub fn change<E>(make_change: fn(edit Problem) fails E) fails E {
+  var changed = copy @problem
+  make_change(edit changed)
+  open(changed)
+}
+
+pub fn open(opened: Problem) {
+  if opened == @problem { return }
+  @history.record(@problem)
+  @saved.set(opened)
+}
+
+pub fn step_back() {
+  var earlier = copy @problem
+  if @history.undo(edit earlier) { @saved.set(earlier) }
+}
+
+pub fn step_forward() {
+  var later = copy @problem
+  if @history.redo(edit later) { @saved.set(later) }
+}

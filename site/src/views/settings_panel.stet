@@ -1,0 +1,107 @@
+// The table of settings, with their current and desired values.
+import fields
+import icons { Icon }
+import extra/data_table
+import widgets/toasts
+import ../rules/edits { End }
+import ../rules/settings { Kind, Setting }
+import ../state/workspace
+
+data Line { at: Size, setting: Setting }
+pub Line is fields.Fields
+
+const columns = [
+  data_table.column("setting.name", "Setting", sortable: false, cell_class: "wrap"),
+  data_table.column("current", "Current", has_data: false),
+  data_table.column("desired", "Desired", has_data: false),
+  data_table.column("detour", "Detour", has_data: false),
+]
+
+table icon_of(kind: Kind) -> icons.Drawing {
+  :speed   => icons.gauge
+  :current => icons.zap
+  :voltage => icons.battery_charging
+  :number  => icons.hash
+  :mode    => icons.toggle_right
+}
+
+pub view SettingsPanel() {
+  live settings = workspace.problem.settings
+  live lines = List.filled_by(@settings.size, at => Line { at, setting: @settings[at] })
+  live table = data_table.table(@lines, line => "{line.at}", columns, is_paged: false)
+
+  <section class="panel" aria-labelledby="settings-title">
+    <header>
+      <h2 id="settings-title">"Settings"</h2>
+      <div class="row">
+        <button
+          class="ghost small"
+          data-tip="Swap the current and desired values"
+          on.click={workspace.change(it => edits.swap_ends(edit it))}
+        >
+          <Icon name={icons.arrow_left_right}/>
+          "Plan the way back"
+        </button>
+      </div>
+    </header>
+    <data_table.Table
+      table={@table}
+      label="Settings"
+      empty="Add a speed, a current or a mode to begin."
+    >
+      view cell(line, field) {
+        match field {
+          "current" => <ValueField line={line} end={:current}/>
+          "desired" => <ValueField line={line} end={:desired}/>
+          "detour" => <DetourSwitch line={line}/>
+          else => <Name setting={line.setting}/>
+        }
+      }
+    </data_table.Table>
+    <small class="muted">
+      "A setting that may detour can take any value in its range on the way. The others are only given their desired values."
+    </small>
+  </section>
+}
+
+view Name(setting: Setting) {
+  <span class="name kind-{setting.kind.name}">
+    <Icon name={icon_of(setting.kind)}/>
+    <span><strong>{setting.name}</strong> " " <small class="muted">{setting.range()}</small></span>
+  </span>
+}
+
+view ValueField(line: Line, end: End) {
+  fn enter(text: Str) {
+    workspace.change(it => edits.set_value(edit it, line.at, end, text)) catch refusal {
+      toasts.show("“{text}” wasn't entered. {refusal.reason}", kind: :warning, duration: 8s)
+    }
+  }
+
+  setting = line.setting
+  held = end.of_setting(setting)
+  label = "{end.label} {setting.name}"
+
+  <span class="value" class.changed={end == :desired and held != setting.current}>
+    if setting.kind == :mode {
+      <select aria-label={label} value={setting.options[held]} on.change={enter(value)}>
+        for at, option in setting.options key at { <option value={option}>{option}</option> }
+      </select>
+    } else {
+      <span class="input">
+        <input aria-label={label} value={setting.kind.digits(held)} on.change={enter(value)}/>
+        <span>{setting.kind.unit}</span>
+      </span>
+    }
+  </span>
+}
+
+view DetourSwitch(line: Line) {
+  <input
+    type="checkbox"
+    role="switch"
+    aria-label="{line.setting.name} may detour"
+    checked={line.setting.may_detour}
+    on.change={workspace.change(it => it.settings[line.at].may_detour = checked)}
+  />
+}

@@ -1,0 +1,76 @@
+import test_tabs { BrowserTab, css }
+import ../driving { enter, open_example, open_page, verdict, writes }
+
+with test_tabs
+
+test "the table shows each setting's range and both of its values" {
+  tab = open_page()
+  expect tab.texts(css(".name"))[3..5] == ["Max speed 0 to 6000 rpm", "Peak current 0 to 40 A"]
+  expect tab.value("Current Rated current") == "12" and tab.value("Desired Rated current") == "7.5"
+  expect tab.value("Current Commutation") == "Six-step"
+    and tab.value("Desired Commutation") == "Vector"
+  expect tab.count(css(".changed")) == 5
+}
+
+test "new desired values get a new order" {
+  tab = open_page()
+  enter(tab, "Desired Max speed", "4000")
+  enter(tab, "Desired Target speed", "3800")
+  enter(tab, "Desired Peak current", "20")
+  enter(tab, "Current Rated current", "7.5")
+  tab.type("Desired Commutation", "Six-step")
+  expect writes(tab) == ["Max speed 3000 rpm → 4000 rpm", "Target speed 1500 rpm → 3800 rpm"]
+}
+
+test "values that break a clause are named, and get no order" {
+  tab = open_page()
+  enter(tab, "Current Rated current", "20.1")
+  enter(tab, "Desired Target speed", "4801")
+  expect verdict(tab) == "These values aren't valid" and writes(tab) == []
+  expect tab.has_text(css(".banner"), "The current values break C2. The desired values break C1.")
+}
+
+test "an entry that the setting can't hold is turned down, with the reason" {
+  tab = open_page()
+  for typed in ["40.1", "-1", "7.55", "lots", ""] {
+    enter(tab, "Desired Rated current", typed)
+    expect tab.is_visible(
+      "“{typed}” wasn't entered. Rated current takes 0 to 40 A, in steps of 0.1 A."
+    )
+    expect tab.value("Desired Rated current") == "7.5" and tab.is_disabled("Undo")
+  }
+}
+
+test "the conveyor can't be retuned if it may not stop" {
+  tab = open_page()
+  tab.click("Drive may detour")
+  expect verdict(tab) == "No order exists"
+}
+
+test "the way back has its own order" {
+  tab = open_page()
+  tab.click("Plan the way back")
+  expect tab.value("Current Max speed") == "5000" and tab.value("Desired Max speed") == "3000"
+  expect writes(tab).has("Commutation Vector → Six-step")
+}
+
+test "changes and opened examples can be undone and redone" {
+  tab = open_example("Pump speed window")
+  enter(tab, "Desired Max speed", "3900")
+  tab.click("Undo")
+  expect tab.value("Desired Max speed") == "3800"
+  tab.press("ctrl+z")
+  expect tab.value("Desired Max speed") == "5000" and tab.is_disabled("Undo")
+  tab.click("Redo")
+  tab.press("ctrl+shift+z")
+  expect tab.value("Desired Max speed") == "3900"
+}
+
+test "work outlasts a reload, and Undo can't erase another tab's" {
+  (first, second) = (open_page(), open_page())
+  enter(first, "Desired Max speed", "5500")
+  enter(second, "Desired Peak current", "9")
+  expect first.value("Desired Peak current") == "9" and first.is_disabled("Undo")
+  first.reload()
+  expect first.value("Desired Max speed") == "5500"
+}
