@@ -4,6 +4,7 @@
 
 :root {
   --spacing: 3.5px;
+  --background: var(--card);
   --figures: ui-monospace, "SF Mono", Menlo, Consolas, monospace;
   --good: light-dark(#0b7043, #5fd69b);
   --bad: light-dark(#b4232c, #ff8f8f);
@@ -17,7 +18,7 @@
 .kind-number { --kind: light-dark(#55657a, #cbd5e1); }
 .kind-mode { --kind: light-dark(#7343d1, #c4b0ff); }
 
-body { background: light-dark(#eef1f4, #0b0f14); }
+html { background: light-dark(#eef1f4, #0b0f14); }
 
 .page { max-width: 92rem; margin-inline: auto; padding: 1rem clamp(0.6rem, 2vw, 1.5rem) 3rem; }
 
@@ -46,4 +47,7 @@ main, .entries { display: grid; grid-template-columns: minmax(0, 1fr); align-ite
 }
 
 .panel > header { display: flex; align-items: center; justify-content: space-between; gap: 1rem; }
-.panel h2 { font-size: 1.05rem; }
+.panel h2 { margin: 0; font-size: 1.05rem; }
+
+/* A clause's short name. */
+.tag { padding: 0.1rem 0.35rem; border-radius: 0.3rem; background: var(--muted); font: 600 0.78rem var(--figures); }

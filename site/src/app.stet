@@ -5,6 +5,7 @@ import widgets/toasts
 import widgets/tooltips
 import ./state/workspace
 import ./views/answer { AnswerPanel }
+import ./views/clauses_panel { ClausesPanel }
 import ./views/settings_panel { SettingsPanel }
 import ./views/toolbar { Toolbar }
 
@@ -37,6 +38,7 @@ view Page() {
     <main>
       <div class="entries">
         <SettingsPanel/>
+        <ClausesPanel/>
       </div>
       <AnswerPanel/>
     </main>

@@ -32,3 +32,5 @@ pub fn enter(tab: BrowserTab, field: Str, text: Str) {
   tab.type(field, text)
   tab.press("enter")
 }
+
+pub fn sentences(tab: BrowserTab) -> List<Text> { tab.texts(css(".clause .sentence")) }

@@ -49,6 +49,10 @@ pub fn Kind.parse(self, text: Str) -> Value? {
   )
 }
 
+pub fn Kind.why_unreadable(self, text: Str) -> Text {
+  "“{text}” isn't a number of up to nine digits, in steps of {@with_unit(1)}."
+}
+
 pub fn Setting.allows(self, value: Value) -> Bool {
   value == @desired or (@may_detour and @low <= value <= @high)
 }
@@ -59,4 +63,9 @@ pub fn Setting.show(self, value: Value) -> Text {
 
 pub fn Setting.range(self) -> Text {
   if @kind == :mode { @options.join(", ") } else { "{@kind.digits(@low)} to {@show(@high)}" }
+}
+
+// A value as a field holds it, which is without its unit.
+pub fn Setting.entry(self, value: Value) -> Text {
+  if @kind == :mode { @options[value] } else { @kind.digits(value) }
 }

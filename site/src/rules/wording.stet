@@ -1,6 +1,6 @@
 // Clauses in words.
-import ./clauses { Clause, Comparison }
-import ./settings { Setting }
+import ./clauses { Clause, Comparison, Relation }
+import ./settings { Kind, Setting }
 
 // The short name of the clause at a position.
 pub fn tag(at: Size) -> Text { "C{at + 1}" }
@@ -13,14 +13,13 @@ pub fn listed(names: [Text]) -> Text {
 
 pub fn tags(positions: [Size]) -> Text { listed(positions.map(tag)) }
 
+pub fn verb(relation: Relation, kind: Kind) -> Text {
+  if kind != :mode { relation.symbol } else if relation == :equal { "is" } else { "is not" }
+}
+
 fn phrase(comparison: Comparison, settings: [Setting]) -> Text {
   left = settings[comparison.setting]
-  if left.kind == :mode {
-    verb = if comparison.relation == :equal { "is" } else { "is not" }
-    return "{left.name} {verb} {left.show(comparison.amount)}"
-  }
-
-  start = "{left.name} {comparison.relation.symbol}"
+  start = "{left.name} {verb(comparison.relation, left.kind)}"
   other = comparison.other else return "{start} {left.show(comparison.amount)}"
   if comparison.amount == 0 { return "{start} {settings[other].name}" }
   sign = if comparison.amount > 0 { "+" } else { "−" }

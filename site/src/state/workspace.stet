@@ -1,13 +1,17 @@
 // The problem that's being edited. It's saved in the browser, and every change can be undone.
 import storage
 import extra/undo
+import widgets/toasts
 import ../rules/examples { Example }
 import ../rules/problem { Problem }
 
-// Undoing past another tab's change would erase it.
-live saved =
-  storage.slot("problem", Example.conveyor.problem(), on.outside_change: @history.clear())
+// What the open dialog is for. The position is none for something new.
+pub type Subject = clause(Size?)
 
+live saved =
+  storage.slot("problem", Example.conveyor.problem(), on.outside_change: follow_other_tab())
+
+pub var editing: Subject? = none
 var history = undo.History<Problem>.new()
 
 pub live problem = @saved.value
@@ -35,4 +39,18 @@ pub fn step_back() {
 pub fn step_forward() {
   var later = copy @problem
   if @history.redo(edit later) { @saved.set(later) }
+}
+
+pub fn start_editing(subject: Subject) { @editing = subject }
+pub fn stop_editing() { @editing = none }
+
+// Undo would erase the other tab's change, and a dialog's positions may now mean something else.
+fn follow_other_tab() {
+  @history.clear()
+  if @editing.take() is not none {
+    toasts.show(
+      "Another tab changed the settings or clauses, so this edit was closed.",
+      kind: :warning,
+    )
+  }
 }

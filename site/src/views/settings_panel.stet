@@ -84,12 +84,12 @@ view ValueField(line: Line, end: End) {
 
   <span class="value" class.changed={end == :desired and held != setting.current}>
     if setting.kind == :mode {
-      <select aria-label={label} value={setting.options[held]} on.change={enter(value)}>
+      <select aria-label={label} value={setting.entry(held)} on.change={enter(value)}>
         for at, option in setting.options key at { <option value={option}>{option}</option> }
       </select>
     } else {
       <span class="input">
-        <input aria-label={label} value={setting.kind.digits(held)} on.change={enter(value)}/>
+        <input aria-label={label} value={setting.entry(held)} on.change={enter(value)}/>
         <span>{setting.kind.unit}</span>
       </span>
     }
