@@ -20,6 +20,8 @@ view Page() {
   var listener = shortcuts.Listener()
 
   fn press(key: KeyEvent) {
+    // A dialog holds positions in the problem, so that mustn't change behind it.
+    if workspace.editing is not none { return }
     match @listener.press(key, commands) else return {
       :undo => workspace.step_back()
       :redo => workspace.step_forward()

@@ -61,3 +61,20 @@ pub fn Clause.suits(self, settings: [Setting]) -> Bool {
     and @needs.all(need => need.suits(settings))
     and @conditions.all(condition => condition.suits(settings))
 }
+
+// The positions of the settings that a clause names, each once.
+pub fn Clause.mentions(self) -> List<Size> {
+  var named = Set<Size>()
+  if @locked is some(locked) { named.add(locked) }
+  for comparison in @conditions + @needs {
+    named.add(comparison.setting)
+    if comparison.other is some(other) { named.add(other) }
+  }
+
+  named.keys()
+}
+
+pub fn Clause.map_comparisons<E>(self, change: fn(Comparison) -> Comparison fails E) -> Clause
+    fails E {
+  Clause { ..self, conditions: @conditions.map(change), needs: @needs.map(change) }
+}

@@ -1,4 +1,7 @@
 // The changes that the engineer can make to a problem.
+import unicode
+import ./clauses { Clause, Comparison }
+import ./wording { tags }
 import ./problem { Problem }
 import ./settings { Setting, Value }
 
@@ -43,4 +46,57 @@ pub fn set_value(edit problem: Problem, at: Size, end: End, text: Str) {
 pub fn swap_ends(edit problem: Problem) {
   problem.settings =
     problem.settings.map(it => Setting { ..it, current: it.desired, desired: it.current })
+}
+
+// Adds a setting, or puts it in place of the one at a position.
+pub fn put_setting(edit problem: Problem, position: Size?, setting: Setting) {
+  for at, other in problem.settings {
+    if position != at and unicode.name_key(other.name) == unicode.name_key(setting.name) {
+      fail Refusal { reason: "There's already a setting called {other.name}." }
+    }
+  }
+
+  at = position else return problem.settings.push(setting)
+  var all = copy problem.settings
+  all[at] = setting
+  problem = Problem { settings: all, clauses: clauses_after_change(problem, at, setting) }
+}
+
+// A clause goes on naming the same option of a mode, wherever that option has moved to.
+fn clauses_after_change(problem: Problem, at: Size, changed: Setting) -> List<Clause> {
+  (original, users) = (problem.settings[at], problem.clauses_about(at))
+  if changed.kind != original.kind and not users.is_empty() {
+    fail Refusal { reason: "Its kind can't change while it's used by {tags(users)}." }
+  }
+
+  problem.clauses.map(clause => clause.map_comparisons(comparison => {
+    if comparison.setting != at or original.kind != :mode { return comparison }
+    option = original.options[comparison.amount]
+    moved = changed.options.find(option)
+      else fail Refusal { reason: "A clause still uses the option {option}." }
+    Comparison { ..comparison, amount: moved }
+  }))
+}
+
+// Also removes the clauses that name the setting.
+pub fn remove_setting(edit problem: Problem, removed: Size) {
+  kept = problem.clauses.filter(clause => not clause.mentions().has(removed))
+  problem = Problem {
+    settings: problem.settings[..removed] + problem.settings[removed + 1..],
+    clauses: kept.map(clause => renumbered(clause, removed)),
+  }
+}
+
+fn renumbered(clause: Clause, removed: Size) -> Clause {
+  moved = clause.map_comparisons(it => Comparison {
+    ..it,
+    setting: closed_up(it.setting, removed),
+    other: it.other.map(other => closed_up(other, removed)),
+  })
+
+  Clause { ..moved, locked: clause.locked.map(locked => closed_up(locked, removed)) }
+}
+
+fn closed_up(at: Size, removed: Size) -> Size {
+  if at > removed { at - 1 } else { at }
 }

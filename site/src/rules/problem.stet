@@ -25,3 +25,13 @@ pub fn Problem.changes_left(self, values: [Value]) -> List<Size> {
 
   left
 }
+
+// The positions of the clauses that name a setting.
+pub fn Problem.clauses_about(self, setting: Size) -> List<Size> {
+  var found = List<Size>()
+  for at, clause in @clauses {
+    if clause.mentions().has(setting) { found.push(at) }
+  }
+
+  found
+}

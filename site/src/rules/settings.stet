@@ -28,7 +28,12 @@ pub data Setting {
   may_detour: Bool = false,
 }
   where low <= current <= high and low <= desired <= high,
-    kind != :mode or (low == 0 and high == options.size - 1)
+    kind != :mode or (low == 0 and high == options.size - 1 and are_names(options))
+
+// Whether a person could tell all of these apart, and choose each from a list.
+pub fn are_names(names: [Text]) -> Bool {
+  names.all(name => not name.is_empty() and names.count(other => other == name) == 1)
+}
 
 type Tenths = Decimal(1)
 

@@ -6,7 +6,7 @@ import ../rules/examples { Example }
 import ../rules/problem { Problem }
 
 // What the open dialog is for. The position is none for something new.
-pub type Subject = clause(Size?)
+pub type Subject = setting(Size?) | clause(Size?)
 
 live saved =
   storage.slot("problem", Example.conveyor.problem(), on.outside_change: follow_other_tab())

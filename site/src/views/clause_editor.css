@@ -8,6 +8,7 @@ form { max-width: none; }
 
 .fields { display: flex; flex-wrap: wrap; gap: 0.4rem; }
 .fields > * { flex: 1 1 7rem; width: 0; min-width: 0; }
+.fields > :first-child { flex: 0 1 10rem; }
 .fields > .relation { flex: 0 0 5rem; }
 .fields input { width: 100%; min-width: 0; }
 

@@ -2,7 +2,7 @@
 .name small { display: block; }
 .name :global(svg) { flex: none; color: var(--kind); }
 
-.value { display: inline-grid; width: 7.6rem; }
+.value { display: grid; }
 .value > *, .value input { width: 100%; min-width: 0; }
 .changed > * { border-color: var(--primary); background-color: color-mix(in oklab, var(--primary) 9%, var(--card)); }
 .changed input, .changed select { font-weight: 600; }

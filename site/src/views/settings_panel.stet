@@ -6,15 +6,17 @@ import widgets/toasts
 import ../rules/edits { End }
 import ../rules/settings { Kind, Setting }
 import ../state/workspace
+import ./setting_editor { SettingEditor }
 
 data Line { at: Size, setting: Setting }
 pub Line is fields.Fields
 
 const columns = [
   data_table.column("setting.name", "Setting", sortable: false, cell_class: "wrap"),
-  data_table.column("current", "Current", has_data: false),
-  data_table.column("desired", "Desired", has_data: false),
-  data_table.column("detour", "Detour", has_data: false),
+  data_table.column("current", "Current", width: 150, has_data: false),
+  data_table.column("desired", "Desired", width: 150, has_data: false),
+  data_table.column("detour", "Detour", width: 66, has_data: false),
+  data_table.actions_column("Edit", width: 48),
 ]
 
 table icon_of(kind: Kind) -> icons.Drawing {
@@ -30,7 +32,7 @@ pub view SettingsPanel() {
   live lines = List.filled_by(@settings.size, at => Line { at, setting: @settings[at] })
   live table = data_table.table(@lines, line => "{line.at}", columns, is_paged: false)
 
-  <section class="panel" aria-labelledby="settings-title">
+  <section class="panel" aria-labelledby="settings-title" tabindex="-1">
     <header>
       <h2 id="settings-title">"Settings"</h2>
       <div class="row">
@@ -41,6 +43,10 @@ pub view SettingsPanel() {
         >
           <Icon name={icons.arrow_left_right}/>
           "Plan the way back"
+        </button>
+        <button class="small" on.click={workspace.start_editing(:setting(none))}>
+          <Icon name={icons.plus}/>
+          "Add setting"
         </button>
       </div>
     </header>
@@ -54,6 +60,7 @@ pub view SettingsPanel() {
           "current" => <ValueField line={line} end={:current}/>
           "desired" => <ValueField line={line} end={:desired}/>
           "detour" => <DetourSwitch line={line}/>
+          "actions" => <EditButton line={line}/>
           else => <Name setting={line.setting}/>
         }
       }
@@ -61,6 +68,9 @@ pub view SettingsPanel() {
     <small class="muted">
       "A setting that may detour can take any value in its range on the way. The others are only given their desired values."
     </small>
+    if workspace.editing is some(:setting(at)) {
+      <SettingEditor problem={workspace.problem} at={at}/>
+    }
   </section>
 }
 
@@ -94,6 +104,16 @@ view ValueField(line: Line, end: End) {
       </span>
     }
   </span>
+}
+
+view EditButton(line: Line) {
+  <button
+    class="ghost icon small"
+    aria-label="Edit {line.setting.name}"
+    on.click={workspace.start_editing(:setting(line.at))}
+  >
+    <Icon name={icons.pencil}/>
+  </button>
 }
 
 view DetourSwitch(line: Line) {

@@ -1,6 +1,7 @@
 import icons { Icon }
 import widgets/menus
 import ../rules/examples { Example }
+import ../rules/problem { Problem }
 import ../state/workspace
 
 pub view Toolbar() {
@@ -32,6 +33,7 @@ pub view Toolbar() {
           </span>
         </menus.MenuItem>
       }
+      <menus.MenuItem on.click={workspace.open(Problem {})}>"Start from nothing"</menus.MenuItem>
     </menus.Menu>
   </div>
 }

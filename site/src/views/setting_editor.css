@@ -1,0 +1,3 @@
+.pairs { display: grid; grid-template-columns: repeat(2, minmax(0, 1fr)); gap: 0.8rem; }
+.pairs input { width: 100%; min-width: 0; }
+.options { display: grid; grid-column: 1 / -1; gap: 0.3rem; }
