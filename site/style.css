@@ -51,3 +51,18 @@ main, .entries { display: grid; grid-template-columns: minmax(0, 1fr); align-ite
 
 /* A clause's short name. */
 .tag { padding: 0.1rem 0.35rem; border-radius: 0.3rem; background: var(--muted); font: 600 0.78rem var(--figures); }
+
+/* Drawings are shown as on an instrument's screen, which is dark whatever the page is. */
+.scope {
+  --scope: #0e1922;
+  --scope-faint: #93a4b4;
+  margin: 0;
+  padding: 0.7rem 0.9rem;
+  border-radius: var(--radius);
+  background: var(--scope);
+  color: #e6edf3;
+  color-scheme: dark;
+}
+
+.scope figcaption { margin: 0 0 0.3rem; color: var(--scope-faint); font-size: 0.85rem; }
+.scope figcaption strong { color: #e6edf3; }

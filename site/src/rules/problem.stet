@@ -35,3 +35,6 @@ pub fn Problem.clauses_about(self, setting: Size) -> List<Size> {
 
   found
 }
+
+// The configuration that some steps leave.
+pub fn Problem.after(self, steps: [Step]) -> List<Value> { steps.last()?.values else @current() }

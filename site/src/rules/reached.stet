@@ -60,13 +60,23 @@ pub fn Reached.path_to(self, at: Size) -> List<Step> {
   steps
 }
 
-// The first of the nodes that have the most settings at their desired values.
+// The first of the nodes that have made the most changes, and then have the fewest detours to undo.
 pub fn Reached.closest(self) -> Size {
-  var best: Size = 0, fewest = @problem.settings.size
+  var best: Size = 0, least = distance(@problem, @nodes[0].step.values)
   for at, node in @nodes {
-    left = @problem.changes_left(node.step.values).size
-    if left < fewest { (best, fewest) = (at, left) }
+    left = distance(@problem, node.step.values)
+    if left < least { (best, least) = (at, left) }
   }
 
   best
+}
+
+fn distance(problem: Problem, values: [Value]) -> (Int, Int) {
+  var changes = 0, detours = 0
+  for at, setting in problem.settings {
+    if values[at] == setting.desired { continue }
+    if setting.current == setting.desired { detours += 1 } else { changes += 1 }
+  }
+
+  (changes, detours)
 }

@@ -1,6 +1,7 @@
-// Clauses in words.
+// Clauses and writes in words.
 import ./clauses { Clause, Comparison, Relation }
-import ./settings { Kind, Setting }
+import ./problem { Problem }
+import ./settings { Kind, Setting, Value }
 
 // The short name of the clause at a position.
 pub fn tag(at: Size) -> Text { "C{at + 1}" }
@@ -34,4 +35,24 @@ pub fn sentence(clause: Clause, settings: [Setting]) -> Text {
 
   if clause.locked is some(locked) { text.add("{settings[locked].name} changes only while ") }
   text + clause.needs.map(need => phrase(need, settings)).join(" or ")
+}
+
+pub fn names(problem: Problem, settings: [Size]) -> Text {
+  listed(settings.map(at => problem.settings[at].name))
+}
+
+pub fn assignment(setting: Setting, value: Value) -> Text {
+  "{setting.name} → {setting.show(value)}"
+}
+
+// Cuts text to fit a drawing, where it can't wrap.
+pub fn shortened(text: Str, most: Size) -> Text {
+  if text.char_count() <= most { return text }
+  var start = ""
+  for char in text.chars {
+    if start.char_count() + 1 >= most { break }
+    start.push_char(char)
+  }
+
+  "{start}…"
 }

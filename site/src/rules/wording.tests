@@ -1,5 +1,6 @@
 import ./examples { Example }
 
+expect shortened("Überstrom", 9) == "Überstrom" and shortened("Überstrom", 5) == "Über…"
 expect tags([]) == ""
 expect tags([0]) == "C1"
 expect tags([0, 2, 3]) == "C1, C3 and C4"

@@ -4,6 +4,7 @@ import ../rules/report { Effort, Report }
 import ../rules/search { Outcome }
 import ../rules/wording { tags }
 import ../state/solver
+import ./blocked { Blocked }
 import ./order { StepList }
 
 pub view AnswerPanel() {
@@ -37,7 +38,7 @@ pub view AnswerPanel() {
 view Findings(report: Report, outcome: Outcome) {
   match outcome.verdict {
     :found => <StepList problem={report.problem} steps={outcome.steps}/>
-    :impossible => {}
+    :impossible => <Blocked report={report} steps={outcome.steps}/>
     :out_of_trials | :out_of_stops => <SearchFurther effort={report.effort}/>
   }
 }

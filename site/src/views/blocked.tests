@@ -1,0 +1,52 @@
+import test_tabs { BrowserTab, css }
+import ../driving { open_example, open_page, settle }
+
+with test_tabs
+
+// Reads each arrow from where it's drawn, as its tail's box, its label and its head's box.
+fn arrows(tab: BrowserTab) -> List<Text> {
+  titles = tab.texts(css(".party .title"))
+  List.filled_by(tab.count(css(".arrow")), at => {
+    arrow = ".arrow:nth-of-type({titles.size + at + 1})"
+    path = tab.attribute(css("{arrow} path"), "d") else ""
+    numbers = path.words().list().filter_map(word => word.to_int())
+    "{titles[numbers[1] / 66]} {tab.texts(css("{arrow} text"))[0]} {titles[numbers[7] / 66]}"
+  })
+}
+
+test "the hoist's three changes are shown to wait in a circle" {
+  tab = open_example("Hoist brake")
+  expect tab.is_visible("Drive, Brake and Hold current block one another.")
+  expect tab.texts(css(".party .change"))
+    == ["Stopped → Running", "Engaged → Released", "0 A → 4.5 A", "600 rpm, may not detour"]
+  expect arrows(tab)
+    == ["Drive C3 Brake", "Drive C3 Target speed", "Brake C1 Hold current", "Hold current C2 Drive"]
+  expect tab.texts(css(".circular text")) == ["C3", "C1", "C2"]
+  expect tab.is_visible("The closest you can get is to write Peak current → 14 A. After that:")
+  expect tab.texts(css(".rejections li")) == [
+    "Drive → Running is rejected by C3 When Drive is Running, Brake is Released or Target speed = 0 rpm",
+    "Brake → Released is rejected by C1 Brake changes only while Hold current ≥ 3 A",
+    "Hold current → 4.5 A is rejected by C2 When Drive is Stopped, Hold current ≤ 1 A",
+  ]
+}
+
+test "a stop that's needed, and is itself rejected, is part of the circle" {
+  tab = open_page()
+  tab.click("Target speed may detour")
+  settle()
+  expect tab.is_visible("Commutation, Target speed, Max speed and Drive block one another.")
+  expect arrows(tab) == [
+    "Commutation C5 Drive",
+    "Target speed C1 Max speed",
+    "Max speed C4 Commutation",
+    "Drive C6 Target speed",
+  ]
+}
+
+test "a setting that may not move is named as the cause, and no circle is claimed" {
+  tab = open_page()
+  tab.click("Drive may detour")
+  settle()
+  expect tab.is_visible("Drive blocks Commutation, Target speed and Max speed.")
+  expect tab.count(css(".circular")) == 0
+}
