@@ -64,5 +64,14 @@ main, .entries { display: grid; grid-template-columns: minmax(0, 1fr); align-ite
   color-scheme: dark;
 }
 
-.scope figcaption { margin: 0 0 0.3rem; color: var(--scope-faint); font-size: 0.85rem; }
+.scope figcaption {
+  display: flex;
+  flex-wrap: wrap;
+  justify-content: space-between;
+  gap: 0 1rem;
+  margin: 0 0 0.3rem;
+  color: var(--scope-faint);
+  font-size: 0.85rem;
+}
+
 .scope figcaption strong { color: #e6edf3; }

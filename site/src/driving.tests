@@ -1,5 +1,7 @@
 // Steps and questions that the page tests share.
-import test_tabs { BrowserTab, css, open_tab, wait }
+import json
+import test_tabs { BrowserTab, css, open_blank_tab, open_tab, wait }
+import ./rules/problem { Problem }
 
 // Lets the search finish.
 pub fn settle() { wait(100ms) }
@@ -14,6 +16,14 @@ pub fn open_example(title: Str) -> BrowserTab {
   tab = open_page()
   tab.click("Examples")
   tab.click(title)
+  settle()
+  tab
+}
+
+pub fn open_problem(problem: Problem) -> BrowserTab {
+  tab = open_blank_tab()
+  tab.store(:local, "problem", json.encode(problem))
+  tab.visit("/")
   settle()
   tab
 }

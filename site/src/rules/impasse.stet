@@ -89,6 +89,16 @@ pub fn Impasse.waits_for(self, from: Size, on: Size) -> Bool {
   found.has(on)
 }
 
+// The settings that wait for a party.
+pub fn Impasse.held_up_by(self, on: Size) -> List<Size> {
+  var waiting = List<Size>()
+  for at, party in @parties {
+    if @waits_for(at, on) { waiting.push(party.setting) }
+  }
+
+  waiting
+}
+
 // Each group of settings that all wait for one another.
 pub fn Impasse.circles(self) -> List<List<Size>> {
   var circles = List<List<Size>>()

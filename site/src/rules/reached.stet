@@ -61,14 +61,23 @@ pub fn Reached.path_to(self, at: Size) -> List<Step> {
 }
 
 // The first of the nodes that have made the most changes, and then have the fewest detours to undo.
-pub fn Reached.closest(self) -> Size {
-  var best: Size = 0, least = distance(@problem, @nodes[0].step.values)
+// Only those count where the setting `done` is at its desired value.
+pub fn Reached.closest(self, done: Size? = none) -> Size? {
+  var best: Size? = none, least = (0, 0)
   for at, node in @nodes {
+    if done is some(it) and node.step.values[it] != @problem.settings[it].desired { continue }
     left = distance(@problem, node.step.values)
-    if left < least { (best, least) = (at, left) }
+    if best is none or left < least { (best, least) = (at, left) }
   }
 
   best
+}
+
+// For each change that a node hasn't made and another has, the closest that those others come.
+pub fn Reached.rivals_of(self, at: Size) -> List<Size> {
+  changes = @problem.changes_left(@problem.current())
+  unmade = @problem.changes_left(@nodes[at].step.values).filter(setting => changes.has(setting))
+  Set.of(unmade.filter_map(setting => @closest(done: setting))).keys()
 }
 
 fn distance(problem: Problem, values: [Value]) -> (Int, Int) {

@@ -13,8 +13,9 @@ pub data Limits { trials: Size, stops: Size }
 // The last two say which limit the search stopped at.
 pub type Verdict = found | impossible | out_of_trials | out_of_stops
 
-// If no order was found, `steps` leads as close to the desired values as the search came.
-pub data Outcome { verdict: Verdict, steps: List<Step>, configurations: Size }
+// If no order was found, `steps` leads as close to the desired values as the search came, and each
+// of the `rivals` makes a change that it doesn't, at the cost of another.
+pub data Outcome { verdict: Verdict, steps: List<Step>, rivals: List<List<Step>> = [] }
 
 // How many writes longer a write makes an order than one that's made only of the desired changes.
 type Waste = Int where 0 <= it <= 2
@@ -36,9 +37,8 @@ pub fn search(problem: Problem, limits: Limits) -> Outcome {
   stops = choose(problem, limits.stops)
   var reached = Reached(problem)
   is_exhausted = explore(edit reached, stops.values, limits.trials)
-  configurations = reached.nodes.size
   if reached.places.get(problem.desired()) is some(goal) {
-    return Outcome { verdict: :found, steps: reached.path_to(goal), configurations }
+    return Outcome { verdict: :found, steps: reached.path_to(goal) }
   }
 
   verdict: Verdict = if not is_exhausted {
@@ -50,7 +50,9 @@ pub fn search(problem: Problem, limits: Limits) -> Outcome {
     :impossible
   }
 
-  Outcome { verdict, steps: reached.path_to(reached.closest()), configurations }
+  closest = reached.closest() else panic("the current configuration is always reached")
+  rivals = reached.rivals_of(closest).map(rival => reached.path_to(rival))
+  Outcome { verdict, steps: reached.path_to(closest), rivals }
 }
 
 // Whether all the writes of one waste have been followed from the first `count` nodes.

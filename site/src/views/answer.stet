@@ -38,7 +38,7 @@ pub view AnswerPanel() {
 view Findings(report: Report, outcome: Outcome) {
   match outcome.verdict {
     :found => <StepList problem={report.problem} steps={outcome.steps}/>
-    :impossible => <Blocked report={report} steps={outcome.steps}/>
+    :impossible => <Blocked report={report} outcome={outcome}/>
     :out_of_trials | :out_of_stops => <SearchFurther effort={report.effort}/>
   }
 }

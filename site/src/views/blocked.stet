@@ -2,43 +2,51 @@
 import ../rules/impasse { Impasse, Party }
 import ../rules/problem { Problem, Step }
 import ../rules/report { Report }
+import ../rules/search { Outcome }
 import ../rules/wording { assignment, listed, names, sentence, tag }
 import ./wait_diagram { WaitDiagram }
 
-pub view Blocked(report: Report, steps: [Step]) {
+pub view Blocked(report: Report, outcome: Outcome) {
+  <DeadEnd report={report} steps={outcome.steps} opening="The closest you can get is to write"/>
+  for at, rival in outcome.rivals key at {
+    <DeadEnd report={report} steps={rival} opening="Or you could write"/>
+  }
+}
+
+view DeadEnd(report: Report, steps: [Step], opening: Str) {
   live impasse = Impasse.at(report.problem, report.problem.after(steps), report.effort.stops)
 
   problem = report.problem
+  writes = steps.map(step => assignment(problem.settings[step.setting], step.value()))
 
+  if not steps.is_empty() {
+    <p class="progress">"{opening} {listed(writes)}. But then:"</p>
+  }
   <figure class="scope">
     <figcaption>
       <strong>{headline(problem, @impasse)}</strong>
-      " An arrow points at what's in a change's way."
+      <span>"Arrows mean “waits for”"</span>
     </figcaption>
     <WaitDiagram problem={problem} impasse={@impasse}/>
   </figure>
-  <p class="progress">{progress(problem, steps)}</p>
   <ul class="rejections">
     for party in @impasse.parties key party.setting { <Rejection problem={problem} party={party}/> }
   </ul>
 }
 
 fn headline(problem: Problem, impasse: Impasse) -> Text {
-  circles = impasse.circles().map(circle => "{names(problem, circle)} block one another.")
-  if not circles.is_empty() { return circles.join(" ") }
-  waiting = impasse.parties.filter(it => it.wanted is not none).map(it => it.setting)
-  unmoved = impasse.parties.filter(it => it.wanted is none).map(it => it.setting)
-  if unmoved.is_empty() { return "Nothing can free {names(problem, waiting)}." }
-  "{names(problem, unmoved)} {if unmoved.size == 1 { "blocks" } else { "block" }} {names(problem, waiting)}."
-}
-
-fn progress(problem: Problem, steps: [Step]) -> Text {
-  if steps.is_empty() {
-    return "No order completes any of the changes. From the current values:"
+  var causes = impasse.circles().map(circle => "{names(problem, circle)} block one another.")
+  if not causes.is_empty() { return causes.join(" ") }
+  for at, party in impasse.parties {
+    name = problem.settings[party.setting].name
+    if party.wanted is none {
+      causes.push("{name} blocks {names(problem, impasse.held_up_by(at))}.")
+    } else if not impasse.waits.any(wait => wait.from == at) {
+      causes.push("{name} is blocked by a clause about itself.")
+    }
   }
 
-  writes = steps.map(step => assignment(problem.settings[step.setting], step.value()))
-  "The closest you can get is to write {listed(writes)}. After that:"
+  causes.join(" ")
 }
 
 view Rejection(problem: Problem, party: Party) {

@@ -1,5 +1,7 @@
 import test_tabs { BrowserTab, css }
-import ../driving { open_example, open_page, settle }
+import ../driving { open_example, open_page, open_problem, settle }
+import ../rules/problem { Problem }
+import ../rules/samples { dial, lock, versus_value }
 
 with test_tabs
 
@@ -22,7 +24,7 @@ test "the hoist's three changes are shown to wait in a circle" {
   expect arrows(tab)
     == ["Drive C3 Brake", "Drive C3 Target speed", "Brake C1 Hold current", "Hold current C2 Drive"]
   expect tab.texts(css(".circular text")) == ["C3", "C1", "C2"]
-  expect tab.is_visible("The closest you can get is to write Peak current → 14 A. After that:")
+  expect tab.is_visible("The closest you can get is to write Peak current → 14 A. But then:")
   expect tab.texts(css(".rejections li")) == [
     "Drive → Running is rejected by C3 When Drive is Running, Brake is Released or Target speed = 0 rpm",
     "Brake → Released is rejected by C1 Brake changes only while Hold current ≥ 3 A",
@@ -49,4 +51,28 @@ test "a setting that may not move is named as the cause, and no circle is claime
   settle()
   expect tab.is_visible("Drive blocks Commutation, Target speed and Max speed.")
   expect tab.count(css(".circular")) == 0
+}
+
+test "two changes that each lock the other out are shown both ways round" {
+  tab = open_problem(Problem {
+    settings: [dial("Gain", 0, 1), dial("Filter", 0, 2)],
+    clauses: [lock(0, versus_value(1, :equal, 0)), lock(1, versus_value(0, :equal, 0))],
+  })
+
+  expect tab.texts(css(".progress")) == [
+    "The closest you can get is to write Gain → 1. But then:",
+    "Or you could write Filter → 2. But then:",
+  ]
+  expect tab.texts(css("figcaption strong")) == ["Gain blocks Filter.", "Filter blocks Gain."]
+}
+
+test "a motor that can stop but never restart is followed to where it's stuck" {
+  tab = open_problem(Problem {
+    settings: [dial("Run", 1, 1, may_detour: true), dial("Mode", 0, 2)],
+    clauses: [lock(1, versus_value(0, :equal, 0)), lock(0, versus_value(0, :above, 0))],
+  })
+
+  expect tab.texts(css(".progress"))
+    == ["The closest you can get is to write Run → 0 and Mode → 2. But then:"]
+  expect tab.texts(css("figcaption strong")) == ["Run is blocked by a clause about itself."]
 }
