@@ -42,3 +42,20 @@ pub fn Report.new(problem: Problem, effort: Effort) -> Report {
   limits = Limits { trials: effort.trials, stops: effort.stops }
   Report { problem, effort, answer: :searched(search.search(problem, limits)) }
 }
+
+// The order to propose, if one was found.
+pub fn Report.order(self) -> List<Step>? {
+  claim if result is some(steps) { is_workable(@problem, steps) }
+
+  // Whoever follows it is never left with a broken clause, or with a value that they didn't ask
+  // for.
+  claim if result is some(steps) {
+    every step in steps { is_valid(@problem, step.values) }
+  }
+
+  claim if result is some(steps) and steps.last() is some(last) {
+    every at, setting in @problem.settings { last.values.get(at) == setting.desired }
+  }
+
+  if @answer is :searched(outcome) and outcome.verdict == :found { outcome.steps } else { none }
+}

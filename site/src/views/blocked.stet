@@ -5,12 +5,14 @@ import ../rules/report { Report }
 import ../rules/search { Outcome }
 import ../rules/wording { assignment, listed, names, sentence, tag }
 import ./wait_diagram { WaitDiagram }
+import ./ways_out { WaysOut }
 
 pub view Blocked(report: Report, outcome: Outcome) {
   <DeadEnd report={report} steps={outcome.steps} opening="The closest you can get is to write"/>
   for at, rival in outcome.rivals key at {
     <DeadEnd report={report} steps={rival} opening="Or you could write"/>
   }
+  <WaysOut problem={report.problem}/>
 }
 
 view DeadEnd(report: Report, steps: [Step], opening: Str) {
