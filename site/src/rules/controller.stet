@@ -34,7 +34,7 @@ pub fn accepts(problem: Problem, setting: Size, before: [Value], after: [Value])
 }
 
 // The positions of the clauses for which the controller rejects a write.
-pub fn objections(problem: Problem, setting: Size, before: [Value], after: [Value]) -> List<Size> {
+fn objections(problem: Problem, setting: Size, before: [Value], after: [Value]) -> List<Size> {
   proved require before.size == problem.settings.size and differs_only_at(setting, before, after)
   claim result.is_empty() == is_accepted(problem, setting, before, after)
 
@@ -44,6 +44,12 @@ pub fn objections(problem: Problem, setting: Size, before: [Value], after: [Valu
   }
 
   found
+}
+
+pub fn objections_to(problem: Problem, before: [Value], setting: Size, value: Value) -> List<Size> {
+  require before.size == problem.settings.size
+
+  objections(problem, setting, before, written(before, setting, value))
 }
 
 // The configuration that a write leaves, if it's accepted.

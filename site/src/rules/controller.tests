@@ -7,10 +7,7 @@ const motor = Problem {
 }
 
 fn answer(problem: Problem, speed: Value, setting: Size, value: Value) -> List<Size> {
-  require problem.settings.size == 2
-
-  before: List<Value> = [speed, 9]
-  objections(problem, setting, before, written(before, setting, value))
+  objections_to(problem, [speed, 9], setting, value)
 }
 
 test "a write is rejected by each clause that it breaks" {

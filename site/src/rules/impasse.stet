@@ -1,5 +1,5 @@
 // Why the writes that are left can't be made, at the closest that a search came.
-import ./controller { objections, written }
+import ./controller { objections_to, written }
 import ./problem { Problem }
 import ./settings { Value }
 import ./stops
@@ -40,9 +40,7 @@ pub fn Impasse.at(problem: Problem, values: [Value], most_stops: Size) -> Impass
 }
 
 fn wanting(problem: Problem, values: [Value], setting: Size, wanted: Value) -> Party {
-  require values.size == problem.settings.size
-
-  rejected_by = objections(problem, setting, values, written(values, setting, wanted))
+  rejected_by = objections_to(problem, values, setting, wanted)
   Party { setting, held: values[setting], wanted, rejected_by }
 }
 

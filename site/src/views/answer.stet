@@ -5,7 +5,7 @@ import ../rules/search { Outcome }
 import ../rules/wording { tags }
 import ../state/solver
 import ./blocked { Blocked }
-import ./order { StepList }
+import ./order { Order }
 
 pub view AnswerPanel() {
   <section class="panel" aria-labelledby="answer-title">
@@ -37,7 +37,7 @@ pub view AnswerPanel() {
 
 view Findings(report: Report, outcome: Outcome) {
   match outcome.verdict {
-    :found => <StepList problem={report.problem} steps={outcome.steps}/>
+    :found => <Order problem={report.problem} steps={outcome.steps}/>
     :impossible => <Blocked report={report} outcome={outcome}/>
     :out_of_trials | :out_of_stops => <SearchFurther effort={report.effort}/>
   }

@@ -6,7 +6,7 @@
   align-items: center;
   gap: 0 0.7rem;
   width: 100%;
-  padding: 0.4rem 0.5rem;
+  padding: 0.25rem 0.5rem;
   border-radius: var(--radius);
   text-align: start;
 }
@@ -20,3 +20,10 @@
 }
 
 .values { margin-inline-start: 0.3rem; font: 0.85rem var(--figures); }
+.steps li { margin: 0; }
+.marked { background: color-mix(in oklab, var(--primary) 10%, transparent); }
+
+@media (max-width: 36rem) {
+  .reason { grid-column: 2; }
+  .step { grid-template-columns: auto 1fr; }
+}
