@@ -6,6 +6,9 @@
   font-weight: 400;
 }
 
+.stack { --gap: 0.6rem; }
+#findings { margin: 0; padding: 0; }
+
 .banner {
   --tone: var(--muted-foreground);
   display: grid;

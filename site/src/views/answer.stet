@@ -1,9 +1,11 @@
 // The verdict, and what goes with it.
 import icons { Icon }
+import widgets/tabs
 import ../rules/report { Effort, Report }
 import ../rules/search { Outcome }
 import ../rules/wording { tags }
 import ../state/solver
+import ./bench { Bench }
 import ./blocked { Blocked }
 import ./order { Order }
 
@@ -35,7 +37,34 @@ pub view AnswerPanel() {
   </section>
 }
 
+table Section | label: Str {
+  answer      | "Answer"
+  bench       | "Try your own order"
+}
+
 view Findings(report: Report, outcome: Outcome) {
+  var shown = Section.answer
+
+  if report.problem.current() == report.problem.desired() { return }
+  <tabs.Tabs
+    id="findings"
+    aria-label="Findings"
+    items={Section.all}
+    selected={@shown}
+    on.select={@shown = value}
+  >
+    view label(section) { {section.label} }
+  </tabs.Tabs>
+  <tabs.Panel id="findings">
+    // Both stay drawn, so that a look at the answer doesn't lose an order that's half arranged.
+    <div class="stack" hidden={@shown != :answer}><Details report={report} outcome={outcome}/></div>
+    <div class="stack" hidden={@shown != :bench}>
+      <Bench key={report.problem.settings} report={report}/>
+    </div>
+  </tabs.Panel>
+}
+
+view Details(report: Report, outcome: Outcome) {
   match outcome.verdict {
     :found => <Order problem={report.problem} steps={outcome.steps}/>
     :impossible => <Blocked report={report} outcome={outcome}/>

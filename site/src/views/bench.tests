@@ -1,0 +1,57 @@
+import test_tabs { BrowserTab, css }
+import ../driving { open_page, settle }
+
+with test_tabs
+
+fn open_bench() -> BrowserTab {
+  tab = open_page()
+  tab.click("Try your own order")
+  tab
+}
+
+fn move_up(tab: BrowserTab, row: Int) {
+  tab.press_in(css(".bench li:nth-of-type({row}) button"), "space")
+  tab.press("up")
+  tab.press("space")
+}
+
+fn tally(tab: BrowserTab) -> Text {
+  settle()
+  tab.texts(css(".tally")).join("")
+}
+
+test "going down the table loads only one of the conveyor's changes" {
+  tab = open_bench()
+  expect tab.texts(css(".attempt .badge"))
+    == ["rejected", "rejected", "rejected", "rejected", "accepted"]
+  expect tab.texts(css(".attempt .tag")) == ["C5", "C1", "C3", "C4", "C2"]
+  expect tally(tab)
+    == "The controller accepts 1 of 5. That leaves Commutation at Six-step, "
+      + "Target speed at 1500 rpm, Max speed at 3000 rpm and Peak current at 20 A."
+}
+
+test "a moved write is judged in its new place, and stays there while clauses change" {
+  tab = open_bench()
+  move_up(tab, 5)
+  expect tally(tab).starts_with("The controller accepts 2 of 5.")
+  tab.click("Answer")
+  tab.click("C5 is on")
+  settle()
+  tab.click("Try your own order")
+  expect tally(tab).starts_with("The controller accepts 3 of 5.")
+}
+
+test "the proposed order is accepted, until its stop is moved" {
+  tab = open_bench()
+  tab.click("Start from the answer")
+  expect tally(tab) == "The controller accepts 8 of 8. It ends with exactly the desired values."
+  move_up(tab, 3)
+  expect tally(tab).starts_with("The controller accepts 5 of 8.")
+}
+
+test "the bench starts over when the settings change" {
+  tab = open_bench()
+  tab.click("Examples")
+  tab.click("Fan skip band")
+  expect tally(tab).starts_with("The controller accepts 0 of 2.")
+}
