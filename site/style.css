@@ -27,6 +27,8 @@ html { background: light-dark(#eef1f4, #0b0f14); }
 .masthead h1 { font-size: 1.3rem; }
 .masthead p { margin: 0; }
 
+.unreadable { margin-bottom: 1rem; }
+
 .logo { display: grid; padding: 0.6rem; border-radius: 0.7rem; background: #10202b; color: #5eead4; }
 .logo svg { width: 1.6rem; height: 1.6rem; }
 

@@ -1,6 +1,6 @@
 // Clauses and writes in words.
 import ./clauses { Clause, Comparison, Relation }
-import ./problem { Problem }
+import ./problem { Problem, Step }
 import ./settings { Kind, Setting, Value }
 
 // The short name of the clause at a position.
@@ -55,4 +55,10 @@ pub fn shortened(text: Str, most: Size) -> Text {
   }
 
   "{start}…"
+}
+
+pub fn numbered_lines(problem: Problem, steps: [Step]) -> Text {
+  var text = ""
+  for at, step in steps { text.add("{at + 1}. {assignment(problem.settings[step.setting], step.value())}\n") }
+  text
 }

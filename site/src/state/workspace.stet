@@ -15,6 +15,7 @@ pub var editing: Subject? = none
 var history = undo.History<Problem>.new()
 
 pub live problem = @saved.value
+pub live is_unreadable = @saved.is_unreadable
 pub live can_undo = @history.can_undo()
 pub live can_redo = @history.can_redo()
 

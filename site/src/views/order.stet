@@ -1,7 +1,9 @@
 // An order, as a trace and as a numbered list. Pointing at a step in either marks it in both.
+import icons { Icon }
 import ../rules/problem { Problem, Step }
 import ../rules/timeline { prerequisite }
-import ../rules/wording { tags }
+import ../rules/wording { numbered_lines, tags }
+import ../state/transfer
 import ./trace_chart { TraceChart }
 
 pub view Order(problem: Problem, steps: [Step]) {
@@ -27,6 +29,12 @@ pub view Order(problem: Problem, steps: [Step]) {
       </li>
     }
   </ol>
+  <div class="row">
+    <button class="small" on.click={transfer.copy_text(numbered_lines(problem, steps))}>
+      <Icon name={icons.copy_icon}/>
+      "Copy the order"
+    </button>
+  </div>
 }
 
 view StepSummary(problem: Problem, steps: [Step], at: Size) {

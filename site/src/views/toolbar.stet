@@ -1,7 +1,9 @@
 import icons { Icon }
+import uploads
 import widgets/menus
 import ../rules/examples { Example }
 import ../rules/problem { Problem }
+import ../state/transfer
 import ../state/workspace
 
 pub view Toolbar() {
@@ -24,7 +26,11 @@ pub view Toolbar() {
     >
       <Icon name={icons.redo_2}/>
     </button>
-    <menus.Menu>
+    <uploads.FileButton class="ghost" accept=".json" multiple={false} on.files={for file in value { transfer.open_file(file) }}>
+      "Open"
+    </uploads.FileButton>
+    <button class="ghost" on.click={transfer.save_file()}>"Download"</button>
+    <menus.Menu class="primary">
       view label() { "Examples" <Icon name={icons.chevron_down}/> }
       for example in Example.all {
         <menus.MenuItem aria-label={example.title} on.click={workspace.open(example.problem())}>
