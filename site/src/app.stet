@@ -38,7 +38,9 @@ view Page() {
       <Toolbar/>
     </header>
     if workspace.is_unreadable {
-      <p class="unreadable alert warning" role="alert">"Your saved work couldn't be read, so this is an example."</p>
+      <p class="unreadable alert warning" role="alert">
+        "Your saved work couldn't be read, so this is an example."
+      </p>
     }
     <main>
       <div class="entries">

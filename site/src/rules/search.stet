@@ -1,6 +1,6 @@
 // The search for a shortest workable order.
 import ./controller { accepts, written }
-import ./meaning { is_path, is_workable }
+import ./meaning { is_accepted, is_allowed, is_path, is_step, is_workable }
 import ./problem { Problem, Step }
 import ./reached { Node, Reached, extends }
 import ./rounding { is_closed, is_step_to_stop, no_order_exists }
@@ -20,7 +20,7 @@ pub data Outcome { verdict: Verdict, steps: List<Step>, rivals: List<List<Step>>
 // How many writes longer a write makes an order than one that's made only of the desired changes.
 type Waste = Int where 0 <= it <= 2
 
-fn waste_of(setting: Setting, before: Value, after: Value) -> Waste {
+spec fn waste_of(setting: Setting, before: Value, after: Value) -> Waste {
   if after == setting.desired { 0 } else if before == setting.desired { 2 } else { 1 }
 }
 
@@ -36,6 +36,7 @@ pub fn search(problem: Problem, limits: Limits) -> Outcome {
 
   stops = choose(problem, limits.stops)
   var reached = Reached(problem)
+  dive(edit reached, stops.values)
   is_exhausted = explore(edit reached, stops.values, limits.trials)
   if reached.places.get(problem.desired()) is some(goal) {
     return Outcome { verdict: :found, steps: reached.path_to(goal) }
@@ -53,6 +54,20 @@ pub fn search(problem: Problem, limits: Limits) -> Outcome {
   closest = reached.closest() else panic("the current configuration is always reached")
   rivals = reached.rivals_of(closest).map(rival => reached.path_to(rival))
   Outcome { verdict, steps: reached.path_to(closest), rivals }
+}
+
+// Makes any desired change that's accepted, until none is. That solves an easy problem at once,
+// where exploring would go through every subset of its changes.
+fn dive(edit reached: Reached, stops: [List<Value>]) {
+  require stops.size == reached.problem.settings.size
+  claim identical(reached.problem, old reached.problem)
+
+  for _ in 0..stops.size {
+    parent = reached.nodes.size - 1
+    (steps, _) = moves(reached.problem, stops, reached.nodes[parent].step.values, 0)
+    step = steps.first() else return
+    reached.add(Node { step, parent, waste: 0 })
+  }
 }
 
 // Whether all the writes of one waste have been followed from the first `count` nodes.
@@ -146,47 +161,70 @@ fn moves(
   waste: Waste,
 ) -> (List<Step>, Int) {
   require stops.size == problem.settings.size == before.size
-  claim every step in result.0 { is_move(problem, stops, before, step, waste) }
+  claim every step in result.0 { is_step(problem, before, step) }
   claim every step: Step {
     if is_move(problem, stops, before, step, waste) { result.0.has(step) }
   }
 
   var steps = List<Step>(), trials = 0
   for at, setting in problem.settings {
-    invariant every step in steps { is_move(problem, stops, before, step, waste) }
+    invariant every step in steps { is_step(problem, before, step) }
     invariant every step: Step {
       if step.setting < at and is_move(problem, stops, before, step, waste) { steps.has(step) }
     }
 
-    for done, value in stops[at] {
-      invariant every step in steps { is_move(problem, stops, before, step, waste) }
-      invariant every step: Step {
-        if is_move(problem, stops, before, step, waste)
-            and (step.setting < at
-              or (step.setting == at and stops[at][..done].has(step.values[at]))) {
-          steps.has(step)
-        }
-      }
-
-      if value == before[at]
-          or waste_of(setting, before[at], value) != waste
-          or not setting.allows(value) {
-        continue
-      }
-
-      trials += 1
-      after = written(before, at, value)
-      prove every step: Step {
-        if is_move(problem, stops, before, step, waste)
-            and step.setting == at
-            and step.values[at] == value {
-          step.values == after
-        }
-      }
-
-      if accepts(problem, at, before, after) { steps.push(Step { setting: at, values: after }) }
-    }
+    values = values_to_try(setting, stops[at], before[at], waste)
+    trials += values.size
+    steps += accepted_steps(problem, before, at, values)
   }
 
   (steps, trials)
+}
+
+fn values_to_try(setting: Setting, stops: [Value], held: Value, waste: Waste) -> List<Value> {
+  claim every value in result { is_allowed(setting, value) }
+  claim every stop in stops {
+    if stop != held and is_allowed(setting, stop) and waste_of(setting, held, stop) == waste {
+      result.has(stop)
+    }
+  }
+
+  is_home = held == setting.desired
+  if waste == 0 {
+    return if is_home { [] } else { [setting.desired] }
+  }
+
+  if is_home != (waste == 2) { return [] }
+  stops.filter(stop => stop != held and stop != setting.desired and setting.allows(stop))
+}
+
+fn accepted_steps(problem: Problem, before: [Value], setting: Size, values: [Value]) -> List<Step> {
+  require setting < before.size == problem.settings.size
+  claim every step: Step {
+    result.has(step)
+      == (step.setting == setting
+        and is_accepted(problem, setting, before, step.values)
+        and values.has(step.values[setting]))
+  }
+
+  var steps = List<Step>()
+  for done, value in values {
+    invariant every step: Step {
+      steps.has(step)
+        == (step.setting == setting
+          and is_accepted(problem, setting, before, step.values)
+          and values[..done].has(step.values[setting]))
+    }
+
+    after = written(before, setting, value)
+    prove every step: Step {
+      if is_accepted(problem, setting, before, step.values) and step.values[setting] == value {
+        step.values == after
+      }
+    }
+
+    if accepts(problem, setting, before, after) { steps.push(Step { setting, values: after }) }
+  }
+
+  steps
 }

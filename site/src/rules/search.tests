@@ -19,6 +19,12 @@ test "with nothing to change, the order is empty" {
   expect writes(Problem { settings: [dial("a", 3, 3, may_detour: true)] }) == ""
 }
 
+test "many changes that don't get in each other's way need no exploring" {
+  problem = Problem { settings: List.filled_by(40, at => dial("dial {at}", 0, 1)) }
+  outcome = search(problem, Limits { trials: 10, stops: 10 })
+  expect outcome.verdict == :found and outcome.steps.size == 40
+}
+
 fn locked_mode(may_stop: Bool) -> Problem {
   Problem {
     settings: [dial("run", 1, 1, may_detour: may_stop), dial("mode", 1, 2)],

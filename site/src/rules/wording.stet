@@ -59,6 +59,9 @@ pub fn shortened(text: Str, most: Size) -> Text {
 
 pub fn numbered_lines(problem: Problem, steps: [Step]) -> Text {
   var text = ""
-  for at, step in steps { text.add("{at + 1}. {assignment(problem.settings[step.setting], step.value())}\n") }
+  for at, step in steps {
+    text.add("{at + 1}. {assignment(problem.settings[step.setting], step.value())}\n")
+  }
+
   text
 }

@@ -26,7 +26,12 @@ pub view Toolbar() {
     >
       <Icon name={icons.redo_2}/>
     </button>
-    <uploads.FileButton class="ghost" accept=".json" multiple={false} on.files={for file in value { transfer.open_file(file) }}>
+    <uploads.FileButton
+      class="ghost"
+      accept=".json"
+      multiple={false}
+      on.files={for file in value { transfer.open_file(file) }}
+    >
       "Open"
     </uploads.FileButton>
     <button class="ghost" on.click={transfer.save_file()}>"Download"</button>
