@@ -35,7 +35,7 @@ html { background: light-dark(#eef1f4, #0b0f14); }
 main, .entries { display: grid; grid-template-columns: minmax(0, 1fr); align-items: start; gap: 1rem; }
 
 @media (min-width: 72rem) {
-  main { grid-template-columns: repeat(2, minmax(0, 1fr)); }
+  main { grid-template-columns: minmax(39rem, 1fr) minmax(0, 1fr); }
 }
 
 .panel {
@@ -48,7 +48,14 @@ main, .entries { display: grid; grid-template-columns: minmax(0, 1fr); align-ite
   background: var(--card);
 }
 
-.panel > header { display: flex; align-items: center; justify-content: space-between; gap: 1rem; }
+.panel > header {
+  display: flex;
+  flex-wrap: wrap;
+  align-items: center;
+  justify-content: space-between;
+  gap: 0.4rem 1rem;
+}
+
 .panel h2 { margin: 0; font-size: 1.05rem; }
 
 /* A clause's short name. */

@@ -1,5 +1,7 @@
 import test_tabs { css }
-import ./driving { open_example, open_page, verdict, writes }
+import ./driving { open_example, open_page, open_problem, verdict, writes }
+import ./rules/examples { Example }
+import ./rules/samples { dial, lock, versus_value }
 
 with test_tabs
 
@@ -23,10 +25,22 @@ test "a search that stops at its limit says so, and can be taken further" {
   tab = open_example("Fan skip band")
   expect verdict(tab) == "The search stopped at its limit"
   expect tab.texts(css(".banner p"))
-    == ["It reached 100 values to try for a setting. An order may still exist."]
+    == ["A setting has over 100 values worth trying. An order may still exist."]
   expect writes(tab) == [] and not tab.screen().contains("No order")
   tab.click("Search further")
   expect verdict(tab) == "Loads in 60 writes"
+}
+
+test "a search that runs out of trials doesn't say that there's no order, though there's none" {
+  var problem = Example.pump.problem()
+  problem.settings.push(dial("Mode", 0, 1))
+  problem.clauses.push(lock(3, versus_value(0, :below, 0)))
+  tab = open_problem(problem)
+  expect verdict(tab) == "No order exists" and tab.screen().contains("blocks")
+  tab.type(css(".effort select"), "Quick")
+  expect verdict(tab) == "The search stopped at its limit"
+  expect tab.is_visible("It used up its 2,000 trial writes. An order may still exist.")
+  expect not tab.screen().contains("blocks")
 }
 
 test "a finished search says that there's no order" {
@@ -38,5 +52,24 @@ test "an old verdict is never shown for a new problem" {
   tab.click("Examples")
   tab.click("Pump speed window")
   expect tab.texts(css(".banner h3")) == ["Searching…"]
+  expect tab.attribute(css(".stale"), "inert") is not none
   expect verdict(tab) == "Loads in 8 writes"
+}
+
+test "every example fits a phone, and so does a clause's dialog" {
+  tab = open_page()
+  tab.resize(360, 740)
+  for example in Example.all {
+    tab.click("Examples")
+    tab.click(example.title)
+    expect verdict(tab) != "Searching…" and not tab.overflows_horizontally(css("html"))
+  }
+
+  tab.click("Edit C2")
+  expect not tab.overflows_horizontally(css("dialog"))
+}
+
+test "random use never breaks the page" {
+  set_time_limit(120s)
+  open_example(each("Conveyor retune", "Hoist brake", "Start from nothing")).run_random_steps(80)
 }

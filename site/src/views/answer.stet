@@ -25,7 +25,7 @@ pub view AnswerPanel() {
         <Verdict report={report}/>
       } else {
         <Banner tone="busy" icon={icons.loader_circle} title="Searching…">
-          "It will try up to {solver.effort.trials.with_commas()} writes."
+          "It will stop after trying {solver.effort.trials.with_commas()} writes."
         </Banner>
       }
     </div>
@@ -83,8 +83,8 @@ view Verdict(report: Report) {
       :impossible => <Banner tone="bad" icon={icons.octagon_x} title="No order exists">
         "The desired values are valid, but no writes that you allow can reach them."
       </Banner>
-      :out_of_trials => <Stopped limit="{report.effort.trials.with_commas()} trial writes"/>
-      :out_of_stops => <Stopped limit="{report.effort.stops.with_commas()} values to try for a setting"/>
+      :out_of_trials => <Stopped reason="It used up its {report.effort.trials.with_commas()} trial writes."/>
+      :out_of_stops => <Stopped reason="A setting has over {report.effort.stops.with_commas()} values worth trying."/>
     }
   }
 }
@@ -109,15 +109,15 @@ view Found(changes: Size, writes: Size) {
       title="Loads in {writes.with_noun("write", "writes")}"
     >
       "That's {changes.with_noun("change", "changes")}"
-      if writes > changes { ", and {writes - changes} more for detours" }
+      if writes > changes { ", and {(writes - changes).with_commas()} more for detours" }
       ". Every step satisfies every clause that's on."
     </Banner>
   }
 }
 
-view Stopped(limit: Str) {
+view Stopped(reason: Str) {
   <Banner tone="unsure" icon={icons.hourglass} title="The search stopped at its limit">
-    "It reached {limit}. An order may still exist."
+    "{reason} An order may still exist."
   </Banner>
 }
 

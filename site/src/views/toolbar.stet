@@ -35,7 +35,7 @@ pub view Toolbar() {
       "Open"
     </uploads.FileButton>
     <button class="ghost" on.click={transfer.save_file()}>"Download"</button>
-    <menus.Menu class="primary">
+    <menus.Menu class="examples">
       view label() { "Examples" <Icon name={icons.chevron_down}/> }
       for example in Example.all {
         <menus.MenuItem aria-label={example.title} on.click={workspace.open(example.problem())}>

@@ -8,7 +8,7 @@ import ../rules/wording { shortened }
 const axis_height = 22
 const lane_height = 42
 const swing = 18
-const least_column_width = 48
+const least_column_width = 46
 const letters_per_column = 7
 
 pub view TraceChart(problem: Problem, steps: [Step], cursor: Size, on.point: Size) {
