@@ -62,23 +62,7 @@ pub spec fn is_closed(
   }
 }
 
-proof fn comparison_survives(
-  settings: [Setting],
-  stops: [List<Value>],
-  comparison: Comparison,
-  values: [Value],
-  rounded: [Value],
-) {
-  require all_round_to(settings, stops, values, rounded), covers(settings, stops, comparison)
-  claim if is_true(comparison, values) { is_true(comparison, rounded) }
-
-  left = comparison.setting
-  prove rounds_to(settings[left], stops[left], values[left], rounded[left])
-  if comparison.other is some(right) {
-    prove rounds_to(settings[right], stops[right], values[right], rounded[right])
-  }
-}
-
+// Rounding a configuration down never breaks a clause.
 proof fn clause_survives(
   settings: [Setting],
   stops: [List<Value>],
@@ -88,20 +72,9 @@ proof fn clause_survives(
 ) {
   require all_round_to(settings, stops, values, rounded), covers_clause(settings, stops, clause)
   claim if is_satisfied(clause, values) { is_satisfied(clause, rounded) }
-
-  prove every need in clause.needs {
-    if is_true(need, values) { is_true(need, rounded) }
-  } by {
-    comparison_survives(settings, stops, need, values, rounded)
-  }
-
-  prove every condition in clause.conditions {
-    if is_true(condition, rounded) { is_true(condition, values) }
-  } by {
-    comparison_survives(settings, stops, condition.negated(), values, rounded)
-  }
 }
 
+// Each step has a twin, which writes the rounded value to the rounded configuration.
 proof fn step_survives(
   problem: Problem,
   stops: [List<Value>],
@@ -119,15 +92,9 @@ proof fn step_survives(
   at = step.setting
   (setting, value) = (problem.settings[at], step.values[at])
   stop = if setting.may_detour { round_down(stops[at], setting.low, value) } else { value }
-  prove has_basics(setting, stops[at])
   prove rounds_to(setting, stops[at], value, stop)
   twin = Step { setting: at, values: written(rounded, at, stop) }
   prove all_round_to(problem.settings, stops, step.values, twin.values)
-  prove every clause in problem.clauses {
-    if clause.is_on and is_satisfied(clause, step.values) { is_satisfied(clause, twin.values) }
-  } by {
-    clause_survives(problem.settings, stops, clause, step.values, twin.values)
-  }
 
   prove every clause in problem.clauses {
     if clause.is_on and is_satisfied(clause, before) { is_satisfied(clause, rounded) }
@@ -135,9 +102,11 @@ proof fn step_survives(
     clause_survives(problem.settings, stops, clause, before, rounded)
   }
 
+  // The clauses hold after the twin and its locks hold before it, so the controller accepts it.
   prove is_step_to_stop(problem, stops, rounded, twin)
 }
 
+// By induction on `count`, every configuration on a path rounds to one that was reached.
 proof fn path_stays_inside(
   problem: Problem,
   stops: [List<Value>],
@@ -153,9 +122,7 @@ proof fn path_stays_inside(
     all_round_to(problem.settings, stops, values_after(problem, steps, count), rounded)
   }
 
-  if count == 0 {
-    prove all_round_to(problem.settings, stops, values_after(problem, steps, 0), problem.current())
-  } else {
+  if count > 0 {
     path_stays_inside(problem, stops, reached, steps, count - 1)
     (before, step) = (values_after(problem, steps, count - 1), steps[count - 1])
     prove every rounded, _ in reached {

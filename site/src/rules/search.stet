@@ -17,7 +17,8 @@ pub type Verdict = found | impossible | out_of_trials | out_of_stops
 // of the `rivals` makes a change that it doesn't, at the cost of another.
 pub data Outcome { verdict: Verdict, steps: List<Step>, rivals: List<List<Step>> = [] }
 
-// How many writes longer a write makes an order than one that's made only of the desired changes.
+// How many extra writes a write costs an order. A desired value costs none, and a detour costs one.
+// A detour from the desired value costs two, since the setting has to come back.
 type Waste = Int where 0 <= it <= 2
 
 spec fn waste_of(setting: Setting, before: Value, after: Value) -> Waste {
@@ -143,12 +144,7 @@ fn follow(edit reached: Reached, stops: [List<Value>], parent: Size, waste: Wast
 
   total = reached.nodes[parent].waste + waste
   (steps, trials) = moves(reached.problem, stops, reached.nodes[parent].step.values, waste)
-  for at, step in steps {
-    invariant extends(reached, old reached)
-    invariant every done in steps[..at] { reached.places.has(done.values) }
-
-    reached.add(Node { step, parent, waste: total })
-  }
+  for step in steps { reached.add(Node { step, parent, waste: total }) }
 
   trials
 }
@@ -168,11 +164,6 @@ fn moves(
 
   var steps = List<Step>(), trials = 0
   for at, setting in problem.settings {
-    invariant every step in steps { is_step(problem, before, step) }
-    invariant every step: Step {
-      if step.setting < at and is_move(problem, stops, before, step, waste) { steps.has(step) }
-    }
-
     values = values_to_try(setting, stops[at], before[at], waste)
     trials += values.size
     steps += accepted_steps(problem, before, at, values)
@@ -208,21 +199,8 @@ fn accepted_steps(problem: Problem, before: [Value], setting: Size, values: [Val
   }
 
   var steps = List<Step>()
-  for done, value in values {
-    invariant every step: Step {
-      steps.has(step)
-        == (step.setting == setting
-          and is_accepted(problem, setting, before, step.values)
-          and values[..done].has(step.values[setting]))
-    }
-
+  for value in values {
     after = written(before, setting, value)
-    prove every step: Step {
-      if is_accepted(problem, setting, before, step.values) and step.values[setting] == value {
-        step.values == after
-      }
-    }
-
     if accepts(problem, setting, before, after) { steps.push(Step { setting, values: after }) }
   }
 

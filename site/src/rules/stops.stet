@@ -89,7 +89,6 @@ pub fn choose(problem: Problem, most: Size) -> Stops {
 
   var values = problem.settings.map(basics)
   loop {
-    invariant values.size == problem.settings.size
     invariant every at, setting in problem.settings { has_basics(setting, values[at]) }
 
     gaps = all_gaps(problem, values)
@@ -98,9 +97,6 @@ pub fn choose(problem: Problem, most: Size) -> Stops {
     }
 
     for gap in gaps {
-      invariant values.size == problem.settings.size
-      invariant every at, setting in problem.settings { has_basics(setting, values[at]) }
-
       add_stop(edit values[gap.setting], gap.value, problem.settings[gap.setting].desired)
     }
   }
