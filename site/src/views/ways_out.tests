@@ -1,9 +1,19 @@
-import test_tabs { css }
+import test_tabs { BrowserTab, css }
 import ../driving { open_example, open_problem, settle, verdict, writes }
+import ../rules/examples { fixed_fan, retune, running_fan }
 import ../rules/problem { Problem }
 import ../rules/samples { dial, lock, versus_value }
 
 with test_tabs
+
+const notice = "The search for ways out stopped at its limit, so it may have missed some."
+
+// Chooses a level of Search, and reads each button and sentence under "Ways out".
+fn ways_out(tab: BrowserTab, level: Str) -> List<Text> {
+  tab.type(css(".effort select"), level)
+  expect verdict(tab) == "No order exists"
+  tab.texts(css(".ways-out button, .ways-out span"))
+}
 
 test "the hoist is offered only what frees it, and gets the order that was promised" {
   tab = open_example("Hoist brake")
@@ -39,4 +49,34 @@ test "the page says when it found no way out" {
   tab.click("C1 is on")
   settle()
   expect tab.texts(css(".ways-out button")) == ["Switch off C2 · 1 write"]
+}
+
+test "a detour that's beyond the search is owned up to, and found by searching further" {
+  set_time_limit(120s)
+  tab = open_problem(fixed_fan())
+  (first, second) = ("Switch off C1 · 2 writes", "Switch off C2 · 2 writes")
+  expect ways_out(tab, "Standard") == [first, second, notice, "Search further"]
+
+  tab.click("Search further")
+  expect tab.value(css(".effort select")) == "deep"
+  detour = "Let Band start and Band end detour · 60 writes"
+  expect ways_out(tab, "Deep") == [detour, first, second]
+  tab.click(detour)
+  expect verdict(tab) == "Loads in 60 writes"
+}
+
+test "a search that's too short for the only way out doesn't say that there's none" {
+  set_time_limit(120s)
+  tab = open_problem(running_fan())
+  for level in ["Quick", "Standard"] { expect ways_out(tab, level) == [notice, "Search further"] }
+  expect ways_out(tab, "Deep") == ["Let Band start, Band end and Drive detour · 63 writes"]
+}
+
+test "a search that runs out of trials doesn't say that there's no way out" {
+  set_time_limit(120s)
+  tab = open_problem(retune())
+  expect ways_out(tab, "Quick") == [notice, "Search further"]
+  tab.click("Search further")
+  expect tab.value(css(".effort select")) == "standard"
+  expect ways_out(tab, "Standard").has(notice)
 }
