@@ -84,3 +84,35 @@ pub spec fn is_workable(problem: Problem, steps: [Step]) -> Bool {
   is_path(problem, steps)
     and values_after(problem, steps, steps.size) == problem.settings.map(setting => setting.desired)
 }
+
+pub spec fn has_order(problem: Problem) -> Bool {
+  any steps: List<Step> { is_workable(problem, steps) }
+}
+
+// Whether `changed` is the problem with some choice of Detour switches.
+pub spec fn differs_only_in_detours(problem: Problem, changed: Problem) -> Bool {
+  changed.clauses == problem.clauses
+    and changed.settings.size == problem.settings.size
+    and every at, setting in changed.settings {
+      setting == Setting { ..problem.settings[at], may_detour: setting.may_detour }
+    }
+}
+
+// Whether `changed` is the problem with the clause at `off` switched off.
+pub spec fn has_clause_off(problem: Problem, off: Int, changed: Problem) -> Bool {
+  changed.settings == problem.settings
+    and changed.clauses.size == problem.clauses.size
+    and every at, clause in problem.clauses {
+      changed.clauses[at] == Clause { ..clause, is_on: clause.is_on and at != off }
+    }
+}
+
+// No choice of Detour switches gives an order, and neither does switching off any one clause.
+pub spec fn is_hopeless(problem: Problem) -> Bool {
+  every changed: Problem {
+    if differs_only_in_detours(problem, changed)
+        or any off in 0..problem.clauses.size { has_clause_off(problem, off, changed) } {
+      not has_order(changed)
+    }
+  }
+}

@@ -1,4 +1,5 @@
 // Small changes to a problem that has no order, after which it has one.
+import ./meaning { is_hopeless }
 import ./problem { Problem }
 import ./report { Report }
 
@@ -17,6 +18,9 @@ pub fn Concession.applied_to(self, take problem: Problem) -> Problem {
 
 // Detours come first, since they leave the controller's rules as they are.
 pub fn find_remedies(problem: Problem) -> List<Remedy> {
+  // The page takes an empty list to mean that there's no way out.
+  claim if result.is_empty() { is_hopeless(problem) }
+
   fixed = positions(problem.settings.size).filter(at => not problem.settings[at].may_detour)
   var remedies = fixed.filter_map(at => attempt(problem, :allow_detours([at])))
   if remedies.is_empty() and several_detours(problem, fixed) is some(remedy) {
