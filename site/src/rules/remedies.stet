@@ -1,11 +1,15 @@
 // Small changes to a problem that has no order, after which it has one.
-import ./meaning { is_hopeless }
+import ./meaning { differs_only_in_detours, has_clause_off, has_order, is_hopeless }
 import ./problem { Problem }
 import ./report { Report }
+import ./search
 
 pub type Concession = allow_detours(settings: List<Size>) | switch_off(clause: Size)
 
 pub data Remedy { concession: Concession, writes: Size }
+
+// If a search stopped at its limit, there may be more remedies than those that are offered.
+pub data Remedies { offered: List<Remedy>, has_stopped: Bool }
 
 pub fn Concession.applied_to(self, take problem: Problem) -> Problem {
   match self {
@@ -16,35 +20,60 @@ pub fn Concession.applied_to(self, take problem: Problem) -> Problem {
   problem
 }
 
-// Detours come first, since they leave the controller's rules as they are.
-pub fn find_remedies(problem: Problem) -> List<Remedy> {
-  // The page takes an empty list to mean that there's no way out.
-  claim if result.is_empty() { is_hopeless(problem) }
+// Whether the page's own search gives the promised order, once the concession is made.
+spec fn keeps_promise(blocked: Report, remedy: Remedy) -> Bool {
+  Report(remedy.concession.applied_to(blocked.problem), blocked.effort).order()?.size
+    == remedy.writes
+}
 
+// Detours come first, since they leave the controller's rules as they are.
+pub fn find_remedies(blocked: Report) -> Remedies {
+  require blocked.answer is :searched(_)
+  claim every remedy in result.offered { keeps_promise(blocked, remedy) }
+  claim before Report.new(_, effort) { effort == blocked.effort }
+  claim result.has_stopped == any search.search(_, _) returned outcome {
+    outcome.verdict is :out_of_trials | :out_of_stops
+  }
+
+  // Nobody is told that there's no way out when there is one.
+  claim if result.offered.is_empty() and not result.has_stopped { is_hopeless(blocked.problem) }
+
+  problem = blocked.problem
+  var has_stopped = false
   fixed = positions(problem.settings.size).filter(at => not problem.settings[at].may_detour)
-  var remedies = fixed.filter_map(at => attempt(problem, :allow_detours([at])))
-  if remedies.is_empty() and several_detours(problem, fixed) is some(remedy) {
-    remedies.push(remedy)
+  var offered = fixed.filter_map(at => attempt(blocked, :allow_detours([at]), edit has_stopped))
+  if offered.is_empty() and several_detours(blocked, fixed, edit has_stopped) is some(remedy) {
+    offered.push(remedy)
   }
 
   active = positions(problem.clauses.size).filter(at => problem.clauses[at].is_on)
-  remedies + active.filter_map(at => attempt(problem, :switch_off(at)))
+  offered += active.filter_map(at => attempt(blocked, :switch_off(at), edit has_stopped))
+  Remedies { offered, has_stopped }
 }
 
 fn positions(count: Size) -> List<Size> { List.filled_by(count, at => at) }
 
-fn attempt(problem: Problem, concession: Concession) -> Remedy? {
-  steps = try Report(concession.applied_to(problem), :standard).order()
-  Remedy { concession, writes: steps.size }
+fn attempt(blocked: Report, concession: Concession, edit has_stopped: Bool) -> Remedy? {
+  :searched(outcome) = Report(concession.applied_to(blocked.problem), blocked.effort).answer
+    else panic("a concession never breaks a clause")
+  match outcome.verdict {
+    :found => return Remedy { concession, writes: outcome.steps.size }
+    :impossible => {}
+    :out_of_trials | :out_of_stops => has_stopped = true
+  }
+
+  none
 }
 
 // Allows every detour, and then takes back each that turns out not to be needed.
-fn several_detours(problem: Problem, fixed: [Size]) -> Remedy? {
+fn several_detours(blocked: Report, fixed: [Size], edit has_stopped: Bool) -> Remedy? {
   var needed: List<Size> = fixed
-  var best = try attempt(problem, :allow_detours(needed))
+  var best = try attempt(blocked, :allow_detours(needed), edit has_stopped)
   for at in fixed {
     fewer = needed.filter(other => other != at)
-    if attempt(problem, :allow_detours(fewer)) is some(remedy) { (needed, best) = (fewer, remedy) }
+    if attempt(blocked, :allow_detours(fewer), edit has_stopped) is some(remedy) {
+      (needed, best) = (fewer, remedy)
+    }
   }
 
   best

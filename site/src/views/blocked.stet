@@ -12,7 +12,7 @@ pub view Blocked(report: Report, outcome: Outcome) {
   for at, rival in outcome.rivals key at {
     <DeadEnd report={report} steps={rival} opening="Or you could write"/>
   }
-  <WaysOut problem={report.problem}/>
+  <WaysOut report={report}/>
 }
 
 view DeadEnd(report: Report, steps: [Step], opening: Str) {

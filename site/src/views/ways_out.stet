@@ -1,30 +1,34 @@
 // The remedies for a problem that has no order, each as a button that applies it.
 import worker
 import ../rules/problem { Problem }
-import ../rules/remedies { Concession, Remedy, find_remedies }
+import ../rules/remedies { Concession, Remedies, find_remedies }
+import ../rules/report { Report }
 import ../rules/wording { names, tag }
+import ../state/solver
 import ../state/workspace
 
-pub view WaysOut(problem: Problem) {
-  var found: List<Remedy>? = none
+pub view WaysOut(report: Report) {
+  var found: Remedies? = none
 
   task look {
-    restart on problem
+    restart on report
 
     @found = none
-    blocked = copy problem
+    blocked = copy report
     @found = await worker.run(() => find_remedies(blocked)) else find_remedies(blocked)
   }
 
+  problem = report.problem
+
   <div class="ways-out" role="group" aria-label="Ways out">
     <strong>"Ways out"</strong>
-    if @found is some(offered) {
-      if offered.is_empty() {
+    if @found is some(found) {
+      if found.offered.is_empty() and not found.has_stopped {
         <span class="muted">
           "None was found by allowing detours, or by switching off one clause."
         </span>
       }
-      for at, remedy in offered key at {
+      for at, remedy in found.offered key at {
         <button
           class="small"
           class.primary={remedy.concession is :allow_detours(_)}
@@ -32,6 +36,14 @@ pub view WaysOut(problem: Problem) {
         >
           "{describe(problem, remedy.concession)} · {remedy.writes.with_noun("write", "writes")}"
         </button>
+      }
+      if found.has_stopped {
+        <div class="stopped">
+          <span>"The search for ways out stopped at its limit, so it may have missed some."</span>
+          if report.effort.next is some(next) {
+            <button class="small" on.click={solver.set_effort(next)}>"Search further"</button>
+          }
+        </div>
       }
     } else {
       <span class="muted">"Looking…"</span>

@@ -1,11 +1,14 @@
+import json
 import test_tabs { BrowserTab, css }
 import ../driving { open_example, open_problem, settle, verdict, writes }
 import ../rules/examples { fixed_fan, retune, running_fan }
 import ../rules/problem { Problem }
 import ../rules/samples { dial, lock, versus_value }
+import ../rules/settings { Setting }
 
 with test_tabs
 
+const none_found = "None was found by allowing detours, or by switching off one clause."
 const notice = "The search for ways out stopped at its limit, so it may have missed some."
 
 // Chooses a level of Search, and reads each button and sentence under "Ways out".
@@ -17,7 +20,7 @@ fn ways_out(tab: BrowserTab, level: Str) -> List<Text> {
 
 test "the hoist is offered only what frees it, and gets the order that was promised" {
   tab = open_example("Hoist brake")
-  expect tab.texts(css(".ways-out button")) == [
+  expect ways_out(tab, each("Standard", "Deep")) == [
     "Let Target speed detour · 6 writes",
     "Switch off C1 · 4 writes",
     "Switch off C2 · 4 writes",
@@ -45,7 +48,7 @@ test "the page says when it found no way out" {
     clauses: [lock(0, never_true), lock(0, never_true)],
   })
 
-  expect tab.is_visible("None was found by allowing detours, or by switching off one clause.")
+  expect tab.is_visible(none_found)
   tab.click("C1 is on")
   settle()
   expect tab.texts(css(".ways-out button")) == ["Switch off C2 · 1 write"]
@@ -79,4 +82,33 @@ test "a search that runs out of trials doesn't say that there's no way out" {
   tab.click("Search further")
   expect tab.value(css(".effort select")) == "standard"
   expect ways_out(tab, "Standard").has(notice)
+}
+
+// Two pairs of modes, each of which waits for its partner.
+fn two_deadlocks() -> Problem {
+  Problem {
+    settings: ["Fan", "Pump", "Brake", "Clutch"].map(name => Setting {
+      ..dial(name, 0, 1),
+      kind: :mode,
+      options: ["Off", "On"],
+      high: 1,
+    }),
+    clauses: [(0, 1), (1, 0), (2, 3), (3, 2)].map(
+      ((locked, partner)) => lock(locked, versus_value(partner, :equal, 1))
+    ),
+  }
+}
+
+test "a hopeless problem is called so at every level, with no notice and no button" {
+  tab = open_problem(two_deadlocks())
+  for level in ["Quick", "Standard", "Deep"] { expect ways_out(tab, level) == [none_found] }
+}
+
+test "the ways out of one problem are never offered for the next" {
+  tab = open_example("Hoist brake")
+  usable = css(".panel > .stack:not(.stale) .ways-out")
+  expect tab.has_text(usable, "Switch off")
+  tab.store(:local, "problem", json.encode(two_deadlocks()))
+  always(() => not tab.texts(usable).any(text => text.contains("Switch off")), () => settle())
+  expect tab.has_text(usable, none_found)
 }
