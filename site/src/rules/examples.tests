@@ -17,7 +17,7 @@ pub fn running_fan() -> Problem {
   problem
 }
 
-// Four detours free this. With all ten allowed, it's too much for even a deep search.
+// Four detours free this. With all ten allowed, it takes a deep search.
 pub fn retune() -> Problem {
   (drive, control, bottom, target, top, overspeed) = (0, 1, 2, 3, 4, 5)
   (rated, limit, overcurrent, pwm) = (6, 7, 8, 9)

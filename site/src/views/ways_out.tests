@@ -81,7 +81,24 @@ test "a search that runs out of trials doesn't say that there's no way out" {
   expect ways_out(tab, "Quick") == [notice, "Search further"]
   tab.click("Search further")
   expect tab.value(css(".effort select")) == "standard"
-  expect ways_out(tab, "Standard").has(notice)
+  expect ways_out(tab, "Standard") == [notice, "Search further"]
+
+  detour = "Let Drive, Max speed, Overspeed trip and Current limit detour · 16 writes"
+  expect ways_out(tab, "Deep") == [detour]
+  tab.click(detour)
+  expect verdict(tab) == "Loads in 16 writes"
+}
+
+test "a deep search that stops says so, and can't be taken further" {
+  set_time_limit(120s)
+
+  // The band can now move only 1 rpm at a time, which needs too many values.
+  var problem = fixed_fan()
+  problem.settings[1] = Setting { ..problem.settings[1], current: 2401, desired: 5901 }
+  problem.settings[0].desired = 5900
+  problem.clauses[1].needs[0].amount = 2
+  expect ways_out(open_problem(problem), "Deep")
+    == ["Switch off C1 · 2 writes", "Switch off C2 · 2 writes", notice]
 }
 
 // Two pairs of modes, each of which waits for its partner.
