@@ -12,6 +12,14 @@ pub data Remedy { concession: Concession, writes: Size }
 pub data Remedies { offered: List<Remedy>, has_stopped: Bool }
 
 pub fn Concession.applied_to(self, take problem: Problem) -> Problem {
+  claim match self {
+    :allow_detours(settings) => differs_only_in_detours(old problem, result)
+      and every at, setting in result.settings {
+        setting.may_detour == ((old problem).settings[at].may_detour or settings.has(at))
+      }
+    :switch_off(at) => has_clause_off(old problem, at, result)
+  }
+
   match self {
     :allow_detours(settings) => for at in settings { problem.settings[at].may_detour = true }
     :switch_off(at) => problem.clauses[at].is_on = false
@@ -46,14 +54,42 @@ pub fn find_remedies(blocked: Report) -> Remedies {
     offered.push(remedy)
   }
 
-  active = positions(problem.clauses.size).filter(at => problem.clauses[at].is_on)
-  offered += active.filter_map(at => attempt(blocked, :switch_off(at), edit has_stopped))
+  for at, clause in problem.clauses {
+    invariant every remedy in offered { keeps_promise(blocked, remedy) }
+    invariant if offered.is_empty() and not has_stopped {
+      every changed: Problem {
+        if differs_only_in_detours(problem, changed)
+            or any off in 0..at { has_clause_off(problem, off, changed) } {
+          not has_order(changed)
+        }
+      }
+    }
+
+    if clause.is_on and attempt(blocked, :switch_off(at), edit has_stopped) is some(remedy) {
+      offered.push(remedy)
+    }
+
+    prove every changed: Problem {
+      if has_clause_off(problem, at, changed) {
+        changed
+          == if clause.is_on { Concession.switch_off(at).applied_to(problem) } else { problem }
+      }
+    }
+  }
+
   Remedies { offered, has_stopped }
 }
 
 fn positions(count: Size) -> List<Size> { List.filled_by(count, at => at) }
 
 fn attempt(blocked: Report, concession: Concession, edit has_stopped: Bool) -> Remedy? {
+  claim if old has_stopped { has_stopped }
+  claim if result is some(remedy) {
+    keeps_promise(blocked, remedy)
+  } else {
+    has_stopped or not has_order(concession.applied_to(blocked.problem))
+  }
+
   :searched(outcome) = Report(concession.applied_to(blocked.problem), blocked.effort).answer
     else panic("a concession never breaks a clause")
   match outcome.verdict {
@@ -67,6 +103,22 @@ fn attempt(blocked: Report, concession: Concession, edit has_stopped: Bool) -> R
 
 // Allows every detour, and then takes back each that turns out not to be needed.
 fn several_detours(blocked: Report, fixed: [Size], edit has_stopped: Bool) -> Remedy? {
+  proved require every at, setting in blocked.problem.settings {
+    setting.may_detour or fixed.has(at)
+  }
+
+  claim if old has_stopped { has_stopped }
+  claim if result is some(remedy) { keeps_promise(blocked, remedy) }
+  claim if result is none and not has_stopped {
+    every changed: Problem {
+      if differs_only_in_detours(blocked.problem, changed) { not has_order(changed) }
+    }
+  }
+
+  proof every_detour_is_best(
+    blocked.problem,
+    Concession.allow_detours(fixed).applied_to(blocked.problem),
+  )
   var needed: List<Size> = fixed
   var best = try attempt(blocked, :allow_detours(needed), edit has_stopped)
   for at in fixed {
@@ -77,4 +129,13 @@ fn several_detours(blocked: Report, fixed: [Size], edit has_stopped: Bool) -> Re
   }
 
   best
+}
+
+// An order for any choice of Detour switches still works with all of them on.
+proof fn every_detour_is_best(problem: Problem, freest: Problem) {
+  require differs_only_in_detours(problem, freest)
+  require every setting in freest.settings { setting.may_detour }
+  claim every changed: Problem {
+    if differs_only_in_detours(problem, changed) and has_order(changed) { has_order(freest) }
+  }
 }
