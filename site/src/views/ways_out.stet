@@ -11,6 +11,8 @@ pub view WaysOut(report: Report) {
   var found: Remedies? = none
 
   task look {
+    // With only one worker, the next verdict would otherwise wait for a look that's out of date.
+    run while solver.is_up_to_date
     restart on report
 
     @found = none

@@ -1,5 +1,5 @@
 import json
-import test_tabs { BrowserTab, css }
+import test_tabs { BrowserTab, css, wait }
 import ../driving { open_example, open_problem, settle, verdict, writes }
 import ../rules/examples { fixed_fan, retune, running_fan }
 import ../rules/problem { Problem }
@@ -128,4 +128,13 @@ test "the ways out of one problem are never offered for the next" {
   tab.store(:local, "problem", json.encode(two_deadlocks()))
   always(() => not tab.texts(usable).any(text => text.contains("Switch off")), () => settle())
   expect tab.has_text(usable, none_found)
+}
+
+test "a look that's interrupted starts again, even if Search is put straight back" {
+  tab = open_problem(two_deadlocks())
+  tab.type(css(".effort select"), "Deep")
+  wait(15ms)  // In a test, the verdict and the look each take 10 ms.
+  expect tab.is_visible("Looking…")
+  tab.type(css(".effort select"), "Quick")
+  expect ways_out(tab, "Deep") == [none_found]
 }
