@@ -38,6 +38,8 @@ spec fn keeps_promise(blocked: Report, remedy: Remedy) -> Bool {
 pub fn find_remedies(blocked: Report) -> Remedies {
   require blocked.answer is :searched(_)
   claim every remedy in result.offered { keeps_promise(blocked, remedy) }
+
+  // Each search goes as far as the engineer chose, and none stops without her being told.
   claim before Report.new(_, effort) { effort == blocked.effort }
   claim result.has_stopped == any search.search(_, _) returned outcome {
     outcome.verdict is :out_of_trials | :out_of_stops
@@ -69,6 +71,7 @@ pub fn find_remedies(blocked: Report) -> Remedies {
       offered.push(remedy)
     }
 
+    // A clause that's already off needs no attempt, since that would be the problem as it is.
     prove every changed: Problem {
       if has_clause_off(problem, at, changed) {
         changed
@@ -82,6 +85,7 @@ pub fn find_remedies(blocked: Report) -> Remedies {
 
 fn positions(count: Size) -> List<Size> { List.filled_by(count, at => at) }
 
+// Sets `has_stopped` if a limit leaves it undecided whether the concession gives an order.
 fn attempt(blocked: Report, concession: Concession, edit has_stopped: Bool) -> Remedy? {
   claim if old has_stopped { has_stopped }
   claim if result is some(remedy) {
