@@ -1,6 +1,6 @@
 import ./examples { Example }
+import ./generated { SmallProblem }
 import ./problem { Problem }
-import ./samples { SmallProblem }
 
 fn expect_clauses_survive_editing(problem: Problem) {
   for clause in problem.clauses {

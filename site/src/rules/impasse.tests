@@ -1,4 +1,5 @@
-import ./samples { SmallProblem, dial, lock, versus_value }
+import ./generated { SmallProblem }
+import ./samples { dial, lock, versus_value }
 import ./search { Limits }
 
 test "separate circles are told apart from each other, and from a change that only waits" {

@@ -1,11 +1,46 @@
+import ./generated { SmallProblem }
+import ./model
 import ./report { Effort }
-import ./samples { SmallProblem }
 
-const every_set: List<List<Size>> = [[0], [1], [2], [0, 1], [0, 2], [1, 2], [0, 1, 2]]
+fn fewest_writes_after(problem: Problem, concession: Concession) -> Int? {
+  var changed = copy problem
+  match concession {
+    :allow_detours(settings) => for at in settings { changed.settings[at].may_detour = true }
+    :switch_off(at) => changed.clauses[at].is_on = false
+  }
 
-// A deep search always finishes on a generated problem.
+  model.fewest_writes(changed)
+}
+
 fn frees(problem: Problem, concession: Concession) -> Bool {
-  Report(concession.applied_to(problem), :deep).order() is not none
+  fewest_writes_after(problem, concession) is not none
+}
+
+fn expect_all_ways_out(problem: Problem, effort: Effort) {
+  blocked = Report(problem, effort)
+  if blocked.order() is not none { return }
+  found = find_remedies(blocked)
+  expect effort == :quick or not found.has_stopped
+  if found.has_stopped { return }
+
+  for remedy in found.offered {
+    expect fewest_writes_after(problem, remedy.concession) == remedy.writes
+  }
+
+  offered = found.offered.map(remedy => remedy.concession)
+  everything = positions(problem.settings.size)
+  singles = everything.map(at => Concession.allow_detours([at])).filter(it => frees(problem, it))
+  switches = positions(problem.clauses.size)
+    .map(at => Concession.switch_off(at))
+    .filter(it => frees(problem, it))
+  if not singles.is_empty() or not frees(problem, :allow_detours(everything)) {
+    expect offered == singles + switches
+    return
+  }
+
+  :allow_detours(set) = offered[0] else panic("no set of detours was offered")
+  expect offered[1..] == switches
+  expect set.all(spared => not frees(problem, :allow_detours(set.filter(at => at != spared))))
 }
 
 test "unless a search stopped, no way out is missed and no detour is needless" (
@@ -13,23 +48,12 @@ test "unless a search stopped, no way out is missed and no detour is needless" (
   effort: Effort,
 ) {
   var problem = small.built()
-  for edit setting in problem.settings { setting.may_detour = false }
-  blocked = Report(problem, effort)
-  if blocked.order() is not none { return }
-  found = find_remedies(blocked)
-  expect effort == :quick or not found.has_stopped
-  if found.has_stopped { return }
+  expect_all_ways_out(problem, effort)
 
-  offered = found.offered.map(remedy => remedy.concession)
-  sets = every_set.filter(set => frees(problem, :allow_detours(set)))
-  singles = sets.filter(set => set.size == 1).map(set => Concession.allow_detours(set))
-  switches = positions(problem.clauses.size)
-    .map(at => Concession.switch_off(at))
-    .filter(switch => frees(problem, switch))
-  if sets.is_empty() or not singles.is_empty() {
-    expect offered == singles + switches
-  } else {
-    smallest = sets.filter(set => set.size == sets[0].size)
-    expect smallest.any(set => offered == [Concession.allow_detours(set)] + switches)
+  // Each switch that's turned off makes it likelier that several are needed.
+  for at in 0..problem.settings.size {
+    if not problem.settings[at].may_detour { continue }
+    problem.settings[at].may_detour = false
+    expect_all_ways_out(problem, effort)
   }
 }

@@ -1,4 +1,6 @@
-import ./samples { SmallProblem, always, dial, lock, versus, versus_value }
+import ./generated { SmallProblem }
+import ./model
+import ./samples { always, dial, lock, versus, versus_value }
 
 const roomy = Limits { trials: 1_000_000, stops: 200 }
 
@@ -59,32 +61,10 @@ test "a blocked search goes as far as it can" {
   expect outcome.steps == [Step { setting: 2, values: [1, 1, 7] }]
 }
 
-// Tries every value of every setting, a write at a time.
-fn fewest_writes(problem: Problem) -> Int? {
-  var seen = Set.of([problem.current()]), waiting = Deque<(List<Value>, Int)>()
-  waiting.push_back((problem.current(), 0))
-  while waiting.pop_front() is some((before, count)) {
-    if before == problem.desired() { return count }
-    for at, setting in problem.settings {
-      for value in setting.low..=setting.high {
-        after = written(before, at, value)
-        if (setting.may_detour or value == setting.desired)
-            and not seen.has(after)
-            and accepts(problem, at, before, after) {
-          seen.add(after)
-          waiting.push_back((after, count + 1))
-        }
-      }
-    }
-  }
-
-  none
-}
-
 test "the search agrees with trying every value, and its order is as short" (small: SmallProblem) {
   problem = small.built()
   outcome = search(problem, roomy)
-  if fewest_writes(problem) is some(count) {
+  if model.fewest_writes(problem) is some(count) {
     expect outcome.verdict == :found and outcome.steps.size == count
   } else {
     expect outcome.verdict == :impossible

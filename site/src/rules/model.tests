@@ -1,0 +1,70 @@
+// A slow, plain controller for tests to compare with. It's written from the README, and calls none
+// of the code that it's used to judge.
+import ./clauses { Clause, Comparison }
+import ./problem { Problem }
+import ./settings { Setting, Value }
+
+fn is_true(comparison: Comparison, values: [Value]) -> Bool {
+  base = if comparison.other is some(other) { values[other] } else { 0 }
+  excess = values[comparison.setting] - base - comparison.amount
+  if excess < 0 { return comparison.relation is :below | :at_most | :unequal }
+  if excess > 0 { return comparison.relation is :above | :at_least | :unequal }
+  comparison.relation is :at_most | :at_least | :equal
+}
+
+pub fn holds(clause: Clause, values: [Value]) -> Bool {
+  clause.conditions.any(it => not is_true(it, values))
+    or clause.needs.any(it => is_true(it, values))
+}
+
+pub fn with_value(values: [Value], setting: Size, value: Value) -> List<Value> {
+  values[..setting] + [value] + values[setting + 1..]
+}
+
+pub fn rejects(clause: Clause, before: [Value], after: [Value]) -> Bool {
+  clause.is_on and match clause.locked {
+    some(locked) => before[locked] != after[locked] and not holds(clause, before)
+    none => not holds(clause, after)
+  }
+}
+
+// The positions of the clauses that reject a write.
+pub fn rejecting(problem: Problem, before: [Value], setting: Size, value: Value) -> List<Size> {
+  after = with_value(before, setting, value)
+  var found = List<Size>()
+  for at, clause in problem.clauses {
+    if rejects(clause, before, after) { found.push(at) }
+  }
+
+  found
+}
+
+pub fn allowed_values(setting: Setting) -> List<Value> {
+  if not setting.may_detour { return [setting.desired] }
+  List.filled_by(setting.high - setting.low + 1, above => setting.low + above)
+}
+
+// Every configuration that allowed writes can reach, with the fewest writes that do.
+pub fn reachable(problem: Problem) -> Map<List<Value>, Int> {
+  start = problem.settings.map(setting => setting.current)
+  var counts = Map<List<Value>, Int>(), waiting = Deque<List<Value>>()
+  counts[start] = 0
+  waiting.push_back(start)
+  while waiting.pop_front() is some(before) {
+    for at, setting in problem.settings {
+      for value in allowed_values(setting) {
+        after = with_value(before, at, value)
+        if not counts.has(after) and rejecting(problem, before, at, value).is_empty() {
+          counts[after] = counts[before] + 1
+          waiting.push_back(after)
+        }
+      }
+    }
+  }
+
+  counts
+}
+
+pub fn fewest_writes(problem: Problem) -> Int? {
+  reachable(problem).get(problem.settings.map(setting => setting.desired))
+}
