@@ -1,6 +1,6 @@
 // The controller's answer to a write.
 import ./clauses { Clause }
-import ./meaning { differs_only_at, is_accepted, is_satisfied, is_valid }
+import ./meaning { are_broken, are_objections, can_write, differs_only_at, is_accepted, is_valid }
 import ./problem { Problem }
 import ./settings { Value }
 
@@ -8,9 +8,7 @@ import ./settings { Value }
 pub fn broken_clauses(problem: Problem, values: [Value]) -> List<Size> {
   require values.size == problem.settings.size
   claim result.is_empty() == is_valid(problem, values)
-  claim every at in result {
-    at < problem.clauses.size and not is_satisfied(problem.clauses[at], values)
-  }
+  claim are_broken(result, problem, values)
 
   var broken = List<Size>()
   for at, clause in problem.clauses {
@@ -34,22 +32,18 @@ pub fn accepts(problem: Problem, setting: Size, before: [Value], after: [Value])
 }
 
 // The positions of the clauses for which the controller rejects a write.
-fn objections(problem: Problem, setting: Size, before: [Value], after: [Value]) -> List<Size> {
-  proved require before.size == problem.settings.size and differs_only_at(setting, before, after)
-  claim result.is_empty() == is_accepted(problem, setting, before, after)
+pub fn objections_to(problem: Problem, before: [Value], setting: Size, value: Value) -> List<Size> {
+  require setting < before.size == problem.settings.size
+  claim result.is_empty() == can_write(problem, before, setting, value)
+  claim are_objections(result, problem, before, setting, value)
 
+  after = written(before, setting, value)
   var found = List<Size>()
   for at, clause in problem.clauses {
     if objects(clause, setting, before, after) { found.push(at) }
   }
 
   found
-}
-
-pub fn objections_to(problem: Problem, before: [Value], setting: Size, value: Value) -> List<Size> {
-  require before.size == problem.settings.size
-
-  objections(problem, setting, before, written(before, setting, value))
 }
 
 // The configuration that a write leaves, if it's accepted.

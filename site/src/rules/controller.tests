@@ -1,3 +1,5 @@
+import ./generated { SmallProblem }
+import ./model
 import ./samples { always, dial, lock, versus, versus_value }
 
 // The speed stays within the limit, and the limit changes only while the speed is 0.
@@ -37,4 +39,16 @@ test "a clause that's switched off rejects nothing" {
 test "a lock doesn't make a configuration invalid" {
   expect broken_clauses(motor, [5, 9]) == []
   expect broken_clauses(motor, [5, 4]) == [0]
+}
+
+test "the clauses that object to a write are those that the model names" (small: SmallProblem) {
+  problem = small.built()
+  for before in [problem.current(), problem.desired()] {
+    for at, setting in problem.settings {
+      for value in setting.low..=setting.high {
+        expect objections_to(problem, before, at, value)
+          == model.rejecting(problem, before, at, value)
+      }
+    }
+  }
 }

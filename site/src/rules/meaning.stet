@@ -53,6 +53,54 @@ pub spec fn is_accepted(problem: Problem, setting: Int, before: [Value], after: 
     and (after[setting] == before[setting] or is_unlocked(problem, setting, before))
 }
 
+// Whether this is one of the clauses for which the controller rejects a write.
+pub spec fn rejects(clause: Clause, setting: Int, before: [Value], after: [Value]) -> Bool {
+  if not clause.is_on { return false }
+  locked = clause.locked else return not is_satisfied(clause, after)
+  locked == setting
+    and after.get(setting) != before.get(setting)
+    and not is_satisfied(clause, before)
+}
+
+// A list of positions that has none twice, and is in the order of the page.
+pub spec fn ascends(positions: [Size]) -> Bool {
+  every later in 0..positions.size {
+    every earlier in 0..later { positions[earlier] < positions[later] }
+  }
+}
+
+// Whether `listed` has exactly the clauses that a configuration breaks.
+pub spec fn are_broken(listed: [Size], problem: Problem, values: [Value]) -> Bool {
+  ascends(listed)
+    and (every at in listed { at < problem.clauses.size })
+    and every at, clause in problem.clauses {
+      listed.has(at)
+        == (clause.is_on and clause.locked is none and not is_satisfied(clause, values))
+    }
+}
+
+// Whether `listed` has exactly the clauses that reject writing `value` to a setting.
+pub spec fn are_objections(
+  listed: [Size],
+  problem: Problem,
+  before: [Value],
+  setting: Int,
+  value: Value,
+) -> Bool {
+  0 <= setting < before.size
+    and ascends(listed)
+    and (every at in listed { at < problem.clauses.size })
+    and every at, clause in problem.clauses {
+      listed.has(at) == rejects(clause, setting, before, before.with_item_at(setting, value))
+    }
+}
+
+// Whether the controller accepts writing `value` to a setting.
+pub spec fn can_write(problem: Problem, before: [Value], setting: Int, value: Value) -> Bool {
+  0 <= setting < before.size
+    and is_accepted(problem, setting, before, before.with_item_at(setting, value))
+}
+
 // Whether the engineer lets this value be written.
 pub spec fn is_allowed(setting: Setting, value: Int) -> Bool {
   value == setting.desired or (setting.may_detour and setting.low <= value <= setting.high)

@@ -1,6 +1,6 @@
 // The answer that the page shows, kept together with the problem that it answers.
 import ./controller { broken_clauses }
-import ./meaning { is_path, is_valid, is_workable }
+import ./meaning { are_broken, is_path, is_valid, is_workable }
 import ./problem { Problem, Step }
 import ./search { Limits, Outcome }
 
@@ -32,6 +32,10 @@ pub fn Report.new(problem: Problem, effort: Effort) -> Report {
   claim identical(result.problem, problem) and result.effort == effort
   claim (result.answer is :searched(_))
     == (is_valid(problem, problem.current()) and is_valid(problem, problem.desired()))
+  claim if result.answer is :invalid(current, desired) {
+    are_broken(current, problem, problem.current())
+      and are_broken(desired, problem, problem.desired())
+  }
 
   current = broken_clauses(problem, problem.current())
   desired = broken_clauses(problem, problem.desired())

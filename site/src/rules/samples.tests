@@ -1,6 +1,5 @@
 // Small settings and clauses for the tests of the rules.
 import ./clauses { Clause, Comparison, Relation }
-import ./problem { Problem }
 import ./settings { Setting, Value }
 
 // A number from 0 to 100.
