@@ -1,6 +1,7 @@
 // All that the engineer has entered.
 import json { Json }
 import ./clauses { Clause }
+import ./meaning { ascends }
 import ./settings { Setting, Value }
 
 pub data Problem { settings: List<Setting> = [], clauses: List<Clause> = [] }
@@ -18,6 +19,9 @@ pub fn Step.value(self) -> Value { @values[@setting] }
 
 // The positions of the settings that aren't at their desired values in a configuration.
 pub fn Problem.changes_left(self, values: [Value]) -> List<Size> {
+  claim ascends(result) and every at in result { at < @settings.size }
+  claim every at, setting in @settings { result.has(at) == (values.get(at) != setting.desired) }
+
   var left = List<Size>()
   for at, setting in @settings {
     if values[at] != setting.desired { left.push(at) }
