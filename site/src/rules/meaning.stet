@@ -25,6 +25,17 @@ pub spec fn is_satisfied(clause: Clause, values: [Value]) -> Bool {
   }
 }
 
+spec fn compares(comparison: Comparison, setting: Int) -> Bool {
+  comparison.setting == setting or (comparison.other is some(other) and other == setting)
+}
+
+// Whether a setting's name is in a clause's sentence.
+pub spec fn is_named(setting: Int, clause: Clause) -> Bool {
+  (clause.locked is some(locked) and locked == setting)
+    or (any condition in clause.conditions { compares(condition, setting) })
+    or any need in clause.needs { compares(need, setting) }
+}
+
 pub spec fn is_valid(problem: Problem, values: [Value]) -> Bool {
   every clause in problem.clauses {
     if clause.is_on and clause.locked is none { is_satisfied(clause, values) }
@@ -43,6 +54,17 @@ pub spec fn differs_only_at(setting: Int, before: [Value], after: [Value]) -> Bo
   0 <= setting < before.size
     and after.size == before.size
     and every other in 0..before.size { other == setting or after[other] == before[other] }
+}
+
+// So the settings that a clause names are the only ones that could be to blame for it.
+pub proof fn only_named_settings_matter(
+  clause: Clause,
+  setting: Int,
+  one: [Value],
+  other: [Value],
+) {
+  require differs_only_at(setting, one, other), not is_named(setting, clause)
+  claim is_satisfied(clause, one) == is_satisfied(clause, other)
 }
 
 // The controller takes one setting at a time. It rejects a write that leaves a clause broken, or
