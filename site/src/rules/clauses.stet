@@ -1,5 +1,6 @@
 // Clauses, and whether they hold. A clause names a setting by its position, and a configuration is
 // a list with a value for each setting.
+import ./meaning { compares, is_named }
 import ./settings { Setting, Value }
 
 pub table Relation | symbol: Str | opposite: Relation {
@@ -64,13 +65,23 @@ pub fn Clause.suits(self, settings: [Setting]) -> Bool {
 
 // The positions of the settings that a clause names, each once.
 pub fn Clause.mentions(self) -> List<Size> {
+  claim every setting: Size { result.has(setting) == is_named(setting, self) }
+
   var named = Set<Size>()
   if @locked is some(locked) { named.add(locked) }
-  for comparison in @conditions + @needs {
+  comparisons = @conditions + @needs
+  for done, comparison in comparisons {
+    invariant every setting: Size {
+      named.has(setting)
+        == (@locked == setting or any at in 0..done { compares(comparisons[at], setting) })
+    }
+
     named.add(comparison.setting)
     if comparison.other is some(other) { named.add(other) }
   }
 
+  prove every at, condition in @conditions { comparisons[at] == condition }
+  prove every at, need in @needs { comparisons[@conditions.size + at] == need }
   named.keys()
 }
 

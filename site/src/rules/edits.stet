@@ -1,6 +1,7 @@
 // The changes that the engineer can make to a problem.
 import unicode
 import ./clauses { Clause, Comparison }
+import ./meaning { is_named, is_satisfied, is_true }
 import ./wording { tags }
 import ./problem { Problem }
 import ./settings { Setting, Value }
@@ -78,8 +79,37 @@ fn clauses_after_change(problem: Problem, at: Size, changed: Setting) -> List<Cl
   }))
 }
 
+// Where the setting at a position was, before the one at `removed` was deleted.
+spec fn former(at: Int, removed: Int) -> Int {
+  if at < removed { at } else { at + 1 }
+}
+
+// Whether a clause judges the settings that are left just as `original` did.
+spec fn means_the_same_without(removed: Int, clause: Clause, original: Clause) -> Bool {
+  clause.is_on == original.is_on
+    and (if clause.locked is some(locked) {
+      original.locked == former(locked, removed)
+    } else {
+      original.locked is none
+    })
+    and every values: List<Value> {
+      if 0 <= removed < values.size {
+        is_satisfied(clause, values[..removed] + values[removed + 1..])
+          == is_satisfied(original, values)
+      }
+    }
+}
+
 // Also removes the clauses that name the setting.
 pub fn remove_setting(edit problem: Problem, removed: Size) {
+  require removed < problem.settings.size
+  spec survivors = (old problem).clauses.filter(clause => not is_named(removed, clause))
+  claim problem.settings
+    == (old problem).settings[..removed] + (old problem).settings[removed + 1..]
+  claim problem.clauses.size == survivors.size and every at, clause in problem.clauses {
+    means_the_same_without(removed, clause, survivors[at])
+  }
+
   kept = problem.clauses.filter(clause => not clause.mentions().has(removed))
   problem = Problem {
     settings: problem.settings[..removed] + problem.settings[removed + 1..],
@@ -88,6 +118,8 @@ pub fn remove_setting(edit problem: Problem, removed: Size) {
 }
 
 fn renumbered(clause: Clause, removed: Size) -> Clause {
+  claim if not is_named(removed, clause) { means_the_same_without(removed, result, clause) }
+
   moved = clause.map_comparisons(it => Comparison {
     ..it,
     setting: closed_up(it.setting, removed),

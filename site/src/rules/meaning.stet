@@ -25,7 +25,7 @@ pub spec fn is_satisfied(clause: Clause, values: [Value]) -> Bool {
   }
 }
 
-spec fn compares(comparison: Comparison, setting: Int) -> Bool {
+pub spec fn compares(comparison: Comparison, setting: Int) -> Bool {
   comparison.setting == setting or (comparison.other is some(other) and other == setting)
 }
 

@@ -1,7 +1,7 @@
 // All that the engineer has entered.
 import json { Json }
 import ./clauses { Clause }
-import ./meaning { ascends }
+import ./meaning { ascends, is_named }
 import ./settings { Setting, Value }
 
 pub data Problem { settings: List<Setting> = [], clauses: List<Clause> = [] }
@@ -32,6 +32,9 @@ pub fn Problem.changes_left(self, values: [Value]) -> List<Size> {
 
 // The positions of the clauses that name a setting.
 pub fn Problem.clauses_about(self, setting: Size) -> List<Size> {
+  claim ascends(result) and every at in result { at < @clauses.size }
+  claim every at, clause in @clauses { result.has(at) == is_named(setting, clause) }
+
   var found = List<Size>()
   for at, clause in @clauses {
     if clause.mentions().has(setting) { found.push(at) }
