@@ -85,7 +85,6 @@ pub fn Clause.mentions(self) -> List<Size> {
   named.keys()
 }
 
-pub fn Clause.map_comparisons<E>(self, change: fn(Comparison) -> Comparison fails E) -> Clause
-    fails E {
+pub fn Clause.map_comparisons(self, change: fn(Comparison) -> Comparison) -> Clause {
   Clause { ..self, conditions: @conditions.map(change), needs: @needs.map(change) }
 }

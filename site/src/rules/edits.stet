@@ -49,8 +49,66 @@ pub fn swap_ends(edit problem: Problem) {
     problem.settings.map(it => Setting { ..it, current: it.desired, desired: it.current })
 }
 
+// Whether a value of one setting is the same option, or the same quantity, as a value of another.
+spec fn is_same_value(setting: Setting, value: Int, original: Setting, was: Int) -> Bool {
+  setting.kind == original.kind
+    and if original.kind == :mode {
+      setting.options.get(value) is some(option) and original.options.get(was) == option
+    } else {
+      value == was
+    }
+}
+
+// Whether comparisons say what `originals` did, once the setting at `at` has been redefined.
+spec fn say_the_same(
+  comparisons: [Comparison],
+  originals: [Comparison],
+  at: Int,
+  setting: Setting,
+  original: Setting,
+) -> Bool {
+  comparisons.size == originals.size and every index, was in originals {
+    now = comparisons[index]
+    now == Comparison { ..was, amount: now.amount }
+      and if was.setting == at {
+        is_same_value(setting, now.amount, original, was.amount)
+      } else {
+        now.amount == was.amount
+      }
+  }
+}
+
+spec fn reads_the_same(
+  clause: Clause,
+  was: Clause,
+  at: Int,
+  setting: Setting,
+  original: Setting,
+) -> Bool {
+  clause.is_on == was.is_on
+    and clause.locked == was.locked
+    and say_the_same(clause.conditions, was.conditions, at, setting, original)
+    and say_the_same(clause.needs, was.needs, at, setting, original)
+    and (setting.kind == original.kind or not is_named(at, was))
+}
+
 // Adds a setting, or puts it in place of the one at a position.
 pub fn put_setting(edit problem: Problem, position: Size?, setting: Setting) {
+  spec before = old problem
+  claim if fails { problem == before }
+  claim if succeeds and position is none {
+    problem.settings == before.settings + [setting] and problem.clauses == before.clauses
+  }
+
+  claim if succeeds and position is some(at) {
+    at < before.settings.size
+      and problem.settings == before.settings.with_item_at(at, setting)
+      and problem.clauses.size == before.clauses.size
+      and every index, clause in problem.clauses {
+        reads_the_same(clause, before.clauses[index], at, setting, before.settings[at])
+      }
+  }
+
   for at, other in problem.settings {
     if position != at and unicode.name_key(other.name) == unicode.name_key(setting.name) {
       fail Refusal { reason: "There's already a setting called {other.name}." }
@@ -65,18 +123,66 @@ pub fn put_setting(edit problem: Problem, position: Size?, setting: Setting) {
 
 // A clause goes on naming the same option of a mode, wherever that option has moved to.
 fn clauses_after_change(problem: Problem, at: Size, changed: Setting) -> List<Clause> {
+  require at < problem.settings.size
+  claim if succeeds {
+    result.size == problem.clauses.size and every index, clause in result {
+      reads_the_same(clause, problem.clauses[index], at, changed, problem.settings[at])
+    }
+  }
+
   (original, users) = (problem.settings[at], problem.clauses_about(at))
   if changed.kind != original.kind and not users.is_empty() {
     fail Refusal { reason: "Its kind can't change while it's used by {tags(users)}." }
   }
 
-  problem.clauses.map(clause => clause.map_comparisons(comparison => {
+  var clauses = List<Clause>()
+  for clause in problem.clauses {
+    clauses.push(Clause {
+      ..clause,
+      conditions: following_options(clause.conditions, at, changed, original),
+      needs: following_options(clause.needs, at, changed, original),
+    })
+  }
+
+  clauses
+}
+
+fn following_options(
+  comparisons: [Comparison],
+  at: Size,
+  changed: Setting,
+  original: Setting,
+) -> List<Comparison> {
+  claim if succeeds
+      and (changed.kind == original.kind or every it in comparisons { it.setting != at }) {
+    say_the_same(result, comparisons, at, changed, original)
+  }
+
+  comparisons.map(comparison => {
     if comparison.setting != at or original.kind != :mode { return comparison }
     option = original.options[comparison.amount]
     moved = changed.options.find(option)
       else fail Refusal { reason: "A clause still uses the option {option}." }
     Comparison { ..comparison, amount: moved }
-  }))
+  })
+}
+
+// So a clause that reads the same is satisfied by the same configurations, whichever position a
+// mode's option now has.
+pub proof fn redefining_keeps_meaning(
+  problem: Problem,
+  at: Size,
+  setting: Setting,
+  index: Size,
+  clause: Clause,
+  values: [Value],
+  value: Value,
+) {
+  require at < problem.settings.size == values.size, index < problem.clauses.size
+  require reads_the_same(clause, problem.clauses[index], at, setting, problem.settings[at])
+  require is_same_value(setting, value, problem.settings[at], values[at])
+  claim is_satisfied(clause, values.with_item_at(at, value))
+    == is_satisfied(problem.clauses[index], values)
 }
 
 // Where the setting at a position was, before the one at `removed` was deleted.

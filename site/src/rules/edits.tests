@@ -1,4 +1,7 @@
+import random
 import ./generated { SmallProblem }
+import ./model
+import ./setting_draft { SettingDraft }
 import ./wording { sentence }
 
 // Each clause as the engineer reads it.
@@ -14,5 +17,56 @@ test "deleting a setting leaves every sentence that doesn't have its name" (smal
     expect problem.settings == original.settings.filter(other => other.name != setting.name)
     expect sentences(problem)
       == sentences(original).filter(((text, _)) => not text.contains(setting.name))
+  }
+}
+
+test "a mode's options can be shuffled and added to, and the problem stays the same" (
+  small: SmallProblem,
+  seed: u8,
+) {
+  original = small.built()
+  var problem = copy original, rng = random.new(seed)
+  for at, setting in original.settings {
+    var draft = SettingDraft.from_setting(setting)
+    rng.shuffle(edit draft.options)
+    put_setting(edit problem, at, draft.build())
+    expect problem.settings[at].show(problem.settings[at].current) == setting.show(setting.current)
+    expect problem.settings[at].show(problem.settings[at].desired) == setting.show(setting.desired)
+  }
+
+  expect sentences(problem) == sentences(original)
+  expect model.fewest_writes(problem) == model.fewest_writes(original)
+
+  for at, setting in original.settings {
+    var draft = SettingDraft.from_setting(setting)
+    draft.options.insert(0, "Coasting")
+    put_setting(edit problem, at, draft.build())
+  }
+
+  expect sentences(problem) == sentences(original)
+}
+
+test "an option can be dropped exactly when no clause has it" (small: SmallProblem) {
+  original = small.built()
+  for at, setting in original.settings {
+    for option in setting.options {
+      options: List<Text> =
+        setting.options.map(it => if it == option { "Coasting" } else { copy it })
+      is_used = sentences(original).any(((text, _)) => {
+        text.contains("{setting.name} is {option}")
+          or text.contains("{setting.name} is not {option}")
+      })
+
+      var problem = copy original
+      if is_used {
+        expect put_setting(edit problem, at, Setting { ..setting, options }) fails Refusal {
+          reason: "A clause still uses the option {option}.",
+        }
+      } else {
+        put_setting(edit problem, at, Setting { ..setting, options })
+      }
+
+      expect sentences(problem) == sentences(original)
+    }
   }
 }
