@@ -22,6 +22,13 @@ pub fn End.of_setting(self, setting: Setting) -> Value {
 // Reads a number within the setting's range, or the name of one of a mode's options.
 pub fn read_value(setting: Setting, text: Str) -> Value {
   claim if succeeds { setting.low <= result <= setting.high }
+  claim if succeeds {
+    if setting.kind == :mode {
+      setting.options.get(result) == text
+    } else {
+      setting.kind.parse(text) == result
+    }
+  }
 
   if setting.kind == :mode {
     return setting.options.find(text)
@@ -36,6 +43,19 @@ pub fn read_value(setting: Setting, text: Str) -> Value {
 }
 
 pub fn set_value(edit problem: Problem, at: Size, end: End, text: Str) {
+  require at < problem.settings.size
+  spec was = (old problem).settings[at]
+  claim if read_value(was, text) returns value {
+    succeeds
+      and problem.settings == (old problem).settings.with_item_at(at, match end {
+        :current => Setting { ..was, current: value }
+        :desired => Setting { ..was, desired: value }
+      })
+  }
+
+  claim if fails { problem == old problem }
+  claim problem.clauses == (old problem).clauses
+
   value = read_value(problem.settings[at], text)
   match end {
     :current => problem.settings[at].current = value
@@ -45,6 +65,10 @@ pub fn set_value(edit problem: Problem, at: Size, end: End, text: Str) {
 
 // Plans the way back.
 pub fn swap_ends(edit problem: Problem) {
+  claim problem.current() == (old problem).desired()
+    and problem.desired() == (old problem).current()
+  claim problem.clauses == (old problem).clauses
+
   problem.settings =
     problem.settings.map(it => Setting { ..it, current: it.desired, desired: it.current })
 }

@@ -70,3 +70,26 @@ test "an option can be dropped exactly when no clause has it" (small: SmallProbl
     }
   }
 }
+
+test "entering a value changes that value alone" (small: SmallProblem) {
+  original = small.built()
+  var problem = copy original
+  for at, setting in original.settings {
+    set_value(edit problem, at, :current, setting.entry(setting.desired))
+    expect problem.settings[at] == Setting { ..setting, current: setting.desired }
+    set_value(edit problem, at, :desired, setting.entry(setting.current))
+  }
+
+  swap_ends(edit problem)
+  expect problem == original
+}
+
+test "a setting that's opened and saved is unchanged" (small: SmallProblem) {
+  original = small.built()
+  var problem = copy original
+  for at, setting in original.settings {
+    put_setting(edit problem, at, SettingDraft.from_setting(setting).build())
+  }
+
+  expect problem == original
+}
