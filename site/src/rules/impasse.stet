@@ -26,9 +26,9 @@ pub fn Impasse.at(problem: Problem, values: [Value], most_stops: Size) -> Impass
     for clause in waiting.rejected_by {
       for other in problem.clauses[clause].mentions() {
         if parties.any(known => known.setting == other) { continue }
-        helpful = choices[other].filter(
-          value => would_help(problem, written(values, other, value), waiting, clause)
-        )
+        helpful = choices[other]
+          .filter(value => problem.settings[other].allows(value))
+          .filter(value => would_help(problem, written(values, other, value), waiting, clause))
         parties.push(in_the_way(problem, values, other, helpful))
       }
     }

@@ -1,4 +1,5 @@
 import ./generated { SmallProblem }
+import ./model
 import ./samples { dial, lock, versus_value }
 import ./search { Limits }
 
@@ -21,4 +22,22 @@ test "when there's no order, every change that's left has a clause to blame" (sm
   waiting = Impasse.at(problem, problem.after(outcome.steps), 20).parties
     .filter(it => it.wanted is not none)
   expect not waiting.is_empty() and waiting.all(party => not party.rejected_by.is_empty())
+}
+
+// Dead ends alone are too few to meet every case, so this takes configurations from all over.
+fn some_reachable(problem: Problem) -> List<List<Value>> {
+  model.reachable(problem).keys().chunks(5).map(chunk => chunk[chunk.size - 1])
+}
+
+test "a write that's shown is one that she allowed, with the clauses that reject it" (
+  small: SmallProblem,
+) {
+  problem = small.built()
+  for values in some_reachable(problem) {
+    for party in Impasse.at(problem, values, 20).parties {
+      wanted = party.wanted else continue
+      expect model.allowed_values(problem.settings[party.setting]).has(wanted)
+      expect party.rejected_by == model.rejecting(problem, values, party.setting, wanted)
+    }
+  }
 }

@@ -76,3 +76,19 @@ test "a motor that can stop but never restart is followed to where it's stuck" {
     == ["The closest you can get is to write Run → 0 and Mode → 2. But then:"]
   expect tab.texts(css("figcaption strong")) == ["Run is blocked by a clause about itself."]
 }
+
+test "a setting that may not detour isn't said to wait for a way back" {
+  tab = open_problem(Problem {
+    settings: [dial("Gain", 0, 1), dial("Filter", 0, 2)],
+    clauses: [
+      lock(0, versus_value(1, :equal, 0)),
+      lock(1, versus_value(0, :equal, 0)),
+      lock(0, versus_value(0, :equal, 0)),
+    ],
+  })
+
+  expect tab.texts(css("figcaption strong")) == ["Gain blocks Filter.", "Filter blocks Gain."]
+  expect tab.texts(css(".party .change"))
+    == ["0 → 2", "1, may not detour", "0 → 1", "2, may not detour"]
+  expect tab.texts(css(".rejections strong")) == ["Filter → 2", "Gain → 1"]
+}
