@@ -1,5 +1,6 @@
 // Why the writes that are left can't be made, at the closest that a search came.
 import ./controller { objections_to, written }
+import ./meaning { are_objections, is_allowed, is_named }
 import ./problem { Problem }
 import ./settings { Value }
 import ./stops
@@ -12,8 +13,85 @@ pub data Wait { from: Size, on: Size, clauses: List<Size> }
 
 pub data Impasse { parties: List<Party>, waits: List<Wait> }
 
+// Whether all that's said of a party is true. A change that's left is shown with its desired value,
+// and a detour is only shown if it's allowed and rejected.
+spec fn is_told_truly(party: Party, problem: Problem, values: [Value]) -> Bool {
+  setting = problem.settings.get(party.setting) else return false
+  if values.get(party.setting) != party.held { return false }
+  wanted = party.wanted else return party.held == setting.desired and party.rejected_by.is_empty()
+  are_objections(party.rejected_by, problem, values, party.setting, wanted)
+    and is_allowed(setting, wanted)
+    and if party.held == setting.desired {
+      not party.rejected_by.is_empty()
+    } else {
+      wanted == setting.desired
+    }
+}
+
+// Whether a setting is named by a clause that rejects a party's write.
+spec fn is_blamed(setting: Int, party: Party, problem: Problem) -> Bool {
+  any at in party.rejected_by {
+    at < problem.clauses.size and is_named(setting, problem.clauses[at])
+  }
+}
+
+spec fn is_party(setting: Int, parties: [Party]) -> Bool {
+  any party in parties { party.setting == setting }
+}
+
+// Nobody is shown twice, and nobody is shown who neither has a change left nor is blamed.
+spec fn all_belong(parties: [Party], problem: Problem, values: [Value]) -> Bool {
+  every at, party in parties {
+    is_told_truly(party, problem, values)
+      and (every earlier in 0..at { parties[earlier].setting != party.setting })
+      and (party.held != problem.settings[party.setting].desired
+        or any earlier in 0..at { is_blamed(party.setting, parties[earlier], problem) })
+  }
+}
+
+spec fn starts_with(parties: [Party], first: [Party]) -> Bool {
+  parties.size >= first.size and every at, party in first { parties[at] == party }
+}
+
+// Whether a wait is labeled with exactly the clauses that reject one party and name the other.
+spec fn is_true_wait(wait: Wait, problem: Problem, parties: [Party]) -> Bool {
+  wait.from < parties.size
+    and wait.on < parties.size
+    and wait.from != wait.on
+    and not wait.clauses.is_empty()
+    and every at: Size {
+      wait.clauses.has(at)
+        == (parties[wait.from].rejected_by.has(at)
+          and at < problem.clauses.size
+          and is_named(parties[wait.on].setting, problem.clauses[at]))
+    }
+}
+
+spec fn are_the_waits(waits: [Wait], problem: Problem, parties: [Party]) -> Bool {
+  (every wait in waits { is_true_wait(wait, problem, parties) }) and every from, party in parties {
+    every on, other in parties {
+      if from != on and is_blamed(other.setting, party, problem) {
+        any wait in waits { wait.from == from and wait.on == on }
+      }
+    }
+  }
+}
+
 pub fn Impasse.at(problem: Problem, values: [Value], most_stops: Size) -> Impasse {
   require values.size == problem.settings.size
+  claim all_belong(result.parties, problem, values)
+  claim are_the_waits(result.waits, problem, result.parties)
+
+  // Nobody is left out who has a change left, or who is blamed.
+  claim every at, setting in problem.settings {
+    if values[at] != setting.desired { is_party(at, result.parties) }
+  }
+
+  claim every party in result.parties {
+    every at: Size {
+      if is_blamed(at, party, problem) { is_party(at, result.parties) }
+    }
+  }
 
   choices = stops.choose(problem, most_stops).values
   var parties = problem.changes_left(values)
@@ -21,22 +99,64 @@ pub fn Impasse.at(problem: Problem, values: [Value], most_stops: Size) -> Impass
 
   // Each party brings in the settings that are in its way, which may bring in more.
   var next = 0
-  while parties.get(next) is some(party) {
-    waiting = copy party
-    for clause in waiting.rejected_by {
-      for other in problem.clauses[clause].mentions() {
-        if parties.any(known => known.setting == other) { continue }
-        helpful = choices[other]
-          .filter(value => problem.settings[other].allows(value))
-          .filter(value => would_help(problem, written(values, other, value), waiting, clause))
-        parties.push(in_the_way(problem, values, other, helpful))
+  while next < parties.size {
+    invariant 0 <= next <= parties.size and all_belong(parties, problem, values)
+    invariant every at, setting in problem.settings {
+      if values[at] != setting.desired { is_party(at, parties) }
+    }
+
+    invariant every done in 0..next {
+      every at: Size {
+        if is_blamed(at, parties[done], problem) { is_party(at, parties) }
       }
+    }
+
+    spec before = parties
+    clauses = copy parties[next].rejected_by
+    for tried, clause in clauses {
+      invariant starts_with(parties, before) and all_belong(parties, problem, values)
+      invariant every earlier in 0..tried {
+        every at: Size {
+          if is_named(at, problem.clauses[clauses[earlier]]) { is_party(at, parties) }
+        }
+      }
+
+      bring_in(edit parties, problem, values, choices, next, clause)
     }
 
     next += 1
   }
 
   Impasse { waits: waits_among(problem, parties), parties }
+}
+
+// Adds the settings that are named by a clause which rejects the party at `blocked`.
+fn bring_in(
+  edit parties: List<Party>,
+  problem: Problem,
+  values: [Value],
+  choices: [List<Value>],
+  blocked: Size,
+  clause: Size,
+) {
+  proved require values.size == problem.settings.size and all_belong(parties, problem, values)
+  proved require blocked < parties.size and parties[blocked].rejected_by.has(clause)
+  proved require every at, setting in problem.settings {
+    if values[at] != setting.desired { is_party(at, parties) }
+  }
+
+  claim all_belong(parties, problem, values) and starts_with(parties, old parties)
+  claim every at: Size {
+    if is_named(at, problem.clauses[clause]) { is_party(at, parties) }
+  }
+
+  for other in problem.clauses[clause].mentions() {
+    if parties.any(known => known.setting == other) { continue }
+    helpful = choices[other]
+      .filter(value => problem.settings[other].allows(value))
+      .filter(value => would_help(problem, written(values, other, value), parties[blocked], clause))
+    parties.push(in_the_way(problem, values, other, helpful))
+  }
 }
 
 fn wanting(problem: Problem, values: [Value], setting: Size, wanted: Value) -> Party {
@@ -52,6 +172,11 @@ fn would_help(problem: Problem, values: [Value], party: Party, clause: Size) -> 
 
 // A setting that's at its desired value is itself waiting if every helpful detour is rejected.
 fn in_the_way(problem: Problem, values: [Value], setting: Size, helpful: [Value]) -> Party {
+  proved require setting < values.size == problem.settings.size
+  proved require values[setting] == problem.settings[setting].desired
+  proved require every value in helpful { is_allowed(problem.settings[setting], value) }
+  claim result.setting == setting and is_told_truly(result, problem, values)
+
   detours = helpful.map(value => wanting(problem, values, setting, value))
   if detours.first() is some(mildest) and detours.all(detour => not detour.rejected_by.is_empty()) {
     return mildest
@@ -61,6 +186,8 @@ fn in_the_way(problem: Problem, values: [Value], setting: Size, helpful: [Value]
 }
 
 fn waits_among(problem: Problem, parties: [Party]) -> List<Wait> {
+  claim are_the_waits(result, problem, parties)
+
   var waits = List<Wait>()
   for from, party in parties {
     for on, other in parties {

@@ -2,6 +2,7 @@ import ./generated { SmallProblem }
 import ./model
 import ./samples { dial, lock, versus_value }
 import ./search { Limits }
+import ./wording { sentence }
 
 test "separate circles are told apart from each other, and from a change that only waits" {
   (a, b, c, d, e) = (0, 1, 2, 3, 4)
@@ -38,6 +39,73 @@ test "a write that's shown is one that she allowed, with the clauses that reject
       wanted = party.wanted else continue
       expect model.allowed_values(problem.settings[party.setting]).has(wanted)
       expect party.rejected_by == model.rejecting(problem, values, party.setting, wanted)
+    }
+  }
+}
+
+test "the parties and their arrows are those that the clauses' sentences name" (
+  small: SmallProblem,
+) {
+  problem = small.built()
+  for values in some_reachable(problem) {
+    impasse = Impasse.at(problem, values, 20)
+    var blamed = Set.of(problem.changes_left(values)), waits = List<Wait>()
+    for from, party in impasse.parties {
+      for at, setting in problem.settings {
+        clauses = party.rejected_by.filter(
+          clause => sentence(problem.clauses[clause], problem.settings).contains(setting.name)
+        )
+        if clauses.is_empty() or at == party.setting { continue }
+        blamed.add(at)
+        on = impasse.parties.find_where(it => it.setting == at)
+          else panic("{setting.name} is left out")
+        waits.push(Wait { from, on, clauses })
+      }
+    }
+
+    expect impasse.parties.map(party => party.setting).sorted() == blamed.keys().sorted()
+    expect impasse.waits == waits.sorted_by(wait => (wait.from, wait.on))
+  }
+}
+
+// The allowed values of a setting at which a clause would let a party's write through.
+fn helpful_values(
+  problem: Problem,
+  values: [Value],
+  setting: Size,
+  party: Party,
+  clause: Size,
+) -> List<Value> {
+  wanted = party.wanted else return []
+  model.allowed_values(problem.settings[setting]).filter(value => {
+    not model.rejecting(problem, model.with_value(values, setting, value), party.setting, wanted)
+      .has(clause)
+  })
+}
+
+test "a detour is shown when it would help with a clause, and all that would are rejected" (
+  small: SmallProblem,
+) {
+  problem = small.built()
+  for values in some_reachable(problem) {
+    impasse = Impasse.at(problem, values, 20)
+    for at, party in impasse.parties {
+      if party.held != problem.settings[party.setting].desired { continue }
+      first = impasse.waits.first_where(wait => wait.on == at) else panic("nobody waits for it")
+      helpful = helpful_values(
+        problem,
+        values,
+        party.setting,
+        impasse.parties[first.from],
+        first.clauses[0],
+      )
+      is_stuck =
+        helpful.all(value => not model.rejecting(problem, values, party.setting, value).is_empty())
+      if party.wanted is some(detour) {
+        expect is_stuck and helpful.has(detour)
+      } else {
+        expect not is_stuck or helpful.is_empty()
+      }
     }
   }
 }
