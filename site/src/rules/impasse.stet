@@ -199,23 +199,103 @@ fn waits_among(problem: Problem, parties: [Party]) -> List<Wait> {
   waits
 }
 
+// Whether no more than `most` arrows lead from one party to another.
+spec fn leads_within(waits: [Wait], from: Int, on: Int, most: Int) -> Bool {
+  decreases most
+
+  most > 0 and any last in waits {
+    last.on == on and (last.from == from or leads_within(waits, from, last.from, most - 1))
+  }
+}
+
+// An Int in `any` has only 64 bits, but this has no limit.
+spec data Arrows { count: Int }
+
+spec fn leads_to(waits: [Wait], from: Int, on: Int) -> Bool {
+  any arrows: Arrows { leads_within(waits, from, on, arrows.count) }
+}
+
 // Whether one party waits for another, directly or through others.
 pub fn Impasse.waits_for(self, from: Size, on: Size) -> Bool {
+  claim result == leads_to(@waits, from, on)
+
   var found = Set<Size>(), open: List<Size> = [from]
   while open.pop() is some(party) {
-    for wait in @waits {
+    invariant every it in found { leads_to(@waits, from, it) }
+    invariant every it in open { it == from or found.has(it) }
+    invariant every wait in @waits {
+      if wait.from == from or found.has(wait.from) { found.has(wait.on) or open.has(wait.from) }
+    }
+
+    for done, wait in @waits {
+      invariant party == from or found.has(party)
+      invariant every it in found { leads_to(@waits, from, it) }
+      invariant every it in open { it == from or found.has(it) }
+      invariant every at, it in @waits {
+        if it.from == from or found.has(it.from) {
+          found.has(it.on) or open.has(it.from) or (it.from == party and at >= done)
+        }
+      }
+
       if wait.from == party and not found.has(wait.on) {
+        proof leads_on(@waits, from, wait)
         found.add(wait.on)
         open.push(wait.on)
       }
     }
   }
 
+  prove every arrows: Arrows {
+    if leads_within(@waits, from, on, arrows.count) { found.has(on) }
+  } by {
+    stays_inside(@waits, from, found, on, arrows.count)
+  }
+
   found.has(on)
+}
+
+// One more arrow makes a longer way.
+proof fn leads_on(waits: [Wait], from: Int, last: Wait) {
+  require waits.has(last), last.from == from or leads_to(waits, from, last.from)
+  claim leads_to(waits, from, last.on)
+
+  if last.from == from { counts(waits, from, last.on, Arrows { count: 1 }) }
+  prove every arrows: Arrows {
+    if leads_within(waits, from, last.from, arrows.count) { leads_to(waits, from, last.on) }
+  } by {
+    counts(waits, from, last.on, Arrows { count: arrows.count + 1 })
+  }
+}
+
+proof fn counts(waits: [Wait], from: Int, on: Int, arrows: Arrows) {
+  claim if leads_within(waits, from, on, arrows.count) { leads_to(waits, from, on) }
+}
+
+// If no arrow leads out of `found`, then no number of them does.
+proof fn stays_inside(waits: [Wait], from: Size, found: Set<Size>, on: Int, most: Int) {
+  require every wait in waits {
+    if wait.from == from or found.has(wait.from) { found.has(wait.on) }
+  }
+
+  decreases most
+  claim if leads_within(waits, from, on, most) { found.has(on) }
+
+  if most > 0 {
+    prove every last in waits {
+      if leads_within(waits, from, last.from, most - 1) { found.has(last.from) }
+    } by {
+      stays_inside(waits, from, found, last.from, most - 1)
+    }
+  }
 }
 
 // The settings that wait for a party.
 pub fn Impasse.held_up_by(self, on: Size) -> List<Size> {
+  claim every setting: Size {
+    result.has(setting)
+      == any at, party in @parties { party.setting == setting and leads_to(@waits, at, on) }
+  }
+
   var waiting = List<Size>()
   for at, party in @parties {
     if @waits_for(at, on) { waiting.push(party.setting) }
@@ -224,17 +304,46 @@ pub fn Impasse.held_up_by(self, on: Size) -> List<Size> {
   waiting
 }
 
+// Whether `circle` has exactly the settings that both wait for the party at `first`, and hold it
+// up.
+spec fn is_circle_of(circle: [Size], impasse: Impasse, first: Int) -> Bool {
+  every setting: Size {
+    circle.has(setting) == any at, party in impasse.parties {
+      party.setting == setting
+        and leads_to(impasse.waits, first, at)
+        and leads_to(impasse.waits, at, first)
+    }
+  }
+}
+
 // Each group of settings that all wait for one another.
 pub fn Impasse.circles(self) -> List<List<Size>> {
+  claim every circle in result {
+    not circle.is_empty() and any first in 0..@parties.size { is_circle_of(circle, self, first) }
+  }
+
+  claim every first in 0..@parties.size {
+    if leads_to(@waits, first, first) {
+      any circle in result { is_circle_of(circle, self, first) }
+    }
+  }
+
   var circles = List<List<Size>>()
   for first in 0..@parties.size {
-    var circle = List<Size>()
-    for at, party in @parties {
-      if @waits_for(first, at) and @waits_for(at, first) { circle.push(party.setting) }
-    }
-
+    circle = @circle_of(first)
     if not circle.is_empty() and not circles.has(circle) { circles.push(circle) }
   }
 
   circles
+}
+
+fn Impasse.circle_of(self, first: Size) -> List<Size> {
+  claim is_circle_of(result, self, first)
+
+  var circle = List<Size>()
+  for at, party in @parties {
+    if @waits_for(first, at) and @waits_for(at, first) { circle.push(party.setting) }
+  }
+
+  circle
 }

@@ -109,3 +109,37 @@ test "a detour is shown when it would help with a clause, and all that would are
     }
   }
 }
+
+type Corner = Int where 0 <= it <= 4
+
+// Any arrows at all among five parties, whose settings aren't their positions.
+test "circles are the groups that lead to one another, each given once" (
+  arrows: List<(Corner, Corner)>,
+) {
+  impasse = Impasse {
+    parties: List.filled_by(5, at => Party { setting: 10 + at, held: 0 }),
+    waits: arrows
+      .filter(((from, on)) => from != on)
+      .map(((from, on)) => Wait { from, on, clauses: [0] }),
+  }
+
+  var leads = [[false; 5]; 5]
+  for wait in impasse.waits { leads[wait.from][wait.on] = true }
+  for via in 0..5 {
+    for from in 0..5 {
+      for on in 0..5 {
+        leads[from][on] = leads[from][on] or (leads[from][via] and leads[via][on])
+      }
+    }
+  }
+
+  everyone: List<Size> = [0, 1, 2, 3, 4]
+  var circles = List<List<Size>>()
+  for first in everyone {
+    expect impasse.held_up_by(first) == everyone.filter(at => leads[at][first]).map(at => 10 + at)
+    circle = everyone.filter(at => leads[at][first] and leads[first][at])
+    if circle.first() == first { circles.push(circle.map(at => 10 + at)) }
+  }
+
+  expect impasse.circles() == circles
+}
