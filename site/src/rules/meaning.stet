@@ -145,6 +145,10 @@ pub spec fn values_after(problem: Problem, steps: [Step], count: Int) -> [Value]
   }
 }
 
+pub spec fn end_of(problem: Problem, steps: [Step]) -> [Value] {
+  values_after(problem, steps, steps.size)
+}
+
 pub spec fn is_path(problem: Problem, steps: [Step]) -> Bool {
   every at, step in steps { is_step(problem, values_after(problem, steps, at), step) }
 }
@@ -153,6 +157,83 @@ pub spec fn is_path(problem: Problem, steps: [Step]) -> Bool {
 pub spec fn is_workable(problem: Problem, steps: [Step]) -> Bool {
   is_path(problem, steps)
     and values_after(problem, steps, steps.size) == problem.settings.map(setting => setting.desired)
+}
+
+pub spec fn is_at_desired(problem: Problem, values: [Value], at: Int) -> Bool {
+  problem.settings.get(at) is some(setting) and values.get(at) == setting.desired
+}
+
+pub spec fn is_change(problem: Problem, at: Int) -> Bool {
+  problem.settings.get(at) is some(setting) and setting.current != setting.desired
+}
+
+pub spec fn is_unmade(problem: Problem, values: [Value], at: Int) -> Bool {
+  is_change(problem, at) and not is_at_desired(problem, values, at)
+}
+
+pub spec fn changes_to_make(problem: Problem, values: [Value]) -> Int {
+  range_list(0, problem.settings.size).count(at => is_unmade(problem, values, at))
+}
+
+pub spec fn detours_to_undo(problem: Problem, values: [Value]) -> Int {
+  range_list(0, problem.settings.size)
+    .count(at => not is_change(problem, at) and not is_at_desired(problem, values, at))
+}
+
+// A configuration is closer if it has made more of the changes, or else has fewer detours to undo.
+pub spec fn is_as_close(problem: Problem, one: [Value], other: [Value]) -> Bool {
+  changes_to_make(problem, one) < changes_to_make(problem, other)
+    or (changes_to_make(problem, one) == changes_to_make(problem, other)
+      and detours_to_undo(problem, one) <= detours_to_undo(problem, other))
+}
+
+// Whether a configuration has made the change that's asked for, if one is.
+pub spec fn has_made(problem: Problem, values: [Value], done: Size?) -> Bool {
+  if done is some(at) { is_at_desired(problem, values, at) }
+}
+
+// No writes that the controller accepts get closer, and have made the change `done`.
+pub spec fn is_closest(problem: Problem, values: [Value], done: Size?) -> Bool {
+  has_made(problem, values, done) and every steps: List<Step> {
+    end = end_of(problem, steps)
+    if is_path(problem, steps) and has_made(problem, end, done) {
+      is_as_close(problem, values, end)
+    }
+  }
+}
+
+// The controller rejects each desired value that's still to be written.
+pub spec fn is_dead_end(problem: Problem, values: [Value]) -> Bool {
+  every at, setting in problem.settings {
+    is_at_desired(problem, values, at) or not can_write(problem, values, at, setting.desired)
+  }
+}
+
+// Whether `steps` get as close as any that make the change `done`, and can then go no further.
+pub spec fn is_best_try(problem: Problem, steps: [Step], done: Size?) -> Bool {
+  is_path(problem, steps)
+    and is_closest(problem, end_of(problem, steps), done)
+    and is_dead_end(problem, end_of(problem, steps))
+}
+
+pub spec fn can_be_made(problem: Problem, setting: Int) -> Bool {
+  any steps: List<Step> {
+    is_path(problem, steps) and is_at_desired(problem, end_of(problem, steps), setting)
+  }
+}
+
+// Whether `rivals` are the best tries at each change that `closest` misses and that can be made.
+pub spec fn are_rivals(problem: Problem, closest: [Value], rivals: [List<Step>]) -> Bool {
+  (every rival in rivals {
+    any setting: Size {
+      is_unmade(problem, closest, setting) and is_best_try(problem, rival, setting)
+    }
+  })
+    and every setting: Size {
+      if is_unmade(problem, closest, setting) and can_be_made(problem, setting) {
+        any rival in rivals { is_best_try(problem, rival, setting) }
+      }
+    }
 }
 
 pub spec fn has_order(problem: Problem) -> Bool {

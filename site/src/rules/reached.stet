@@ -1,5 +1,8 @@
 // The configurations that a search has reached, each with the write that first led to it.
-import ./meaning { is_path, is_step, values_after }
+import ./meaning {
+  changes_to_make, detours_to_undo, has_made, is_as_close, is_at_desired, is_unmade, is_path,
+  is_step, values_after,
+}
 import ./problem { Problem, Step }
 import ./settings { Value }
 
@@ -19,6 +22,7 @@ pub type Reached {
     @nodes[at].parent < at
       and is_step(@problem, @nodes[@nodes[at].parent].step.values, @nodes[at].step)
   }
+  claim every node in @nodes { @places.has(node.step.values) }
   claim every values, at in @places { at < @nodes.size and @nodes[at].step.values == values }
 
 pub fn Reached.new(problem: Problem) -> Reached {
@@ -60,11 +64,41 @@ pub fn Reached.path_to(self, at: Size) -> List<Step> {
   steps
 }
 
+// Whether no node is closer than the one at `at`, of those that have made the change `done`.
+pub spec fn is_closest_node(reached: Reached, at: Int, done: Size?) -> Bool {
+  best = reached.nodes.get(at) else return false
+  has_made(reached.problem, best.step.values, done) and every node in reached.nodes {
+    if has_made(reached.problem, node.step.values, done) {
+      is_as_close(reached.problem, best.step.values, node.step.values)
+    }
+  }
+}
+
 // The first of the nodes that have made the most changes, and then have the fewest detours to undo.
 // Only those count where the setting `done` is at its desired value.
 pub fn Reached.closest(self, done: Size? = none) -> Size? {
+  claim if result is some(at) {
+    is_closest_node(self, at, done)
+  } else {
+    every node in @nodes { not has_made(@problem, node.step.values, done) }
+  }
+
   var best: Size? = none, least = (0, 0)
   for at, node in @nodes {
+    invariant if best is some(it) {
+      it < at
+        and has_made(@problem, @nodes[it].step.values, done)
+        and least.0 == changes_to_make(@problem, @nodes[it].step.values)
+        and least.1 == detours_to_undo(@problem, @nodes[it].step.values)
+    }
+
+    invariant every earlier in 0..at {
+      if has_made(@problem, @nodes[earlier].step.values, done) {
+        best is some(it)
+          and is_as_close(@problem, @nodes[it].step.values, @nodes[earlier].step.values)
+      }
+    }
+
     if done is some(it) and node.step.values[it] != @problem.settings[it].desired { continue }
     left = distance(@problem, node.step.values)
     if best is none or left < least { (best, least) = (at, left) }
@@ -75,12 +109,48 @@ pub fn Reached.closest(self, done: Size? = none) -> Size? {
 
 // For each change that a node hasn't made and another has, the closest that those others come.
 pub fn Reached.rivals_of(self, at: Size) -> List<Size> {
+  require at < @nodes.size
+  claim every rival in result {
+    any setting: Size {
+      is_unmade(@problem, @nodes[at].step.values, setting) and is_closest_node(self, rival, setting)
+    }
+  }
+
+  claim every setting: Size {
+    if is_unmade(@problem, @nodes[at].step.values, setting)
+        and any node in @nodes { is_at_desired(@problem, node.step.values, setting) } {
+      any rival in result { is_closest_node(self, rival, setting) }
+    }
+  }
+
   changes = @problem.changes_left(@problem.current())
   unmade = @problem.changes_left(@nodes[at].step.values).filter(setting => changes.has(setting))
-  Set.of(unmade.filter_map(setting => @closest(done: setting))).keys()
+  prove every setting: Size {
+    unmade.has(setting) == is_unmade(@problem, @nodes[at].step.values, setting)
+  }
+
+  var rivals = List<Size>()
+  for done, setting in unmade {
+    invariant every rival in rivals {
+      any earlier in 0..done { is_closest_node(self, rival, unmade[earlier]) }
+    }
+
+    invariant every earlier in 0..done {
+      if any node in @nodes { is_at_desired(@problem, node.step.values, unmade[earlier]) } {
+        any rival in rivals { is_closest_node(self, rival, unmade[earlier]) }
+      }
+    }
+
+    if @closest(done: setting) is some(rival) and not rivals.has(rival) { rivals.push(rival) }
+  }
+
+  rivals
 }
 
 fn distance(problem: Problem, values: [Value]) -> (Int, Int) {
+  claim result.0 == changes_to_make(problem, values)
+    and result.1 == detours_to_undo(problem, values)
+
   var changes = 0, detours = 0
   for at, setting in problem.settings {
     if values[at] == setting.desired { continue }

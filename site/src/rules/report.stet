@@ -1,6 +1,6 @@
 // The answer that the page shows, kept together with the problem that it answers.
 import ./controller { broken_clauses }
-import ./meaning { are_broken, is_path, is_valid, is_workable }
+import ./meaning { are_broken, are_rivals, end_of, is_best_try, is_path, is_valid, is_workable }
 import ./problem { Problem, Step }
 import ./search { Limits, Outcome }
 
@@ -26,6 +26,10 @@ pub type Report {
   }
   claim if @answer is :searched(outcome) and outcome.verdict == :impossible {
     every steps: List<Step> { not is_workable(@problem, steps) }
+  }
+  claim if @answer is :searched(outcome) and outcome.verdict == :impossible {
+    is_best_try(@problem, outcome.steps, none)
+      and are_rivals(@problem, end_of(@problem, outcome.steps), outcome.rivals)
   }
 
 pub fn Report.new(problem: Problem, effort: Effort) -> Report {

@@ -3,7 +3,8 @@
 // one, no order reaches it. None of this is compiled.
 import ./clauses { Clause, Comparison }
 import ./meaning {
-  is_path, is_satisfied, is_step, is_true, is_unlocked, is_valid, is_workable, values_after,
+  end_of, is_at_desired, is_path, is_satisfied, is_step, is_true, is_unlocked, is_valid,
+  is_workable, values_after,
 }
 import ./controller { written }
 import ./problem { Problem, Step }
@@ -131,6 +132,32 @@ proof fn path_stays_inside(
       }
     } by {
       step_survives(problem, stops, before, rounded, step)
+    }
+  }
+}
+
+// Whether `other` has each desired value that `values` has.
+pub spec fn keeps_desired(problem: Problem, values: [Value], other: [Value]) -> Bool {
+  every at in 0..problem.settings.size {
+    if is_at_desired(problem, values, at) { is_at_desired(problem, other, at) }
+  }
+}
+
+// Wherever any writes end, something was reached that has all of the desired values that they have.
+pub proof fn end_is_matched(
+  problem: Problem,
+  stops: [List<Value>],
+  reached: Map<List<Value>, Size>,
+  steps: [Step],
+) {
+  require are_enough(problem, stops), is_closed(problem, stops, reached)
+  require reached.has(problem.current()), is_path(problem, steps)
+  claim any rounded, _ in reached { keeps_desired(problem, end_of(problem, steps), rounded) }
+
+  path_stays_inside(problem, stops, reached, steps, steps.size)
+  prove every rounded, _ in reached {
+    if all_round_to(problem.settings, stops, end_of(problem, steps), rounded) {
+      keeps_desired(problem, end_of(problem, steps), rounded)
     }
   }
 }

@@ -1,8 +1,12 @@
 // The search for a shortest workable order.
+import ./closest { closest_node_is_closest, is_finished, some_node_makes }
 import ./controller { accepts, written }
-import ./meaning { is_accepted, is_allowed, is_path, is_step, is_workable }
+import ./meaning {
+  are_rivals, can_be_made, end_of, is_best_try, is_unmade, is_accepted, is_allowed, is_path,
+  is_step, is_workable,
+}
 import ./problem { Problem, Step }
-import ./reached { Node, Reached, extends }
+import ./reached { Node, Reached, extends, is_closest_node }
 import ./rounding { is_closed, is_step_to_stop, no_order_exists }
 import ./settings { Setting, Value }
 import ./stops { choose }
@@ -35,6 +39,12 @@ pub fn search(problem: Problem, limits: Limits) -> Outcome {
     every steps: List<Step> { not is_workable(problem, steps) }
   }
 
+  // Then "the closest you can get" is so, and no change that could be made is passed over.
+  claim if result.verdict == :impossible {
+    is_best_try(problem, result.steps, none)
+      and are_rivals(problem, end_of(problem, result.steps), result.rivals)
+  }
+
   stops = choose(problem, limits.stops)
   var reached = Reached(problem)
   dive(edit reached, stops.values)
@@ -52,9 +62,43 @@ pub fn search(problem: Problem, limits: Limits) -> Outcome {
     :impossible
   }
 
+  (steps, rivals) = best_tries(reached, stops.values)
+  Outcome { verdict, steps, rivals }
+}
+
+// The writes that come closest, and their rivals. Only the claims need the stops.
+fn best_tries(reached: Reached, stops: [List<Value>]) -> (List<Step>, List<List<Step>>) {
+  spec problem = reached.problem
+  claim is_path(problem, result.0)
+  claim if is_finished(reached, stops) {
+    is_best_try(problem, result.0, none)
+      and are_rivals(problem, end_of(problem, result.0), result.1)
+  }
+
   closest = reached.closest() else panic("the current configuration is always reached")
-  rivals = reached.rivals_of(closest).map(rival => reached.path_to(rival))
-  Outcome { verdict, steps: reached.path_to(closest), rivals }
+  ends = reached.rivals_of(closest)
+  steps = reached.path_to(closest)
+  rivals = ends.map(end => reached.path_to(end))
+  proof if is_finished(reached, stops) {
+    closest_node_is_closest(reached, stops, closest, none)
+    prove every at, end in ends {
+      every setting: Size {
+        if is_closest_node(reached, end, setting) { is_best_try(problem, rivals[at], setting) }
+      }
+    } by {
+      closest_node_is_closest(reached, stops, end, setting)
+    }
+
+    prove every setting: Size {
+      if is_unmade(problem, end_of(problem, steps), setting) and can_be_made(problem, setting) {
+        any end in ends { is_closest_node(reached, end, setting) }
+      }
+    } by {
+      some_node_makes(reached, stops, setting)
+    }
+  }
+
+  (steps, rivals)
 }
 
 // Makes any desired change that's accepted, until none is. That solves an easy problem at once,

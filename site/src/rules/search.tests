@@ -79,3 +79,35 @@ test "a lower limit never changes the answer, other than to stop" (
   outcome = search(problem, Limits { ..roomy, trials })
   expect outcome.verdict == :out_of_trials or outcome == search(problem, roomy)
 }
+
+// The changes that a configuration has yet to make, and the detours that it has yet to undo.
+fn shortfall(problem: Problem, values: [Value]) -> (Int, Int) {
+  away = problem.changes_left(values).map(at => problem.settings[at])
+  (away.count(it => it.current != it.desired), away.count(it => it.current == it.desired))
+}
+
+test "the closest try and its rivals get as close as trying every value does" (
+  small: SmallProblem,
+) {
+  problem = small.built()
+  outcome = search(problem, roomy)
+  if outcome.verdict != :impossible { return }
+  reachable = model.reachable(problem).keys()
+  closest = problem.after(outcome.steps)
+  expect reachable.has(closest)
+  expect reachable.map(values => shortfall(problem, values)).min() == shortfall(problem, closest)
+
+  ends = outcome.rivals.map(rival => problem.after(rival))
+  expect ends.all(end => reachable.has(end) and ends.count(other => other == end) == 1)
+  var wanted = Set<List<Value>>()
+  for at, setting in problem.settings {
+    if setting.current == setting.desired or closest[at] == setting.desired { continue }
+    least =
+      reachable.filter(it => it[at] == setting.desired).map(it => shortfall(problem, it)).min()
+    best = ends.filter(it => it[at] == setting.desired and shortfall(problem, it) == least)
+    expect best.is_empty() == (least is none)
+    for end in best { wanted.add(end) }
+  }
+
+  expect wanted == Set.of(ends)
+}
