@@ -1,6 +1,6 @@
 import test_tabs { css }
 import ./driving { open_example, open_page, open_problem, verdict, writes }
-import ./rules/examples { Example }
+import ./rules/examples { Example, skipping_band }
 import ./rules/samples { dial, lock, versus_value }
 
 with test_tabs
@@ -41,6 +41,17 @@ test "a search that runs out of trials doesn't say that there's no order, though
   expect verdict(tab) == "The search stopped at its limit"
   expect tab.is_visible("It used up its 2,000 trial writes. An order may still exist.")
   expect not tab.screen().contains("blocks")
+}
+
+test "an order from a list of values that was cut short says that a shorter one may exist" {
+  tab = open_problem(skipping_band())
+  expect verdict(tab) == "Loads in 4 writes" and not tab.screen().contains("shorter")
+  tab.type(css(".effort select"), "Quick")
+  expect verdict(tab) == "Loads in 6 writes"
+  expect tab.texts(css(".banner p")) == [
+    "That's 2 changes, and 4 more for detours. Every step satisfies every clause that's on. "
+      + "A setting has over 20 values worth trying. A shorter order may exist.",
+  ]
 }
 
 test "a finished search says that there's no order" {

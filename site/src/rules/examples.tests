@@ -54,3 +54,26 @@ pub fn retune() -> Problem {
     ],
   }
 }
+
+// The band can be walked up in four writes, or moved in six by stopping. The walk needs values that
+// a quick search never lists, since the speeds to skip have used up its limit.
+pub fn skipping_band() -> Problem {
+  (drive, target, start, end) = (0, 1, 2, 3)
+  skips = List.filled_by(20, at => Clause { needs: [to_value(target, :unequal, 100 * (at + 1))] })
+  Problem {
+    settings: [
+      detouring(mode("Drive", ["Stopped", "Running"], running, running)),
+      detouring(speed("Target speed", 3000, 3000)),
+      detouring(speed("Band start", 0, 400)),
+      detouring(speed("Band end", 100, 500)),
+    ],
+    clauses: [
+      Clause { needs: [to_setting(end, :at_least, start, 100)] },
+      Clause {
+        conditions: [to_value(drive, :equal, running)],
+        needs: [to_setting(end, :at_most, start, 300)],
+      },
+      Clause { locked: drive, needs: [to_value(target, :equal, 0)] },
+    ] + skips,
+  }
+}

@@ -18,8 +18,14 @@ pub data Limits { trials: Size, stops: Size }
 pub type Verdict = found | impossible | out_of_trials | out_of_stops
 
 // If no order was found, `steps` leads as close to the desired values as the search came, and each
-// of the `rivals` makes a change that it doesn't, at the cost of another.
-pub data Outcome { verdict: Verdict, steps: List<Step>, rivals: List<List<Step>> = [] }
+// of the `rivals` makes a change that it doesn't, at the cost of another. An order that was found
+// `may_be_long` if a shorter one could need values that the search didn't list.
+pub data Outcome {
+  verdict: Verdict,
+  steps: List<Step>,
+  rivals: List<List<Step>> = [],
+  may_be_long: Bool = false,
+}
 
 // How many extra writes a write costs an order. A desired value costs none, and a detour costs one.
 // A detour from the desired value costs two, since the setting has to come back.
@@ -50,7 +56,8 @@ pub fn search(problem: Problem, limits: Limits) -> Outcome {
   dive(edit reached, stops.values)
   is_exhausted = explore(edit reached, stops.values, limits.trials)
   if reached.places.get(problem.desired()) is some(goal) {
-    return Outcome { verdict: :found, steps: reached.path_to(goal) }
+    may_be_long = not stops.is_complete and reached.nodes[goal].waste > 0
+    return Outcome { verdict: :found, steps: reached.path_to(goal), may_be_long }
   }
 
   verdict: Verdict = if not is_exhausted {

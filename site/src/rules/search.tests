@@ -111,3 +111,25 @@ test "the closest try and its rivals get as close as trying every value does" (
 
   expect wanted == Set.of(ends)
 }
+
+test "under any limits, an order is a shortest one or owns up that it may not be" (
+  small: SmallProblem,
+  trials: u8,
+) {
+  problem = small.built()
+  fewest = model.fewest_writes(problem)
+  for stops in 0..=8 {
+    is_cut_short = not choose(problem, stops).is_complete
+    for limits in [Limits { trials, stops }, Limits { ..roomy, stops }] {
+      outcome = search(problem, limits)
+      has_detour = outcome.steps.size > problem.changes_left(problem.current()).size
+      expect outcome.may_be_long == (outcome.verdict == :found and is_cut_short and has_detour)
+      match outcome.verdict {
+        :found => expect outcome.may_be_long or fewest == outcome.steps.size
+        :impossible => expect fewest is none
+        :out_of_stops => expect is_cut_short
+        :out_of_trials => expect limits.trials < roomy.trials
+      }
+    }
+  }
+}

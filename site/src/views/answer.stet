@@ -76,17 +76,18 @@ view Verdict(report: Report) {
   match report.answer {
     :invalid(current, desired) => <Invalid current={current} desired={desired}/>
     :searched(outcome) => match outcome.verdict {
-      :found => <Found
-        changes={report.problem.changes_left(report.problem.current()).size}
-        writes={outcome.steps.size}
-      />
+      :found => <Found report={report} outcome={outcome}/>
       :impossible => <Banner tone="bad" icon={icons.octagon_x} title="No order exists">
         "The desired values are valid, but no writes that you allow can reach them."
       </Banner>
       :out_of_trials => <Stopped reason="It used up its {report.effort.trials.with_commas()} trial writes."/>
-      :out_of_stops => <Stopped reason="A setting has over {report.effort.stops.with_commas()} values worth trying."/>
+      :out_of_stops => <Stopped reason={too_many_values(report.effort)}/>
     }
   }
+}
+
+fn too_many_values(effort: Effort) -> Text {
+  "A setting has over {effort.stops.with_commas()} values worth trying."
 }
 
 view Invalid(current: [Size], desired: [Size]) {
@@ -97,7 +98,10 @@ view Invalid(current: [Size], desired: [Size]) {
   </Banner>
 }
 
-view Found(changes: Size, writes: Size) {
+view Found(report: Report, outcome: Outcome) {
+  changes = report.problem.changes_left(report.problem.current()).size
+  writes = outcome.steps.size
+
   if writes == 0 {
     <Banner tone="good" icon={icons.circle_check} title="Nothing to write">
       "No setting has a desired value that differs from its current one."
@@ -111,6 +115,7 @@ view Found(changes: Size, writes: Size) {
       "That's {changes.with_noun("change", "changes")}"
       if writes > changes { ", and {(writes - changes).with_commas()} more for detours" }
       ". Every step satisfies every clause that's on."
+      if outcome.may_be_long { " {too_many_values(report.effort)} A shorter order may exist." }
     </Banner>
   }
 }
