@@ -16,7 +16,7 @@ pub spec fn is_finished(reached: Reached, stops: [List<Value>]) -> Bool {
   are_enough(reached.problem, stops) and is_closed(reached.problem, stops, reached.places)
 }
 
-proof fn count_is_at_most(items: [Int], rarer: fn(Int) -> Bool, commoner: fn(Int) -> Bool) {
+pub proof fn count_is_at_most(items: [Int], rarer: fn(Int) -> Bool, commoner: fn(Int) -> Bool) {
   require every item in items {
     if rarer(item) { commoner(item) }
   }

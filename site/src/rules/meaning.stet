@@ -159,6 +159,12 @@ pub spec fn is_workable(problem: Problem, steps: [Step]) -> Bool {
     and values_after(problem, steps, steps.size) == problem.settings.map(setting => setting.desired)
 }
 
+pub spec fn is_shortest(problem: Problem, steps: [Step]) -> Bool {
+  every other: List<Step> {
+    if is_workable(problem, other) { steps.size <= other.size }
+  }
+}
+
 pub spec fn is_at_desired(problem: Problem, values: [Value], at: Int) -> Bool {
   problem.settings.get(at) is some(setting) and values.get(at) == setting.desired
 }

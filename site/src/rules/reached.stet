@@ -5,6 +5,7 @@ import ./meaning {
 }
 import ./problem { Problem, Step }
 import ./settings { Value }
+import ./waste { step_is_accounted_for, still_to_write, wastes }
 
 // `waste` counts the writes beyond one for each change that an order through here will need.
 pub data Node { step: Step, parent: Size, waste: Int }
@@ -15,15 +16,29 @@ pub type Reached {
   pub readonly nodes: List<Node>,
   pub readonly places: Map<List<Value>, Size>,
 }
-  claim @nodes.size > 0 and @nodes[0].step.values == @problem.current()
+  claim @nodes.size > 0 and @nodes[0].step.values == @problem.current() and @nodes[0].waste == 0
   claim @places.has(@problem.current())
   claim every node in @nodes { node.step.values.size == @problem.settings.size }
   claim every at in 1..@nodes.size {
-    @nodes[at].parent < at
-      and is_step(@problem, @nodes[@nodes[at].parent].step.values, @nodes[at].step)
+    @nodes[at].parent < at and follows(@problem, @nodes[@nodes[at].parent], @nodes[at])
   }
-  claim every node in @nodes { @places.has(node.step.values) }
+  claim every later in 0..@nodes.size {
+    every earlier in 0..later { @nodes[earlier].waste <= @nodes[later].waste }
+  }
+  claim every at, node in @nodes { @places.get(node.step.values) == at }
   claim every values, at in @places { at < @nodes.size and @nodes[at].step.values == values }
+
+spec fn follows(problem: Problem, parent: Node, node: Node) -> Bool {
+  wastes(problem, parent.step.values, node.step, node.waste - parent.waste)
+}
+
+// Nodes are added in order of waste, so this is how far the search has got.
+pub spec fn most_waste(reached: Reached) -> Int { reached.nodes[reached.nodes.size - 1].waste }
+
+// Whether a configuration has been reached with no more than this waste.
+pub spec fn has_within(reached: Reached, values: [Value], waste: Int) -> Bool {
+  reached.places.get(values) is some(at) and reached.nodes[at].waste <= waste
+}
 
 pub fn Reached.new(problem: Problem) -> Reached {
   claim identical(result.problem, problem) and result.nodes.size == 1
@@ -37,8 +52,11 @@ pub fn Reached.new(problem: Problem) -> Reached {
 // A configuration that was reached before keeps the way that was found first.
 pub fn Reached.add(edit self, take node: Node) {
   proved require node.parent < @nodes.size
-    and is_step(@problem, @nodes[node.parent].step.values, node.step)
-  claim @places.has(node.step.values) and extends(self, old self)
+    and follows(@problem, @nodes[node.parent], node)
+    and most_waste(self) <= node.waste
+  claim has_within(self, node.step.values, node.waste) and extends(self, old self)
+  claim most_waste(self) <= node.waste
+  claim every at in (old @nodes).size..@nodes.size { @nodes[at].waste == node.waste }
 
   if @places.has(node.step.values) { return }
   @places[node.step.values] = @nodes.size
@@ -49,7 +67,7 @@ pub spec fn extends(later: Reached, earlier: Reached) -> Bool {
   identical(later.problem, earlier.problem)
     and later.nodes.size >= earlier.nodes.size
     and (every at, node in earlier.nodes { later.nodes[at] == node })
-    and every values, _ in earlier.places { later.places.has(values) }
+    and every values, at in earlier.places { later.places.get(values) == at }
 }
 
 // The writes that lead from the current configuration to a node.
@@ -57,8 +75,11 @@ pub fn Reached.path_to(self, at: Size) -> List<Step> {
   require at < @nodes.size
   claim is_path(@problem, result)
   claim values_after(@problem, result, result.size) == @nodes[at].step.values
+  claim result.size + still_to_write(@problem, @nodes[at].step.values)
+    == still_to_write(@problem, @problem.current()) + @nodes[at].waste
 
   if at == 0 { return [] }
+  proof step_is_accounted_for(@problem, @nodes[@nodes[at].parent].step.values, @nodes[at].step)
   var steps = @path_to(@nodes[at].parent)
   steps.push(@nodes[at].step)
   steps

@@ -1,6 +1,8 @@
 // The answer that the page shows, kept together with the problem that it answers.
 import ./controller { broken_clauses }
-import ./meaning { are_broken, are_rivals, end_of, is_best_try, is_path, is_valid, is_workable }
+import ./meaning {
+  are_broken, are_rivals, end_of, is_best_try, is_path, is_shortest, is_valid, is_workable,
+}
 import ./problem { Problem, Step }
 import ./search { Limits, Outcome }
 
@@ -23,6 +25,9 @@ pub type Report {
   claim if @answer is :searched(outcome) { is_path(@problem, outcome.steps) }
   claim if @answer is :searched(outcome) and outcome.verdict == :found {
     is_workable(@problem, outcome.steps)
+  }
+  claim if @answer is :searched(outcome) and outcome.verdict == :found and not outcome.may_be_long {
+    is_shortest(@problem, outcome.steps)
   }
   claim if @answer is :searched(outcome) and outcome.verdict == :impossible {
     every steps: List<Step> { not is_workable(@problem, steps) }

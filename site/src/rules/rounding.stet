@@ -18,7 +18,7 @@ spec fn rounds_to(setting: Setting, stops: [Value], value: Value, rounded: Value
     and every stop in stops { stop <= rounded or stop > value }
 }
 
-spec fn all_round_to(
+pub spec fn all_round_to(
   settings: [Setting],
   stops: [List<Value>],
   values: [Value],
@@ -76,7 +76,7 @@ proof fn clause_survives(
 }
 
 // Each step has a twin, which writes the rounded value to the rounded configuration.
-proof fn step_survives(
+pub proof fn step_survives(
   problem: Problem,
   stops: [List<Value>],
   before: [Value],

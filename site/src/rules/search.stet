@@ -2,14 +2,16 @@
 import ./closest { closest_node_is_closest, is_finished, some_node_makes }
 import ./controller { accepts, written }
 import ./meaning {
-  are_rivals, can_be_made, end_of, is_best_try, is_unmade, is_accepted, is_allowed, is_path,
-  is_step, is_workable,
+  are_rivals, is_shortest, can_be_made, end_of, is_best_try, is_unmade, is_accepted, is_allowed,
+  is_path, is_step, is_workable,
 }
 import ./problem { Problem, Step }
-import ./reached { Node, Reached, extends, is_closest_node }
+import ./reached { Node, Reached, extends, has_within, is_closest_node, most_waste }
 import ./rounding { is_closed, is_step_to_stop, no_order_exists }
 import ./settings { Setting, Value }
+import ./shortest { first_way_is_shortest, has_skipped_nothing, is_move }
 import ./stops { choose }
+import ./waste { Waste, waste_of, wastes }
 
 // How many writes the search may try, and how many values it may list for one setting.
 pub data Limits { trials: Size, stops: Size }
@@ -27,18 +29,13 @@ pub data Outcome {
   may_be_long: Bool = false,
 }
 
-// How many extra writes a write costs an order. A desired value costs none, and a detour costs one.
-// A detour from the desired value costs two, since the setting has to come back.
-type Waste = Int where 0 <= it <= 2
-
-spec fn waste_of(setting: Setting, before: Value, after: Value) -> Waste {
-  if after == setting.desired { 0 } else if before == setting.desired { 2 } else { 1 }
-}
-
 pub fn search(problem: Problem, limits: Limits) -> Outcome {
   // The controller accepts every step that's returned, even if they don't go all the way.
   claim is_path(problem, result.steps)
   claim if result.verdict == :found { is_workable(problem, result.steps) }
+  claim if result.verdict == :found and not result.may_be_long {
+    is_shortest(problem, result.steps)
+  }
 
   // However low the limits are, nobody is told to give up on a change that could be made.
   claim if result.verdict == :impossible {
@@ -57,7 +54,9 @@ pub fn search(problem: Problem, limits: Limits) -> Outcome {
   is_exhausted = explore(edit reached, stops.values, limits.trials)
   if reached.places.get(problem.desired()) is some(goal) {
     may_be_long = not stops.is_complete and reached.nodes[goal].waste > 0
-    return Outcome { verdict: :found, steps: reached.path_to(goal), may_be_long }
+    steps = reached.path_to(goal)
+    proof if not may_be_long { first_way_is_shortest(reached, stops.values, goal, steps) }
+    return Outcome { verdict: :found, steps, may_be_long }
   }
 
   verdict: Verdict = if not is_exhausted {
@@ -112,7 +111,8 @@ fn best_tries(reached: Reached, stops: [List<Value>]) -> (List<Step>, List<List<
 // where exploring would go through every subset of its changes.
 fn dive(edit reached: Reached, stops: [List<Value>]) {
   require stops.size == reached.problem.settings.size
-  claim identical(reached.problem, old reached.problem)
+  proved require most_waste(reached) == 0
+  claim identical(reached.problem, old reached.problem) and most_waste(reached) == 0
 
   for _ in 0..stops.size {
     parent = reached.nodes.size - 1
@@ -127,23 +127,10 @@ spec fn is_followed(reached: Reached, stops: [List<Value>], count: Int, waste: I
   0 <= count <= reached.nodes.size and every at in 0..count {
     every step: Step {
       if is_move(reached.problem, stops, reached.nodes[at].step.values, step, waste) {
-        reached.places.has(step.values)
+        has_within(reached, step.values, reached.nodes[at].waste + waste)
       }
     }
   }
-}
-
-spec fn is_move(
-  problem: Problem,
-  stops: [List<Value>],
-  before: [Value],
-  step: Step,
-  waste: Int,
-) -> Bool {
-  is_step_to_stop(problem, stops, before, step)
-    and step.values[step.setting] != before[step.setting]
-    and waste_of(problem.settings[step.setting], before[step.setting], step.values[step.setting])
-      == waste
 }
 
 // Adds configurations until the desired one is among them or the trials run out, or returns true if
@@ -151,14 +138,21 @@ spec fn is_move(
 // one. With only three wastes, a cursor into the nodes for each does the work of a priority queue.
 fn explore(edit reached: Reached, stops: [List<Value>], max_trials: Size) -> Bool {
   require stops.size == reached.problem.settings.size
+  proved require most_waste(reached) == 0
   claim identical(reached.problem, old reached.problem)
   claim if result { is_closed(reached.problem, stops, reached.places) }
+  claim has_skipped_nothing(reached, stops)
 
   desired = reached.problem.desired()
   var cursors: [Size; 3] = [0; 3], trials = 0
   while not reached.places.has(desired) {
     invariant identical(reached.problem, old reached.problem)
     invariant every waste in 0..3 { is_followed(reached, stops, cursors[waste], waste) }
+    invariant every waste in 0..3 {
+      if reached.nodes.get(cursors[waste]) is some(node) {
+        most_waste(reached) <= node.waste + waste
+      }
+    }
 
     waste = next_waste(reached.nodes, cursors) else return true
     if trials >= max_trials { return false }
@@ -172,13 +166,17 @@ fn explore(edit reached: Reached, stops: [List<Value>], max_trials: Size) -> Boo
 // Which cursor's writes lead to the least waste in all, or none if every cursor is at the end.
 fn next_waste(nodes: [Node], cursors: [Size; 3]) -> Waste? {
   claim if result is some(waste) {
-    cursors[waste] < nodes.size
+    cursors[waste] < nodes.size and every other in 0..3 {
+      if nodes.get(cursors[other]) is some(node) {
+        nodes[cursors[waste]].waste + waste <= node.waste + other
+      }
+    }
   } else {
     every at in cursors { at >= nodes.size }
   }
 
-  wastes: [Waste; 3] = [0, 1, 2]
-  wastes
+  all: [Waste; 3] = [0, 1, 2]
+  all
     .filter(waste => cursors[waste] < nodes.size)
     .min_by(waste => nodes[cursors[waste]].waste + waste)
 }
@@ -186,10 +184,15 @@ fn next_waste(nodes: [Node], cursors: [Size; 3]) -> Waste? {
 // Tries each write of one waste from a node, and returns how many there were.
 fn follow(edit reached: Reached, stops: [List<Value>], parent: Size, waste: Waste) -> Int {
   require stops.size == reached.problem.settings.size and parent < reached.nodes.size
-  claim extends(reached, old reached)
+  proved require most_waste(reached) <= reached.nodes[parent].waste + waste
+  claim extends(reached, old reached) and most_waste(reached) <= reached.nodes[parent].waste + waste
+  claim every at in (old reached).nodes.size..reached.nodes.size {
+    reached.nodes[at].waste == reached.nodes[parent].waste + waste
+  }
+
   claim every step: Step {
     if is_move(reached.problem, stops, reached.nodes[parent].step.values, step, waste) {
-      reached.places.has(step.values)
+      has_within(reached, step.values, reached.nodes[parent].waste + waste)
     }
   }
 
@@ -208,7 +211,7 @@ fn moves(
   waste: Waste,
 ) -> (List<Step>, Int) {
   require stops.size == problem.settings.size == before.size
-  claim every step in result.0 { is_step(problem, before, step) }
+  claim every step in result.0 { wastes(problem, before, step, waste) }
   claim every step: Step {
     if is_move(problem, stops, before, step, waste) { result.0.has(step) }
   }
@@ -224,7 +227,10 @@ fn moves(
 }
 
 fn values_to_try(setting: Setting, stops: [Value], held: Value, waste: Waste) -> List<Value> {
-  claim every value in result { is_allowed(setting, value) }
+  claim every value in result {
+    is_allowed(setting, value) and value != held and waste_of(setting, held, value) == waste
+  }
+
   claim every stop in stops {
     if stop != held and is_allowed(setting, stop) and waste_of(setting, held, stop) == waste {
       result.has(stop)

@@ -115,7 +115,9 @@ view Found(report: Report, outcome: Outcome) {
       "That's {changes.with_noun("change", "changes")}"
       if writes > changes { ", and {(writes - changes).with_commas()} more for detours" }
       ". Every step satisfies every clause that's on."
-      if outcome.may_be_long { " {too_many_values(report.effort)} A shorter order may exist." }
+      if outcome.may_be_long {
+        " {too_many_values(report.effort)} A shorter order may exist."
+      }
     </Banner>
   }
 }
