@@ -48,6 +48,11 @@ pub fn search(problem: Problem, limits: Limits) -> Outcome {
       and are_rivals(problem, end_of(problem, result.steps), result.rivals)
   }
 
+  // The limit on values is only blamed when it was reached.
+  claim if result.verdict == :out_of_stops or result.may_be_long {
+    any stops in choose(problem, limits.stops).values { stops.size > limits.stops }
+  }
+
   stops = choose(problem, limits.stops)
   var reached = Reached(problem)
   dive(edit reached, stops.values)

@@ -86,6 +86,7 @@ pub spec fn are_enough(problem: Problem, stops: [List<Value>]) -> Bool {
 pub fn choose(problem: Problem, most: Size) -> Stops {
   claim result.values.size == problem.settings.size
   claim if result.is_complete { are_enough(problem, result.values) }
+  claim result.is_complete or any stops in result.values { stops.size > most }
 
   var values = problem.settings.map(basics)
   loop {
