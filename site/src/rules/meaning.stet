@@ -264,6 +264,24 @@ pub spec fn has_clause_off(problem: Problem, off: Int, changed: Problem) -> Bool
     }
 }
 
+// There's no order if just the settings in `extra` are allowed to detour as well, or any fewer.
+pub spec fn are_too_few(problem: Problem, extra: [Size]) -> Bool {
+  every changed: Problem {
+    if differs_only_in_detours(problem, changed) and every at, setting in changed.settings {
+      if setting.may_detour { problem.settings[at].may_detour or extra.has(at) }
+    } {
+      not has_order(changed)
+    }
+  }
+}
+
+// There's still no order with the clause at `off` switched off.
+pub spec fn is_no_help(problem: Problem, off: Int) -> Bool {
+  every changed: Problem {
+    if has_clause_off(problem, off, changed) { not has_order(changed) }
+  }
+}
+
 // No choice of Detour switches gives an order, and neither does switching off any one clause.
 pub spec fn is_hopeless(problem: Problem) -> Bool {
   every changed: Problem {

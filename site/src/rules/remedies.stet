@@ -1,5 +1,7 @@
 // Small changes to a problem that has no order, after which it has one.
-import ./meaning { differs_only_in_detours, has_clause_off, has_order, is_hopeless }
+import ./meaning {
+  are_too_few, is_no_help, differs_only_in_detours, has_clause_off, has_order, is_hopeless,
+}
 import ./problem { Problem }
 import ./report { Report }
 import ./search
@@ -11,14 +13,19 @@ pub data Remedy { concession: Concession, writes: Size }
 // If a search stopped at its limit, there may be more remedies than those that are offered.
 pub data Remedies { offered: List<Remedy>, has_stopped: Bool }
 
-pub fn Concession.applied_to(self, take problem: Problem) -> Problem {
-  claim match self {
-    :allow_detours(settings) => differs_only_in_detours(old problem, result)
-      and every at, setting in result.settings {
-        setting.may_detour == ((old problem).settings[at].may_detour or settings.has(at))
+// Whether `changed` is the problem with just this concession made.
+spec fn is_applied(concession: Concession, problem: Problem, changed: Problem) -> Bool {
+  match concession {
+    :allow_detours(settings) => differs_only_in_detours(problem, changed)
+      and every at, setting in changed.settings {
+        setting.may_detour == (problem.settings[at].may_detour or settings.has(at))
       }
-    :switch_off(at) => has_clause_off(old problem, at, result)
+    :switch_off(at) => has_clause_off(problem, at, changed)
   }
+}
+
+pub fn Concession.applied_to(self, take problem: Problem) -> Problem {
+  claim is_applied(self, old problem, result)
 
   match self {
     :allow_detours(settings) => for at in settings { problem.settings[at].may_detour = true }
@@ -32,6 +39,34 @@ pub fn Concession.applied_to(self, take problem: Problem) -> Problem {
 spec fn keeps_promise(blocked: Report, remedy: Remedy) -> Bool {
   Report(remedy.concession.applied_to(blocked.problem), blocked.effort).order()?.size
     == remedy.writes
+}
+
+spec fn offers(offered: [Remedy], concession: Concession) -> Bool {
+  any remedy in offered { remedy.concession == concession }
+}
+
+// Whether each detour in a set is needed.
+spec fn has_none_to_spare(problem: Problem, concession: Concession) -> Bool {
+  if concession is :allow_detours(set) and set.size > 1 {
+    every spared in set { are_too_few(problem, set.filter(at => at != spared)) }
+  }
+}
+
+// Whether each single detour that works is offered, or else a set if any does.
+spec fn misses_no_detour(problem: Problem, offered: [Remedy]) -> Bool {
+  (every at, setting in problem.settings {
+    setting.may_detour or offers(offered, :allow_detours([at])) or are_too_few(problem, [at])
+  })
+    and ((any remedy in offered { remedy.concession is :allow_detours(_) })
+      or every changed: Problem {
+        if differs_only_in_detours(problem, changed) { not has_order(changed) }
+      })
+}
+
+spec fn misses_no_clause(problem: Problem, offered: [Remedy], count: Int) -> Bool {
+  every at, clause in problem.clauses {
+    if at < count and clause.is_on { offers(offered, :switch_off(at)) or is_no_help(problem, at) }
+  }
 }
 
 // Detours come first, since they leave the controller's rules as they are.
@@ -48,57 +83,122 @@ pub fn find_remedies(blocked: Report) -> Remedies {
   // Nobody is told that there's no way out when there is one.
   claim if result.offered.is_empty() and not result.has_stopped { is_hopeless(blocked.problem) }
 
-  problem = blocked.problem
+  // Unless she's told that it stopped, nothing that works is missed and no detour is needless.
+  claim if not result.has_stopped {
+    misses_no_detour(blocked.problem, result.offered)
+      and misses_no_clause(blocked.problem, result.offered, blocked.problem.clauses.size)
+      and every remedy in result.offered { has_none_to_spare(blocked.problem, remedy.concession) }
+  }
+
   var has_stopped = false
-  fixed = positions(problem.settings.size).filter(at => not problem.settings[at].may_detour)
-  var offered = fixed.filter_map(at => attempt(blocked, :allow_detours([at]), edit has_stopped))
+  detours = detour_remedies(blocked, edit has_stopped)
+  switches = clause_remedies(blocked, edit has_stopped)
+  prove every remedy in detours { (detours + switches).has(remedy) }
+  prove every remedy in switches { (detours + switches).has(remedy) }
+  offered = detours + switches
+  proof if offered.is_empty() and not has_stopped { nothing_helps(blocked.problem, offered) }
+  Remedies { offered, has_stopped }
+}
+
+// A clause that's already off needs no attempt, since that would be the problem as it is.
+proof fn nothing_helps(problem: Problem, offered: [Remedy]) {
+  require offered.is_empty(), misses_no_detour(problem, offered)
+  require misses_no_clause(problem, offered, problem.clauses.size)
+  claim is_hopeless(problem)
+
+  prove every at, clause in problem.clauses {
+    every changed: Problem {
+      if has_clause_off(problem, at, changed) and not clause.is_on {
+        differs_only_in_detours(problem, changed)
+      }
+    }
+  }
+}
+
+fn detour_remedies(blocked: Report, edit has_stopped: Bool) -> List<Remedy> {
+  spec problem = blocked.problem
+  claim every remedy in result { keeps_promise(blocked, remedy) }
+  claim if not has_stopped {
+    misses_no_detour(problem, result)
+      and every remedy in result { has_none_to_spare(problem, remedy.concession) }
+  }
+
+  settings = blocked.problem.settings
+  fixed = positions(settings.size).filter(at => not settings[at].may_detour)
+  var offered = List<Remedy>()
+  for done, at in fixed {
+    invariant every remedy in offered {
+      keeps_promise(blocked, remedy) and remedy.concession is :allow_detours(set) and set.size == 1
+    }
+
+    invariant every earlier in 0..done {
+      has_stopped
+        or offers(offered, :allow_detours([fixed[earlier]]))
+        or are_too_few(problem, [fixed[earlier]])
+    }
+
+    if attempt(blocked, :allow_detours([at]), edit has_stopped) is some(remedy) {
+      offered.push(remedy)
+    }
+  }
+
   if offered.is_empty() and several_detours(blocked, fixed, edit has_stopped) is some(remedy) {
     offered.push(remedy)
   }
 
-  for at, clause in problem.clauses {
-    invariant every remedy in offered { keeps_promise(blocked, remedy) }
-    invariant if offered.is_empty() and not has_stopped {
-      every changed: Problem {
-        if differs_only_in_detours(problem, changed)
-            or any off in 0..at { has_clause_off(problem, off, changed) } {
-          not has_order(changed)
-        }
-      }
+  offered
+}
+
+fn clause_remedies(blocked: Report, edit has_stopped: Bool) -> List<Remedy> {
+  claim if old has_stopped { has_stopped }
+  claim every remedy in result {
+    keeps_promise(blocked, remedy) and remedy.concession is :switch_off(_)
+  }
+
+  claim has_stopped or misses_no_clause(blocked.problem, result, blocked.problem.clauses.size)
+
+  var offered = List<Remedy>()
+  for at, clause in blocked.problem.clauses {
+    invariant every remedy in offered {
+      keeps_promise(blocked, remedy) and remedy.concession is :switch_off(_)
     }
+
+    invariant has_stopped or misses_no_clause(blocked.problem, offered, at)
 
     if clause.is_on and attempt(blocked, :switch_off(at), edit has_stopped) is some(remedy) {
       offered.push(remedy)
     }
-
-    // A clause that's already off needs no attempt, since that would be the problem as it is.
-    prove every changed: Problem {
-      if has_clause_off(problem, at, changed) {
-        changed
-          == if clause.is_on { Concession.switch_off(at).applied_to(problem) } else { problem }
-      }
-    }
   }
 
-  Remedies { offered, has_stopped }
+  offered
 }
 
 fn positions(count: Size) -> List<Size> { List.filled_by(count, at => at) }
+
+spec fn is_in_vain(problem: Problem, concession: Concession) -> Bool {
+  match concession {
+    :allow_detours(settings) => are_too_few(problem, settings)
+    :switch_off(at) => is_no_help(problem, at)
+  }
+}
 
 // Sets `has_stopped` if a limit leaves it undecided whether the concession gives an order.
 fn attempt(blocked: Report, concession: Concession, edit has_stopped: Bool) -> Remedy? {
   claim if old has_stopped { has_stopped }
   claim if result is some(remedy) {
-    keeps_promise(blocked, remedy)
+    remedy.concession == concession and keeps_promise(blocked, remedy)
   } else {
-    has_stopped or not has_order(concession.applied_to(blocked.problem))
+    has_stopped or is_in_vain(blocked.problem, concession)
   }
 
-  :searched(outcome) = Report(concession.applied_to(blocked.problem), blocked.effort).answer
-    else panic("a concession never breaks a clause")
+  changed = concession.applied_to(blocked.problem)
+  :searched(outcome) =
+    Report(changed, blocked.effort).answer else panic("a concession never breaks a clause")
   match outcome.verdict {
     :found => return Remedy { concession, writes: outcome.steps.size }
-    :impossible => {}
+    :impossible => {
+      proof settles(blocked.problem, concession, changed)
+    }
     :out_of_trials | :out_of_stops => has_stopped = true
   }
 
@@ -112,22 +212,43 @@ fn several_detours(blocked: Report, fixed: [Size], edit has_stopped: Bool) -> Re
   }
 
   claim if old has_stopped { has_stopped }
-  claim if result is some(remedy) { keeps_promise(blocked, remedy) }
+  claim if result is some(remedy) {
+    keeps_promise(blocked, remedy)
+      and remedy.concession is :allow_detours(_)
+      and (has_stopped or has_none_to_spare(blocked.problem, remedy.concession))
+  }
+
   claim if result is none and not has_stopped {
     every changed: Problem {
       if differs_only_in_detours(blocked.problem, changed) { not has_order(changed) }
     }
   }
 
-  proof every_detour_is_best(
-    blocked.problem,
-    Concession.allow_detours(fixed).applied_to(blocked.problem),
-  )
   var needed: List<Size> = fixed
   var best = try attempt(blocked, :allow_detours(needed), edit has_stopped)
-  for at in fixed {
+  for done, at in fixed {
+    invariant best.concession == :allow_detours(needed) and keeps_promise(blocked, best)
+    invariant every kept in needed { fixed.has(kept) }
+    invariant every earlier in 0..done {
+      if needed.has(fixed[earlier]) and not has_stopped {
+        are_too_few(blocked.problem, needed.filter(other => other != fixed[earlier]))
+      }
+    }
+
     fewer = needed.filter(other => other != at)
     if attempt(blocked, :allow_detours(fewer), edit has_stopped) is some(remedy) {
+      prove every kept in fewer {
+        if are_too_few(blocked.problem, needed.filter(other => other != kept)) {
+          are_too_few(blocked.problem, fewer.filter(other => other != kept))
+        }
+      } by {
+        fewer_are_too_few(
+          blocked.problem,
+          needed.filter(other => other != kept),
+          fewer.filter(other => other != kept),
+        )
+      }
+
       (needed, best) = (fewer, remedy)
     }
   }
@@ -135,11 +256,13 @@ fn several_detours(blocked: Report, fixed: [Size], edit has_stopped: Bool) -> Re
   best
 }
 
-// An order for any choice of Detour switches still works with all of them on.
-proof fn every_detour_is_best(problem: Problem, freest: Problem) {
-  require differs_only_in_detours(problem, freest)
-  require every setting in freest.settings { setting.may_detour }
-  claim every changed: Problem {
-    if differs_only_in_detours(problem, changed) and has_order(changed) { has_order(freest) }
-  }
+// An order for fewer Detour switches would still work with more, so one search settles them all.
+proof fn settles(problem: Problem, concession: Concession, changed: Problem) {
+  require is_applied(concession, problem, changed), not has_order(changed)
+  claim is_in_vain(problem, concession)
+}
+
+proof fn fewer_are_too_few(problem: Problem, more: [Size], fewer: [Size]) {
+  require are_too_few(problem, more), every at in fewer { more.has(at) }
+  claim are_too_few(problem, fewer)
 }
