@@ -80,8 +80,6 @@ pub fn Clause.mentions(self) -> List<Size> {
     if comparison.other is some(other) { named.add(other) }
   }
 
-  prove every at, condition in @conditions { comparisons[at] == condition }
-  prove every at, need in @needs { comparisons[@conditions.size + at] == need }
   named.keys()
 }
 

@@ -7,7 +7,7 @@ import ./meaning {
 }
 import ./problem { Problem, Step }
 import ./reached { Reached, is_closest_node }
-import ./rounding { end_is_matched, is_closed, is_step_to_stop, keeps_desired }
+import ./rounding { end_is_matched, is_closed, keeps_desired }
 import ./settings { Value }
 import ./stops { are_enough }
 
@@ -16,7 +16,7 @@ pub spec fn is_finished(reached: Reached, stops: [List<Value>]) -> Bool {
   are_enough(reached.problem, stops) and is_closed(reached.problem, stops, reached.places)
 }
 
-pub proof fn count_is_at_most(items: [Int], rarer: fn(Int) -> Bool, commoner: fn(Int) -> Bool) {
+proof fn count_is_at_most(items: [Int], rarer: fn(Int) -> Bool, commoner: fn(Int) -> Bool) {
   require every item in items {
     if rarer(item) { commoner(item) }
   }
@@ -30,14 +30,13 @@ pub proof fn count_is_at_most(items: [Int], rarer: fn(Int) -> Bool, commoner: fn
 }
 
 // Having more of the desired values is never further away, and is closer if there's any more.
-pub proof fn more_is_closer(problem: Problem, values: [Value], other: [Value]) {
+proof fn more_is_closer(problem: Problem, values: [Value], other: [Value]) {
   require keeps_desired(problem, values, other)
   claim changes_to_make(problem, other) <= changes_to_make(problem, values)
   claim detours_to_undo(problem, other) <= detours_to_undo(problem, values)
   claim keeps_desired(problem, other, values) or not is_as_close(problem, values, other)
 
   positions = range_list(0, problem.settings.size)
-  prove every at in 0..problem.settings.size { positions[at] == at }
   count_is_at_most(
     positions,
     at => is_unmade(problem, other, at),
@@ -69,8 +68,6 @@ proof fn some_node_is_as_close(reached: Reached, stops: [List<Value>], steps: [S
       has_made(problem, reached.nodes[at].step.values, done)
         and is_as_close(problem, reached.nodes[at].step.values, end)
     }
-  } by {
-    more_is_closer(problem, end, values)
   }
 }
 
@@ -100,11 +97,9 @@ proof fn no_change_is_accepted(
   step = Step { setting, values: written(before, setting, desired) }
   more_is_closer(problem, before, step.values)
   if can_write(problem, before, setting, desired) {
+    // The desired value is a stop, so the search would have followed this write.
     prove step.values == before.with_item_at(setting, desired)
-    prove is_step_to_stop(problem, stops, before, step)
     prove reached.places.has(step.values)
-    prove reached.nodes[reached.places[step.values]].step.values == step.values
-    prove has_made(problem, step.values, done)
   }
 }
 

@@ -1,7 +1,7 @@
 // The changes that the engineer can make to a problem.
 import unicode
 import ./clauses { Clause, Comparison }
-import ./meaning { is_named, is_satisfied, is_true }
+import ./meaning { is_named, is_satisfied }
 import ./wording { tags }
 import ./problem { Problem }
 import ./settings { Setting, Value }

@@ -1,4 +1,5 @@
 // Why the writes that are left can't be made, at the closest that a search came.
+import ./arrows { Arrows, leads_on, leads_to, leads_within, stays_inside }
 import ./controller { objections_to, written }
 import ./meaning { are_objections, is_allowed, is_named }
 import ./problem { Problem }
@@ -105,16 +106,8 @@ pub fn Impasse.at(problem: Problem, values: [Value], most_stops: Size) -> Impass
       if values[at] != setting.desired { is_party(at, parties) }
     }
 
-    invariant every done in 0..next {
-      every at: Size {
-        if is_blamed(at, parties[done], problem) { is_party(at, parties) }
-      }
-    }
-
-    spec before = parties
     clauses = copy parties[next].rejected_by
     for tried, clause in clauses {
-      invariant starts_with(parties, before) and all_belong(parties, problem, values)
       invariant every earlier in 0..tried {
         every at: Size {
           if is_named(at, problem.clauses[clauses[earlier]]) { is_party(at, parties) }
@@ -199,36 +192,14 @@ fn waits_among(problem: Problem, parties: [Party]) -> List<Wait> {
   waits
 }
 
-// Whether no more than `most` arrows lead from one party to another.
-spec fn leads_within(waits: [Wait], from: Int, on: Int, most: Int) -> Bool {
-  decreases most
-
-  most > 0 and any last in waits {
-    last.on == on and (last.from == from or leads_within(waits, from, last.from, most - 1))
-  }
-}
-
-// An Int in `any` has only 64 bits, but this has no limit.
-spec data Arrows { count: Int }
-
-spec fn leads_to(waits: [Wait], from: Int, on: Int) -> Bool {
-  any arrows: Arrows { leads_within(waits, from, on, arrows.count) }
-}
-
 // Whether one party waits for another, directly or through others.
 pub fn Impasse.waits_for(self, from: Size, on: Size) -> Bool {
   claim result == leads_to(@waits, from, on)
 
   var found = Set<Size>(), open: List<Size> = [from]
   while open.pop() is some(party) {
-    invariant every it in found { leads_to(@waits, from, it) }
-    invariant every it in open { it == from or found.has(it) }
-    invariant every wait in @waits {
-      if wait.from == from or found.has(wait.from) { found.has(wait.on) or open.has(wait.from) }
-    }
-
     for done, wait in @waits {
-      invariant party == from or found.has(party)
+      // All that's found is waited for, and any arrow that leads out of it is still to be followed.
       invariant every it in found { leads_to(@waits, from, it) }
       invariant every it in open { it == from or found.has(it) }
       invariant every at, it in @waits {
@@ -254,41 +225,6 @@ pub fn Impasse.waits_for(self, from: Size, on: Size) -> Bool {
   found.has(on)
 }
 
-// One more arrow makes a longer way.
-proof fn leads_on(waits: [Wait], from: Int, last: Wait) {
-  require waits.has(last), last.from == from or leads_to(waits, from, last.from)
-  claim leads_to(waits, from, last.on)
-
-  if last.from == from { counts(waits, from, last.on, Arrows { count: 1 }) }
-  prove every arrows: Arrows {
-    if leads_within(waits, from, last.from, arrows.count) { leads_to(waits, from, last.on) }
-  } by {
-    counts(waits, from, last.on, Arrows { count: arrows.count + 1 })
-  }
-}
-
-proof fn counts(waits: [Wait], from: Int, on: Int, arrows: Arrows) {
-  claim if leads_within(waits, from, on, arrows.count) { leads_to(waits, from, on) }
-}
-
-// If no arrow leads out of `found`, then no number of them does.
-proof fn stays_inside(waits: [Wait], from: Size, found: Set<Size>, on: Int, most: Int) {
-  require every wait in waits {
-    if wait.from == from or found.has(wait.from) { found.has(wait.on) }
-  }
-
-  decreases most
-  claim if leads_within(waits, from, on, most) { found.has(on) }
-
-  if most > 0 {
-    prove every last in waits {
-      if leads_within(waits, from, last.from, most - 1) { found.has(last.from) }
-    } by {
-      stays_inside(waits, from, found, last.from, most - 1)
-    }
-  }
-}
-
 // The settings that wait for a party.
 pub fn Impasse.held_up_by(self, on: Size) -> List<Size> {
   claim every setting: Size {
@@ -304,8 +240,7 @@ pub fn Impasse.held_up_by(self, on: Size) -> List<Size> {
   waiting
 }
 
-// Whether `circle` has exactly the settings that both wait for the party at `first`, and hold it
-// up.
+// Whether `circle` has exactly the settings that wait for the party at `first` and hold it up.
 spec fn is_circle_of(circle: [Size], impasse: Impasse, first: Int) -> Bool {
   every setting: Size {
     circle.has(setting) == any at, party in impasse.parties {

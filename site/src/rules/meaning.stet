@@ -56,7 +56,7 @@ pub spec fn differs_only_at(setting: Int, before: [Value], after: [Value]) -> Bo
     and every other in 0..before.size { other == setting or after[other] == before[other] }
 }
 
-// So the settings that a clause names are the only ones that could be to blame for it.
+// The settings that a clause names are the only ones that could be to blame for it.
 pub proof fn only_named_settings_matter(
   clause: Clause,
   setting: Int,

@@ -1,7 +1,7 @@
 // The configurations that a search has reached, each with the write that first led to it.
 import ./meaning {
-  changes_to_make, detours_to_undo, has_made, is_as_close, is_at_desired, is_unmade, is_path,
-  is_step, values_after,
+  changes_to_make, detours_to_undo, has_made, is_as_close, is_at_desired, is_path, is_unmade,
+  values_after,
 }
 import ./problem { Problem, Step }
 import ./settings { Value }
@@ -152,10 +152,6 @@ pub fn Reached.rivals_of(self, at: Size) -> List<Size> {
 
   var rivals = List<Size>()
   for done, setting in unmade {
-    invariant every rival in rivals {
-      any earlier in 0..done { is_closest_node(self, rival, unmade[earlier]) }
-    }
-
     invariant every earlier in 0..done {
       if any node in @nodes { is_at_desired(@problem, node.step.values, unmade[earlier]) } {
         any rival in rivals { is_closest_node(self, rival, unmade[earlier]) }

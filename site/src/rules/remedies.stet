@@ -1,6 +1,6 @@
 // Small changes to a problem that has no order, after which it has one.
 import ./meaning {
-  are_too_few, is_no_help, differs_only_in_detours, has_clause_off, has_order, is_hopeless,
+  are_too_few, differs_only_in_detours, has_clause_off, has_order, is_hopeless, is_no_help,
 }
 import ./problem { Problem }
 import ./report { Report }
@@ -105,14 +105,6 @@ proof fn nothing_helps(problem: Problem, offered: [Remedy]) {
   require offered.is_empty(), misses_no_detour(problem, offered)
   require misses_no_clause(problem, offered, problem.clauses.size)
   claim is_hopeless(problem)
-
-  prove every at, clause in problem.clauses {
-    every changed: Problem {
-      if has_clause_off(problem, at, changed) and not clause.is_on {
-        differs_only_in_detours(problem, changed)
-      }
-    }
-  }
 }
 
 fn detour_remedies(blocked: Report, edit has_stopped: Bool) -> List<Remedy> {

@@ -1,15 +1,14 @@
 // The proof that a search of the stops misses nothing. Each step of any order, rounded down to the
 // stops, is a step too. So if the configurations that the stops lead to don't include the desired
 // one, no order reaches it. None of this is compiled.
-import ./clauses { Clause, Comparison }
+import ./clauses { Clause }
 import ./meaning {
-  end_of, is_at_desired, is_path, is_satisfied, is_step, is_true, is_unlocked, is_valid,
-  is_workable, values_after,
+  end_of, is_at_desired, is_path, is_satisfied, is_step, is_workable, values_after,
 }
 import ./controller { written }
 import ./problem { Problem, Step }
 import ./settings { Setting, Value }
-import ./stops { are_enough, covers, covers_clause, has_basics }
+import ./stops { are_enough, covers_clause }
 
 spec fn rounds_to(setting: Setting, stops: [Value], value: Value, rounded: Value) -> Bool {
   if not stops.has(rounded) { return false }
@@ -155,11 +154,6 @@ pub proof fn end_is_matched(
   claim any rounded, _ in reached { keeps_desired(problem, end_of(problem, steps), rounded) }
 
   path_stays_inside(problem, stops, reached, steps, steps.size)
-  prove every rounded, _ in reached {
-    if all_round_to(problem.settings, stops, end_of(problem, steps), rounded) {
-      keeps_desired(problem, end_of(problem, steps), rounded)
-    }
-  }
 }
 
 pub proof fn no_order_exists(

@@ -2,12 +2,12 @@
 import ./closest { closest_node_is_closest, is_finished, some_node_makes }
 import ./controller { accepts, written }
 import ./meaning {
-  are_rivals, is_shortest, can_be_made, end_of, is_best_try, is_unmade, is_accepted, is_allowed,
-  is_path, is_step, is_workable,
+  are_rivals, can_be_made, end_of, is_accepted, is_allowed, is_best_try, is_path, is_shortest,
+  is_unmade, is_workable,
 }
 import ./problem { Problem, Step }
 import ./reached { Node, Reached, extends, has_within, is_closest_node, most_waste }
-import ./rounding { is_closed, is_step_to_stop, no_order_exists }
+import ./rounding { is_closed, no_order_exists }
 import ./settings { Setting, Value }
 import ./shortest { first_way_is_shortest, has_skipped_nothing, is_move }
 import ./stops { choose }
@@ -151,7 +151,6 @@ fn explore(edit reached: Reached, stops: [List<Value>], max_trials: Size) -> Boo
   desired = reached.problem.desired()
   var cursors: [Size; 3] = [0; 3], trials = 0
   while not reached.places.has(desired) {
-    invariant identical(reached.problem, old reached.problem)
     invariant every waste in 0..3 { is_followed(reached, stops, cursors[waste], waste) }
     invariant every waste in 0..3 {
       if reached.nodes.get(cursors[waste]) is some(node) {

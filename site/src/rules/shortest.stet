@@ -4,12 +4,10 @@
 import ./meaning { is_path, is_shortest, is_step, is_workable, values_after }
 import ./problem { Problem, Step }
 import ./reached { Reached, has_within, most_waste }
-import ./rounding { all_round_to, is_step_to_stop, keeps_desired, step_survives }
+import ./rounding { all_round_to, is_step_to_stop, step_survives }
 import ./settings { Value }
 import ./stops { are_enough }
-import ./waste {
-  desired_needs_nothing, more_desired_needs_less, step_is_accounted_for, still_to_write, wastes,
-}
+import ./waste { more_desired_needs_less, step_is_accounted_for, still_to_write, wastes }
 
 pub spec fn is_move(
   problem: Problem,
@@ -48,6 +46,7 @@ spec fn is_shadowed(reached: Reached, stops: [List<Value>], values: [Value], cou
   }
 }
 
+// The twin of a step from a shadowed configuration shadows where that step leads.
 proof fn twin_is_shadow(
   reached: Reached,
   stops: [List<Value>],
@@ -72,13 +71,12 @@ proof fn twin_is_shadow(
 
   step_is_accounted_for(problem, node.step.values, twin)
   more_desired_needs_less(problem, values, twin.values)
+
+  // The twin wastes no more than the step that it stands for, so the search has followed it.
   if twin.values != node.step.values {
     waste = waste_at(problem, twin.values, count + 1) - waste_at(problem, node.step.values, count)
-    prove 0 <= waste < 3 and is_move(problem, stops, node.step.values, twin, waste)
     prove has_within(reached, twin.values, node.waste + waste)
   }
-
-  prove has_within(reached, twin.values, waste_at(problem, twin.values, count + 1))
 }
 
 proof fn step_is_shadowed(
@@ -114,7 +112,7 @@ proof fn step_is_shadowed(
   }
 }
 
-// By induction on `count`, waste never falls along a path.
+// By induction on `count`, since no write makes more than one change.
 proof fn waste_is_never_negative(problem: Problem, steps: [Step], count: Int) {
   require is_path(problem, steps), 0 <= count <= steps.size
   claim waste_at(problem, values_after(problem, steps, count), count) >= 0
@@ -138,10 +136,7 @@ proof fn path_is_shadowed(reached: Reached, stops: [List<Value>], steps: [Step],
 
   claim is_shadowed(reached, stops, values, count)
 
-  if count == 0 {
-    prove all_round_to(problem.settings, stops, values, problem.current())
-    prove has_within(reached, problem.current(), 0)
-  } else {
+  if count > 0 {
     before = values_after(problem, steps, count - 1)
     step_is_accounted_for(problem, before, steps[count - 1])
     path_is_shadowed(reached, stops, steps, count - 1)

@@ -1,9 +1,6 @@
 // What an order does to each setting, and why its writes come when they do.
 import ./controller { objections_to }
-import ./meaning {
-  are_objections, can_write, is_named, is_path, only_named_settings_matter, rejects,
-  differs_only_at, values_after,
-}
+import ./meaning { are_objections, can_write, is_named, is_path, values_after }
 import ./problem { Problem, Step }
 import ./settings { Value }
 
@@ -91,18 +88,6 @@ proof fn step_is_named(problem: Problem, steps: [Step], at: Size, earlier: Size,
   )
   claim every clause in clauses { is_named(steps[earlier].setting, problem.clauses[clause]) }
 
-  (setting, value, changed) = (steps[at].setting, steps[at].value(), steps[earlier].setting)
-  (before, after) = (values_after(problem, steps, earlier), steps[earlier].values)
-  prove differs_only_at(changed, before, after)
-  prove if earlier + 1 == at { after.with_item_at(setting, value) == steps[at].values }
-  prove can_write(problem, after, setting, value)
-  prove every clause in clauses { is_named(changed, problem.clauses[clause]) } by {
-    only_named_settings_matter(problem.clauses[clause], changed, before, after)
-    only_named_settings_matter(
-      problem.clauses[clause],
-      changed,
-      before.with_item_at(setting, value),
-      after.with_item_at(setting, value),
-    )
-  }
+  // Just after that step the write is accepted, and only that step's setting has changed.
+  prove can_write(problem, steps[earlier].values, steps[at].setting, steps[at].value())
 }

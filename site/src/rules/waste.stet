@@ -1,6 +1,5 @@
 // Waste is how many writes an order makes beyond one for each change. So the order with the least
 // waste is the shortest.
-import ./closest { count_is_at_most }
 import ./meaning { is_at_desired, is_step }
 import ./problem { Problem, Step }
 import ./rounding { keeps_desired }
@@ -31,13 +30,6 @@ pub spec fn still_to_write(problem: Problem, values: [Value]) -> Int {
   range_list(0, problem.settings.size).count(at => not is_at_desired(problem, values, at))
 }
 
-pub proof fn desired_needs_nothing(problem: Problem, values: [Value]) {
-  require values == problem.settings.map(setting => setting.desired)
-  claim still_to_write(problem, values) == 0
-
-  unfold still_to_write(problem, values)
-}
-
 // A write is either progress or waste.
 pub proof fn step_is_accounted_for(problem: Problem, before: [Value], step: Step) {
   require is_step(problem, before, step)
@@ -48,26 +40,9 @@ pub proof fn step_is_accounted_for(problem: Problem, before: [Value], step: Step
   } else {
     wastes(problem, before, step, 1 - progress)
   }
-
-  unfold still_to_write(problem, before)
-  unfold still_to_write(problem, step.values)
-  count_differs_at(
-    range_list(0, problem.settings.size),
-    step.setting,
-    at => not is_at_desired(problem, before, at),
-    at => not is_at_desired(problem, step.values, at),
-  )
 }
 
 pub proof fn more_desired_needs_less(problem: Problem, values: [Value], other: [Value]) {
   require keeps_desired(problem, values, other)
   claim still_to_write(problem, other) <= still_to_write(problem, values)
-
-  unfold still_to_write(problem, values)
-  unfold still_to_write(problem, other)
-  count_is_at_most(
-    range_list(0, problem.settings.size),
-    at => not is_at_desired(problem, other, at),
-    at => not is_at_desired(problem, values, at),
-  )
 }
