@@ -93,3 +93,17 @@ test "a setting that's opened and saved is unchanged" (small: SmallProblem) {
 
   expect problem == original
 }
+
+test "a setting's kind can change exactly when no clause names it" (small: SmallProblem) {
+  original = small.built()
+  for at, setting in original.settings {
+    changed = Setting { ..setting, kind: if setting.kind == :speed { :number } else { :speed } }
+    var problem = copy original
+    if sentences(original).any(((text, _)) => text.contains(setting.name)) {
+      expect put_setting(edit problem, at, changed) fails Refusal { .. }
+    } else {
+      put_setting(edit problem, at, changed)
+      expect problem.settings[at] == changed
+    }
+  }
+}

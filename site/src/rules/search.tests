@@ -61,6 +61,22 @@ test "a blocked search goes as far as it can" {
   expect outcome.steps == [Step { setting: 2, values: [1, 1, 7] }]
 }
 
+test "a rival that makes two of the missed changes is given once" {
+  var problem = Problem { settings: ["a", "b", "c", "x", "y"].map(name => dial(name, 0, 1)) }
+
+  // Any of the first three locks out the last two, and the other way round.
+  for first in 0..3 {
+    for last in 3..5 {
+      problem.clauses.push(lock(first, versus_value(last, :equal, 0)))
+      problem.clauses.push(lock(last, versus_value(first, :equal, 0)))
+    }
+  }
+
+  outcome = search(problem, roomy)
+  expect problem.after(outcome.steps) == [1, 1, 1, 0, 0]
+  expect outcome.rivals.map(rival => problem.after(rival)) == [[0, 0, 0, 1, 1]]
+}
+
 test "the search agrees with trying every value, and its order is as short" (small: SmallProblem) {
   problem = small.built()
   outcome = search(problem, roomy)
