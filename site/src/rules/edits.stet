@@ -53,6 +53,7 @@ pub fn set_value(edit problem: Problem, at: Size, end: End, text: Str) {
       })
   }
 
+  claim succeeds == (read_value(was, text) succeeds)
   claim if fails { problem == old problem }
   claim problem.clauses == (old problem).clauses
 
