@@ -1,6 +1,6 @@
 import ./generated { SmallProblem }
 import ./model
-import ./samples { dial, lock, versus_value }
+import ./samples { always, dial, lock, versus, versus_value }
 import ./search { Limits }
 import ./wording { sentence }
 
@@ -23,6 +23,21 @@ test "when there's no order, every change that's left has a clause to blame" (sm
   waiting = Impasse.at(problem, problem.after(outcome.steps), 20).parties
     .filter(it => it.wanted is not none)
   expect not waiting.is_empty() and waiting.all(party => not party.rejected_by.is_empty())
+}
+
+test "a setting isn't said to be stuck when a value that no search would list gets it clear" {
+  problem = Problem {
+    settings: [
+      dial("Mode", 0, 1),
+      dial("Speed", 10, 10, may_detour: true),
+      dial("Floor", 50, 50, may_detour: true),
+    ],
+    clauses: [lock(0, versus(1, :at_least, 2)), always(versus_value(1, :at_most, 40))],
+  }
+
+  // With Floor at 30, Speed can rise to meet it.
+  speed = Impasse.at(problem, [0, 10, 30], 20).parties.filter(party => party.setting == 1)
+  expect speed.map(party => party.wanted) == [none]
 }
 
 // Dead ends alone are too few to meet every case, so this takes configurations from all over.
