@@ -78,7 +78,7 @@ spec fn are_the_waits(waits: [Wait], problem: Problem, parties: [Party]) -> Bool
   }
 }
 
-pub fn Impasse.at(problem: Problem, values: [Value], most_stops: Size) -> Impasse {
+pub fn Impasse.at(problem: Problem, values: [Value]) -> Impasse {
   require values.size == problem.settings.size
   claim all_belong(result.parties, problem, values)
   claim are_the_waits(result.waits, problem, result.parties)
@@ -94,7 +94,6 @@ pub fn Impasse.at(problem: Problem, values: [Value], most_stops: Size) -> Impass
     }
   }
 
-  choices = stops.choose(problem, most_stops).values
   var parties = problem.changes_left(values)
     .map(at => wanting(problem, values, at, problem.settings[at].desired))
 
@@ -114,7 +113,7 @@ pub fn Impasse.at(problem: Problem, values: [Value], most_stops: Size) -> Impass
         }
       }
 
-      bring_in(edit parties, problem, values, choices, next, clause)
+      bring_in(edit parties, problem, values, next, clause)
     }
 
     next += 1
@@ -128,7 +127,6 @@ fn bring_in(
   edit parties: List<Party>,
   problem: Problem,
   values: [Value],
-  choices: [List<Value>],
   blocked: Size,
   clause: Size,
 ) {
@@ -145,9 +143,7 @@ fn bring_in(
 
   for other in problem.clauses[clause].mentions() {
     if parties.any(known => known.setting == other) { continue }
-    helpful = choices[other]
-      .filter(value => problem.settings[other].allows(value))
-      .filter(value => would_help(problem, written(values, other, value), parties[blocked], clause))
+    helpful = helpful_detours(problem, values, other, parties[blocked], clause)
     parties.push(in_the_way(problem, values, other, helpful))
   }
 }
@@ -157,10 +153,26 @@ fn wanting(problem: Problem, values: [Value], setting: Size, wanted: Value) -> P
   Party { setting, held: values[setting], wanted, rejected_by }
 }
 
-// Whether a clause would stop rejecting a party's write, if the configuration were `values`.
-fn would_help(problem: Problem, values: [Value], party: Party, clause: Size) -> Bool {
-  party.wanted is some(wanted)
-    and not wanting(problem, values, party.setting, wanted).rejected_by.has(clause)
+// The allowed values of a setting at which a clause would stop rejecting the write of `blocked`.
+fn helpful_detours(
+  problem: Problem,
+  values: [Value],
+  setting: Size,
+  blocked: Party,
+  clause: Size,
+) -> List<Value> {
+  require setting < values.size == problem.settings.size
+  claim every value in result { is_allowed(problem.settings[setting], value) }
+
+  wanted = blocked.wanted else return []
+  var held: List<List<Value>> = values.map(value => [value])
+  held[blocked.setting].push(wanted)
+  stops.for_one_write(problem, held, setting)
+    .filter(value => problem.settings[setting].allows(value))
+    .filter(value => {
+      moved = written(values, setting, value)
+      not objections_to(problem, moved, blocked.setting, wanted).has(clause)
+    })
 }
 
 // A setting that's at its desired value is itself waiting if every helpful detour is rejected.

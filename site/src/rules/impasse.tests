@@ -13,15 +13,15 @@ test "separate circles are told apart from each other, and from a change that on
     ),
   }
 
-  expect Impasse.at(problem, problem.current(), 20).circles() == [[0, 2], [1, 3]]
+  expect Impasse.at(problem, problem.current()).circles() == [[0, 2], [1, 3]]
 }
 
 test "when there's no order, every change that's left has a clause to blame" (small: SmallProblem) {
   problem = small.built()
   outcome = search.search(problem, Limits { trials: 1_000_000, stops: 20 })
   if outcome.verdict != :impossible { return }
-  waiting = Impasse.at(problem, problem.after(outcome.steps), 20).parties
-    .filter(it => it.wanted is not none)
+  waiting =
+    Impasse.at(problem, problem.after(outcome.steps)).parties.filter(it => it.wanted is not none)
   expect not waiting.is_empty() and waiting.all(party => not party.rejected_by.is_empty())
 }
 
@@ -36,7 +36,7 @@ test "a setting isn't said to be stuck when a value that no search would list ge
   }
 
   // With Floor at 30, Speed can rise to meet it.
-  speed = Impasse.at(problem, [0, 10, 30], 20).parties.filter(party => party.setting == 1)
+  speed = Impasse.at(problem, [0, 10, 30]).parties.filter(party => party.setting == 1)
   expect speed.map(party => party.wanted) == [none]
 }
 
@@ -50,7 +50,7 @@ test "a write that's shown is one that she allowed, with the clauses that reject
 ) {
   problem = small.built()
   for values in some_reachable(problem) {
-    for party in Impasse.at(problem, values, 20).parties {
+    for party in Impasse.at(problem, values).parties {
       wanted = party.wanted else continue
       expect model.allowed_values(problem.settings[party.setting]).has(wanted)
       expect party.rejected_by == model.rejecting(problem, values, party.setting, wanted)
@@ -63,7 +63,7 @@ test "the parties and their arrows are those that the clauses' sentences name" (
 ) {
   problem = small.built()
   for values in some_reachable(problem) {
-    impasse = Impasse.at(problem, values, 20)
+    impasse = Impasse.at(problem, values)
     var blamed = Set.of(problem.changes_left(values)), waits = List<Wait>()
     for from, party in impasse.parties {
       for at, setting in problem.settings {
@@ -103,7 +103,7 @@ test "a detour is shown when it would help with a clause, and all that would are
 ) {
   problem = small.built()
   for values in some_reachable(problem) {
-    impasse = Impasse.at(problem, values, 20)
+    impasse = Impasse.at(problem, values)
     for at, party in impasse.parties {
       if party.held != problem.settings[party.setting].desired { continue }
       first = impasse.waits.first_where(wait => wait.on == at) else panic("nobody waits for it")

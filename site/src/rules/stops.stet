@@ -103,6 +103,20 @@ pub fn choose(problem: Problem, most: Size) -> Stops {
   }
 }
 
+// The stops for a single write to the setting `at`, while each of the others has one of its values
+// in `held`. Nothing else moves, so one round of gaps is enough.
+pub fn for_one_write(problem: Problem, held: [List<Value>], at: Size) -> List<Value> {
+  require at < problem.settings.size == held.size
+
+  setting = problem.settings[at]
+  var stops = basics(setting)
+  for gap in all_gaps(problem, held) {
+    if gap.setting == at { add_stop(edit stops, gap.value, setting.desired) }
+  }
+
+  stops
+}
+
 fn basics(setting: Setting) -> List<Value> {
   claim has_basics(setting, result)
 

@@ -16,7 +16,7 @@ pub view Blocked(report: Report, outcome: Outcome) {
 }
 
 view DeadEnd(report: Report, steps: [Step], opening: Str) {
-  live impasse = Impasse.at(report.problem, report.problem.after(steps), report.effort.stops)
+  live impasse = Impasse.at(report.problem, report.problem.after(steps))
 
   problem = report.problem
   writes = steps.map(step => assignment(problem.settings[step.setting], step.value()))
