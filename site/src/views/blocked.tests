@@ -1,7 +1,7 @@
 import test_tabs { BrowserTab, css }
 import ../driving { open_example, open_page, open_problem, settle }
 import ../rules/problem { Problem }
-import ../rules/samples { dial, lock, versus_value }
+import ../rules/samples { always, dial, lock, versus_value }
 
 with test_tabs
 
@@ -91,4 +91,18 @@ test "a setting that may not detour isn't said to wait for a way back" {
   expect tab.texts(css(".party .change"))
     == ["0 → 2", "1, may not detour", "0 → 1", "2, may not detour"]
   expect tab.texts(css(".rejections strong")) == ["Filter → 2", "Gain → 1"]
+}
+
+test "the clause that keeps a setting from making way is shown, whichever clause comes first" {
+  tab = open_problem(Problem {
+    settings: [dial("Speed", 50, 50, may_detour: true), dial("Mode", 0, 1)],
+    clauses: [
+      lock(1, versus_value(0, :at_most, 30)),
+      lock(1, versus_value(0, :at_most, 5)),
+      always(versus_value(0, :at_least, 10)),
+    ],
+  })
+
+  expect tab.texts(css(".rejections strong")) == ["Mode → 1", "Speed → 0"]
+  expect tab.texts(css(".rejections .tag")) == ["C1", "C2", "C3"]
 }
