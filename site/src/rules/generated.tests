@@ -38,6 +38,17 @@ pub fn SmallProblem.built(self) -> Problem {
   problem
 }
 
+// The same with more locks, so that a write is often rejected by several clauses at once.
+pub fn SmallProblem.crowded(self) -> Problem {
+  var problem = @built(), rng = random.new(~@seed)
+  for _ in 0..rng.below(8) {
+    clause = any_clause(edit rng, problem.settings)
+    problem.clauses.push(Clause { ..clause, locked: rng.below(problem.settings.size) })
+  }
+
+  problem
+}
+
 // The search only steers the choice of clauses. The test below checks that they come out hard.
 fn order_of(problem: Problem) -> List<Step> {
   outcome = search.search(problem, Limits { trials: 2000, stops: 20 })

@@ -98,28 +98,31 @@ fn helpful_values(
   })
 }
 
-test "a detour is shown when it would help with a clause, and all that would are rejected" (
+test "a detour is shown when it would help with any clause, and all that would are rejected" (
   small: SmallProblem,
+  is_crowded: Bool,
 ) {
-  problem = small.built()
+  problem = if is_crowded { small.crowded() } else { small.built() }
   for values in some_reachable(problem) {
     impasse = Impasse.at(problem, values)
     for at, party in impasse.parties {
       if party.held != problem.settings[party.setting].desired { continue }
-      first = impasse.waits.first_where(wait => wait.on == at) else panic("nobody waits for it")
-      helpful = helpful_values(
-        problem,
-        values,
-        party.setting,
-        impasse.parties[first.from],
-        first.clauses[0],
-      )
-      is_stuck =
-        helpful.all(value => not model.rejecting(problem, values, party.setting, value).is_empty())
+      var needed = List<Value>()
+      for wait in impasse.waits.filter(it => it.on == at) {
+        for clause in wait.clauses {
+          helpful =
+            helpful_values(problem, values, party.setting, impasse.parties[wait.from], clause)
+          is_stuck = helpful.all(
+            value => not model.rejecting(problem, values, party.setting, value).is_empty()
+          )
+          if is_stuck { needed += helpful }
+        }
+      }
+
       if party.wanted is some(detour) {
-        expect is_stuck and helpful.has(detour)
+        expect needed.has(detour)
       } else {
-        expect not is_stuck or helpful.is_empty()
+        expect needed.is_empty()
       }
     }
   }
