@@ -40,6 +40,12 @@ spec fn is_party(setting: Int, parties: [Party]) -> Bool {
   any party in parties { party.setting == setting }
 }
 
+spec fn has_every_change(parties: [Party], problem: Problem, values: [Value]) -> Bool {
+  every at, setting in problem.settings {
+    if values.get(at) != setting.desired { is_party(at, parties) }
+  }
+}
+
 // Nobody is shown twice, and nobody is shown who neither has a change left nor is blamed.
 spec fn all_belong(parties: [Party], problem: Problem, values: [Value]) -> Bool {
   every at, party in parties {
@@ -84,10 +90,7 @@ pub fn Impasse.at(problem: Problem, values: [Value]) -> Impasse {
   claim are_the_waits(result.waits, problem, result.parties)
 
   // Nobody is left out who has a change left, or who is blamed.
-  claim every at, setting in problem.settings {
-    if values[at] != setting.desired { is_party(at, result.parties) }
-  }
-
+  claim has_every_change(result.parties, problem, values)
   claim every party in result.parties {
     every at: Size {
       if is_blamed(at, party, problem) { is_party(at, result.parties) }
@@ -97,32 +100,24 @@ pub fn Impasse.at(problem: Problem, values: [Value]) -> Impasse {
   var parties = problem.changes_left(values)
     .map(at => wanting(problem, values, at, problem.settings[at].desired))
 
-  // Each party brings in the settings that are in its way, which may bring in more.
+  // Each party brings in the settings that can't get out of its way, which may bring in more.
   var next = 0
   while next < parties.size {
     invariant 0 <= next <= parties.size and all_belong(parties, problem, values)
-    invariant every at, setting in problem.settings {
-      if values[at] != setting.desired { is_party(at, parties) }
-    }
+    invariant has_every_change(parties, problem, values)
 
     clauses = copy parties[next].rejected_by
-    for tried, clause in clauses {
-      invariant every earlier in 0..tried {
-        every at: Size {
-          if is_named(at, problem.clauses[clauses[earlier]]) { is_party(at, parties) }
-        }
-      }
-
-      bring_in(edit parties, problem, values, next, clause)
-    }
-
+    for clause in clauses { bring_in(edit parties, problem, values, next, clause) }
     next += 1
   }
 
+  // Only now is it known that the others which are named aren't waiting themselves.
+  add_bystanders(edit parties, problem, values)
   Impasse { waits: waits_among(problem, parties), parties }
 }
 
-// Adds the settings that are named by a clause which rejects the party at `blocked`.
+// Adds the settings that would have to move for a clause to let the party at `blocked` through, and
+// can't.
 fn bring_in(
   edit parties: List<Party>,
   problem: Problem,
@@ -132,20 +127,45 @@ fn bring_in(
 ) {
   proved require values.size == problem.settings.size and all_belong(parties, problem, values)
   proved require blocked < parties.size and parties[blocked].rejected_by.has(clause)
-  proved require every at, setting in problem.settings {
-    if values[at] != setting.desired { is_party(at, parties) }
-  }
-
+  proved require has_every_change(parties, problem, values)
   claim all_belong(parties, problem, values) and starts_with(parties, old parties)
-  claim every at: Size {
-    if is_named(at, problem.clauses[clause]) { is_party(at, parties) }
-  }
 
   for other in problem.clauses[clause].mentions() {
     if parties.any(known => known.setting == other) { continue }
     helpful = helpful_detours(problem, values, other, parties[blocked], clause)
-    parties.push(in_the_way(problem, values, other, helpful))
+    if stuck(problem, values, other, helpful) is some(party) { parties.push(party) }
   }
+}
+
+// Adds the rest of the settings that are named by a clause which rejects a party's write.
+fn add_bystanders(edit parties: List<Party>, problem: Problem, values: [Value]) {
+  proved require values.size == problem.settings.size and all_belong(parties, problem, values)
+  proved require has_every_change(parties, problem, values)
+  claim all_belong(parties, problem, values) and starts_with(parties, old parties)
+  claim every party in parties {
+    every at: Size {
+      if is_blamed(at, party, problem) { is_party(at, parties) }
+    }
+  }
+
+  for setting, held in values {
+    invariant all_belong(parties, problem, values) and starts_with(parties, old parties)
+    invariant every party in parties {
+      every at: Size {
+        if at < setting and is_blamed(at, party, problem) { is_party(at, parties) }
+      }
+    }
+
+    if parties.any(known => known.setting == setting) { continue }
+    if parties.any(party => not naming(problem, party, setting).is_empty()) {
+      parties.push(Party { setting, held })
+    }
+  }
+}
+
+// The clauses that reject a party's write and name a setting.
+fn naming(problem: Problem, party: Party, setting: Size) -> List<Size> {
+  party.rejected_by.filter(at => problem.clauses[at].mentions().has(setting))
 }
 
 fn wanting(problem: Problem, values: [Value], setting: Size, wanted: Value) -> Party {
@@ -176,18 +196,16 @@ fn helpful_detours(
 }
 
 // A setting that's at its desired value is itself waiting if every helpful detour is rejected.
-fn in_the_way(problem: Problem, values: [Value], setting: Size, helpful: [Value]) -> Party {
+fn stuck(problem: Problem, values: [Value], setting: Size, helpful: [Value]) -> Party? {
   proved require setting < values.size == problem.settings.size
   proved require values[setting] == problem.settings[setting].desired
   proved require every value in helpful { is_allowed(problem.settings[setting], value) }
-  claim result.setting == setting and is_told_truly(result, problem, values)
-
-  detours = helpful.map(value => wanting(problem, values, setting, value))
-  if detours.first() is some(mildest) and detours.all(detour => not detour.rejected_by.is_empty()) {
-    return mildest
+  claim if result is some(party) {
+    party.setting == setting and is_told_truly(party, problem, values)
   }
 
-  Party { setting, held: values[setting] }
+  detours = helpful.map(value => wanting(problem, values, setting, value))
+  if detours.all(detour => not detour.rejected_by.is_empty()) { detours.first() } else { none }
 }
 
 fn waits_among(problem: Problem, parties: [Party]) -> List<Wait> {
@@ -196,7 +214,7 @@ fn waits_among(problem: Problem, parties: [Party]) -> List<Wait> {
   var waits = List<Wait>()
   for from, party in parties {
     for on, other in parties {
-      clauses = party.rejected_by.filter(at => problem.clauses[at].mentions().has(other.setting))
+      clauses = naming(problem, party, other.setting)
       if from != on and not clauses.is_empty() { waits.push(Wait { from, on, clauses }) }
     }
   }
