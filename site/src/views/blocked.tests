@@ -1,5 +1,5 @@
 import test_tabs { BrowserTab, css }
-import ../driving { open_example, open_page, open_problem, settle }
+import ../driving { open_example, open_page, open_problem, settle, writes }
 import ../rules/problem { Problem }
 import ../rules/samples { always, dial, lock, versus_value }
 
@@ -105,4 +105,17 @@ test "the clause that keeps a setting from making way is shown, whichever clause
 
   expect tab.texts(css(".rejections strong")) == ["Mode → 1", "Speed → 0"]
   expect tab.texts(css(".rejections .tag")) == ["C1", "C2", "C3"]
+}
+
+test "a setting that's free to make way isn't blamed with the one that may not" {
+  tab = open_problem(Problem {
+    settings: [dial("Run", 1, 1, may_detour: true), dial("Brake", 1, 1), dial("Mode", 0, 2)],
+    clauses: [lock(2, versus_value(0, :equal, 0)), lock(2, versus_value(1, :equal, 0))],
+  })
+
+  expect tab.texts(css(".party .change")) == ["0 → 2", "1, can detour", "1, may not detour"]
+  expect tab.texts(css("figcaption strong"))
+    == ["Brake blocks Mode. Run holds up Mode. It can detour, but that isn't enough."]
+  tab.click("Let Brake detour · 5 writes")
+  expect writes(tab).has("Run 1 → 0")
 }
