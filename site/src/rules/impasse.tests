@@ -2,7 +2,7 @@ import ./generated { SmallProblem }
 import ./model
 import ./samples { always, dial, lock, versus, versus_value }
 import ./search { Limits }
-import ./wording { sentence }
+import ./wording { headline, plight, sentence }
 
 test "separate circles are told apart from each other, and from a change that only waits" {
   (a, b, c, d, e) = (0, 1, 2, 3, 4)
@@ -123,6 +123,31 @@ test "a detour is shown when it would help with any clause, and all that would a
         expect needed.has(detour)
       } else {
         expect needed.is_empty()
+      }
+    }
+  }
+}
+
+test "a setting is said to block, or to be no help, only if no write of its own would make way" (
+  small: SmallProblem,
+) {
+  problem = small.crowded()
+  for values in some_reachable(problem) {
+    impasse = Impasse.at(problem, values)
+    for at, party in impasse.parties {
+      if party.wanted is not none { continue }
+      setting = problem.settings[party.setting]
+      can_make_way = impasse.waits.any(
+        wait => wait.on == at and wait.clauses.any(clause => {
+          helpful_values(problem, values, party.setting, impasse.parties[wait.from], clause)
+            .any(value => model.rejecting(problem, values, party.setting, value).is_empty())
+        })
+      )
+
+      expect plight(party, setting).ends_with("can detour") == can_make_way
+      expect plight(party, setting).ends_with("may not detour") == not setting.may_detour
+      if impasse.circles().is_empty() {
+        expect headline(problem, impasse).contains("{setting.name} blocks") == not can_make_way
       }
     }
   }

@@ -1,5 +1,6 @@
-// Clauses and writes in words.
+// Clauses, writes and dead ends in words.
 import ./clauses { Clause, Comparison, Relation }
+import ./impasse { Impasse, Party }
 import ./problem { Problem, Step }
 import ./settings { Kind, Setting, Value }
 
@@ -43,6 +44,27 @@ pub fn names(problem: Problem, settings: [Size]) -> Text {
 
 pub fn assignment(setting: Setting, value: Value) -> Text {
   "{setting.name} → {setting.show(value)}"
+}
+
+pub fn headline(problem: Problem, impasse: Impasse) -> Text {
+  var causes = impasse.circles().map(circle => "{names(problem, circle)} block one another.")
+  if not causes.is_empty() { return causes.join(" ") }
+  for at, party in impasse.parties {
+    name = problem.settings[party.setting].name
+    if party.wanted is none {
+      causes.push("{name} blocks {names(problem, impasse.held_up_by(at))}.")
+    } else if not impasse.waits.any(wait => wait.from == at) {
+      causes.push("{name} is blocked by a clause about itself.")
+    }
+  }
+
+  causes.join(" ")
+}
+
+pub fn plight(party: Party, setting: Setting) -> Text {
+  held = setting.show(party.held)
+  if party.wanted is some(wanted) { return "{held} → {setting.show(wanted)}" }
+  if setting.may_detour { "{held}, no detour helps" } else { "{held}, may not detour" }
 }
 
 // Cuts text to fit a drawing, where it can't wrap.

@@ -3,7 +3,7 @@ import ../rules/impasse { Impasse, Party }
 import ../rules/problem { Problem, Step }
 import ../rules/report { Report }
 import ../rules/search { Outcome }
-import ../rules/wording { assignment, listed, names, sentence, tag }
+import ../rules/wording { assignment, headline, listed, sentence, tag }
 import ./wait_diagram { WaitDiagram }
 import ./ways_out { WaysOut }
 
@@ -34,21 +34,6 @@ view DeadEnd(report: Report, steps: [Step], opening: Str) {
   <ul class="rejections">
     for party in @impasse.parties key party.setting { <Rejection problem={problem} party={party}/> }
   </ul>
-}
-
-fn headline(problem: Problem, impasse: Impasse) -> Text {
-  var causes = impasse.circles().map(circle => "{names(problem, circle)} block one another.")
-  if not causes.is_empty() { return causes.join(" ") }
-  for at, party in impasse.parties {
-    name = problem.settings[party.setting].name
-    if party.wanted is none {
-      causes.push("{name} blocks {names(problem, impasse.held_up_by(at))}.")
-    } else if not impasse.waits.any(wait => wait.from == at) {
-      causes.push("{name} is blocked by a clause about itself.")
-    }
-  }
-
-  causes.join(" ")
 }
 
 view Rejection(problem: Problem, party: Party) {

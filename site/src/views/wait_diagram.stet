@@ -3,7 +3,7 @@
 import ../rules/impasse { Impasse, Party, Wait }
 import ../rules/problem { Problem }
 import ../rules/settings { Setting }
-import ../rules/wording { shortened, tag }
+import ../rules/wording { plight, shortened, tag }
 
 const half_width = 220
 const box_half_width = 110
@@ -43,12 +43,6 @@ view PartyBox(row: Size, party: Party, setting: Setting) {
     <text class="title" y={y - 4}>{shortened(setting.name, 26)}</text>
     <text class="change" y={y + 14}>{shortened(plight(party, setting), 30)}</text>
   </g>
-}
-
-fn plight(party: Party, setting: Setting) -> Text {
-  held = setting.show(party.held)
-  if party.wanted is some(wanted) { return "{held} → {setting.show(wanted)}" }
-  if setting.may_detour { "{held}, no detour helps" } else { "{held}, may not detour" }
 }
 
 // A longer arrow swings wider, so that it clears the shorter ones.
