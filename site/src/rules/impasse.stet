@@ -6,8 +6,15 @@ import ./problem { Problem }
 import ./settings { Value }
 import ./stops
 
-// A setting that's caught up in an impasse. One with no `wanted` value is only in the way.
-pub data Party { setting: Size, held: Value, wanted: Value? = none, rejected_by: List<Size> = [] }
+// A setting that's caught up in an impasse. One with no `wanted` value is only in the way. It
+// `can_make_way` if the controller would accept a detour that lifts a clause from another's write.
+pub data Party {
+  setting: Size,
+  held: Value,
+  wanted: Value? = none,
+  rejected_by: List<Size> = [],
+  can_make_way: Bool = false,
+}
 
 // One party's write is rejected by clauses that name another. Both are positions among the parties.
 pub data Wait { from: Size, on: Size, clauses: List<Size> }
@@ -158,13 +165,23 @@ fn add_bystanders(edit parties: List<Party>, problem: Problem, values: [Value]) 
 
     if parties.any(known => known.setting == setting) { continue }
     if parties.any(party => not naming(problem, party, setting).is_empty()) {
-      parties.push(Party { setting, held })
+      prove any earlier in 0..parties.size { is_blamed(setting, parties[earlier], problem) }
+      can_make_way = parties.any(party => makes_way(problem, values, setting, party))
+      parties.push(Party { setting, held, can_make_way })
     }
   }
 }
 
+fn makes_way(problem: Problem, values: [Value], setting: Size, blocked: Party) -> Bool {
+  naming(problem, blocked, setting)
+    .flat_map(clause => helpful_detours(problem, values, setting, blocked, clause))
+    .any(value => objections_to(problem, values, setting, value).is_empty())
+}
+
 // The clauses that reject a party's write and name a setting.
 fn naming(problem: Problem, party: Party, setting: Size) -> List<Size> {
+  claim result.is_empty() == not is_blamed(setting, party, problem)
+
   party.rejected_by.filter(at => problem.clauses[at].mentions().has(setting))
 }
 

@@ -49,22 +49,26 @@ pub fn assignment(setting: Setting, value: Value) -> Text {
 pub fn headline(problem: Problem, impasse: Impasse) -> Text {
   var causes = impasse.circles().map(circle => "{names(problem, circle)} block one another.")
   if not causes.is_empty() { return causes.join(" ") }
+  var asides = List<Text>()
   for at, party in impasse.parties {
-    name = problem.settings[party.setting].name
-    if party.wanted is none {
-      causes.push("{name} blocks {names(problem, impasse.held_up_by(at))}.")
+    (name, waiting) = (problem.settings[party.setting].name, names(problem, impasse.held_up_by(at)))
+    if party.can_make_way {
+      asides.push("{name} holds up {waiting}. It can detour, but that isn't enough.")
+    } else if party.wanted is none {
+      causes.push("{name} blocks {waiting}.")
     } else if not impasse.waits.any(wait => wait.from == at) {
       causes.push("{name} is blocked by a clause about itself.")
     }
   }
 
-  causes.join(" ")
+  (causes + asides).join(" ")
 }
 
 pub fn plight(party: Party, setting: Setting) -> Text {
   held = setting.show(party.held)
   if party.wanted is some(wanted) { return "{held} → {setting.show(wanted)}" }
-  if setting.may_detour { "{held}, no detour helps" } else { "{held}, may not detour" }
+  if party.can_make_way { return "{held}, can detour" }
+  if setting.may_detour { "{held}, can't help alone" } else { "{held}, may not detour" }
 }
 
 // Cuts text to fit a drawing, where it can't wrap.

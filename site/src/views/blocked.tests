@@ -119,3 +119,13 @@ test "a setting that's free to make way isn't blamed with the one that may not" 
   tab.click("Let Brake detour · 5 writes")
   expect writes(tab).has("Run 1 → 0")
 }
+
+test "a setting whose range has no value that would help is said to block" {
+  tab = open_problem(Problem {
+    settings: [dial("Speed", 50, 50, may_detour: true), dial("Mode", 0, 1)],
+    clauses: [lock(1, versus_value(0, :above, 100))],
+  })
+
+  expect tab.texts(css(".party .change")) == ["0 → 1", "50, can't help alone"]
+  expect tab.texts(css("figcaption strong")) == ["Speed blocks Mode."]
+}
