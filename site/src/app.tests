@@ -1,6 +1,6 @@
 import test_tabs { css }
 import ./driving { open_example, open_page, open_problem, verdict, writes }
-import ./rules/examples { Example, skipping_band }
+import ./rules/examples { Example, conveyor_with_skips, skipping_band }
 import ./rules/samples { dial, lock, versus_value }
 
 with test_tabs
@@ -51,6 +51,20 @@ test "an order from a list of values that was cut short says that a shorter one 
   expect tab.texts(css(".banner p")) == [
     "That's 2 changes, and 4 more for detours. Every step satisfies every clause that's on. "
       + "A setting has over 20 values worth trying. A shorter order may exist.",
+  ]
+}
+
+test "a deeper search that stops says so, and keeps the order that a lesser one finds" {
+  set_time_limit(120s)
+  tab = open_problem(conveyor_with_skips())
+  order = writes(tab)
+  expect order.size == 8 and tab.screen().contains("A shorter order may exist.")
+  tab.type(css(".effort select"), "Deep")
+  expect verdict(tab) == "Loads in 8 writes" and writes(tab) == order
+  expect tab.texts(css(".banner p")) == [
+    "That's 5 changes, and 3 more for detours. Every step satisfies every clause that's on. "
+      + "The Deep search stopped at its limit, so this order is from Standard. "
+      + "A shorter order may exist.",
   ]
 }
 

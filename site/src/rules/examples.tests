@@ -77,3 +77,14 @@ pub fn skipping_band() -> Problem {
     ] + skips,
   }
 }
+
+// The conveyor, with two speeds that only have to differ. That makes every value of theirs worth
+// trying, so the more that a search lists, the more trials it needs.
+pub fn conveyor_with_skips() -> Problem {
+  (first, second) = (6, 7)
+  var problem = conveyor()
+  problem.settings.push(detouring(speed("Skip speed 1", 1000, 1000)))
+  problem.settings.push(detouring(speed("Skip speed 2", 2000, 2000)))
+  problem.clauses.push(Clause { needs: [to_setting(second, :unequal, first, 0)] })
+  problem
+}
