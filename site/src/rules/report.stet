@@ -72,3 +72,11 @@ pub fn Report.order(self) -> List<Step>? {
 
   if @answer is :searched(outcome) and outcome.verdict == :found { outcome.steps } else { none }
 }
+
+// Searching further never loses an order.
+pub proof fn deeper_search_keeps_an_order(problem: Problem, lesser: Effort, deeper: Effort) {
+  require Int(lesser) <= Int(deeper)
+  claim if Report(problem, lesser) returns first and Report(problem, deeper) returns second {
+    if first.order() is not none { second.order() is not none }
+  }
+}
