@@ -4,7 +4,6 @@ import ./meaning {
 }
 import ./problem { Problem }
 import ./report { Report }
-import ./search
 
 pub type Concession = allow_detours(settings: List<Size>) | switch_off(clause: Size)
 
@@ -74,11 +73,13 @@ pub fn find_remedies(blocked: Report) -> Remedies {
   require blocked.answer is :searched(_)
   claim every remedy in result.offered { keeps_promise(blocked, remedy) }
 
-  // Each search goes as far as the engineer chose, and none stops without her being told.
+  // Each search goes as far as the engineer chose, and none is left undecided without her being
+  // told.
   claim before Report.new(_, effort) { effort == blocked.effort }
-  claim result.has_stopped == any search.search(_, _) returned outcome {
-    outcome.verdict is :out_of_trials | :out_of_stops
-  }
+  claim result.has_stopped
+    == any Report.new(_, _) returned report {
+      report.answer is :searched(outcome) and outcome.verdict is :out_of_trials | :out_of_stops
+    }
 
   // Nobody is told that there's no way out when there is one.
   claim if result.offered.is_empty() and not result.has_stopped { is_hopeless(blocked.problem) }

@@ -12,14 +12,17 @@ pub table Effort | label: Str | trials: Size | stops: Size | next: Effort? {
   deep           | "Deep"     | 5_000_000    | 1_000       | none
 }
 
+fn Effort.limits(self) -> Limits { Limits { trials: @trials, stops: @stops } }
+
 // There's no search while the current or the desired values break a clause themselves.
 pub type Answer = invalid(current: List<Size>, desired: List<Size>) | searched(Outcome)
 
 // No handler can pair an order with a problem that it doesn't solve, since only this file can make
-// a Report.
+// a Report. The answer is from a level below `effort` if that found an order and `effort` stopped.
 pub type Report {
   pub readonly problem: Problem,
   pub readonly effort: Effort,
+  pub readonly answered_at: Effort,
   pub readonly answer: Answer,
 }
   claim if @answer is :searched(outcome) { is_path(@problem, outcome.steps) }
@@ -46,14 +49,41 @@ pub fn Report.new(problem: Problem, effort: Effort) -> Report {
       and are_broken(desired, problem, problem.desired())
   }
 
+  // The answer is that of the level which it's said to be from.
+  claim if result.answer is :searched(outcome) {
+    outcome == search.search(problem, result.answered_at.limits())
+      and (result.answered_at == effort
+        or (Int(result.answered_at) < Int(effort) and outcome.verdict == :found))
+  }
+
+  // She's only left with a stop if no level up to hers finds an order.
+  claim if result.answer is :searched(outcome)
+      and outcome.verdict is :out_of_trials | :out_of_stops {
+    every lesser: Effort {
+      if Int(lesser) <= Int(effort) { search.search(problem, lesser.limits()).verdict != :found }
+    }
+  }
+
   current = broken_clauses(problem, problem.current())
   desired = broken_clauses(problem, problem.desired())
   if not current.is_empty() or not desired.is_empty() {
-    return Report { problem, effort, answer: :invalid(current, desired) }
+    return Report { problem, effort, answered_at: effort, answer: :invalid(current, desired) }
   }
 
-  limits = Limits { trials: effort.trials, stops: effort.stops }
-  Report { problem, effort, answer: :searched(search.search(problem, limits)) }
+  outcome = search.search(problem, effort.limits())
+
+  // A lower level lists fewer values, so it may get to an order in far fewer trials.
+  if outcome.verdict is :out_of_trials | :out_of_stops {
+    for level in reverse 0..Int(effort) {
+      lesser = Effort.all[level]
+      other = search.search(problem, lesser.limits())
+      if other.verdict == :found {
+        return Report { problem, effort, answered_at: lesser, answer: :searched(other) }
+      }
+    }
+  }
+
+  Report { problem, effort, answered_at: effort, answer: :searched(outcome) }
 }
 
 // The order to propose, if one was found.

@@ -115,9 +115,13 @@ view Found(report: Report, outcome: Outcome) {
       "That's {changes.with_noun("change", "changes")}"
       if writes > changes { ", and {(writes - changes).with_commas()} more for detours" }
       ". Every step satisfies every clause that's on."
-      if outcome.may_be_long {
-        " {too_many_values(report.effort)} A shorter order may exist."
+      if report.answered_at != report.effort {
+        " The {report.effort.label} search stopped at its limit, "
+        "so this order is from {report.answered_at.label}."
+      } else if outcome.may_be_long {
+        " {too_many_values(report.effort)}"
       }
+      if outcome.may_be_long { " A shorter order may exist." }
     </Banner>
   }
 }
