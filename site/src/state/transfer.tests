@@ -36,6 +36,16 @@ test "a damaged file is turned down, and changes nothing" {
   }
 }
 
+test "a file is turned down if its order wouldn't say which setting to write" {
+  tab = open_page()
+  good = json.encode(Example.hoist.problem())
+  choose_file(tab, good.replace("Peak current", "Hold current"))
+  expect tab.is_visible("That file wasn't opened. There's already a setting called Hold current.")
+  choose_file(tab, good.replace("Peak current", ""))
+  expect tab.is_visible("That file wasn't opened. Every setting needs a name.")
+  expect tab.is_disabled("Undo")
+}
+
 test "the order is copied as numbered lines" {
   tab = open_page()
   tab.click("Copy the order")

@@ -40,6 +40,13 @@ test "a mode is given options of its own, and a name that isn't taken" {
   expect writes(tab).has("Fan Running → Coasting")
 }
 
+test "a name isn't made new by a space that the page wouldn't show" {
+  tab = open_page()
+  tab.click("Edit Target speed")
+  tab.type("Name", "Max  speed")
+  expect complaint(tab) == "There's already a setting called Max speed."
+}
+
 test "clauses follow a renamed mode and its reordered options" {
   tab = open_page()
   tab.click("Edit Drive")
