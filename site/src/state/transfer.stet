@@ -1,12 +1,11 @@
 // Moves work in and out of the page, by files and the clipboard.
 import browser
-import json
 import widgets/toasts
-import ../rules/problem { Problem }
+import ../rules/files { read_problem, text_of }
 import ./workspace
 
 pub fn save_file() {
-  Files.download(File([json.pretty(json.encode(workspace.problem))], "motor-settings.json"))
+  Files.download(File([text_of(workspace.problem)], "motor-settings.json"))
 }
 
 pub action open_file(file: File) {
@@ -15,11 +14,7 @@ pub action open_file(file: File) {
   text = await Files.read_text(file)
     else return toasts.show("That file couldn't be read as text.", kind: :error)
 
-  // A misspelled field would otherwise be skipped, and leave a clause meaning something else.
-  opened = json.decode_strict<Problem>(text) catch e {
-    return toasts.show("That isn't a file of settings and clauses: {e}", kind: :error)
-  }
-
+  opened = read_problem(text) catch refusal { return toasts.show(refusal.reason, kind: :error) }
   workspace.stop_editing()
   workspace.open(opened)
 }
