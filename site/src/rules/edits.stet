@@ -4,7 +4,7 @@ import ./clauses { Clause, Comparison }
 import ./meaning { is_named, is_satisfied }
 import ./wording { tags }
 import ./problem { Problem }
-import ./settings { Setting, Value }
+import ./settings { Setting, Value, are_names }
 
 // Why an entry or a change was turned down, as a sentence for the engineer.
 pub data Refusal { reason: Text }
@@ -117,6 +117,25 @@ spec fn reads_the_same(
     and (setting.kind == original.kind or not is_named(at, was))
 }
 
+// A name as a browser draws it.
+fn as_seen(name: Str) -> Text { unicode.nfc(unicode.words(name).join(" ")) }
+
+// An order gives settings and options by name, so a reader has to be able to tell them apart. The
+// setting is to have this `position` among `all`, or else be added to them.
+pub fn check_names(setting: Setting, all: [Setting], position: Size?) {
+  key = unicode.name_key(as_seen(setting.name))
+  if key.is_empty() { fail Refusal { reason: "Every setting needs a name." } }
+  for at, other in all {
+    if position != at and unicode.name_key(as_seen(other.name)) == key {
+      fail Refusal { reason: "There's already a setting called {other.name}." }
+    }
+  }
+
+  if not are_names(setting.options.map(option => as_seen(option))) {
+    fail Refusal { reason: "{setting.name} has an option that's blank, or reads like another." }
+  }
+}
+
 // Adds a setting, or puts it in place of the one at a position.
 pub fn put_setting(edit problem: Problem, position: Size?, setting: Setting) {
   spec before = old problem
@@ -134,12 +153,7 @@ pub fn put_setting(edit problem: Problem, position: Size?, setting: Setting) {
       }
   }
 
-  for at, other in problem.settings {
-    if position != at and unicode.name_key(other.name) == unicode.name_key(setting.name) {
-      fail Refusal { reason: "There's already a setting called {other.name}." }
-    }
-  }
-
+  check_names(setting, problem.settings, position)
   at = position else return problem.settings.push(setting)
   var all = copy problem.settings
   all[at] = setting

@@ -1,13 +1,23 @@
 // A problem as the text of a file.
 import json
-import ./edits { Refusal }
+import ./edits { Refusal, check_names }
 import ./problem { Problem }
 
 pub fn text_of(problem: Problem) -> Text { json.pretty(json.encode(problem)) }
 
 pub fn read_problem(text: Str) -> Problem {
   // A misspelled field would otherwise be skipped, and leave a clause meaning something else.
-  json.decode_strict<Problem>(text) catch e {
+  problem = json.decode_strict<Problem>(text) catch e {
     fail Refusal { reason: "That isn't a file of settings and clauses: {e}" }
   }
+
+  // This isn't a `where` on Problem, since work that a browser has already saved must stay
+  // readable.
+  for at, setting in problem.settings {
+    check_names(setting, problem.settings[..at], none) catch refusal {
+      fail Refusal { reason: "That file wasn't opened. {refusal.reason}" }
+    }
+  }
+
+  problem
 }

@@ -1,5 +1,7 @@
 import test_tabs { BrowserTab, css }
-import ../driving { enter, open_example, open_page, sentences, verdict, writes }
+import ../driving { enter, open_example, open_page, open_problem, sentences, verdict, writes }
+import ../rules/problem { Problem }
+import ../rules/samples { dial }
 
 with test_tabs
 
@@ -85,4 +87,12 @@ test "a clause's dialog closes if another tab deletes a setting that it shows" {
   second.click("Edit Rated current")
   second.click("Delete, with C2")
   expect verdict(first) == "Loads in 7 writes" and first.count(css("dialog")) == 0
+}
+
+test "saved work in which two settings have one name is kept, and can be put right" {
+  tab = open_problem(Problem { settings: [dial("Gain", 0, 1), dial("gain", 0, 2)] })
+  tab.click("Edit gain")
+  expect complaint(tab) == "There's already a setting called Gain."
+  enter(tab, "Name", "Filter")
+  expect writes(tab) == ["Gain 0 → 1", "Filter 0 → 2"]
 }
