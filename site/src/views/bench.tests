@@ -1,5 +1,5 @@
 import test_tabs { BrowserTab, css }
-import ../driving { open_page, settle }
+import ../driving { enter, open_page, settle, verdict }
 
 with test_tabs
 
@@ -54,4 +54,23 @@ test "the bench starts over when the settings change" {
   tab.click("Examples")
   tab.click("Fan skip band")
   expect tally(tab).starts_with("The controller accepts 0 of 2.")
+}
+
+fn arranged(tab: BrowserTab) -> List<Text> {
+  settle()
+  tab.click("Try your own order")
+  tab.texts(css(".attempt strong"))
+}
+
+test "her order outlasts a Detour switch, and a slip that makes the values invalid" {
+  tab = open_bench()
+  move_up(tab, 5)
+  hers = arranged(tab)
+  expect hers[3] == "Rated current → 7.5 A"
+  tab.click("Commutation may detour")
+  expect arranged(tab) == hers
+  enter(tab, "Desired Target speed", "5900")
+  expect verdict(tab) == "These values aren't valid"
+  enter(tab, "Desired Target speed", "4200")
+  expect arranged(tab) == hers
 }
