@@ -74,3 +74,37 @@ test "her order outlasts a Detour switch, and a slip that makes the values inval
   enter(tab, "Desired Target speed", "4200")
   expect arranged(tab) == hers
 }
+
+type Edit = value | way_back | name | deletion | new_clause | example | nothing
+
+fn make(tab: BrowserTab, change: Edit) {
+  match change {
+    :value => enter(tab, "Desired Max speed", "5500")
+    :way_back => tab.click("Plan the way back")
+    :name => {
+      tab.click("Edit Drive")
+      enter(tab, "Name", "Motor")
+    }
+    :deletion => {
+      tab.click("Edit Rated current")
+      tab.click("Delete, with C2")
+    }
+    :new_clause => for button in ["Add clause", "Save"] { tab.click(button) }
+    :example => for button in ["Examples", "Fan skip band"] { tab.click(button) }
+    :nothing => for button in ["Examples", "Start from nothing"] { tab.click(button) }
+  }
+}
+
+test "undoing an edit of any kind gives her back her order" {
+  set_time_limit(120s)
+  tab = open_bench()
+  tab.click("Start from the answer")
+  move_up(tab, 3)
+  hers = arranged(tab)
+  for change in Edit.all {
+    make(tab, change)
+    settle()
+    tab.click("Undo")
+    expect (change, arranged(tab)) == (change, hers)
+  }
+}
