@@ -2,7 +2,7 @@
 import ./controller { objections_to }
 import ./meaning { are_objections, can_write, is_valid, is_workable, values_after }
 import ./problem { Problem, Step }
-import ./settings { Value }
+import ./settings { Setting, Value }
 
 // The id stays with a write as it's moved about.
 pub data Write { id: Size, setting: Size, value: Value }
@@ -45,6 +45,17 @@ pub fn in_table_order(problem: Problem) -> List<Write> {
   problem.changes_left(problem.current())
     .map(at => Write { id: at, setting: at, value: problem.settings[at].desired })
 }
+
+// An order that she has arranged, with the settings that it's for.
+pub data Arrangement { settings: List<Setting> = [], writes: List<Write> = [] }
+
+// Her order, unless the settings have since changed in more than their names and Detour switches.
+pub fn Arrangement.writes_for(self, problem: Problem) -> List<Write> {
+  is_current = @settings.map(essentials) == problem.settings.map(essentials)
+  if is_current { @writes } else { in_table_order(problem) }
+}
+
+fn essentials(setting: Setting) -> Setting { Setting { ..setting, name: "", may_detour: false } }
 
 pub fn writes_of(steps: [Step]) -> List<Write> {
   claim have_own_ids(result) and result.size == steps.size

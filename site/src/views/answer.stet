@@ -56,7 +56,7 @@ view Findings(report: Report, outcome: Outcome) {
     view label(section) { {section.label} }
   </tabs.Tabs>
   <tabs.Panel id="findings">
-    // Both stay drawn, so that a look at the answer doesn't lose an order that's half arranged.
+    // Both stay drawn, so that a look at the bench doesn't start the search for ways out again.
     <div class="stack" hidden={@shown != :answer}><Details report={report} outcome={outcome}/></div>
     <div class="stack" hidden={@shown != :bench}>
       <Bench key={report.problem.settings} report={report}/>

@@ -1,24 +1,31 @@
 // A list of writes to drag into any order, with the controller's answer to each.
 import extra/sortable { Sortable }
 import ../rules/problem { Problem }
-import ../rules/rehearsal { Rehearsal, Write, in_table_order, rehearse, writes_of }
+import ../rules/rehearsal { Arrangement, Rehearsal, Write, in_table_order, rehearse, writes_of }
 import ../rules/report { Report }
 import ../rules/wording { assignment, listed }
 import ./blocked { Citations }
 
+// This outlasts the bench, which isn't drawn while the values are invalid.
+var arrangement = Arrangement {}
+
 pub view Bench(report: Report) {
-  var writes = in_table_order(report.problem)
+  live writes = @arrangement.writes_for(report.problem)
   live rehearsed = rehearse(report.problem, @writes)
+
+  fn arrange(order: [Write]) {
+    @arrangement = Arrangement { settings: report.problem.settings, writes: order }
+  }
 
   problem = report.problem
 
   <div class="row">
     <span class="muted">"Drag the writes into any order."</span>
-    <button class="small end" on.click={@writes = in_table_order(problem)}>
+    <button class="small end" on.click={arrange(in_table_order(problem))}>
       "Start from the table"
     </button>
     if report.order() is some(steps) {
-      <button class="small" on.click={@writes = writes_of(steps)}>"Start from the answer"</button>
+      <button class="small" on.click={arrange(writes_of(steps))}>"Start from the answer"</button>
     }
   </div>
   <Sortable
@@ -27,7 +34,11 @@ pub view Bench(report: Report) {
     items={@writes}
     id={write => write.id}
     name={write => assignment(problem.settings[write.setting], write.value)}
-    on.move={value.apply(edit @writes, write => write.id)}
+    on.move={
+      var moved = copy @writes
+      value.apply(edit moved, write => write.id)
+      arrange(moved)
+    }
   >
     view row(write) {
       <Attempt problem={problem} write={write} rehearsed={@rehearsed}/>
