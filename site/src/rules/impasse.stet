@@ -181,6 +181,12 @@ fn makes_way(problem: Problem, values: [Value], setting: Size, blocked: Party) -
 // The clauses that reject a party's write and name a setting.
 fn naming(problem: Problem, party: Party, setting: Size) -> List<Size> {
   claim result.is_empty() == not is_blamed(setting, party, problem)
+  claim every at: Size {
+    result.has(at)
+      == (party.rejected_by.has(at)
+        and at < problem.clauses.size
+        and is_named(setting, problem.clauses[at]))
+  }
 
   party.rejected_by.filter(at => problem.clauses[at].mentions().has(setting))
 }
