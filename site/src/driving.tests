@@ -12,11 +12,21 @@ pub fn open_page() -> BrowserTab {
   tab
 }
 
-pub fn open_example(title: Str) -> BrowserTab {
-  tab = open_page()
+pub fn choose_example(tab: BrowserTab, title: Str) {
   tab.click("Examples")
   tab.click(title)
   settle()
+}
+
+pub fn choose_file(tab: BrowserTab, contents: [u8]) {
+  tab.add_file("chosen.json", "application/json", contents)
+  tab.type("Open", "chosen.json")
+  settle()
+}
+
+pub fn open_example(title: Str) -> BrowserTab {
+  tab = open_page()
+  choose_example(tab, title)
   tab
 }
 

@@ -1,5 +1,6 @@
 // Small settings and clauses for the tests of the rules.
 import ./clauses { Clause, Comparison, Relation }
+import ./problem { Problem }
 import ./settings { Setting, Value }
 
 // A number from 0 to 100.
@@ -18,3 +19,21 @@ pub fn versus_value(setting: Size, relation: Relation, amount: Value) -> Compari
 pub fn always(need: Comparison) -> Clause { Clause { needs: [need] } }
 
 pub fn lock(locked: Size, need: Comparison) -> Clause { Clause { locked, needs: [need] } }
+
+// Two currents that have to come down in turns, which they could if the drive might stop.
+pub fn my_work() -> Problem {
+  (drive, rated, limit) = (0, 1, 2)
+  amps = Setting { ..dial("", 0, 0, may_detour: true), kind: :current, high: 400 }
+  Problem {
+    settings: [
+      Setting { ..dial("Drive", 1, 1), kind: :mode, options: ["Stopped", "Running"], high: 1 },
+      Setting { ..amps, name: "Rated current", current: 120, desired: 60 },
+      Setting { ..amps, name: "Current limit", current: 180, desired: 90 },
+    ],
+    clauses: [
+      always(versus(rated, :at_most, limit)),
+      always(versus(limit, :at_most, rated, plus: 80)),
+      lock(rated, versus_value(drive, :equal, 0)),
+    ],
+  }
+}

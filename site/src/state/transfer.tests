@@ -1,15 +1,9 @@
 import json
-import test_tabs { BrowserTab, css }
-import ../driving { open_example, open_page, sentences, settle, verdict }
+import test_tabs { css }
+import ../driving { choose_file, open_example, open_page, sentences, settle, verdict }
 import ../rules/examples { Example }
 
 with test_tabs
-
-fn choose_file(tab: BrowserTab, contents: [u8]) {
-  tab.add_file("chosen.json", "application/json", contents)
-  tab.type("Open", "chosen.json")
-  settle()
-}
 
 test "a saved file opens as it was" {
   tab = open_example("Hoist brake")
