@@ -2,6 +2,7 @@ import json
 import test_tabs { BrowserTab, css }
 import ../driving { choose_example, choose_file, open_page, open_problem, sentences, verdict }
 import ../rules/files { text_of }
+import ../rules/generated { SmallProblem }
 import ../rules/samples { my_work }
 import ../rules/wording { sentence }
 
@@ -85,4 +86,101 @@ test "the question closes if another tab changes the work" {
   }
 
   expect not is_asking(first) and first.is_visible(notice) and not second.is_visible(notice)
+}
+
+// What the page may hold, or a file. The last four are her own, though three of them are only one
+// edit away from an example.
+type Work = nothing | example(Example) | renamed | other_value | no_clauses | drawn(SmallProblem)
+
+fn Work.problem(self) -> Problem {
+  var hoist = Example.hoist.problem()
+  match self {
+    :nothing => return Problem {}
+    :example(example) => return example.problem()
+    :drawn(small) => return small.built()
+    :renamed => hoist.settings[0].name = "Winch"
+    :other_value => hoist.settings[4].desired += 1
+    :no_clauses => hoist.clauses.clear()
+  }
+
+  hoist
+}
+
+type Reply = cancel | escape | reload | download_and_replace | replace
+
+test "whatever is opened over whatever work, hers goes only if she agrees, and Undo restores it" (
+  present: Work,
+  opened: Work,
+  prefers_menu: Bool,
+  reply: Reply,
+) {
+  set_time_limit(120s)
+  (before, after) = (present.problem(), opened.problem())
+  tab = open_problem(before)
+  match opened {
+    :nothing if prefers_menu => choose_example(tab, "Start from nothing")
+    :example(example) if prefers_menu => choose_example(tab, example.title)
+    else => choose_file(tab, text_of(after))
+  }
+
+  is_at_risk = present is not :nothing | :example(_) and before != after
+  expect is_asking(tab) == is_at_risk
+  if is_at_risk {
+    expect holds(tab, before)
+    match reply {
+      :cancel => tab.click("Cancel")
+      :escape => tab.press("escape")
+      :reload => tab.reload()
+      :download_and_replace => tab.click("Download and replace")
+      :replace => tab.click("Replace")
+    }
+  }
+
+  downloads = tab.downloads().map(file => json.try_decode<Problem>(file.body.utf8_lossy()))
+  expect downloads
+    == if is_at_risk and reply == :download_and_replace { [some(before)] } else { [] }
+  if before != after and (not is_at_risk or reply is :download_and_replace | :replace) {
+    expect holds(tab, after)
+    tab.click("Undo")
+  }
+
+  expect not is_asking(tab) and holds(tab, before) and tab.is_disabled("Undo")
+}
+
+// A browser doesn't tell a tab that's frozen of another's writes.
+fn change_unheard(tab: BrowserTab, changed: Problem) {
+  tab.store(:local, "problem", json.encode(changed), is_heard: false)
+}
+
+test "a tab that still shows an example asks about work that it hadn't heard of" {
+  tab = open_page()
+  change_unheard(tab, my_work())
+  choose_example(tab, "Hoist brake")
+  expect is_asking(tab) and holds(tab, my_work())
+}
+
+test "her answer doesn't cover a change that the tab hadn't heard of" {
+  tab = open_problem(my_work())
+  choose_example(tab, "Hoist brake")
+  change_unheard(tab, my_work_without_c3())
+  tab.click(each("Replace", "Download and replace"))
+  expect not is_asking(tab) and tab.is_visible(notice) and holds(tab, my_work_without_c3())
+  expect tab.downloads().is_empty()
+}
+
+test "work that the browser had no room to save is asked about too, and can be downloaded" {
+  tab = open_problem(Example.pump.problem())
+  tab.set_storage_full(true)
+  tab.click("C3 is on")
+  choose_example(tab, "Hoist brake")
+  tab.click("Download and replace")
+  expect tab.downloads()[0].body.contains(`"is_on": false`) and verdict(tab) == "No order exists"
+}
+
+test "the Undo key doesn't change the work behind the question" {
+  tab = open_problem(my_work())
+  tab.click("C3 is on")
+  choose_example(tab, "Hoist brake")
+  tab.press("ctrl+z")
+  expect is_asking(tab) and holds(tab, my_work_without_c3())
 }
