@@ -3,11 +3,21 @@ import icons { Icon }
 import widgets/shortcuts
 import widgets/toasts
 import widgets/tooltips
+import ./rules/examples { would_lose_work }
 import ./state/workspace
 import ./views/answer { AnswerPanel }
 import ./views/clauses_panel { ClausesPanel }
+import ./views/replace_question { ReplaceQuestion }
 import ./views/settings_panel { SettingsPanel }
 import ./views/toolbar { Toolbar }
+
+// Her work is only replaced if none of it would be lost, or by what she has agreed to in the
+// question.
+claim before workspace.replace_work(opened) {
+  would_lose_work(_, opened) returned false or workspace.take_agreed returned some(opened)
+}
+
+claim never uses workspace.take_agreed except [ReplaceQuestion]
 
 type Shortcut = undo | redo
 
@@ -20,8 +30,8 @@ view Page() {
   var listener = shortcuts.Listener()
 
   fn press(key: KeyEvent) {
-    // A dialog holds positions in the problem, so that mustn't change behind it.
-    if workspace.editing is not none { return }
+    // A dialog is about the problem as it is, so that mustn't change behind it.
+    if workspace.has_dialog { return }
     match @listener.press(key, commands) else return {
       :undo => workspace.step_back()
       :redo => workspace.step_forward()
@@ -49,6 +59,7 @@ view Page() {
       </div>
       <AnswerPanel/>
     </main>
+    if workspace.incoming is not none { <ReplaceQuestion/> }
     <toasts.ToastList/>
     <tooltips.Tooltips/>
   </div>

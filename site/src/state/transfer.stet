@@ -15,7 +15,6 @@ pub action open_file(file: File) {
     else return toasts.show("That file couldn't be read as text.", kind: :error)
 
   opened = read_problem(text) catch refusal { return toasts.show(refusal.reason, kind: :error) }
-  workspace.stop_editing()
   workspace.open(opened)
 }
 

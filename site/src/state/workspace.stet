@@ -2,7 +2,7 @@
 import storage
 import extra/undo
 import widgets/toasts
-import ../rules/examples { Example }
+import ../rules/examples { Example, would_lose_work }
 import ../rules/problem { Problem }
 
 // What the open dialog is for. The position is none for something new.
@@ -12,10 +12,15 @@ live saved =
   storage.slot("problem", Example.conveyor.problem(), on.outside_change: follow_other_tab())
 
 pub var editing: Subject? = none
+
+// What's waiting to replace her work, while she's asked whether it may.
+pub var incoming: Problem? = none
+
 var history = undo.History<Problem>.new()
 
 pub live problem = @saved.value
 pub live is_unreadable = @saved.is_unreadable
+pub live has_dialog = @editing is not none or @incoming is not none
 pub live can_undo = @history.can_undo()
 pub live can_redo = @history.can_redo()
 
@@ -23,13 +28,40 @@ pub live can_redo = @history.can_redo()
 pub fn change<E>(make_change: fn(edit Problem) fails E) fails E {
   var changed = copy @problem
   make_change(edit changed)
-  open(changed)
+  save(changed)
 }
 
+// Opens an example, a file or a fresh start, but asks first if that would lose her work.
 pub fn open(opened: Problem) {
-  if opened == @problem { return }
+  catch_up()
+  if would_lose_work(@problem, opened) { @incoming = opened } else { replace_work(opened) }
+}
+
+// Replaces her work with what's incoming, having first run `beforehand`, which may download it.
+pub fn agree(beforehand: fn()) {
+  opened = take_agreed() else return
+  beforehand()
+  replace_work(opened)
+}
+
+// Her answer is about the work that she was shown, so this is none if that has since changed.
+fn take_agreed() -> Problem? {
+  catch_up()
+  @incoming.take()
+}
+
+pub fn decline() { @incoming = none }
+
+// A file takes a moment to read, so a dialog may have been opened since it was chosen.
+fn replace_work(opened: Problem) {
+  (@editing, @incoming) = (none, none)
+  save(opened)
+}
+
+fn save(changed: Problem) {
+  if changed == @problem { return }
   @history.record(@problem)
-  @saved.set(opened)
+  @saved.set(changed)
 }
 
 pub fn step_back() {
@@ -45,12 +77,22 @@ pub fn step_forward() {
 pub fn start_editing(subject: Subject) { @editing = subject }
 pub fn stop_editing() { @editing = none }
 
+// Another tab may have saved a change that this one hasn't heard of yet.
+fn catch_up() { @saved.read_again() }
+
 // Undo would erase the other tab's change, and a dialog's positions may now mean something else.
 fn follow_other_tab() {
   @history.clear()
   if @editing.take() is not none {
     toasts.show(
       "Another tab changed the settings or clauses, so this edit was closed.",
+      kind: :warning,
+    )
+  }
+
+  if @incoming.take() is not none {
+    toasts.show(
+      "Another tab changed the settings or clauses, so nothing was replaced.",
       kind: :warning,
     )
   }

@@ -89,15 +89,15 @@ test "the question closes if another tab changes the work" {
 }
 
 // What the page may hold, or a file. The last four are her own, though three of them are only one
-// edit away from an example.
-type Work = nothing | example(Example) | renamed | other_value | no_clauses | drawn(SmallProblem)
+// edit away from the example.
+type Work = nothing | hoist | renamed | other_value | no_clauses | mine
 
 fn Work.problem(self) -> Problem {
   var hoist = Example.hoist.problem()
   match self {
     :nothing => return Problem {}
-    :example(example) => return example.problem()
-    :drawn(small) => return small.built()
+    :mine => return my_work()
+    :hoist => {}
     :renamed => hoist.settings[0].name = "Winch"
     :other_value => hoist.settings[4].desired += 1
     :no_clauses => hoist.clauses.clear()
@@ -108,46 +108,63 @@ fn Work.problem(self) -> Problem {
 
 type Reply = cancel | escape | reload | download_and_replace | replace
 
-test "whatever is opened over whatever work, hers goes only if she agrees, and Undo restores it" (
-  present: Work,
-  opened: Work,
-  prefers_menu: Bool,
-  reply: Reply,
-) {
-  set_time_limit(120s)
-  (before, after) = (present.problem(), opened.problem())
-  tab = open_problem(before)
-  match opened {
-    :nothing if prefers_menu => choose_example(tab, "Start from nothing")
-    :example(example) if prefers_menu => choose_example(tab, example.title)
-    else => choose_file(tab, text_of(after))
+fn reply_with(tab: BrowserTab, reply: Reply) {
+  match reply {
+    :cancel => tab.click("Cancel")
+    :escape => tab.press("escape")
+    :reload => tab.reload()
+    :download_and_replace => tab.click("Download and replace")
+    :replace => tab.click("Replace")
   }
-
-  is_at_risk = present is not :nothing | :example(_) and before != after
-  expect is_asking(tab) == is_at_risk
-  if is_at_risk {
-    expect holds(tab, before)
-    match reply {
-      :cancel => tab.click("Cancel")
-      :escape => tab.press("escape")
-      :reload => tab.reload()
-      :download_and_replace => tab.click("Download and replace")
-      :replace => tab.click("Replace")
-    }
-  }
-
-  downloads = tab.downloads().map(file => json.try_decode<Problem>(file.body.utf8_lossy()))
-  expect downloads
-    == if is_at_risk and reply == :download_and_replace { [some(before)] } else { [] }
-  if before != after and (not is_at_risk or reply is :download_and_replace | :replace) {
-    expect holds(tab, after)
-    tab.click("Undo")
-  }
-
-  expect not is_asking(tab) and holds(tab, before) and tab.is_disabled("Undo")
 }
 
-// A browser doesn't tell a tab that's frozen of another's writes.
+// Opens something over the `present` work, once for each reply if there's a question to reply to.
+fn try_opening(tab: BrowserTab, present: Work, opened: Work, choose: fn()) {
+  is_at_risk = present is not :nothing | :hoist and present != opened
+  for reply in Reply.all {
+    earlier = tab.downloads().size
+    choose()
+    expect is_asking(tab) == is_at_risk
+    if is_at_risk {
+      expect holds(tab, present.problem())
+      reply_with(tab, reply)
+    }
+
+    downloads = tab.downloads()[earlier..].map(file => file.body.utf8_lossy())
+    is_download = is_at_risk and reply == :download_and_replace
+    expect downloads == if is_download { [text_of(present.problem())] } else { [] }
+    if present != opened and (not is_at_risk or reply is :download_and_replace | :replace) {
+      expect holds(tab, opened.problem())
+      tab.click("Undo")
+    }
+
+    expect not is_asking(tab) and holds(tab, present.problem()) and tab.is_disabled("Undo")
+    if not is_at_risk { return }
+  }
+}
+
+test "whatever is opened over whatever work, hers goes only if she agrees, and Undo restores it" {
+  set_time_limit(240s)
+  present = Work.all[each(0..Work.all.size)]
+  tab = open_problem(present.problem())
+  try_opening(tab, present, :nothing, () => choose_example(tab, "Start from nothing"))
+  try_opening(tab, present, :hoist, () => choose_example(tab, "Hoist brake"))
+  for opened in [Work.renamed, Work.mine] {
+    try_opening(tab, present, opened, () => choose_file(tab, text_of(opened.problem())))
+  }
+}
+
+test "any problem of her own is at risk from any other, and no example is" (
+  mine: SmallProblem,
+  other: SmallProblem,
+  example: Example,
+) {
+  expect would_lose_work(mine.built(), other.built()) == (mine.built() != other.built())
+  expect would_lose_work(mine.built(), example.problem())
+  expect not would_lose_work(example.problem(), other.built())
+}
+
+// A tab hears of another's save a moment late, or later still if it's frozen.
 fn change_unheard(tab: BrowserTab, changed: Problem) {
   tab.store(:local, "problem", json.encode(changed), is_heard: false)
 }

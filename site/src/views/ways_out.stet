@@ -34,7 +34,7 @@ pub view WaysOut(report: Report) {
         <button
           class="small"
           class.primary={remedy.concession is :allow_detours(_)}
-          on.click={workspace.open(remedy.concession.applied_to(problem))}
+          on.click={workspace.change(it => it = remedy.concession.applied_to(problem))}
         >
           "{describe(problem, remedy.concession)} · {remedy.writes.with_noun("write", "writes")}"
         </button>
