@@ -1,7 +1,7 @@
 import test_tabs { BrowserTab, css }
-import ../driving { open_example, open_page, open_problem, settle, writes }
+import ../driving { open_example, open_page, open_problem, settle, verdict, writes }
 import ../rules/problem { Problem }
-import ../rules/samples { always, dial, lock, versus_value }
+import ../rules/samples { always, dial, lock, my_work, versus_value }
 
 with test_tabs
 
@@ -18,7 +18,10 @@ fn arrows(tab: BrowserTab) -> List<Text> {
 
 test "the hoist's three changes are shown to wait in a circle" {
   tab = open_example("Hoist brake")
-  expect tab.is_visible("Drive, Brake and Hold current block one another.")
+  expect tab.texts(css("figcaption strong")) == [
+    "Drive, Brake and Hold current block one another. "
+      + "Target speed blocks Drive, Brake and Hold current.",
+  ]
   expect tab.texts(css(".party .change"))
     == ["Stopped → Running", "Engaged → Released", "0 A → 4.5 A", "600 rpm, may not detour"]
   expect arrows(tab)
@@ -128,4 +131,42 @@ test "a setting whose range has no value that would help is said to block" {
 
   expect tab.texts(css(".party .change")) == ["0 → 1", "50, can't help alone"]
   expect tab.texts(css("figcaption strong")) == ["Speed blocks Mode."]
+}
+
+test "a circle doesn't hide the setting that keeps it from coming undone" {
+  tab = open_problem(my_work())
+  circle = "Rated current and Current limit block one another."
+  expect verdict(tab) == "No order exists"
+  expect tab.texts(css("figcaption strong"))
+    == ["{circle} Drive blocks Rated current and Current limit."]
+  expect tab.texts(css(".ways-out button"))
+    == ["Let Drive detour · 5 writes", "Switch off C3 · 3 writes"]
+  for switch in ["C3 is on", "Rated current may detour", "Current limit may detour"] {
+    tab.click(switch)
+  }
+
+  expect verdict(tab) == "No order exists" and tab.texts(css("figcaption strong")) == [circle]
+}
+
+test "the other causes follow a circle in the diagram's order, with no aside about a detour" {
+  (run, brake, trim, gain, filter) = (0, 1, 2, 3, 4)
+  tab = open_problem(Problem {
+    settings: [
+      dial("Run", 1, 1, may_detour: true),
+      dial("Brake", 1, 1),
+      dial("Trim", 0, 1),
+      dial("Gain", 0, 1),
+      dial("Filter", 0, 1),
+    ],
+    clauses: [(gain, filter), (filter, gain), (gain, run), (filter, brake), (trim, trim)].map(
+      ((locked, key)) => lock(locked, versus_value(key, :equal, 2))
+    ),
+  })
+
+  expect tab.texts(css(".party .title")) == ["Trim", "Gain", "Filter", "Run", "Brake"]
+  expect tab.texts(css(".party .change"))[3..] == ["1, can detour", "1, may not detour"]
+  expect tab.texts(css("figcaption strong")) == [
+    "Gain and Filter block one another. Trim is blocked by a clause about itself. "
+      + "Brake blocks Gain and Filter.",
+  ]
 }
