@@ -146,9 +146,9 @@ test "a setting is said to block, or to be no help, only if no write of its own 
 
       expect plight(party, setting).ends_with("can detour") == can_make_way
       expect plight(party, setting).ends_with("may not detour") == not setting.may_detour
-      if impasse.circles().is_empty() {
-        expect headline(problem, impasse).contains("{setting.name} blocks") == not can_make_way
-      }
+      expect headline(problem, impasse).contains("{setting.name} blocks") == not can_make_way
+      expect headline(problem, impasse).contains("{setting.name} holds up")
+        == (can_make_way and impasse.circles().is_empty())
     }
   }
 }

@@ -46,7 +46,14 @@ pub fn assignment(setting: Setting, value: Value) -> Text {
   "{setting.name} → {setting.show(value)}"
 }
 
+// Whether a party is only in the way, and can't get out of it by a write of its own.
+spec fn is_immovable(party: Party) -> Bool { party.wanted is none and not party.can_make_way }
+
 pub fn headline(problem: Problem, impasse: Impasse) -> Text {
+  claim every party in impasse.parties {
+    if is_immovable(party) { result.contains("{problem.settings[party.setting].name} blocks ") }
+  }
+
   var causes = impasse.circles().map(circle => "{names(problem, circle)} block one another.")
   if not causes.is_empty() { return causes.join(" ") }
   var asides = List<Text>()
@@ -65,6 +72,12 @@ pub fn headline(problem: Problem, impasse: Impasse) -> Text {
 }
 
 pub fn plight(party: Party, setting: Setting) -> Text {
+  // So any setting that's marked in one of these two ways is named by the headline.
+  claim if party.wanted is none {
+    is_immovable(party)
+      == (result.ends_with("may not detour") or result.ends_with("can't help alone"))
+  }
+
   held = setting.show(party.held)
   if party.wanted is some(wanted) { return "{held} → {setting.show(wanted)}" }
   if party.can_make_way { return "{held}, can detour" }
