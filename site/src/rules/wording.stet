@@ -51,13 +51,21 @@ spec fn is_immovable(party: Party) -> Bool { party.wanted is none and not party.
 
 pub fn headline(problem: Problem, impasse: Impasse) -> Text {
   claim every party in impasse.parties {
-    if is_immovable(party) { result.contains("{problem.settings[party.setting].name} blocks ") }
+    if is_immovable(party) {
+      result.contains("{problem.settings[party.setting].name} blocks ")
+    }
   }
 
-  var causes = impasse.circles().map(circle => "{names(problem, circle)} block one another.")
-  if not causes.is_empty() { return causes.join(" ") }
-  var asides = List<Text>()
+  circles = impasse.circles().map(circle => "{names(problem, circle)} block one another.")
+  var causes = List<Text>(), asides = List<Text>()
   for at, party in impasse.parties {
+    invariant every it in impasse.parties[..at] {
+      if is_immovable(it) {
+        problem.settings.get(it.setting) is some(setting)
+          and any cause in causes { cause.starts_with("{setting.name} blocks ") }
+      }
+    }
+
     (name, waiting) = (problem.settings[party.setting].name, names(problem, impasse.held_up_by(at)))
     if party.can_make_way {
       asides.push("{name} holds up {waiting}. It can detour, but that isn't enough.")
@@ -68,7 +76,16 @@ pub fn headline(problem: Problem, impasse: Impasse) -> Text {
     }
   }
 
-  (causes + asides).join(" ")
+  sentences = if circles.is_empty() { causes + asides } else { circles + causes }
+  proof joining_keeps(sentences)
+  sentences.join(" ")
+}
+
+// Joining sentences loses none of them.
+proof fn joining_keeps(sentences: [Text]) {
+  claim every it in sentences { sentences.join(" ").contains(it) }
+
+  if sentences.size > 1 { joining_keeps(sentences[..sentences.size - 1]) }
 }
 
 pub fn plight(party: Party, setting: Setting) -> Text {
