@@ -2,6 +2,7 @@ import test_tabs { BrowserTab, css }
 import ../driving { open_example, open_page, open_problem, settle, verdict, writes }
 import ../rules/problem { Problem }
 import ../rules/samples { always, dial, lock, my_work, versus_value }
+import ../rules/settings { Setting }
 
 with test_tabs
 
@@ -169,4 +170,30 @@ test "the other causes follow a circle in the diagram's order, with no aside abo
     "Gain and Filter block one another. Trim is blocked by a clause about itself. "
       + "Brake blocks Gain and Filter.",
   ]
+}
+
+// Two speeds, which change only while a mode is at the option that it may not go back to.
+fn held_speeds(mode: Str, option: Str, first: Str, second: Str) -> Problem {
+  speed = Setting { ..dial("", 0, 0), kind: :speed, high: 6000, current: 100, desired: 200 }
+  Problem {
+    settings: [
+      Setting { ..dial(mode, 1, 1), kind: :mode, options: ["Stopped", option], high: 1 },
+      Setting { ..speed, name: first },
+      Setting { ..speed, name: second },
+    ],
+    clauses: [lock(1, versus_value(0, :equal, 0)), lock(2, versus_value(0, :equal, 0))],
+  }
+}
+
+test "long names that start alike, and a long option with its mark, are shown in full" {
+  forward = "Field weakening entry speed, forward"
+  backward = "Field weakening entry speed, reverse"
+  option = "Running in closed-loop torque control"
+  tab = open_problem(held_speeds("Drive", option, forward, backward))
+  for width in [1440, 390] {
+    tab.resize(width, 900)
+    expect tab.texts(css(".party .title")) == [forward, backward, "Drive"]
+    expect tab.texts(css(".party .change"))
+      == ["100 rpm → 200 rpm", "100 rpm → 200 rpm", "{option}, may not detour"]
+  }
 }
