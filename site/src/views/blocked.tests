@@ -1,4 +1,4 @@
-import test_tabs { BrowserTab, css }
+import test_tabs { BoundingBox, BrowserTab, css }
 import ../driving { open_example, open_page, open_problem, settle, verdict, writes }
 import ../rules/problem { Problem }
 import ../rules/samples { always, dial, lock, my_work, versus_value }
@@ -6,14 +6,28 @@ import ../rules/settings { Setting }
 
 with test_tabs
 
+// The position of the box whose side a part of an arrow touches, at the height `y`.
+fn box_met(boxes: [BoundingBox], part: BoundingBox, y: F64) -> Size {
+  met = boxes.find_where(box => {
+    gap = min((part.x - box.x - box.width).abs(), (box.x - part.x - part.width).abs())
+    gap <= 1.5 and box.y < y < box.y + box.height
+  })
+
+  met else panic("an arrow meets no box")
+}
+
 // Reads each arrow from where it's drawn, as its tail's box, its label and its head's box.
 fn arrows(tab: BrowserTab) -> List<Text> {
-  titles = tab.texts(css(".party .title"))
-  List.filled_by(tab.count(css(".arrow")), at => {
-    arrow = ".arrow:nth-of-type({titles.size + at + 1})"
-    path = tab.attribute(css("{arrow} path"), "d") else ""
-    numbers = path.words().list().filter_map(word => word.to_int())
-    "{titles[numbers[1] / 66]} {tab.texts(css("{arrow} text"))[0]} {titles[numbers[7] / 66]}"
+  (titles, boxes) = (tab.texts(css(".party .title")), tab.bounding_boxes(css(".party")))
+  (lines, heads) =
+    (tab.bounding_boxes(css(".arrow > :first-child")), tab.bounding_boxes(css(".arrow polygon")))
+  labels = tab.texts(css(".arrow"))
+  List.filled_by(labels.size, at => {
+    (line, head) = (lines[at], heads[at])
+    (top, bottom, tip) = (line.y, line.y + line.height, head.y + head.height / 2.0)
+    (start, end) = if tip > (top + bottom) / 2.0 { (top, bottom) } else { (bottom, top) }
+    expect (end - tip).abs() <= 1.5
+    "{titles[box_met(boxes, line, start)]} {labels[at]} {titles[box_met(boxes, head, tip)]}"
   })
 }
 
@@ -27,7 +41,7 @@ test "the hoist's three changes are shown to wait in a circle" {
     == ["Stopped → Running", "Engaged → Released", "0 A → 4.5 A", "600 rpm, may not detour"]
   expect arrows(tab)
     == ["Drive C3 Brake", "Drive C3 Target speed", "Brake C1 Hold current", "Hold current C2 Drive"]
-  expect tab.texts(css(".circular text")) == ["C3", "C1", "C2"]
+  expect tab.texts(css(".circular")) == ["C3", "C1", "C2"]
   expect tab.is_visible("The closest you can get is to write Peak current → 14 A. But then:")
   expect tab.texts(css(".rejections li")) == [
     "Drive → Running is rejected by C3 When Drive is Running, Brake is Released or Target speed = 0 rpm",
@@ -195,5 +209,54 @@ test "long names that start alike, and a long option with its mark, are shown in
     expect tab.texts(css(".party .title")) == [forward, backward, "Drive"]
     expect tab.texts(css(".party .change"))
       == ["100 rpm → 200 rpm", "100 rpm → 200 rpm", "{option}, may not detour"]
+    expect_tidy_boxes(tab)
+    expect arrows(tab) == ["{forward} C1 Drive", "{backward} C2 Drive"]
+  }
+}
+
+fn is_inside(inner: BoundingBox, outer: BoundingBox) -> Bool {
+  outer.x <= inner.x
+    and outer.y <= inner.y
+    and inner.x + inner.width <= outer.x + outer.width
+    and inner.y + inner.height <= outer.y + outer.height
+}
+
+// Every box is on the screen, holds its text, and has nothing else drawn over it.
+fn expect_tidy_boxes(tab: BrowserTab) {
+  boxes = tab.bounding_boxes(css(".party"))
+  (titles, changes) =
+    (tab.bounding_boxes(css(".party .title")), tab.bounding_boxes(css(".party .change")))
+  labels = tab.bounding_boxes(css(".arrow > :last-child"))
+  frame = tab.bounding_box(css("figure"))
+  expect is_inside(frame, tab.bounding_box(css("html")))
+  expect not tab.overflows_horizontally(css("figure, .party, .party .title, .party .change"))
+  for at, box in boxes {
+    expect is_inside(box, frame) and is_inside(titles[at], box) and is_inside(changes[at], box)
+    expect not titles[at].overlaps(changes[at])
+    expect not (boxes[..at] + labels).any(other => other.overlaps(box))
+  }
+}
+
+test "text of any length or script fits its box at any width, and the arrows still meet the boxes" {
+  set_time_limit(120s)
+  piece = each("W", "i", "field_weakening_", "entry speed ", "弱め界磁", "سرعة ", "⚙️")
+  (short, long, longer) = ("{piece}1", "{piece.repeat(20)}2", "{piece.repeat(60)}3")
+  var problem = held_speeds(long, longer, longer, short)
+
+  // So there's an arrow in each direction, and one with many clauses.
+  problem.clauses.push(lock(2, versus_value(1, :equal, 200)))
+  problem.clauses += List.filled(4, lock(1, versus_value(2, :equal, 200)))
+  tab = open_problem(problem)
+  for width in [1440, 390, 320] {
+    tab.resize(width, 900)
+    expect tab.texts(css(".party .title")) == [longer, short, long]
+    expect tab.texts(css(".party .change"))[2] == "{longer}, may not detour"
+    expect_tidy_boxes(tab)
+    expect arrows(tab) == [
+      "{longer} C4 C5 C6 C7 {short}",
+      "{longer} C1 {long}",
+      "{short} C3 {longer}",
+      "{short} C2 {long}",
+    ]
   }
 }
