@@ -58,6 +58,9 @@ main, .entries { display: grid; grid-template-columns: minmax(0, 1fr); align-ite
 
 .panel h2 { margin: 0; font-size: 1.05rem; }
 
+/* A name may be one long word, as in a parameter dump. */
+.scope figcaption, .party, .progress, .rejections, .sentence { overflow-wrap: anywhere; }
+
 /* A clause's short name. */
 .tag { padding: 0.1rem 0.35rem; border-radius: 0.3rem; background: var(--muted); font: 600 0.78rem var(--figures); }
 

@@ -229,7 +229,7 @@ fn expect_tidy_boxes(tab: BrowserTab) {
   labels = tab.bounding_boxes(css(".arrow > :last-child"))
   frame = tab.bounding_box(css("figure"))
   expect is_inside(frame, tab.bounding_box(css("html")))
-  expect not tab.overflows_horizontally(css("figure, .party, .party .title, .party .change"))
+  expect not tab.overflows_horizontally(css("html, figure, .party, .party .title, .party .change"))
   for at, box in boxes {
     expect is_inside(box, frame) and is_inside(titles[at], box) and is_inside(changes[at], box)
     expect not titles[at].overlaps(changes[at])
