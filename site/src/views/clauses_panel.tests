@@ -40,6 +40,19 @@ test "a clause is built from a condition, an offset and an alternative" {
     == "When Drive is not Stopped, Peak current ≥ Rated current + 2.6 A or Commutation is Vector"
 }
 
+test "a clause's value and its offset may end in a point and zeros" {
+  tab = open_page()
+  tab.click("Add clause")
+  tab.type("Requirement 1 setting", "Max speed")
+  tab.type("Requirement 1 value", "5500.00")
+  tab.click("Save")
+  tab.click("Edit C1")
+  tab.type("Requirement 1 offset", "-150.0")
+  tab.click("Save")
+  expect sentences(tab)[6] == "Max speed ≤ 5500 rpm"
+  expect sentences(tab)[0] == "Target speed ≤ Max speed − 150 rpm"
+}
+
 test "an unfinished clause can't be saved, and Escape leaves no trace of it" {
   tab = open_page()
   tab.click("Add clause")

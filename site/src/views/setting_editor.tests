@@ -29,6 +29,18 @@ test "a half-filled setting is told what it lacks, until it's right" {
   expect writes(tab) == ["Bus limit 24 V → 36.5 V"]
 }
 
+test "a number's range and values may end in a point and zeros" {
+  tab = open_example("Start from nothing")
+  tab.click("Add setting")
+  tab.type("Name", "Gain")
+  tab.type("Kind", "Number")
+  tab.type("Lowest value", "-2.0")
+  tab.type("Highest value", "20.0")
+  tab.type("Current value", "-1.00")
+  enter(tab, "Desired value", "10.0")
+  expect tab.texts(css(".name")) == ["Gain -2 to 20"] and writes(tab) == ["Gain -1 → 10"]
+}
+
 test "a mode is given options of its own, and a name that isn't taken" {
   tab = open_page()
   tab.click("Add setting")

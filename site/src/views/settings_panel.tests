@@ -41,6 +41,22 @@ test "an entry that the setting can't hold is turned down, with the reason" {
   }
 }
 
+test "a speed may end in a point and zeros, but in nothing finer" {
+  tab = open_page()
+  for typed in ["4500.5", "4500.01"] {
+    enter(tab, "Desired Target speed", typed)
+    expect tab.is_visible(
+      "“{typed}” wasn't entered. Target speed takes 0 to 6000 rpm, in steps of 1 rpm."
+    )
+    expect tab.value("Desired Target speed") == "4200" and tab.is_disabled("Undo")
+  }
+
+  enter(tab, "Desired Target speed", "4500.0")
+  expect tab.value("Desired Target speed") == "4500"
+  expect writes(tab).last_where(write => write.starts_with("Target speed"))
+    == "Target speed 0 rpm → 4500 rpm"
+}
+
 test "the conveyor can't be retuned if it may not stop" {
   tab = open_page()
   tab.click("Drive may detour")
