@@ -47,8 +47,26 @@ pub fn Kind.with_unit(self, value: Value) -> Text {
   if @unit.is_empty() { @digits(value) } else { "{@digits(value)} {@unit}" }
 }
 
+// Whether some text is a whole number's digits, alone or followed by a point and only zeros.
+spec fn spells_whole(text: [u8], number: Int) -> Bool {
+  parsed_int(text) == number or any point in 0..text.size - 1 {
+    parsed_int(text[..point]) == number
+      and text[point] == '.'
+      and every at in point + 1..text.size { text[at] == '0' }
+  }
+}
+
 // Returns none for a number that the register can't hold exactly, and never rounds one.
 pub fn Kind.parse(self, text: Str) -> Value? {
+  claim every value: Value {
+    (result == value)
+      == if @has_tenths {
+        Tenths.read(text.trim())?.units == value
+      } else {
+        spells_whole(text.trim(), value)
+      }
+  }
+
   Value.of(
     if @has_tenths { (try Tenths.read(text.trim())).units } else { try text.trim().to_int() }
   )

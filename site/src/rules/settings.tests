@@ -16,3 +16,31 @@ test "a number that the register can't hold isn't rounded" {
 test "a value reads back as it's shown" (kind: Kind, value: Value) {
   expect kind.parse(kind.digits(value)) == value
 }
+
+type Digit = Int where 0 <= it <= 9
+
+test "a decimal is read as exactly its value if the register can hold that, and otherwise refused" (
+  kind: Kind,
+  is_negative: Bool,
+  whole: u32,
+  places: List<Digit>,
+  zeros: u8,
+) {
+  fraction = places.map(digit => "{digit}").join("") + "0".repeat(zeros)
+  typed =
+    "{if is_negative { "-" } else { "" }}{whole}{if fraction == "" { "" } else { "." }}{fraction}"
+  kept = if kind.has_tenths { 1 } else { 0 }
+  units = if kind.has_tenths { Int(whole) * 10 + (places.first() else 0) } else { Int(whole) }
+  is_exact = places[min(kept, places.size)..].all(digit => digit == 0)
+  expect kind.parse(typed)
+    == if is_exact {
+      Value.of(if is_negative { -units } else { units })
+    } else {
+      none
+    }
+}
+
+test "a point makes nothing else a whole number" {
+  expect Kind.speed.parse(each("4500.", ".0", "-.0", "4500.0.0", "4500 .0", "45.0e2", "1e3"))
+    is none
+}
