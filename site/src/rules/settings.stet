@@ -67,9 +67,13 @@ pub fn Kind.parse(self, text: Str) -> Value? {
       }
   }
 
-  Value.of(
-    if @has_tenths { (try Tenths.read(text.trim())).units } else { try text.trim().to_int() }
-  )
+  if @has_tenths { return Value.of((try Tenths.read(text.trim())).units) }
+  (whole, fraction) = text.trim().cut('.')
+  if fraction is some(digits) and (digits.is_empty() or digits.bytes.any(digit => digit != '0')) {
+    return none
+  }
+
+  Value.of(try whole.to_int())
 }
 
 pub fn Kind.why_unreadable(self, text: Str) -> Text {
