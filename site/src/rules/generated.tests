@@ -8,7 +8,7 @@ import ./clauses { Clause, Comparison, Relation }
 import ./model
 import ./problem { Problem, Step }
 import ./search { Limits }
-import ./settings { Kind, Setting }
+import ./settings { DetourLimits, Kind, Setting, Value }
 
 const option_names: List<Text> = ["Off", "Low", "High"]
 
@@ -49,6 +49,16 @@ pub fn SmallProblem.crowded(self) -> Problem {
   problem
 }
 
+// The same with new limits on most settings, which often rule out the order that there was.
+pub fn SmallProblem.fenced(self) -> Problem {
+  var problem = @built(), rng = random.new(~@seed)
+  for edit setting in problem.settings {
+    if rng.chance(0.8) { setting.limits = any_limits(edit rng, setting) }
+  }
+
+  problem
+}
+
 // The search only steers the choice of clauses. The test below checks that they come out hard.
 fn order_of(problem: Problem) -> List<Step> {
   outcome = search.search(problem, Limits { trials: 2000, stops: 20 })
@@ -83,6 +93,20 @@ fn any_setting(edit rng: Rng, name: Str, kind: Kind) -> Setting {
 
   (current, desired) = (rng.between(low, high), rng.between(low, high))
   Setting { name, kind, options, low, high, current, desired, may_detour: rng.chance(0.7) }
+}
+
+fn any_limits(edit rng: Rng, setting: Setting) -> DetourLimits {
+  (one, other) = (rng.between(setting.low, setting.high), rng.between(setting.low, setting.high))
+  if setting.kind == :mode {
+    options: List<Value> = List.filled_by(setting.options.size, at => at)
+    return DetourLimits { unticked: options.filter(at => at != one and at != other) }
+  }
+
+  match rng.below(3) {
+    0 => DetourLimits { lowest: one }
+    1 => DetourLimits { highest: one }
+    else => DetourLimits { lowest: min(one, other), highest: max(one, other) }
+  }
 }
 
 fn any_clause(edit rng: Rng, settings: [Setting]) -> Clause {
@@ -129,4 +153,12 @@ test "generated problems are often hard, and have every sort of clause" {
   expect clauses.count(it => it.conditions.size > 1) >= 100
   expect clauses.count(it => it.needs.size > 1) >= 100
   expect clauses.count(it => it.locked is not none and not it.conditions.is_empty()) >= 100
+}
+
+test "generated limits often decide whether there's an order" {
+  changed = List.filled_by(500, seed => SmallProblem { seed: u64(seed) }).count(small => {
+    (model.fewest_writes(small.built()) is none) != (model.fewest_writes(small.fenced()) is none)
+  })
+
+  expect changed >= 30
 }

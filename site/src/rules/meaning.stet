@@ -123,9 +123,20 @@ pub spec fn can_write(problem: Problem, before: [Value], setting: Int, value: Va
     and is_accepted(problem, setting, before, before.with_item_at(setting, value))
 }
 
+pub spec fn is_within_limits(setting: Setting, value: Int) -> Bool {
+  (if setting.limits.lowest is some(lowest) { value >= lowest })
+    and (if setting.limits.highest is some(highest) { value <= highest })
+    and every option in setting.limits.unticked { value != option }
+}
+
+// Whether the engineer lets a setting pass through this value on the way.
+pub spec fn may_pass(setting: Setting, value: Int) -> Bool {
+  setting.may_detour and setting.low <= value <= setting.high and is_within_limits(setting, value)
+}
+
 // Whether the engineer lets this value be written.
 pub spec fn is_allowed(setting: Setting, value: Int) -> Bool {
-  value == setting.desired or (setting.may_detour and setting.low <= value <= setting.high)
+  value == setting.desired or may_pass(setting, value)
 }
 
 pub spec fn is_step(problem: Problem, before: [Value], step: Step) -> Bool {

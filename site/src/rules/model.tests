@@ -39,9 +39,16 @@ pub fn rejecting(problem: Problem, before: [Value], setting: Size, value: Value)
   found
 }
 
+pub fn breaks_limits(setting: Setting, value: Value) -> Bool {
+  if setting.kind == :mode { return setting.limits.unticked.has(value) }
+  (setting.limits.lowest is some(lowest) and value < lowest)
+    or (setting.limits.highest is some(highest) and value > highest)
+}
+
 pub fn allowed_values(setting: Setting) -> List<Value> {
   if not setting.may_detour { return [setting.desired] }
-  List.filled_by(setting.high - setting.low + 1, above => setting.low + above)
+  range: List<Value> = List.filled_by(setting.high - setting.low + 1, above => setting.low + above)
+  range.filter(value => value == setting.desired or not breaks_limits(setting, value))
 }
 
 // Every configuration that allowed writes can reach, with the fewest writes that do.

@@ -3,18 +3,19 @@
 // one, no order reaches it. None of this is compiled.
 import ./clauses { Clause }
 import ./meaning {
-  end_of, is_at_desired, is_path, is_satisfied, is_step, is_workable, values_after,
+  end_of, is_at_desired, is_path, is_satisfied, is_step, is_workable, may_pass, values_after,
 }
 import ./controller { written }
 import ./problem { Problem, Step }
 import ./settings { Setting, Value }
-import ./stops { are_enough, covers_clause }
+import ./stops { are_enough, covers_clause, has_basics }
 
+// A stop stays as it is. Any other value goes down to the next stop, through allowed values only.
 spec fn rounds_to(setting: Setting, stops: [Value], value: Value, rounded: Value) -> Bool {
-  if not stops.has(rounded) { return false }
-  if not setting.may_detour { return rounded == value }
-  setting.low <= rounded <= value <= setting.high
-    and every stop in stops { stop <= rounded or stop > value }
+  stops.has(rounded)
+    and rounded <= value
+    and (every stop in stops { stop <= rounded or stop > value })
+    and (rounded == value or every between in rounded..=value { may_pass(setting, between) })
 }
 
 pub spec fn all_round_to(
@@ -27,15 +28,12 @@ pub spec fn all_round_to(
     and every at, setting in settings { rounds_to(setting, stops[at], values[at], rounded[at]) }
 }
 
-// The highest stop from `low` to `value`, or `low` if there's none.
-spec fn round_down(stops: [Value], low: Value, value: Value) -> Value {
-  require low <= value
-  claim low <= result <= value and (result == low or stops.has(result))
-  claim every stop in stops { stop <= result or stop > value }
+spec fn round_down(setting: Setting, stops: [Value], value: Value) -> Value {
+  require has_basics(setting, stops), stops.has(value) or may_pass(setting, value)
+  decreases value - setting.low
+  claim rounds_to(setting, stops, value, result)
 
-  last = stops.last() else return low
-  others = round_down(stops[..stops.size - 1], low, value)
-  if others < last <= value { last } else { others }
+  if stops.has(value) { value } else { round_down(setting, stops, value - 1) }
 }
 
 pub spec fn is_step_to_stop(
@@ -91,7 +89,7 @@ pub proof fn step_survives(
 
   at = step.setting
   (setting, value) = (problem.settings[at], step.values[at])
-  stop = if setting.may_detour { round_down(stops[at], setting.low, value) } else { value }
+  stop = round_down(setting, stops[at], value)
   prove rounds_to(setting, stops[at], value, stop)
   twin = Step { setting: at, values: written(rounded, at, stop) }
   prove all_round_to(problem.settings, stops, step.values, twin.values)

@@ -1,6 +1,7 @@
 import ./generated { SmallProblem }
 import ./model
 import ./samples { always, dial, lock, versus, versus_value }
+import ./settings { DetourLimits }
 
 const roomy = Limits { trials: 1_000_000, stops: 200 }
 
@@ -37,6 +38,43 @@ fn locked_mode(may_stop: Bool) -> Problem {
 test "the motor is stopped and restarted, but only if it may be" {
   expect writes(locked_mode(true)) == "run=0 mode=2 run=1"
   expect writes(locked_mode(false)) == "impossible"
+}
+
+test "a value outside her limits can be written only if it's the desired one" {
+  var problem = locked_mode(true)
+  problem.settings[0].limits = DetourLimits { highest: 0 }
+  expect writes(problem) == "run=0 mode=2 run=1"
+  problem.settings[0].limits = DetourLimits { lowest: 1 }
+  expect writes(problem) == "impossible"
+
+  // The gain can change only once the drive has left 1, and the mode only once it's back.
+  round_trip = Problem {
+    settings: [dial("run", 1, 5, may_detour: true), dial("gain", 0, 1), dial("mode", 0, 1)],
+    clauses: [
+      lock(1, versus_value(0, :equal, 5)),
+      lock(2, versus_value(0, :equal, 1)),
+      lock(2, versus_value(1, :equal, 1)),
+    ],
+  }
+
+  expect writes(round_trip) == "run=5 gain=1 run=1 mode=1 run=5"
+  problem = round_trip
+  problem.settings[0].limits = DetourLimits { lowest: 2, highest: 3 }
+  expect writes(problem) == "impossible"
+}
+
+test "a mode detours past an option that isn't ticked" {
+  var problem = locked_mode(true)
+  problem.settings[0] = Setting {
+    ..dial("run", 0, 0, may_detour: true),
+    kind: :mode,
+    options: ["Running", "Stopped", "Standby"],
+    high: 2,
+    limits: DetourLimits { unticked: [1] },
+  }
+
+  problem.clauses = [lock(1, versus_value(0, :unequal, 0))]
+  expect writes(problem) == "run=2 mode=2 run=0"
 }
 
 // The two have to stay from 10 to 30 apart.
@@ -77,13 +115,24 @@ test "a rival that makes two of the missed changes is given once" {
   expect outcome.rivals.map(rival => problem.after(rival)) == [[0, 0, 0, 1, 1]]
 }
 
-test "the search agrees with trying every value, and its order is as short" (small: SmallProblem) {
-  problem = small.built()
+test "the search agrees with trying every value, and its order is as short" (
+  small: SmallProblem,
+  is_fenced: Bool,
+) {
+  problem = if is_fenced { small.fenced() } else { small.built() }
   outcome = search(problem, roomy)
   if model.fewest_writes(problem) is some(count) {
     expect outcome.verdict == :found and outcome.steps.size == count
   } else {
     expect outcome.verdict == :impossible
+  }
+}
+
+test "no write breaks her limits, in an order or on the way to a dead end" (small: SmallProblem) {
+  problem = small.fenced()
+  outcome = search(problem, roomy)
+  for step in outcome.steps + outcome.rivals.flat_map(rival => rival) {
+    expect model.allowed_values(problem.settings[step.setting]).has(step.value())
   }
 }
 

@@ -15,8 +15,28 @@ pub table Kind | label: Str | unit: Str | has_tenths: Bool {
   mode         | "Mode"     | ""        | false
 }
 
-// A setting that `may_detour` can be given any value in its range on the way. Any other is only
-// ever given its desired value.
+// The engineer's own limits on a setting's detours, which the controller knows nothing of. A mode
+// has the positions of its `unticked` options, and any other kind has the two inclusive bounds.
+pub data DetourLimits { lowest: Value? = none, highest: Value? = none, unticked: List<Value> = [] }
+
+pub const no_limits = DetourLimits {}
+
+pub fn DetourLimits.admit(self, value: Value) -> Bool {
+  (@lowest else value) <= value <= (@highest else value) and not @unticked.has(value)
+}
+
+fn DetourLimits.suit(self, kind: Kind) -> Bool {
+  if kind == :mode { @lowest is none and @highest is none } else { @unticked.is_empty() }
+}
+
+fn DetourLimits.lie_within(self, low: Value, high: Value) -> Bool {
+  low <= (@lowest else low) <= high
+    and low <= (@highest else high) <= high
+    and @unticked.all(option => low <= option <= high)
+}
+
+// A setting that `may_detour` can be given any value in its range and its limits on the way. Any
+// other is only ever given its desired value.
 pub data Setting {
   name: Text,
   kind: Kind,
@@ -26,9 +46,16 @@ pub data Setting {
   current: Value,
   desired: Value,
   may_detour: Bool = false,
+  limits: DetourLimits = DetourLimits {},
 }
   where low <= current <= high and low <= desired <= high,
-    kind != :mode or (low == 0 and high == options.size - 1 and are_names(options))
+    kind != :mode or (low == 0 and high == options.size - 1 and are_names(options)),
+    limits.suit(kind), "a mode's detours are limited by ticks, and any other kind's by numbers",
+    limits.lie_within(low, high), "a detour limit is outside the setting's range",
+    (limits.lowest else low) <= (limits.highest else high),
+    "the lower detour limit is above the higher",
+    limits.unticked.is_empty() or Set.of(limits.unticked).size < options.size,
+    "a mode has no option ticked to detour through"
 
 // Whether a person could tell all of these apart, and choose each from a list.
 pub fn are_names(names: [Text]) -> Bool {
@@ -80,9 +107,11 @@ pub fn Kind.why_unreadable(self, text: Str) -> Text {
   "“{text}” isn't a number of up to nine digits, in steps of {@with_unit(1)}."
 }
 
-pub fn Setting.allows(self, value: Value) -> Bool {
-  value == @desired or (@may_detour and @low <= value <= @high)
+pub fn Setting.can_detour_to(self, value: Int) -> Bool {
+  @may_detour and @low <= value <= @high and @limits.admit(value)
 }
+
+pub fn Setting.allows(self, value: Value) -> Bool { value == @desired or @can_detour_to(value) }
 
 pub fn Setting.show(self, value: Value) -> Text {
   if @kind == :mode { @options[value] } else { @kind.with_unit(value) }

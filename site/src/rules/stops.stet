@@ -5,6 +5,7 @@
 // rounds to one that visits only stops, so a search of the stops misses nothing. rounding.stet
 // proves that.
 import ./clauses { Clause, Comparison, Relation }
+import ./meaning { may_pass }
 import ./problem { Problem }
 import ./settings { Setting, Value }
 
@@ -31,7 +32,7 @@ table right_lead(relation: Relation) -> Lead? {
 
 // Whether a value at or above `floor` is still so after it's rounded down.
 pub spec fn keeps_floor(setting: Setting, stops: [Value], floor: Int) -> Bool {
-  if setting.may_detour and setting.low <= floor <= setting.high {
+  if may_pass(setting, floor) {
     any stop in stops { stop == floor }
   }
 }
@@ -67,10 +68,12 @@ pub spec fn covers_clause(settings: [Setting], stops: [List<Value>], clause: Cla
     and every condition in clause.conditions { covers(settings, stops, condition.negated()) }
 }
 
+// Each unbroken run of values that a setting may pass through starts at a stop, so rounding down
+// never leaves the engineer's limits.
 pub spec fn has_basics(setting: Setting, stops: [Value]) -> Bool {
-  stops.has(setting.current)
-    and stops.has(setting.desired)
-    and (not setting.may_detour or stops.has(setting.low))
+  stops.has(setting.current) and stops.has(setting.desired) and every value: Value {
+    if may_pass(setting, value) and not may_pass(setting, value - 1) { stops.has(value) }
+  }
 }
 
 pub spec fn are_enough(problem: Problem, stops: [List<Value>]) -> Bool {
@@ -122,7 +125,12 @@ fn basics(setting: Setting) -> List<Value> {
 
   var stops: List<Value> = [setting.desired]
   add_stop(edit stops, setting.current, setting.desired)
-  if setting.may_detour { add_stop(edit stops, setting.low, setting.desired) }
+  lowest = setting.limits.lowest else setting.low
+  if setting.can_detour_to(lowest) { add_stop(edit stops, lowest, setting.desired) }
+  for option in setting.limits.unticked {
+    if setting.can_detour_to(option + 1) { add_stop(edit stops, option + 1, setting.desired) }
+  }
+
   stops
 }
 
@@ -202,7 +210,7 @@ fn missing_floors(
   var gaps = List<Gap>()
   for base in bases {
     floor = base + offset
-    if setting.may_detour and setting.low <= floor <= setting.high and not stops[at].has(floor) {
+    if setting.can_detour_to(floor) and not stops[at].has(floor) {
       gaps.push(Gap { setting: at, value: floor })
     }
   }
