@@ -1,6 +1,6 @@
 // Steps and questions that the page tests share.
 import json
-import test_tabs { BrowserTab, css, open_blank_tab, open_tab, wait }
+import test_tabs { BrowserTab, css, open_blank_tab, open_tab, role, wait }
 import ./rules/problem { Problem }
 
 // Lets the search finish.
@@ -54,3 +54,22 @@ pub fn enter(tab: BrowserTab, field: Str, text: Str) {
 }
 
 pub fn sentences(tab: BrowserTab) -> List<Text> { tab.texts(css(".clause .sentence")) }
+
+// Enters a setting's detour limits in its dialog.
+pub fn limit(tab: BrowserTab, name: Str, lowest: Str = "", highest: Str = "") {
+  tab.click("Edit {name}")
+  tab.type("Detour no lower than", lowest)
+  tab.type("Detour no higher than", highest)
+  tab.click("Save")
+  settle()
+}
+
+pub fn untick(tab: BrowserTab, name: Str, options: [Str]) {
+  tab.click("Edit {name}")
+  for option in options { tab.click(role(:checkbox, option)) }
+  tab.click("Save")
+  settle()
+}
+
+// The detour limits that the table shows.
+pub fn limits(tab: BrowserTab) -> List<Text> { tab.texts(css(".name .limits")) }

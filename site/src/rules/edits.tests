@@ -2,6 +2,7 @@ import random
 import ./generated { SmallProblem }
 import ./model
 import ./setting_draft { SettingDraft }
+import ./settings { Kind, no_limits }
 import ./wording { sentence }
 
 // Each clause as the engineer reads it.
@@ -20,6 +21,10 @@ test "deleting a setting leaves every sentence that doesn't have its name" (smal
   }
 }
 
+fn allowed_names(setting: Setting) -> List<Text> {
+  model.allowed_values(setting).map(value => setting.show(value)).sorted()
+}
+
 test "a mode's options can be shuffled and added to, and the problem stays the same" (
   small: SmallProblem,
   seed: u8,
@@ -32,6 +37,7 @@ test "a mode's options can be shuffled and added to, and the problem stays the s
     put_setting(edit problem, at, draft.build())
     expect problem.settings[at].show(problem.settings[at].current) == setting.show(setting.current)
     expect problem.settings[at].show(problem.settings[at].desired) == setting.show(setting.desired)
+    expect allowed_names(problem.settings[at]) == allowed_names(setting)
   }
 
   expect sentences(problem) == sentences(original)
@@ -97,7 +103,8 @@ test "a setting that's opened and saved is unchanged" (small: SmallProblem) {
 test "a setting's kind can change exactly when no clause names it" (small: SmallProblem) {
   original = small.built()
   for at, setting in original.settings {
-    changed = Setting { ..setting, kind: if setting.kind == :speed { :number } else { :speed } }
+    kind: Kind = if setting.kind == :speed { :number } else { :speed }
+    changed = Setting { ..setting, kind, limits: no_limits }
     var problem = copy original
     if sentences(original).any(((text, _)) => text.contains(setting.name)) {
       expect put_setting(edit problem, at, changed) fails Refusal { .. }

@@ -92,7 +92,8 @@ fn any_setting(edit rng: Rng, name: Str, kind: Kind) -> Setting {
   }
 
   (current, desired) = (rng.between(low, high), rng.between(low, high))
-  Setting { name, kind, options, low, high, current, desired, may_detour: rng.chance(0.7) }
+  free = Setting { name, kind, options, low, high, current, desired, may_detour: rng.chance(0.7) }
+  if rng.chance(0.25) { Setting { ..free, limits: any_limits(edit rng, free) } } else { free }
 }
 
 fn any_limits(edit rng: Rng, setting: Setting) -> DetourLimits {

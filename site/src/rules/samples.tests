@@ -37,3 +37,36 @@ pub fn my_work() -> Problem {
     ],
   }
 }
+
+pub fn mode(name: Str, options: [Text], current: Value, desired: Value) -> Setting {
+  Setting { name, kind: :mode, options, low: 0, high: options.size - 1, current, desired }
+}
+
+// A speed that has to come down for a moment, and whose range goes to full speed in reverse.
+pub fn reversible() -> Problem {
+  speed = dial("Target speed", 0, 0, may_detour: true)
+  Problem {
+    settings: [
+      Setting { ..speed, kind: :speed, low: -6000, high: 6000, current: 1500, desired: 1500 },
+      mode("Commutation", ["Six-step", "Vector"], 0, 1),
+    ],
+    clauses: [lock(1, versus_value(0, :at_most, 300))],
+  }
+}
+
+// The same with a drive, which can stop at any speed but stands by only at a low one.
+pub fn reversible_with_drive() -> Problem {
+  (target, commutation, drive, standby, running) = (0, 1, 2, 1, 2)
+  options: List<Text> = ["Stopped", "Standby", "Running"]
+  Problem {
+    settings: reversible().settings
+      + [Setting { ..mode("Drive", options, running, running), may_detour: true }],
+    clauses: [
+      lock(commutation, versus_value(drive, :unequal, running)),
+      Clause {
+        conditions: [versus_value(drive, :equal, standby)],
+        needs: [versus_value(target, :at_most, 300)],
+      },
+    ],
+  }
+}

@@ -46,6 +46,26 @@ pub fn assignment(setting: Setting, value: Value) -> Text {
   "{setting.name} → {setting.show(value)}"
 }
 
+// A setting's detour limits, if it has any.
+pub fn limits_of(setting: Setting) -> Text? {
+  limits = setting.limits
+  if not limits.unticked.is_empty() {
+    var ticked = List<Text>()
+    for at, option in setting.options {
+      if limits.admit(at) { ticked.push(option) }
+    }
+
+    return "Detour only through {ticked.join(", ")}"
+  }
+
+  match (limits.lowest, limits.highest) {
+    (some(low), some(high)) => "Detour from {setting.entry(low)} to {setting.show(high)}"
+    (some(low), none) => "Detour no lower than {setting.show(low)}"
+    (none, some(high)) => "Detour no higher than {setting.show(high)}"
+    (none, none) => none
+  }
+}
+
 // Whether a party is only in the way, and can't get out of it by a write of its own.
 spec fn is_immovable(party: Party) -> Bool { party.wanted is none and not party.can_make_way }
 

@@ -1,6 +1,9 @@
 import json
 import test_tabs { css }
-import ../driving { choose_file, open_example, open_page, sentences, settle, verdict }
+import ../driving {
+  choose_example, choose_file, limit, limits, open_example, open_page, sentences, settle, untick,
+  verdict,
+}
 import ../rules/examples { Example }
 
 with test_tabs
@@ -56,4 +59,62 @@ test "the page says so if what was saved can't be read" {
   tab.store(:local, "problem", "scrambled")
   tab.reload()
   expect tab.is_visible(css(".unreadable"))
+}
+
+test "limits outlast a reload, the way back and a download, and are undone like any edit" {
+  tab = open_page()
+  untick(tab, "Drive", ["Stopped"])
+  limit(tab, "Target speed", lowest: "500")
+  both: List<Text> = ["Detour only through Running", "Detour no lower than 500 rpm"]
+  tab.click("Undo")
+  expect limits(tab) == both[..1]
+  tab.click("Redo")
+  tab.reload()
+  expect limits(tab) == both
+  tab.click("Plan the way back")
+  expect limits(tab) == both
+
+  choose_example(tab, "Hoist brake")
+  tab.click("Download and replace")
+  expect limits(tab) == []
+  choose_file(tab, tab.downloads()[0].body)
+  expect limits(tab) == both and verdict(tab) == "No order exists"
+}
+
+// As the page wrote it before there were limits.
+const older_file = `{"settings":[{"name":"Target speed","kind":"speed","options":[],"low":-6000,`
+  + `"high":6000,"current":1500,"desired":1500,"may_detour":true},{"name":"Commutation",`
+  + `"kind":"mode","options":["Six-step","Vector"],"low":0,"high":1,"current":0,"desired":1,`
+  + `"may_detour":false}],"clauses":[{"conditions":[],"locked":1,"needs":[{"setting":0,`
+  + `"relation":"at_most","amount":300}],"is_on":true}]}`
+
+test "an older file, and older saved work, open with no limits" {
+  tab = open_page()
+  if each(true, false) {
+    choose_file(tab, older_file)
+  } else {
+    tab.store(:local, "problem", older_file)
+    tab.reload()
+  }
+
+  expect verdict(tab) == "Loads in 3 writes" and limits(tab) == []
+}
+
+test "a file whose limits can't be kept is turned down with the reason" {
+  tab = open_page()
+  (speed, mode) = (`"may_detour":true`, `"may_detour":false`)
+  for (setting, written, reason) in [
+    (speed, `"lowest":700,"highest":600`, "the lower detour limit is above the higher"),
+    (speed, `"highest":7000`, "a detour limit is outside the setting's range"),
+    (speed, `"lowest":-6001`, "a detour limit is outside the setting's range"),
+    (speed, `"unticked":[0]`, "a mode's detours are limited by ticks"),
+    (mode, `"lowest":1`, "a mode's detours are limited by ticks"),
+    (mode, `"unticked":[2]`, "a detour limit is outside the setting's range"),
+    (mode, `"unticked":[1,0]`, "a mode has no option ticked to detour through"),
+  ] {
+    choose_file(tab, older_file.replace(setting, "{setting},\"limits\":\{{written}}"))
+    expect tab.texts(css(".toast[data-kind=error]")).join("").contains(reason)
+    expect tab.is_disabled("Undo")
+    tab.reload()
+  }
 }

@@ -52,7 +52,7 @@ view Fields(edit draft: SettingDraft) {
     <label>"Name" <input value={edit @draft.name}/></label>
     <label>
       "Kind"
-      <select value={edit @draft.kind} on.change={@draft.drop_stale_values()}>
+      <select value={@draft.kind} on.change={@draft.set_kind(value)}>
         for kind in Kind.all { <option value={kind.name}>{kind.label}</option> }
       </select>
     </label>
@@ -79,14 +79,33 @@ view Fields(edit draft: SettingDraft) {
     <input type="checkbox" role="switch" checked={edit @draft.may_detour}/>
     "May detour through other values on the way"
   </label>
+  if @draft.kind == :mode {
+    <Ticks draft={edit @draft}/>
+  } else {
+    <div class="pairs">
+      <Entry label="Detour no lower than" kind={@draft.kind} text={edit @draft.lowest_detour}/>
+      <Entry label="Detour no higher than" kind={@draft.kind} text={edit @draft.highest_detour}/>
+    </div>
+  }
+}
+
+view Ticks(edit draft: SettingDraft) {
+  <fieldset class="ticks">
+    <legend>"Detour only through"</legend>
+    for at, option in @draft.options key at {
+      <label>
+        <input
+          type="checkbox"
+          checked={@draft.is_ticked(option)}
+          on.change={@draft.ticks[option] = checked}
+        />
+        {option}
+      </label>
+    }
+  </fieldset>
 }
 
 view Options(edit draft: SettingDraft) {
-  fn choose(chosen: [combobox.Option]) {
-    @draft.options = chosen.map(option => option.label)
-    @draft.drop_stale_values()
-  }
-
   <div class="options">
     <label for="options">"Options"</label>
     <combobox.MultiSelect
@@ -95,7 +114,7 @@ view Options(edit draft: SettingDraft) {
       allows_custom={true}
       options={[]}
       chosen={@draft.options.map(name => combobox.Option { value: name, label: name })}
-      on.change={choose(value)}
+      on.change={@draft.set_options(value.map(option => option.label))}
     />
   </div>
 }

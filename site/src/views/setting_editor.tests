@@ -1,7 +1,9 @@
-import test_tabs { BrowserTab, css }
-import ../driving { enter, open_example, open_page, open_problem, sentences, verdict, writes }
+import test_tabs { BrowserTab, css, role }
+import ../driving {
+  enter, limit, limits, open_example, open_page, open_problem, sentences, untick, verdict, writes,
+}
 import ../rules/problem { Problem }
-import ../rules/samples { dial }
+import ../rules/samples { dial, reversible, reversible_with_drive }
 
 with test_tabs
 
@@ -107,4 +109,87 @@ test "saved work in which two settings have one name is kept, and can be put rig
   expect complaint(tab) == "There's already a setting called Gain."
   enter(tab, "Name", "Filter")
   expect writes(tab) == ["Gain 0 → 1", "Filter 0 → 2"]
+}
+
+test "limits that can't be kept are turned down with the reason, and change nothing" {
+  tab = open_problem(reversible())
+  for (lowest, highest, reason) in [
+    ("700", "600", "The lower detour limit is above the higher."),
+    ("", "7000", "The detour limit 7000 rpm is outside the range, -6000 to 6000 rpm."),
+    ("250.5", "", "“250.5” isn't a number of up to nine digits, in steps of 1 rpm."),
+  ] {
+    limit(tab, "Target speed", lowest: lowest, highest: highest)
+    expect complaint(tab) == reason
+    tab.click("Cancel")
+  }
+
+  untick(tab, "Commutation", ["Six-step", "Vector"])
+  expect complaint(tab) == "Tick at least one option that Commutation may detour through."
+  tab.click("Cancel")
+  expect limits(tab) == [] and tab.is_disabled("Undo")
+
+  limit(tab, "Target speed", lowest: "-500")
+  tab.click("Edit Target speed")
+  tab.type("Lowest value", "0")
+  expect complaint(tab) == "The detour limit -500 rpm is outside the range, 0 to 6000 rpm."
+  tab.click("Cancel")
+  expect tab.texts(css(".name"))[0]
+    == "Target speed -6000 to 6000 rpm Detour no lower than -500 rpm"
+
+  limit(tab, "Target speed", lowest: "300.0", highest: "300")
+  expect limits(tab) == ["Detour from 300 to 300 rpm"]
+  expect writes(tab)[0] == "Target speed 1500 rpm → 300 rpm"
+}
+
+test "a current's limits are in tenths, and go when its kind changes" {
+  tab = open_problem(Problem { settings: [dial("Gain", 0, 1)] })
+  limit(tab, "Gain", lowest: "2", highest: "9")
+  tab.click("Edit Gain")
+  tab.type("Kind", "Current")
+  expect tab.value("Detour no lower than") == "" and tab.value("Detour no higher than") == ""
+  enter(tab, "Detour no higher than", "2.5")
+  expect limits(tab) == ["Detour no higher than 2.5 A"]
+}
+
+fn ticks(tab: BrowserTab) -> List<Text> {
+  tab.texts(css(".ticks label")).filter(option => tab.is_checked(role(:checkbox, option)))
+}
+
+test "a mode detours only through what's ticked, wherever its options move" {
+  tab = open_problem(reversible_with_drive())
+  expect verdict(tab) == "Loads in 3 writes" and writes(tab)[0] == "Drive Running → Stopped"
+  untick(tab, "Drive", ["Stopped", "Running"])
+  order = writes(tab)
+  expect order[1..4]
+    == ["Drive Running → Standby", "Commutation Six-step → Vector", "Drive Standby → Running"]
+  expect order.size == 5
+
+  for option in ["Stopped", "Standby", "Coasting"] {
+    tab.click("Edit Drive")
+    if option != "Coasting" { tab.click("Remove: {option}") }
+    enter(tab, "Options", option)
+    expect ticks(tab) == ["Standby"]
+    tab.click("Save")
+    expect writes(tab) == order and limits(tab) == ["Detour only through Standby"]
+  }
+
+  expect tab.texts(css(".name .muted"))[2] == "Running, Stopped, Standby, Coasting"
+}
+
+test "a new option is ticked only if all are, and a tick outlasts a move but not a change of kind" {
+  tab = open_problem(Problem { settings: reversible_with_drive().settings })
+  tab.click("Edit Drive")
+  enter(tab, "Options", "Coasting")
+  expect ticks(tab) == ["Stopped", "Standby", "Running", "Coasting"]
+  tab.click(role(:checkbox, "Stopped"))
+  tab.click("Remove: Stopped")
+  enter(tab, "Options", "Stopped")
+  expect ticks(tab) == ["Standby", "Running", "Coasting"]
+  tab.click("Remove: Standby")
+  tab.click("Save")
+  expect limits(tab) == ["Detour only through Running, Coasting"]
+
+  tab.click("Edit Drive")
+  for kind in ["Speed", "Mode"] { tab.type("Kind", kind) }
+  expect ticks(tab) == ["Running", "Coasting", "Stopped"]
 }

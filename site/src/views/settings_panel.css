@@ -1,5 +1,6 @@
 .name { display: flex; align-items: center; gap: 0.6rem; line-height: 1.2; overflow-wrap: anywhere; }
 .name small { display: block; font-weight: 400; }
+.limits { color: var(--detour); }
 .name :global(svg) { flex: none; color: var(--kind); }
 
 .value { display: grid; }

@@ -5,6 +5,7 @@ import extra/data_table
 import widgets/toasts
 import ../rules/edits { End }
 import ../rules/settings { Kind, Setting }
+import ../rules/wording { limits_of }
 import ../state/workspace
 import ./setting_editor { SettingEditor }
 
@@ -66,7 +67,7 @@ pub view SettingsPanel() {
       }
     </data_table.Table>
     <small class="muted">
-      "A setting that may detour can take any value in its range on the way. The others are only given their desired values."
+      "A setting that may detour can take any value in its range and your limits on the way. The others are only given their desired values."
     </small>
     if workspace.editing is some(:setting(at)) {
       <SettingEditor problem={workspace.problem} at={at}/>
@@ -77,7 +78,10 @@ pub view SettingsPanel() {
 view Name(setting: Setting) {
   <span class="name kind-{setting.kind.name}">
     <Icon name={icon_of(setting.kind)}/>
-    <span><strong>{setting.name}</strong> " " <small class="muted">{setting.range()}</small></span>
+    <span>
+      <strong>{setting.name}</strong> " " <small class="muted">{setting.range()}</small>
+      if limits_of(setting) is some(limits) { " " <small class="limits">{limits}</small> }
+    </span>
   </span>
 }
 
