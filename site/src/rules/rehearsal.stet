@@ -1,8 +1,8 @@
 // What the controller makes of writes that the engineer has put in order herself.
 import ./controller { objections_to }
-import ./meaning { are_objections, can_write, is_valid, is_workable, values_after }
+import ./meaning { are_objections, can_write, is_valid, is_within_limits, is_workable, values_after }
 import ./problem { Problem, Step }
-import ./settings { Setting, Value }
+import ./settings { Setting, Value, no_limits }
 
 // The id stays with a write as it's moved about.
 pub data Write { id: Size, setting: Size, value: Value }
@@ -49,13 +49,22 @@ pub fn in_table_order(problem: Problem) -> List<Write> {
 // An order that she has arranged, with the settings that it's for.
 pub data Arrangement { settings: List<Setting> = [], writes: List<Write> = [] }
 
-// Her order, unless the settings have since changed in more than their names and Detour switches.
+// Her order, unless the settings have since changed in more than their names and how they may detour.
 pub fn Arrangement.writes_for(self, problem: Problem) -> List<Write> {
   is_current = @settings.map(essentials) == problem.settings.map(essentials)
   if is_current { @writes } else { in_table_order(problem) }
 }
 
-fn essentials(setting: Setting) -> Setting { Setting { ..setting, name: "", may_detour: false } }
+fn essentials(setting: Setting) -> Setting {
+  Setting { ..setting, name: "", may_detour: false, limits: no_limits }
+}
+
+// Whether a write is a detour that breaks her limits. The controller doesn't mind if it is.
+pub fn is_outside_limits(setting: Setting, value: Value) -> Bool {
+  claim result == (value != setting.desired and not is_within_limits(setting, value))
+
+  value != setting.desired and not setting.limits.admit(value)
+}
 
 pub fn writes_of(steps: [Step]) -> List<Write> {
   claim have_own_ids(result) and result.size == steps.size

@@ -1,7 +1,9 @@
 // A list of writes to drag into any order, with the controller's answer to each.
 import extra/sortable { Sortable }
 import ../rules/problem { Problem }
-import ../rules/rehearsal { Arrangement, Rehearsal, Write, in_table_order, rehearse, writes_of }
+import ../rules/rehearsal {
+  Arrangement, Rehearsal, Write, in_table_order, is_outside_limits, rehearse, writes_of,
+}
 import ../rules/report { Report }
 import ../rules/wording { assignment, listed }
 import ./blocked { Citations }
@@ -48,8 +50,15 @@ pub view Bench(report: Report) {
 }
 
 view Attempt(problem: Problem, write: Write, rehearsed: Rehearsal) {
+  setting = problem.settings[write.setting]
+
   <div class="attempt">
-    <strong>"{assignment(problem.settings[write.setting], write.value)} "</strong>
+    <span>
+      <strong>"{assignment(setting, write.value)} "</strong>
+      if is_outside_limits(setting, write.value) {
+        <span class="badge warning">"outside your limits"</span> " "
+      }
+    </span>
     if rehearsed.rejections.get(write.id) is some(clauses) {
       <span class="badge danger">"rejected"</span>
       <small><Citations problem={problem} clauses={clauses}/></small>

@@ -1,5 +1,5 @@
 import test_tabs { BrowserTab, css }
-import ../driving { enter, open_page, settle, verdict }
+import ../driving { enter, limit, open_page, settle, untick, verdict }
 
 with test_tabs
 
@@ -73,6 +73,27 @@ test "her order outlasts a Detour switch, and a slip that makes the values inval
   expect verdict(tab) == "These values aren't valid"
   enter(tab, "Desired Target speed", "4200")
   expect arranged(tab) == hers
+}
+
+test "her order outlasts new limits, which mark the detours that break them and reject nothing" {
+  tab = open_bench()
+  tab.click("Start from the answer")
+  hers = arranged(tab)
+  marked = css(".attempt:has(.badge.warning) strong")
+  expect tab.texts(marked) == []
+
+  // The desired values are outside these limits too, but they aren't detours.
+  limit(tab, "Target speed", lowest: "500", highest: "600")
+  expect arranged(tab) == hers and tab.texts(marked) == hers[..1]
+  untick(tab, "Drive", ["Stopped"])
+  tab.click("Drive may detour")
+  expect arranged(tab) == hers and tab.texts(marked) == hers[..2]
+  expect tab.texts(css(".attempt .badge.warning")) == ["outside your limits", "outside your limits"]
+  expect tally(tab) == "The controller accepts 8 of 8. It ends with exactly the desired values."
+
+  limit(tab, "Target speed", highest: "300")
+  tab.click("Target speed may detour")
+  expect arranged(tab) == hers and tab.texts(marked) == hers[1..2]
 }
 
 type Edit = value | way_back | name | deletion | new_clause | example | nothing
