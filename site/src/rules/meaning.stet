@@ -2,7 +2,7 @@
 // it calls none of the code that it's used to judge.
 import ./clauses { Clause, Comparison }
 import ./problem { Problem, Step }
-import ./settings { Setting, Value }
+import ./settings { Setting, Value, no_limits }
 
 pub spec fn is_true(comparison: Comparison, values: [Value]) -> Bool {
   left = values.get(comparison.setting) else return false
@@ -266,6 +266,20 @@ pub spec fn differs_only_in_detours(problem: Problem, changed: Problem) -> Bool 
     }
 }
 
+// Whether `changed` is the problem with some choice of Detour switches and of limits.
+pub spec fn differs_only_in_leeway(problem: Problem, changed: Problem) -> Bool {
+  changed.clauses == problem.clauses
+    and changed.settings.size == problem.settings.size
+    and every at, setting in changed.settings {
+      is_same_but_for_leeway(setting, problem.settings[at])
+    }
+}
+
+spec fn is_same_but_for_leeway(one: Setting, other: Setting) -> Bool {
+  Setting { ..one, may_detour: false, limits: no_limits }
+    == Setting { ..other, may_detour: false, limits: no_limits }
+}
+
 // Whether `changed` is the problem with the clause at `off` switched off.
 pub spec fn has_clause_off(problem: Problem, off: Int, changed: Problem) -> Bool {
   changed.settings == problem.settings
@@ -286,6 +300,17 @@ pub spec fn are_too_few(problem: Problem, extra: [Size]) -> Bool {
   }
 }
 
+// There's no order with any Detour switches and limits for the settings in `freed` alone.
+pub spec fn are_too_few_to_free(problem: Problem, freed: [Size]) -> Bool {
+  every changed: Problem {
+    if differs_only_in_leeway(problem, changed) and every at, setting in changed.settings {
+      freed.has(at) or setting == problem.settings[at]
+    } {
+      not has_order(changed)
+    }
+  }
+}
+
 // There's still no order with the clause at `off` switched off.
 pub spec fn is_no_help(problem: Problem, off: Int) -> Bool {
   every changed: Problem {
@@ -293,10 +318,10 @@ pub spec fn is_no_help(problem: Problem, off: Int) -> Bool {
   }
 }
 
-// No choice of Detour switches gives an order, and neither does switching off any one clause.
+// No choice of Detour switches and limits gives an order, nor does switching off any one clause.
 pub spec fn is_hopeless(problem: Problem) -> Bool {
   every changed: Problem {
-    if differs_only_in_detours(problem, changed)
+    if differs_only_in_leeway(problem, changed)
         or any off in 0..problem.clauses.size { has_clause_off(problem, off, changed) } {
       not has_order(changed)
     }

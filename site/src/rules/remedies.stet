@@ -1,11 +1,17 @@
 // Small changes to a problem that has no order, after which it has one.
 import ./meaning {
-  are_too_few, differs_only_in_detours, has_clause_off, has_order, is_hopeless, is_no_help,
+  are_too_few, are_too_few_to_free, differs_only_in_detours, differs_only_in_leeway, has_clause_off,
+  has_order, is_hopeless, is_no_help,
 }
 import ./problem { Problem }
 import ./report { Report }
+import ./settings { Setting, no_limits }
 
-pub type Concession = allow_detours(settings: List<Size>) | switch_off(clause: Size)
+// Lifting a setting's limits also turns on its Detour switch.
+pub type Concession =
+  | allow_detours(settings: List<Size>)
+  | lift_limits(settings: List<Size>)
+  | switch_off(clause: Size)
 
 pub data Remedy { concession: Concession, writes: Size }
 
@@ -19,15 +25,25 @@ spec fn is_applied(concession: Concession, problem: Problem, changed: Problem) -
       and every at, setting in changed.settings {
         setting.may_detour == (problem.settings[at].may_detour or settings.has(at))
       }
+    :lift_limits(settings) => differs_only_in_leeway(problem, changed)
+      and every at, setting in changed.settings {
+        if settings.has(at) { is_free(setting) } else { setting == problem.settings[at] }
+      }
     :switch_off(at) => has_clause_off(problem, at, changed)
   }
 }
+
+fn is_free(setting: Setting) -> Bool { setting.may_detour and setting.limits == no_limits }
 
 pub fn Concession.applied_to(self, take problem: Problem) -> Problem {
   claim is_applied(self, old problem, result)
 
   match self {
     :allow_detours(settings) => for at in settings { problem.settings[at].may_detour = true }
+    :lift_limits(settings) => for at in settings {
+      problem.settings[at].may_detour = true
+      problem.settings[at].limits = no_limits
+    }
     :switch_off(at) => problem.clauses[at].is_on = false
   }
 
@@ -46,8 +62,12 @@ spec fn offers(offered: [Remedy], concession: Concession) -> Bool {
 
 // Whether each detour in a set is needed.
 spec fn has_none_to_spare(problem: Problem, concession: Concession) -> Bool {
-  if concession is :allow_detours(set) and set.size > 1 {
-    every spared in set { are_too_few(problem, set.filter(at => at != spared)) }
+  match concession {
+    :allow_detours(set) => set.size <= 1
+      or every spared in set { are_too_few(problem, set.filter(at => at != spared)) }
+    :lift_limits(set) => set.size <= 1
+      or every spared in set { are_too_few_to_free(problem, set.filter(at => at != spared)) }
+    :switch_off(_) => true
   }
 }
 
@@ -60,6 +80,25 @@ spec fn misses_no_detour(problem: Problem, offered: [Remedy]) -> Bool {
       or every changed: Problem {
         if differs_only_in_detours(problem, changed) { not has_order(changed) }
       })
+}
+
+// Whether each setting is offered whose limits alone are in the way, and something is if any choice
+// of Detour switches and limits works.
+spec fn misses_no_limit(problem: Problem, offered: [Remedy]) -> Bool {
+  (every at, setting in problem.settings {
+    setting.limits == no_limits
+      or offers(offered, :allow_detours([at]))
+      or offers(offered, :lift_limits([at]))
+      or are_too_few_to_free(problem, [at])
+  })
+    and ((any remedy in offered { remedy.concession is not :switch_off(_) })
+      or no_leeway_helps(problem))
+}
+
+spec fn no_leeway_helps(problem: Problem) -> Bool {
+  every changed: Problem {
+    if differs_only_in_leeway(problem, changed) { not has_order(changed) }
+  }
 }
 
 spec fn misses_no_clause(problem: Problem, offered: [Remedy], count: Int) -> Bool {
@@ -87,23 +126,26 @@ pub fn find_remedies(blocked: Report) -> Remedies {
   // Unless she's told that it stopped, nothing that works is missed and no detour is needless.
   claim if not result.has_stopped {
     misses_no_detour(blocked.problem, result.offered)
+      and misses_no_limit(blocked.problem, result.offered)
       and misses_no_clause(blocked.problem, result.offered, blocked.problem.clauses.size)
       and every remedy in result.offered { has_none_to_spare(blocked.problem, remedy.concession) }
   }
 
   var has_stopped = false
   detours = detour_remedies(blocked, edit has_stopped)
+  lifts = limit_remedies(blocked, detours, edit has_stopped)
   switches = clause_remedies(blocked, edit has_stopped)
-  prove every remedy in detours { (detours + switches).has(remedy) }
-  prove every remedy in switches { (detours + switches).has(remedy) }
-  offered = detours + switches
+  prove every remedy in detours { (detours + lifts + switches).has(remedy) }
+  prove every remedy in detours + lifts { (detours + lifts + switches).has(remedy) }
+  prove every remedy in switches { (detours + lifts + switches).has(remedy) }
+  offered = detours + lifts + switches
   proof if offered.is_empty() and not has_stopped { nothing_helps(blocked.problem, offered) }
   Remedies { offered, has_stopped }
 }
 
 // A clause that's already off needs no attempt, since that would be the problem as it is.
 proof fn nothing_helps(problem: Problem, offered: [Remedy]) {
-  require offered.is_empty(), misses_no_detour(problem, offered)
+  require offered.is_empty(), misses_no_limit(problem, offered)
   require misses_no_clause(problem, offered, problem.clauses.size)
   claim is_hopeless(problem)
 }
@@ -135,11 +177,40 @@ fn detour_remedies(blocked: Report, edit has_stopped: Bool) -> List<Remedy> {
     }
   }
 
-  if offered.is_empty() and several_detours(blocked, fixed, edit has_stopped) is some(remedy) {
+  if offered.is_empty() and several(blocked, :keep, fixed, edit has_stopped) is some(remedy) {
     offered.push(remedy)
   }
 
   offered
+}
+
+// `detours` are the remedies that keep her limits.
+fn limit_remedies(blocked: Report, detours: [Remedy], edit has_stopped: Bool) -> List<Remedy> {
+  spec problem = blocked.problem
+  proved require has_stopped or misses_no_detour(problem, detours)
+  proved require every remedy in detours { remedy.concession is :allow_detours(_) }
+  claim if old has_stopped { has_stopped }
+  claim every remedy in result { keeps_promise(blocked, remedy) }
+  claim if not has_stopped {
+    misses_no_limit(problem, detours + result)
+      and every remedy in result { has_none_to_spare(problem, remedy.concession) }
+  }
+
+  settings = blocked.problem.settings
+  if settings.all(setting => setting.limits == no_limits) { return [] }
+
+  var offered = List<Remedy>()
+  for at, setting in settings {
+    if setting.limits == no_limits { continue }
+    if detours.any(remedy => remedy.concession == :allow_detours([at])) { continue }
+    if attempt(blocked, :lift_limits([at]), edit has_stopped) is some(remedy) {
+      offered.push(remedy)
+    }
+  }
+
+  if not detours.is_empty() or not offered.is_empty() { return offered }
+  held = positions(settings.size).filter(at => not is_free(settings[at]))
+  if several(blocked, :lift, held, edit has_stopped) is some(remedy) { [remedy] } else { [] }
 }
 
 fn clause_remedies(blocked: Report, edit has_stopped: Bool) -> List<Remedy> {
@@ -171,6 +242,7 @@ fn positions(count: Size) -> List<Size> { List.filled_by(count, at => at) }
 spec fn is_in_vain(problem: Problem, concession: Concession) -> Bool {
   match concession {
     :allow_detours(settings) => are_too_few(problem, settings)
+    :lift_limits(settings) => are_too_few_to_free(problem, settings)
     :switch_off(at) => is_no_help(problem, at)
   }
 }
@@ -198,45 +270,46 @@ fn attempt(blocked: Report, concession: Concession, edit has_stopped: Bool) -> R
   none
 }
 
-// Allows every detour, and then takes back each that turns out not to be needed.
-fn several_detours(blocked: Report, fixed: [Size], edit has_stopped: Bool) -> Remedy? {
-  proved require every at, setting in blocked.problem.settings {
-    setting.may_detour or fixed.has(at)
-  }
+// What becomes of the limits of the settings that are let detour.
+type Limits = keep | lift
 
+fn letting(settings: List<Size>, limits: Limits) -> Concession {
+  if limits == :keep { :allow_detours(settings) } else { :lift_limits(settings) }
+}
+
+// Lets all of the `held` settings detour, and then takes back each that turns out not to be needed.
+fn several(blocked: Report, limits: Limits, held: [Size], edit has_stopped: Bool) -> Remedy? {
+  spec problem = blocked.problem
   claim if old has_stopped { has_stopped }
   claim if result is some(remedy) {
     keeps_promise(blocked, remedy)
-      and remedy.concession is :allow_detours(_)
-      and (has_stopped or has_none_to_spare(blocked.problem, remedy.concession))
+      and (any set: List<Size> { remedy.concession == letting(set, limits) })
+      and (has_stopped or has_none_to_spare(problem, remedy.concession))
+  } else {
+    has_stopped or is_in_vain(problem, letting(held, limits))
   }
 
-  claim if result is none and not has_stopped {
-    every changed: Problem {
-      if differs_only_in_detours(blocked.problem, changed) { not has_order(changed) }
-    }
-  }
-
-  var needed: List<Size> = fixed
-  var best = try attempt(blocked, :allow_detours(needed), edit has_stopped)
-  for done, at in fixed {
-    invariant best.concession == :allow_detours(needed) and keeps_promise(blocked, best)
-    invariant every kept in needed { fixed.has(kept) }
+  var needed: List<Size> = held
+  var best = try attempt(blocked, letting(needed, limits), edit has_stopped)
+  for done, at in held {
+    invariant best.concession == letting(needed, limits) and keeps_promise(blocked, best)
+    invariant every kept in needed { held.has(kept) }
     invariant every earlier in 0..done {
-      if needed.has(fixed[earlier]) and not has_stopped {
-        are_too_few(blocked.problem, needed.filter(other => other != fixed[earlier]))
+      if needed.has(held[earlier]) and not has_stopped {
+        is_in_vain(problem, letting(needed.filter(other => other != held[earlier]), limits))
       }
     }
 
     fewer = needed.filter(other => other != at)
-    if attempt(blocked, :allow_detours(fewer), edit has_stopped) is some(remedy) {
+    if attempt(blocked, letting(fewer, limits), edit has_stopped) is some(remedy) {
       prove every kept in fewer {
-        if are_too_few(blocked.problem, needed.filter(other => other != kept)) {
-          are_too_few(blocked.problem, fewer.filter(other => other != kept))
+        if is_in_vain(problem, letting(needed.filter(other => other != kept), limits)) {
+          is_in_vain(problem, letting(fewer.filter(other => other != kept), limits))
         }
       } by {
         fewer_are_too_few(
-          blocked.problem,
+          problem,
+          limits,
           needed.filter(other => other != kept),
           fewer.filter(other => other != kept),
         )
@@ -249,13 +322,13 @@ fn several_detours(blocked: Report, fixed: [Size], edit has_stopped: Bool) -> Re
   best
 }
 
-// An order for fewer Detour switches would still work with more, so one search settles them all.
+// An order with less leeway would still work with more, so one search settles them all.
 proof fn settles(problem: Problem, concession: Concession, changed: Problem) {
   require is_applied(concession, problem, changed), not has_order(changed)
   claim is_in_vain(problem, concession)
 }
 
-proof fn fewer_are_too_few(problem: Problem, more: [Size], fewer: [Size]) {
-  require are_too_few(problem, more), every at in fewer { more.has(at) }
-  claim are_too_few(problem, fewer)
+proof fn fewer_are_too_few(problem: Problem, limits: Limits, more: List<Size>, fewer: List<Size>) {
+  require is_in_vain(problem, letting(more, limits)), every at in fewer { more.has(at) }
+  claim is_in_vain(problem, letting(fewer, limits))
 }

@@ -1,11 +1,16 @@
 import ./generated { SmallProblem }
 import ./model
 import ./report { Effort }
+import ./settings { DetourLimits }
 
 fn fewest_writes_after(problem: Problem, concession: Concession) -> Int? {
   var changed = copy problem
   match concession {
     :allow_detours(settings) => for at in settings { changed.settings[at].may_detour = true }
+    :lift_limits(settings) => for at in settings {
+      changed.settings[at].may_detour = true
+      changed.settings[at].limits = DetourLimits {}
+    }
     :switch_off(at) => changed.clauses[at].is_on = false
   }
 
@@ -33,21 +38,29 @@ fn expect_all_ways_out(problem: Problem, effort: Effort) {
   switches = positions(problem.clauses.size)
     .map(at => Concession.switch_off(at))
     .filter(it => frees(problem, it))
-  if not singles.is_empty() or not frees(problem, :allow_detours(everything)) {
-    expect offered == singles + switches
-    return
-  }
+  lifts = everything
+    .filter(at => frees(problem, :lift_limits([at])) and not frees(problem, :allow_detours([at])))
+    .map(at => Concession.lift_limits([at]))
 
-  :allow_detours(set) = offered[0] else panic("no set of detours was offered")
-  expect offered[1..] == switches
-  expect set.all(spared => not frees(problem, :allow_detours(set.filter(at => at != spared))))
+  if singles.is_empty() and frees(problem, :allow_detours(everything)) {
+    :allow_detours(set) = offered[0] else panic("no set of detours was offered")
+    expect offered[1..] == lifts + switches
+    expect set.all(spared => not frees(problem, :allow_detours(set.filter(at => at != spared))))
+  } else if singles.is_empty() and lifts.is_empty() and frees(problem, :lift_limits(everything)) {
+    :lift_limits(set) = offered[0] else panic("no set without limits was offered")
+    expect offered[1..] == switches
+    expect set.all(spared => not frees(problem, :lift_limits(set.filter(at => at != spared))))
+  } else {
+    expect offered == singles + lifts + switches
+  }
 }
 
 test "unless a search stopped, no way out is missed and no detour is needless" (
   small: SmallProblem,
   effort: Effort,
+  is_fenced: Bool,
 ) {
-  var problem = small.built()
+  var problem = if is_fenced { small.fenced() } else { small.built() }
   expect_all_ways_out(problem, effort)
 
   // Each switch that's turned off makes it likelier that several are needed.

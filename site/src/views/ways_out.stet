@@ -56,6 +56,7 @@ pub view WaysOut(report: Report) {
 fn describe(problem: Problem, concession: Concession) -> Text {
   match concession {
     :allow_detours(settings) => "Let {names(problem, settings)} detour"
+    :lift_limits(settings) => "Let {names(problem, settings)} detour without limits"
     :switch_off(clause) => "Switch off {tag(clause)}"
   }
 }

@@ -1,10 +1,10 @@
 import json
 import test_tabs { BrowserTab, css, wait }
-import ../driving { open_example, open_problem, settle, verdict, writes }
+import ../driving { limit, limits, open_example, open_problem, settle, untick, verdict, writes }
 import ../rules/examples { fixed_fan, retune, running_fan }
 import ../rules/problem { Problem }
-import ../rules/samples { dial, lock, versus_value }
-import ../rules/settings { Setting }
+import ../rules/samples { dial, lock, reversible, reversible_with_drive, versus_value }
+import ../rules/settings { DetourLimits, Setting }
 
 with test_tabs
 
@@ -137,4 +137,76 @@ test "a look that's interrupted starts again, even if Search is put straight bac
   expect tab.is_visible("Looking…")
   tab.type(css(".effort select"), "Quick")
   expect ways_out(tab, "Deep") == [none_found]
+}
+
+test "a Detour switch that's offered keeps her limits" {
+  tab = open_problem(reversible())
+  limit(tab, "Target speed", lowest: "300")
+  tab.click("Target speed may detour")
+  expect ways_out(tab, "Standard")
+    == ["Let Target speed detour · 3 writes", "Switch off C1 · 1 write"]
+  tab.click("Let Target speed detour · 3 writes")
+  expect verdict(tab) == "Loads in 3 writes" and limits(tab) == ["Detour no lower than 300 rpm"]
+}
+
+test "a limit that's in the way is offered whether Detour is on or off, and Undo brings it back" {
+  tab = open_problem(reversible())
+  limit(tab, "Target speed", lowest: "500")
+  if each(false, true) { tab.click("Target speed may detour") }
+  lift = "Let Target speed detour without limits · 3 writes"
+  expect ways_out(tab, "Standard") == [lift, "Switch off C1 · 1 write"]
+  expect tab.texts(css("figcaption strong")) == ["Target speed blocks Commutation."]
+  tab.click(lift)
+  expect verdict(tab) == "Loads in 3 writes" and limits(tab) == []
+  tab.click("Undo")
+  expect verdict(tab) == "No order exists" and limits(tab) == ["Detour no lower than 500 rpm"]
+}
+
+test "each setting whose limits alone are in the way is offered, in the table's order" {
+  tab = open_problem(reversible_with_drive())
+  untick(tab, "Drive", ["Stopped", "Running"])
+  limit(tab, "Target speed", lowest: "500")
+  expect ways_out(tab, "Standard") == [
+    "Let Target speed detour without limits · 5 writes",
+    "Let Drive detour without limits · 3 writes",
+    "Switch off C1 · 1 write",
+    "Switch off C2 · 3 writes",
+  ]
+}
+
+test "limits that are only in the way together are offered together" {
+  tab = open_example("Conveyor retune")
+  untick(tab, "Drive", ["Stopped"])
+  limit(tab, "Target speed", lowest: "500")
+  lift = "Let Drive and Target speed detour without limits · 8 writes"
+  expect ways_out(tab, "Standard") == [lift, "Switch off C5 · 5 writes"]
+  tab.click(lift)
+  expect verdict(tab) == "Loads in 8 writes" and limits(tab) == []
+}
+
+test "a set may need a setting that has no limits, and spares the limits that aren't in the way" {
+  above_five = DetourLimits { lowest: 5 }
+  tab = open_problem(Problem {
+    settings: [
+      dial("Run", 1, 1),
+      Setting { ..dial("Spare", 9, 9, may_detour: true), limits: above_five },
+      Setting { ..dial("Speed", 9, 9, may_detour: true), limits: above_five },
+      dial("Mode", 0, 2),
+    ],
+    clauses: [lock(3, versus_value(0, :equal, 0)), lock(0, versus_value(2, :below, 3))],
+  })
+
+  tab.click("Let Run and Speed detour without limits · 5 writes")
+  expect verdict(tab) == "Loads in 5 writes" and limits(tab) == ["Detour no lower than 5"]
+}
+
+test "a search that's too short for the only limit to lift doesn't say that there's no way out" {
+  set_time_limit(120s)
+  var problem = running_fan()
+  for edit setting in problem.settings { setting.may_detour = true }
+  problem.settings[0].limits = DetourLimits { lowest: 2400, highest: 2400 }
+  problem.settings[2].limits = DetourLimits { unticked: [0] }
+  tab = open_problem(problem)
+  expect ways_out(tab, "Standard") == [notice, "Search further"]
+  expect ways_out(tab, "Deep") == ["Let Band start and Drive detour without limits · 63 writes"]
 }
