@@ -1,7 +1,9 @@
+import json
 import test_tabs { css }
 import ./driving { open_example, open_page, open_problem, verdict, writes }
 import ./rules/examples { Example, conveyor_with_skips, skipping_band }
-import ./rules/samples { dial, lock, versus_value }
+import ./rules/samples { dial, leapfrog, lock, versus_value }
+import ./rules/settings { max_value }
 
 with test_tabs
 
@@ -10,14 +12,14 @@ test "the first screen has an order for the conveyor" {
   expect verdict(tab) == "Loads in 8 writes"
   expect tab.has_text(css(".banner"), "That's 5 changes, and 3 more for detours.")
   expect writes(tab) == [
-    "Target speed 1500 rpm → 0 rpm",
+    "Target speed 1500 rpm → 300 rpm",
     "Drive Running → Stopped",
     "Commutation Six-step → Vector",
     "Drive Stopped → Running",
     "Rated current 12 A → 7.5 A",
     "Peak current 20 A → 10 A",
     "Max speed 3000 rpm → 5000 rpm",
-    "Target speed 0 rpm → 4200 rpm",
+    "Target speed 300 rpm → 4200 rpm",
   ]
 }
 
@@ -66,6 +68,14 @@ test "a deeper search that stops says so, and keeps the order that a lesser one 
       + "The Deep search stopped at its limit, so this order is from Standard. "
       + "A shorter order may exist.",
   ]
+}
+
+test "an order whose detours couldn't be settled is offered, and says that a milder one may exist" {
+  tab = open_problem(leapfrog(6000))
+  expect writes(tab)[0] == "Target speed 1500 rpm → 300 rpm" and not tab.screen().contains("milder")
+  tab.store(:local, "problem", json.encode(leapfrog(max_value)))
+  expect verdict(tab) == "Loads in 5 writes"
+  expect tab.texts(css(".banner p"))[0].ends_with(" A milder order may exist.")
 }
 
 test "a finished search says that there's no order" {

@@ -75,3 +75,30 @@ pub fn reachable(problem: Problem) -> Map<List<Value>, Int> {
 pub fn fewest_writes(problem: Problem) -> Int? {
   reachable(problem).get(problem.settings.map(setting => setting.desired))
 }
+
+// Whether the controller accepts each of some writes, which are all ones that she allows.
+pub fn accepts_all(problem: Problem, writes: [(Size, Value)]) -> Bool {
+  var values: List<Value> = problem.settings.map(setting => setting.current)
+  for (at, value) in writes {
+    if not allowed_values(problem.settings[at]).has(value) { return false }
+    if not rejecting(problem, values, at, value).is_empty() { return false }
+    values[at] = value
+  }
+
+  true
+}
+
+// Whether some write alone could be given a value that's nearer to the desired one.
+pub fn could_be_milder(problem: Problem, writes: [(Size, Value)]) -> Bool {
+  for index, (at, value) in writes {
+    setting = problem.settings[at]
+    if setting.kind == :mode { continue }
+    for other in allowed_values(setting) {
+      is_nearer = (other - setting.desired).abs() < (value - setting.desired).abs()
+      changed = writes[..index] + [(at, other)] + writes[index + 1..]
+      if is_nearer and accepts_all(problem, changed) { return true }
+    }
+  }
+
+  false
+}

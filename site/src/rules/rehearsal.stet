@@ -1,6 +1,8 @@
 // What the controller makes of writes that the engineer has put in order herself.
 import ./controller { objections_to }
-import ./meaning { are_objections, can_write, is_valid, is_within_limits, is_workable, values_after }
+import ./meaning {
+  are_objections, can_write, is_valid, is_within_limits, is_workable, values_after,
+}
 import ./problem { Problem, Step }
 import ./settings { Setting, Value, no_limits }
 
@@ -49,7 +51,8 @@ pub fn in_table_order(problem: Problem) -> List<Write> {
 // An order that she has arranged, with the settings that it's for.
 pub data Arrangement { settings: List<Setting> = [], writes: List<Write> = [] }
 
-// Her order, unless the settings have since changed in more than their names and how they may detour.
+// Her order, unless the settings have since changed in more than their names and how they may
+// detour.
 pub fn Arrangement.writes_for(self, problem: Problem) -> List<Write> {
   is_current = @settings.map(essentials) == problem.settings.map(essentials)
   if is_current { @writes } else { in_table_order(problem) }

@@ -1,8 +1,10 @@
 // The answer that the page shows, kept together with the problem that it answers.
 import ./controller { broken_clauses }
 import ./meaning {
-  are_broken, are_rivals, end_of, is_best_try, is_path, is_shortest, is_valid, is_workable,
+  are_broken, are_rivals, end_of, is_best_try, is_mild, is_path, is_shortest, is_valid,
+  is_within_limits, is_workable,
 }
+import ./mild { make_mild }
 import ./problem { Problem, Step }
 import ./search { Limits, Outcome }
 
@@ -32,6 +34,11 @@ pub type Report {
   claim if @answer is :searched(outcome) and outcome.verdict == :found and not outcome.may_be_long {
     is_shortest(@problem, outcome.steps)
   }
+  claim if @answer is :searched(outcome)
+      and outcome.verdict == :found
+      and not outcome.may_be_harsh {
+        is_mild(@problem, outcome.steps)
+      }
   claim if @answer is :searched(outcome) and outcome.verdict == :impossible {
     every steps: List<Step> { not is_workable(@problem, steps) }
   }
@@ -49,9 +56,9 @@ pub fn Report.new(problem: Problem, effort: Effort) -> Report {
       and are_broken(desired, problem, problem.desired())
   }
 
-  // The answer is that of the level which it's said to be from.
+  // The answer is that of the level which it's said to be from, with an order's detours eased.
   claim if result.answer is :searched(outcome) {
-    outcome == search.search(problem, result.answered_at.limits())
+    outcome == eased(problem, search.search(problem, result.answered_at.limits()), effort)
       and (result.answered_at == effort
         or (Int(result.answered_at) < Int(effort) and outcome.verdict == :found))
   }
@@ -78,12 +85,37 @@ pub fn Report.new(problem: Problem, effort: Effort) -> Report {
       lesser = Effort.all[level]
       other = search.search(problem, lesser.limits())
       if other.verdict == :found {
-        return Report { problem, effort, answered_at: lesser, answer: :searched(other) }
+        answer = Answer.searched(eased(problem, other, effort))
+        return Report { problem, effort, answered_at: lesser, answer }
       }
     }
   }
 
-  Report { problem, effort, answered_at: effort, answer: :searched(outcome) }
+  Report {
+    problem,
+    effort,
+    answered_at: effort,
+    answer: :searched(eased(problem, outcome, effort)),
+  }
+}
+
+// Making an order's detours mild may take as many trials again as the search was allowed.
+fn eased(problem: Problem, take outcome: Outcome, effort: Effort) -> Outcome {
+  proved require if outcome.verdict == :found { is_workable(problem, outcome.steps) }
+  claim result.verdict == (old outcome).verdict and result.may_be_long == (old outcome).may_be_long
+  claim if result.verdict == :found {
+    is_workable(problem, result.steps)
+      and result.steps.size <= (old outcome).steps.size
+      and (result.may_be_harsh or is_mild(problem, result.steps))
+  } else {
+    result == old outcome
+  }
+
+  if outcome.verdict == :found {
+    outcome.may_be_harsh = not make_mild(problem, edit outcome.steps, effort.trials)
+  }
+
+  outcome
 }
 
 // The order to propose, if one was found.
@@ -94,6 +126,15 @@ pub fn Report.order(self) -> List<Step>? {
   // for.
   claim if result is some(steps) {
     every step in steps { is_valid(@problem, step.values) }
+  }
+
+  // Nor are they sent anywhere that they ruled out.
+  claim if result is some(steps) {
+    every step in steps {
+      @problem.settings.get(step.setting) is some(setting)
+        and step.values.get(step.setting) is some(value)
+        and (value == setting.desired or is_within_limits(setting, value))
+    }
   }
 
   claim if result is some(steps) and steps.last() is some(last) {

@@ -70,3 +70,16 @@ pub fn reversible_with_drive() -> Problem {
     ],
   }
 }
+
+// Two speeds that have to come down, and to be within 10 rpm of each other when they have.
+pub fn leapfrog(reach: Value) -> Problem {
+  (target, commutation, trim) = (0, 1, 2)
+  var problem = reversible()
+  problem.settings[target] = Setting { ..problem.settings[target], low: -reach, high: reach }
+  problem.settings.push(Setting { ..problem.settings[target], name: "Trim speed" })
+  problem.clauses += [
+    lock(commutation, versus(trim, :at_most, target, plus: 10)),
+    lock(commutation, versus(target, :at_most, trim, plus: 10)),
+  ]
+  problem
+}

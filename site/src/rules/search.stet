@@ -21,12 +21,14 @@ pub type Verdict = found | impossible | out_of_trials | out_of_stops
 
 // If no order was found, `steps` leads as close to the desired values as the search came, and each
 // of the `rivals` makes a change that it doesn't, at the cost of another. An order that was found
-// `may_be_long` if a shorter one could need values that the search didn't list.
+// `may_be_long` if a shorter one could need values that the search didn't list, and `may_be_harsh`
+// if it isn't settled that its detours are mild.
 pub data Outcome {
   verdict: Verdict,
   steps: List<Step>,
   rivals: List<List<Step>> = [],
   may_be_long: Bool = false,
+  may_be_harsh: Bool = false,
 }
 
 pub fn search(problem: Problem, limits: Limits) -> Outcome {

@@ -49,7 +49,7 @@ test "the order is copied as numbered lines" {
   settle()
   lines = (tab.copied() else "").lines()
   expect lines.size == 8
-    and lines[0] == "1. Target speed → 0 rpm"
+    and lines[0] == "1. Target speed → 300 rpm"
     and lines[4] == "5. Rated current → 7.5 A"
 }
 

@@ -122,6 +122,7 @@ view Found(report: Report, outcome: Outcome) {
         " {too_many_values(report.effort)}"
       }
       if outcome.may_be_long { " A shorter order may exist." }
+      if outcome.may_be_harsh { " A milder order may exist." }
     </Banner>
   }
 }

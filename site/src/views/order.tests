@@ -26,11 +26,11 @@ fn target_speed(tab: BrowserTab, hold: Int, name: Str) -> Int? {
 test "the trace draws each value over the columns in which it's held" {
   tab = open_page()
   expect tab.texts(css(".lane text")).join(" ")
-    == "Running Stopped Running Six-step Vector 1500 0 4200 3000 5000 20 10 12 7.5"
-  expect tab.texts(css(".hold.detour text")) == ["Stopped", "0"]
+    == "Running Stopped Running Six-step Vector 1500 300 4200 3000 5000 20 10 12 7.5"
+  expect tab.texts(css(".hold.detour text")) == ["Stopped", "300"]
   expect [1, 2, 3].filter_map(hold => target_speed(tab, hold, "x1")) == [0, 11, 89]
   expect [1, 2, 3].filter_map(hold => target_speed(tab, hold, "x2")) == [11, 89, 100]
-  expect [1, 2, 3].filter_map(hold => target_speed(tab, hold, "y1")) == [135, 141, 123]
+  expect [1, 2, 3].filter_map(hold => target_speed(tab, hold, "y1")) == [136, 141, 123]
 }
 
 test "a step shows the configuration after it, even once the order has shrunk" {
@@ -39,7 +39,7 @@ test "a step shows the configuration after it, even once the order has shrunk" {
     == ["Running", "Six-step", "1500 rpm", "3000 rpm", "20 A", "12 A"]
   tab.click(css(".steps li:nth-of-type(3) button"))
   expect tab.texts(css(".readout span"))
-    == ["Stopped", "Vector", "0 rpm", "3000 rpm", "20 A", "12 A"]
+    == ["Stopped", "Vector", "300 rpm", "3000 rpm", "20 A", "12 A"]
   tab.click(css(".steps li:nth-of-type(8) button"))
   tab.click("C5 is on")
   settle()

@@ -160,9 +160,13 @@ test "a mode detours only through what's ticked, wherever its options move" {
   expect verdict(tab) == "Loads in 3 writes" and writes(tab)[0] == "Drive Running → Stopped"
   untick(tab, "Drive", ["Stopped", "Running"])
   order = writes(tab)
-  expect order[1..4]
-    == ["Drive Running → Standby", "Commutation Six-step → Vector", "Drive Standby → Running"]
-  expect order.size == 5
+  expect order == [
+    "Target speed 1500 rpm → 300 rpm",
+    "Drive Running → Standby",
+    "Commutation Six-step → Vector",
+    "Drive Standby → Running",
+    "Target speed 300 rpm → 1500 rpm",
+  ]
 
   for option in ["Stopped", "Standby", "Coasting"] {
     tab.click("Edit Drive")

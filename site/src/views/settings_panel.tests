@@ -54,7 +54,7 @@ test "a speed may end in a point and zeros, but in nothing finer" {
   enter(tab, "Desired Target speed", "4500.0")
   expect tab.value("Desired Target speed") == "4500"
   expect writes(tab).last_where(write => write.starts_with("Target speed"))
-    == "Target speed 0 rpm → 4500 rpm"
+    == "Target speed 300 rpm → 4500 rpm"
 }
 
 test "the conveyor can't be retuned if it may not stop" {

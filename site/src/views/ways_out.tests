@@ -158,6 +158,7 @@ test "a limit that's in the way is offered whether Detour is on or off, and Undo
   expect tab.texts(css("figcaption strong")) == ["Target speed blocks Commutation."]
   tab.click(lift)
   expect verdict(tab) == "Loads in 3 writes" and limits(tab) == []
+  expect writes(tab)[0] == "Target speed 1500 rpm → 300 rpm"
   tab.click("Undo")
   expect verdict(tab) == "No order exists" and limits(tab) == ["Detour no lower than 500 rpm"]
 }

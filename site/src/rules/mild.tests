@@ -1,0 +1,165 @@
+import random
+import ./edits
+import ./examples { Example }
+import ./generated { SmallProblem }
+import ./model
+import ./report { Effort, Report }
+import ./samples { always, dial, leapfrog, lock, reversible, versus, versus_value }
+import ./search { Limits }
+import ./settings { DetourLimits, Setting, max_value }
+import ./wording { assignment }
+
+fn order_for(problem: Problem) -> List<Text> {
+  :searched(outcome) = Report(problem, :standard).answer else panic("the values are invalid")
+  expect outcome.verdict == :found and not outcome.may_be_harsh
+  outcome.steps.map(step => assignment(problem.settings[step.setting], step.value()))
+}
+
+test "a speed comes down only as far as it has to, however wide its range" {
+  var problem = reversible()
+  expect order_for(problem)
+    == ["Target speed → 300 rpm", "Commutation → Vector", "Target speed → 1500 rpm"]
+  problem.settings[0] = Setting { ..problem.settings[0], low: -max_value, high: max_value }
+  problem.clauses[0].needs[0].relation = :below
+  expect order_for(problem)[0] == "Target speed → 299 rpm"
+}
+
+test "a detour is eased again once a later one has left it room" {
+  var problem = reversible()
+  problem.settings.push(Setting {
+    ..problem.settings[0],
+    name: "Min speed",
+    current: 600,
+    desired: 600,
+  })
+
+  problem.clauses.push(always(versus(2, :at_most, 0, plus: -100)))
+  expect order_for(problem) == [
+    "Min speed → 200 rpm",
+    "Target speed → 300 rpm",
+    "Commutation → Vector",
+    "Target speed → 1500 rpm",
+    "Min speed → 600 rpm",
+  ]
+}
+
+test "a detour comes no nearer than her limits" {
+  var problem = reversible()
+  problem.settings[0].limits = DetourLimits { highest: 250 }
+  expect order_for(problem)
+    == ["Target speed → 250 rpm", "Commutation → Vector", "Target speed → 1500 rpm"]
+  problem.settings[0].limits = DetourLimits { lowest: 300 }
+  expect order_for(problem)[0] == "Target speed → 300 rpm"
+}
+
+// Steps that make these writes, whether or not a search would.
+fn steps_for(problem: Problem, writes: [(Size, Value)]) -> List<Step> {
+  var steps = List<Step>()
+  for (setting, value) in writes {
+    steps.push(Step { setting, values: model.with_value(problem.after(steps), setting, value) })
+  }
+
+  steps
+}
+
+test "a detour crosses to the other side of the desired value if that's nearer" {
+  outside = Clause { locked: 1, needs: [versus_value(0, :below, 20), versus_value(0, :above, 60)] }
+  problem = Problem {
+    settings: [dial("a", 50, 50, may_detour: true), dial("b", 0, 1)],
+    clauses: [outside],
+  }
+
+  var steps = steps_for(problem, [(0, 0), (1, 1), (0, 50)])
+  expect make_mild(problem, edit steps, 1000) and steps[0].value() == 61
+}
+
+test "a write that's left changing nothing is dropped" {
+  problem = Problem {
+    settings: [dial("a", 50, 50, may_detour: true), dial("b", 0, 1)],
+    clauses: [lock(1, versus_value(0, :at_most, 30))],
+  }
+
+  var steps = steps_for(problem, [(0, 90), (0, 0), (1, 1), (0, 10), (0, 50)])
+  expect make_mild(problem, edit steps, 1000)
+  expect steps == steps_for(problem, [(0, 30), (1, 1), (0, 50)])
+}
+
+test "no example needs more trials than its level of Search has, there or back" {
+  set_time_limit(120s)
+  var problem = Example.all[each(0..Example.all.size)].problem()
+  for _ in 0..2 {
+    for effort in Effort.all {
+      expect Report(problem, effort).answer is :searched(outcome) and not outcome.may_be_harsh
+    }
+
+    edits.swap_ends(edit problem)
+  }
+}
+
+test "two detours that have to keep together are eased in turns, until the trials run out" {
+  expect order_for(leapfrog(6000))[..2] == ["Target speed → 300 rpm", "Trim speed → 310 rpm"]
+  expect Report(leapfrog(max_value), :standard).answer is :searched(outcome)
+    and outcome.verdict == :found
+    and outcome.may_be_harsh
+}
+
+fn writes_in(steps: [Step]) -> List<(Size, Value)> {
+  steps.map(step => (step.setting, step.value()))
+}
+
+// The order stays workable and gets no longer, and is mild unless the trials ran out.
+fn expect_eased(problem: Problem, order: [Step], few_trials: u8) {
+  for max_trials in [Size(few_trials), 1_000_000] {
+    var steps: List<Step> = order
+    is_settled = make_mild(problem, edit steps, max_trials)
+    writes = writes_in(steps)
+    expect steps == steps_for(problem, writes) and problem.after(steps) == problem.desired()
+    expect model.accepts_all(problem, writes) and steps.size <= order.size
+    expect every at, step in steps { step.values != problem.after(steps[..at]) }
+    expect if is_settled { not model.could_be_milder(problem, writes) } else { max_trials < 256 }
+  }
+}
+
+test "any order that a search finds is made mild" (small: SmallProblem, is_fenced: Bool, few: u8) {
+  problem = if is_fenced { small.fenced() } else { small.built() }
+  for stops in [0, 3, 20] {
+    outcome = search.search(problem, Limits { trials: 1_000_000, stops })
+    if outcome.verdict == :found { expect_eased(problem, outcome.steps, few) }
+  }
+}
+
+// A search's detours are seldom far out in so small a range. So this makes detours at random, and
+// takes wherever they end as the desired values.
+fn wandering(small: SmallProblem) -> (Problem, List<Step>) {
+  var problem = small.crowded(), steps = List<Step>(), rng = random.new(small.seed)
+  for _ in 0..30 {
+    (at, before) = (rng.below(problem.settings.size), problem.after(steps))
+    setting = problem.settings[at]
+    value: Value = rng.between(setting.low, setting.high)
+    if not setting.may_detour or model.breaks_limits(setting, value) { continue }
+    if value != before[at] and model.rejecting(problem, before, at, value).is_empty() {
+      steps.push(Step { setting: at, values: model.with_value(before, at, value) })
+    }
+  }
+
+  for at, value in copy problem.after(steps) { problem.settings[at].desired = value }
+  (problem, steps)
+}
+
+test "so is an order that wanders at random" (small: SmallProblem, few: u8) {
+  (problem, steps) = wandering(small)
+  expect_eased(problem, steps, few)
+}
+
+test "wandering orders often aren't mild, and often need a detour even when they are" {
+  var harsh = 0, needed = 0
+  for seed in 0..300 {
+    (problem, order) = wandering(SmallProblem { seed: u64(seed) })
+    if model.could_be_milder(problem, writes_in(order)) { harsh += 1 }
+    var steps = copy order
+    _ = make_mild(problem, edit steps, 1_000_000)
+    if steps.size > problem.changes_left(problem.current()).size { needed += 1 }
+  }
+
+  expect harsh >= 100 and needed >= 30
+}
