@@ -8,11 +8,11 @@ import ./wait_diagram { WaitDiagram }
 import ./ways_out { WaysOut }
 
 pub view Blocked(report: Report, outcome: Outcome) {
+  <WaysOut report={report}/>
   <DeadEnd report={report} steps={outcome.steps} opening="The closest you can get is to write"/>
   for at, rival in outcome.rivals key at {
     <DeadEnd report={report} steps={rival} opening="Or you could write"/>
   }
-  <WaysOut report={report}/>
 }
 
 view DeadEnd(report: Report, steps: [Step], opening: Str) {

@@ -211,3 +211,12 @@ test "a search that's too short for the only limit to lift doesn't say that ther
   expect ways_out(tab, "Standard") == [notice, "Search further"]
   expect ways_out(tab, "Deep") == ["Let Band start and Drive detour without limits · 63 writes"]
 }
+
+test "with ten settings, the ways out are on the first screen, above the first dead end" {
+  tab = open_problem(retune())
+  tab.resize(1440, 800)
+  ways = tab.bounding_box(css(".ways-out"))
+  bottom = ways.y + ways.height
+  expect bottom < 800.0 and tab.count(css("figure")) > 0
+  expect tab.bounding_boxes(css(".progress, figure")).all(part => part.y >= bottom)
+}
