@@ -1,5 +1,6 @@
 import test_tabs { BoundingBox, BrowserTab, css }
 import ../driving { open_example, open_page, open_problem, settle, verdict, writes }
+import ../rules/examples { retune }
 import ../rules/problem { Problem }
 import ../rules/samples { always, dial, lock, my_work, versus_value }
 import ../rules/settings { Setting }
@@ -237,6 +238,61 @@ fn expect_tidy_boxes(tab: BrowserTab) {
   }
 }
 
+// The three strokes of an arrow's line, which is open on the side where it meets the boxes.
+fn strokes(line: BoundingBox, column: BoundingBox) -> List<BoundingBox> {
+  lane = if line.x < column.x { line.x } else { line.x + line.width - 2.0 }
+  [
+    BoundingBox { ..line, height: 2.0 },
+    BoundingBox { ..line, y: line.y + line.height - 2.0, height: 2.0 },
+    BoundingBox { ..line, x: lane, width: 2.0 },
+  ]
+}
+
+// No line, head or other label touches a label, and each sits on the tail of its own arrow.
+fn expect_clear_labels(tab: BrowserTab) {
+  (labels, lines) = (tab.bounding_boxes(css(".arrow span")), tab.bounding_boxes(css(".line")))
+  (heads, column) =
+    (tab.bounding_boxes(css(".arrow polygon")), tab.bounding_boxes(css(".party"))[0])
+  drawn = lines.flat_map(line => strokes(line, column)) + heads
+  frame = tab.bounding_box(css("figure"))
+  for at, label in labels {
+    expect not (drawn + labels[..at]).any(other => other.overlaps(label))
+    tail = strokes(lines[at], column)[if lines[at].x < column.x { 1 } else { 0 }]
+    expect 0.0 <= tail.y - label.y - label.height <= 3.0
+    expect tail.x <= label.x and label.x + label.width <= tail.x + tail.width
+    expect is_inside(lines[at], frame)
+  }
+}
+
+// Ten changes, each of which waits for all of the others.
+fn tangle() -> Problem {
+  var problem = Problem { settings: List.filled_by(10, at => dial("Gain {at}", 0, 1)) }
+  for locked in 0..10 {
+    for key in 0..10 {
+      if key != locked {
+        problem.clauses.push(lock(locked, versus_value(key, :equal, 1)))
+      }
+    }
+  }
+
+  problem
+}
+
+test "with ten settings, no line strikes through a label at any width" {
+  set_time_limit(120s)
+  is_tangle = each(false, true)
+  tab = open_problem(if is_tangle { tangle() } else { retune() })
+  for width in [1440, 390, 320] {
+    tab.resize(width, 900)
+    expect tab.count(css(".party")) == 10
+    expect_tidy_boxes(tab)
+    expect_clear_labels(tab)
+    if is_tangle {
+      expect arrows(tab)[8..10] == ["Gain 0 C9 Gain 9", "Gain 1 C10 Gain 0"]
+    }
+  }
+}
+
 test "text of any length or script fits its box at any width, and the arrows still meet the boxes" {
   set_time_limit(120s)
   piece = each("W", "i", "field_weakening_", "entry speed ", "弱め界磁", "سرعة ", "⚙️")
@@ -252,6 +308,7 @@ test "text of any length or script fits its box at any width, and the arrows sti
     expect tab.texts(css(".party .title")) == [longer, short, long]
     expect tab.texts(css(".party .change"))[2] == "{longer}, may not detour"
     expect_tidy_boxes(tab)
+    expect_clear_labels(tab)
     expect arrows(tab) == [
       "{longer} C4 C5 C6 C7 {short}",
       "{longer} C1 {long}",

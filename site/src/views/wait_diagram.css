@@ -1,16 +1,19 @@
 .diagram {
+  --label: max(2.1rem, 11cqw);
   container-type: inline-size;
-  position: relative;
   display: grid;
   grid-template-columns: 1fr minmax(0, 2fr) 1fr;
+  grid-auto-rows: minmax(12px, auto);
   max-width: 29rem;
-  margin-inline: auto;
+  margin: 9px auto;
   text-align: center;
 }
 
 .party {
-  grid-area: span 2 / 2;
-  margin-block: 9px;
+  display: grid;
+  grid-column: 2;
+  grid-template-columns: minmax(0, 1fr);
+  align-content: center;
   padding: 6px 8px;
   border: 1px solid var(--kind);
   border-radius: 8px;
@@ -21,51 +24,44 @@
 .title { color: var(--kind); font-size: 13.5px; font-weight: 600; line-height: 1.4; }
 .change { font: 12px / 1.5 var(--figures); }
 
-/* A longer arrow swings wider, so that it clears the shorter ones. Arrows and their labels
-   shrink with the diagram, so that they crowd no more on a phone. */
-.arrow {
-  --head: 2.3cqw;
-  position: absolute;
-  inset: 9px auto 9px 0;
-  grid-column: 3 / 4;
-  width: calc(4.5cqw + var(--reach) * 17cqw);
-  color: var(--scope-faint);
-}
+/* An arrow's line and its label each have their own place in the grid. */
+.arrow { display: contents; color: var(--scope-faint); }
+.arrow > * { grid-column: 3; justify-self: start; }
+.upward > * { grid-column: 1; justify-self: end; }
 
-.circular { color: var(--bad); }
-
-/* An arrow that goes up is one that goes down, turned around. */
-.upward { inset-inline: auto 0; grid-column: 1 / 2; }
-.upward, .upward span { transform: rotate(180deg); }
-
+/* The lanes share what the labels leave of a side. */
 .line {
-  --bend: calc(100% - var(--head));
-  position: absolute;
-  inset: -1px 0;
+  position: relative;
+  width: calc(var(--label) + 4px + (var(--lane) + 1) * min(14px, (25cqw - var(--label) - 4px) / var(--lanes)));
+  margin-block: -1px;
   border: 2px solid;
   border-left: none;
-  border-radius: 0 var(--bend) var(--bend) 0 / 50%;
+  border-radius: 0 8px 8px 0;
 }
 
-.arrow svg {
+/* An arrow that goes up is one that goes down, turned around. */
+.upward .line { transform: rotate(180deg); }
+
+/* Where arrows join, a circle is drawn on top so that it's unbroken. */
+.circular { color: var(--bad); }
+.circular .line { z-index: 1; }
+
+.line svg {
   position: absolute;
-  bottom: 0;
+  bottom: -1px;
   left: 0;
-  width: var(--head);
-  height: var(--head);
+  width: 9px;
+  height: 9px;
   translate: 0 50%;
   fill: currentColor;
 }
 
-/* A long label wraps, so that it never reaches a box. */
+/* A long label wraps, so that it never reaches a lane. It sits on its own line, and well clear of
+   the one above. */
 .arrow span {
-  position: absolute;
-  top: 50%;
-  left: 100%;
-  width: max-content;
-  min-width: min-content;
-  max-width: min(200% - 2 * var(--head), 8ch);
-  translate: -50% -50%;
-  background: var(--scope);
-  font: 600 2.8cqw / 1.1 var(--figures);
+  align-self: end;
+  max-width: calc(var(--label) - 4px);
+  margin: 8px 4px 2px;
+  font: 600 0.72rem / 1.1 var(--figures);
+  overflow-wrap: anywhere;
 }
