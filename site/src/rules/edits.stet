@@ -69,6 +69,7 @@ pub fn swap_ends(edit problem: Problem) {
   claim problem.current() == (old problem).desired()
     and problem.desired() == (old problem).current()
   claim problem.clauses == (old problem).clauses
+  claim problem.settings.map(it => it.limits) == (old problem).settings.map(it => it.limits)
 
   problem.settings =
     problem.settings.map(it => Setting { ..it, current: it.desired, desired: it.current })

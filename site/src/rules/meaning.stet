@@ -330,11 +330,13 @@ pub spec fn are_too_few(problem: Problem, extra: [Size]) -> Bool {
   }
 }
 
-// There's no order with any Detour switches and limits for the settings in `freed` alone.
+// There's no order with any Detour switches and limits that give more leeway only to the `freed`.
 pub spec fn are_too_few_to_free(problem: Problem, freed: [Size]) -> Bool {
   every changed: Problem {
     if differs_only_in_leeway(problem, changed) and every at, setting in changed.settings {
-      freed.has(at) or setting == problem.settings[at]
+      freed.has(at) or every value: Value {
+        if may_pass(setting, value) { may_pass(problem.settings[at], value) }
+      }
     } {
       not has_order(changed)
     }

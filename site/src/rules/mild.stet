@@ -4,8 +4,11 @@
 // called its edges. So the nearest value that fits is an edge, as edges.stet proves.
 import ./clauses { Clause, Comparison }
 import ./controller { accepts, written }
-import ./edges { fits, is_edge, is_next_write, nothing_is_milder, turns_near }
-import ./meaning { is_mild, is_mild_at, is_workable }
+import ./edges {
+  fits, is_accepted_at, is_edge, is_next_write, nothing_is_milder, some_clause_turns, turns_near,
+  values_with,
+}
+import ./meaning { is_allowed, is_mild, is_mild_at, is_workable }
 import ./problem { Problem, Step }
 import ./settings { Value }
 
@@ -92,7 +95,17 @@ fn milder_value(
 
   // Finding the edges is about as much work as trying each write that they're taken from.
   trials += until - at
-  for edge in nearer {
+  prove every edge: Value {
+    if is_edge(problem, steps, at, until, edge)
+        and is_allowed(setting, edge)
+        and (edge - setting.desired).abs() < distance {
+      nearer.has(edge)
+    }
+  }
+
+  for done, edge in nearer {
+    invariant every earlier in 0..done { not fits(problem, steps, at, until, nearer[earlier]) }
+
     if is_accepted_with(problem, steps, at, until, edge, edit trials) { return edge }
   }
 
@@ -116,17 +129,34 @@ fn edges_of(problem: Problem, steps: [Step], at: Size, until: Size) -> Set<Value
     steps[until].value(),
   ])
 
+  spec ends = edges
   for during in at..until {
-    for clause in problem.clauses {
-      if clause.is_on { add_turns(edit edges, clause, moved, steps[during].values) }
+    invariant every end in ends { edges.has(end) }
+    invariant every earlier in at..during {
+      every value: Value {
+        if some_clause_turns(problem, moved, steps[earlier].values, value) { edges.has(value) }
+      }
     }
+
+    add_turns(edit edges, problem, moved, steps[during].values)
   }
 
   edges
 }
 
-// Adds the values of a setting at or beside which one of a clause's comparisons turns.
-fn add_turns(edit edges: Set<Value>, clause: Clause, setting: Size, values: [Value]) {
+// Adds the values of a setting at or beside which a comparison turns.
+fn add_turns(edit edges: Set<Value>, problem: Problem, setting: Size, values: [Value]) {
+  claim every edge in old edges { edges.has(edge) }
+  claim every value: Value {
+    if some_clause_turns(problem, setting, values, value) { edges.has(value) }
+  }
+
+  for clause in problem.clauses {
+    if clause.is_on { add_clause_turns(edit edges, clause, setting, values) }
+  }
+}
+
+fn add_clause_turns(edit edges: Set<Value>, clause: Clause, setting: Size, values: [Value]) {
   claim every edge in old edges { edges.has(edge) }
   claim every value: Value {
     if turns_near(clause, setting, values, value) { edges.has(value) }
@@ -170,8 +200,14 @@ fn is_accepted_with(
   setting = steps[at].setting
   var before = problem.after(steps[..at])
   for during in at..=until {
+    invariant before == values_with(problem, steps, at, until, value, during)
+    invariant every earlier in at..during {
+      is_accepted_at(problem, steps, at, until, value, earlier)
+    }
+
     step = steps[during]
     after = written(step.values, setting, if during < until { value } else { step.value() })
+    prove after == values_with(problem, steps, at, until, value, during + 1)
     trials += 1
     if not accepts(problem, step.setting, before, after) { return false }
     before = after

@@ -39,8 +39,14 @@ pub fn Concession.applied_to(self, take problem: Problem) -> Problem {
   claim is_applied(self, old problem, result)
 
   match self {
-    :allow_detours(settings) => for at in settings { problem.settings[at].may_detour = true }
-    :lift_limits(settings) => for at in settings {
+    :allow_detours(settings) => for done, at in settings {
+      invariant is_applied(:allow_detours(settings[..done]), old problem, problem)
+
+      problem.settings[at].may_detour = true
+    }
+    :lift_limits(settings) => for done, at in settings {
+      invariant is_applied(:lift_limits(settings[..done]), old problem, problem)
+
       problem.settings[at].may_detour = true
       problem.settings[at].limits = no_limits
     }
@@ -197,10 +203,26 @@ fn limit_remedies(blocked: Report, detours: [Remedy], edit has_stopped: Bool) ->
   }
 
   settings = blocked.problem.settings
-  if settings.all(setting => setting.limits == no_limits) { return [] }
+  if settings.all(setting => setting.limits == no_limits) {
+    proof if detours.is_empty() and not has_stopped { new_limits_never_help(problem) }
+    return []
+  }
 
   var offered = List<Remedy>()
   for at, setting in settings {
+    invariant if old has_stopped { has_stopped }
+    invariant every remedy in offered {
+      keeps_promise(blocked, remedy) and remedy.concession is :lift_limits(set) and set.size == 1
+    }
+
+    invariant every earlier in 0..at {
+      has_stopped
+        or settings[earlier].limits == no_limits
+        or offers(detours, :allow_detours([earlier]))
+        or offers(offered, :lift_limits([earlier]))
+        or are_too_few_to_free(problem, [earlier])
+    }
+
     if setting.limits == no_limits { continue }
     if detours.any(remedy => remedy.concession == :allow_detours([at])) { continue }
     if attempt(blocked, :lift_limits([at]), edit has_stopped) is some(remedy) {
@@ -210,7 +232,34 @@ fn limit_remedies(blocked: Report, detours: [Remedy], edit has_stopped: Bool) ->
 
   if not detours.is_empty() or not offered.is_empty() { return offered }
   held = positions(settings.size).filter(at => not is_free(settings[at]))
-  if several(blocked, :lift, held, edit has_stopped) is some(remedy) { [remedy] } else { [] }
+  if several(blocked, :lift, held, edit has_stopped) is some(remedy) { return [remedy] }
+  proof if not has_stopped { the_rest_are_free(problem, held) }
+  []
+}
+
+// A setting that's already free can't be given any more leeway.
+proof fn the_rest_are_free(problem: Problem, held: [Size]) {
+  require are_too_few_to_free(problem, held)
+  require every at, setting in problem.settings { is_free(setting) or held.has(at) }
+  claim no_leeway_helps(problem)
+}
+
+// With no limits to lift, turning on every Detour switch gives all the leeway that there is.
+proof fn new_limits_never_help(problem: Problem) {
+  require every setting in problem.settings { setting.limits == no_limits }
+  require every changed: Problem {
+    if differs_only_in_detours(problem, changed) { not has_order(changed) }
+  }
+
+  claim no_leeway_helps(problem)
+
+  freest = Problem {
+    ..problem,
+    settings: problem.settings.map(it => Setting { ..it, may_detour: true }),
+  }
+
+  prove differs_only_in_detours(problem, freest)
+  prove not has_order(freest)
 }
 
 fn clause_remedies(blocked: Report, edit has_stopped: Bool) -> List<Remedy> {

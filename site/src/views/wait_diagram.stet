@@ -11,12 +11,21 @@ import ../rules/wording { plight, tag }
 pub view WaitDiagram(problem: Problem, impasse: Impasse) {
   live layout = lay_out(impasse.parties.size, impasse.waits)
 
-  <div class="diagram" role="img" aria-label="What each change waits for" style.--lanes={F64(@layout.lanes)}>
+  <div
+    class="diagram"
+    role="img"
+    aria-label="What each change waits for"
+    style.--lanes={F64(@layout.lanes)}
+  >
     for at, party in impasse.parties key at {
       <PartyBox party={party} setting={problem.settings[party.setting]} rows={@layout.boxes[at]}/>
     }
     for at, wait in impasse.waits key at {
-      <Arrow wait={wait} route={@layout.routes[at]} is_circular={impasse.waits_for(wait.on, wait.from)}/>
+      <Arrow
+        wait={wait}
+        route={@layout.routes[at]}
+        is_circular={impasse.waits_for(wait.on, wait.from)}
+      />
     }
   </div>
 }
