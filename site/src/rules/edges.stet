@@ -122,6 +122,7 @@ proof fn write_is_flat(
   require is_accepted_at(problem, steps, at, until, value, during)
   claim is_accepted_at(problem, steps, at, until, next, during)
 
+  // A clause is judged on the values just after the write, or if it's a lock on those just before.
   moved = steps[at].setting
   prove every clause in problem.clauses {
     if clause.is_on and during < until {

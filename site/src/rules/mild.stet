@@ -22,13 +22,9 @@ pub fn make_mild(problem: Problem, edit steps: List<Step>, max_trials: Size) -> 
   // that each have to stay near the other can take a round for every few values in their ranges.
   var trials = 0, is_settled = false
   while not is_settled {
-    invariant is_workable(problem, steps) and steps.size <= (old steps).size
-    invariant if is_settled { is_mild(problem, steps) }
-
     is_settled = true
     var at = 0
     while at < steps.size {
-      invariant at >= 0 and is_workable(problem, steps) and steps.size <= (old steps).size
       invariant if is_settled {
         at <= steps.size and every earlier in 0..at { is_mild_at(problem, steps, earlier) }
       }

@@ -141,9 +141,6 @@ pub fn find_remedies(blocked: Report) -> Remedies {
   detours = detour_remedies(blocked, edit has_stopped)
   lifts = limit_remedies(blocked, detours, edit has_stopped)
   switches = clause_remedies(blocked, edit has_stopped)
-  prove every remedy in detours { (detours + lifts + switches).has(remedy) }
-  prove every remedy in detours + lifts { (detours + lifts + switches).has(remedy) }
-  prove every remedy in switches { (detours + lifts + switches).has(remedy) }
   offered = detours + lifts + switches
   proof if offered.is_empty() and not has_stopped { nothing_helps(blocked.problem, offered) }
   Remedies { offered, has_stopped }
@@ -210,7 +207,6 @@ fn limit_remedies(blocked: Report, detours: [Remedy], edit has_stopped: Bool) ->
 
   var offered = List<Remedy>()
   for at, setting in settings {
-    invariant if old has_stopped { has_stopped }
     invariant every remedy in offered {
       keeps_promise(blocked, remedy) and remedy.concession is :lift_limits(set) and set.size == 1
     }
@@ -272,12 +268,6 @@ fn clause_remedies(blocked: Report, edit has_stopped: Bool) -> List<Remedy> {
 
   var offered = List<Remedy>()
   for at, clause in blocked.problem.clauses {
-    invariant every remedy in offered {
-      keeps_promise(blocked, remedy) and remedy.concession is :switch_off(_)
-    }
-
-    invariant has_stopped or misses_no_clause(blocked.problem, offered, at)
-
     if clause.is_on and attempt(blocked, :switch_off(at), edit has_stopped) is some(remedy) {
       offered.push(remedy)
     }

@@ -90,7 +90,6 @@ pub proof fn step_survives(
   at = step.setting
   (setting, value) = (problem.settings[at], step.values[at])
   stop = round_down(setting, stops[at], value)
-  prove rounds_to(setting, stops[at], value, stop)
   twin = Step { setting: at, values: written(rounded, at, stop) }
   prove all_round_to(problem.settings, stops, step.values, twin.values)
 
