@@ -1,5 +1,6 @@
 import test_tabs { BrowserTab, css }
-import ../driving { enter, limit, open_page, settle, untick, verdict }
+import ../driving { enter, limit, open_page, open_problem, settle, untick, verdict }
+import ../rules/samples { reversible }
 
 with test_tabs
 
@@ -94,6 +95,20 @@ test "her order outlasts new limits, which mark the detours that break them and 
   limit(tab, "Target speed", highest: "300")
   tab.click("Target speed may detour")
   expect arranged(tab) == hers and tab.texts(marked) == hers[1..2]
+}
+
+test "an order that her new limit rules out is still hers to try" {
+  tab = open_problem(reversible())
+  tab.click("Try your own order")
+  tab.click("Start from the answer")
+  limit(tab, "Target speed", lowest: "500")
+  expect verdict(tab) == "No order exists"
+  expect tab.texts(css(".attempt")) == [
+    "Target speed → 300 rpm outside your limits accepted",
+    "Commutation → Vector accepted",
+    "Target speed → 1500 rpm accepted",
+  ]
+  expect tally(tab).starts_with("The controller accepts 3 of 3.")
 }
 
 type Edit = value | way_back | name | deletion | new_clause | example | nothing
