@@ -73,3 +73,17 @@ pub fn untick(tab: BrowserTab, name: Str, options: [Str]) {
 
 // The detour limits that the table shows.
 pub fn limits(tab: BrowserTab) -> List<Text> { tab.texts(css(".name .limits")) }
+
+// Flips "Write this setting last" in a setting's dialog.
+pub fn flip_mark(tab: BrowserTab, name: Str) {
+  tab.click("Edit {name}")
+  tab.click("Write this setting last")
+  tab.click("Save")
+  settle()
+}
+
+// The settings that the table shows with "Write last".
+pub fn marked(tab: BrowserTab) -> List<Text> {
+  expect tab.texts(css(".name .badge")).all(text => text == "Write last")
+  tab.texts(css(".name:has(.badge) strong"))
+}

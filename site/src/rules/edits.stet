@@ -55,7 +55,7 @@ pub fn set_value(edit problem: Problem, at: Size, end: End, text: Str) {
 
   claim succeeds == (read_value(was, text) succeeds)
   claim if fails { problem == old problem }
-  claim problem.clauses == (old problem).clauses
+  claim problem.clauses == (old problem).clauses and problem.marked == (old problem).marked
 
   value = read_value(problem.settings[at], text)
   match end {
@@ -68,11 +68,26 @@ pub fn set_value(edit problem: Problem, at: Size, end: End, text: Str) {
 pub fn swap_ends(edit problem: Problem) {
   claim problem.current() == (old problem).desired()
     and problem.desired() == (old problem).current()
-  claim problem.clauses == (old problem).clauses
+  claim problem.clauses == (old problem).clauses and problem.marked == (old problem).marked
   claim problem.settings.map(it => it.limits) == (old problem).settings.map(it => it.limits)
 
   problem.settings =
     problem.settings.map(it => Setting { ..it, current: it.desired, desired: it.current })
+}
+
+// Gives a setting the mark "Write last", taking it from any other, or else takes it off that one.
+pub fn set_mark(edit problem: Problem, at: Size, is_marked: Bool) {
+  require at < problem.settings.size
+  claim (problem.marked == at) == is_marked
+  claim every other: Size {
+    if other != at {
+      (problem.marked == other) == (not is_marked and (old problem).marked == other)
+    }
+  }
+
+  claim problem.settings == (old problem).settings and problem.clauses == (old problem).clauses
+
+  if is_marked { problem.marked = at } else if problem.marked == at { problem.marked = none }
 }
 
 // Whether a value of one setting is the same option, or the same quantity, as a value of another.
@@ -141,6 +156,7 @@ pub fn check_names(setting: Setting, all: [Setting], position: Size?) {
 pub fn put_setting(edit problem: Problem, position: Size?, setting: Setting) {
   spec before = old problem
   claim if fails { problem == before }
+  claim problem.marked == before.marked
   claim if succeeds and position is none {
     problem.settings == before.settings + [setting] and problem.clauses == before.clauses
   }
@@ -158,7 +174,11 @@ pub fn put_setting(edit problem: Problem, position: Size?, setting: Setting) {
   at = position else return problem.settings.push(setting)
   var all = copy problem.settings
   all[at] = setting
-  problem = Problem { settings: all, clauses: clauses_after_change(problem, at, setting) }
+  problem = Problem {
+    ..problem,
+    settings: all,
+    clauses: clauses_after_change(problem, at, setting),
+  }
 }
 
 // A clause goes on naming the same option of a mode, wherever that option has moved to.
@@ -246,7 +266,7 @@ spec fn means_the_same_without(removed: Int, clause: Clause, original: Clause) -
     }
 }
 
-// Also removes the clauses that name the setting.
+// Also removes the clauses that name the setting, and its mark.
 pub fn remove_setting(edit problem: Problem, removed: Size) {
   require removed < problem.settings.size
   spec survivors = (old problem).clauses.filter(clause => not is_named(removed, clause))
@@ -256,10 +276,18 @@ pub fn remove_setting(edit problem: Problem, removed: Size) {
     means_the_same_without(removed, clause, survivors[at])
   }
 
+  claim if problem.marked is some(at) {
+    (old problem).marked == former(at, removed)
+  } else {
+    (old problem).marked is none or (old problem).marked == removed
+  }
+
+  marked = if problem.marked == removed { none } else { problem.marked }
   kept = problem.clauses.filter(clause => not clause.mentions().has(removed))
   problem = Problem {
     settings: problem.settings[..removed] + problem.settings[removed + 1..],
     clauses: kept.map(clause => renumbered(clause, removed)),
+    marked: marked.map(at => closed_up(at, removed)),
   }
 }
 

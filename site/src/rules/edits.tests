@@ -114,3 +114,19 @@ test "a setting's kind can change exactly when no clause names it" (small: Small
     }
   }
 }
+
+fn marked_name(problem: Problem) -> Text? { problem.marked.map(at => problem.settings[at].name) }
+
+test "the mark stays with its setting until that's deleted" (small: SmallProblem, pick: u8) {
+  var original = small.built()
+  set_mark(edit original, pick % original.settings.size, true)
+  name = marked_name(original) else panic("a setting was just marked")
+  for at, setting in original.settings {
+    var problem = copy original
+    put_setting(edit problem, at, SettingDraft.from_setting(setting).build())
+    swap_ends(edit problem)
+    expect marked_name(problem) == name
+    remove_setting(edit problem, at)
+    expect marked_name(problem) == if setting.name == name { none } else { some(name) }
+  }
+}

@@ -4,8 +4,10 @@ import ./clauses { Clause }
 import ./meaning { ascends, is_named }
 import ./settings { Setting, Value }
 
-pub data Problem { settings: List<Setting> = [], clauses: List<Clause> = [] }
-  where clauses.all(clause => clause.suits(settings))
+// `marked` is the position of the setting that she would like to be written last.
+pub data Problem { settings: List<Setting> = [], clauses: List<Clause> = [], marked: Size? = none }
+  where clauses.all(clause => clause.suits(settings)),
+    (marked else -1) < settings.size, "the setting to write last doesn't exist"
 
 Problem is Json
 

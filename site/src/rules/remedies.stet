@@ -36,7 +36,7 @@ spec fn is_applied(concession: Concession, problem: Problem, changed: Problem) -
 fn is_free(setting: Setting) -> Bool { setting.may_detour and setting.limits == no_limits }
 
 pub fn Concession.applied_to(self, take problem: Problem) -> Problem {
-  claim is_applied(self, old problem, result)
+  claim is_applied(self, old problem, result) and result.marked == (old problem).marked
 
   match self {
     :allow_detours(settings) => for done, at in settings {

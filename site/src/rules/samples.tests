@@ -83,3 +83,21 @@ pub fn leapfrog(reach: Value) -> Problem {
   ]
   problem
 }
+
+// A drive that has to stop for one change, and needn't for two others.
+pub fn restart() -> Problem {
+  (drive, commutation, rated, peak) = (0, 1, 2, 3)
+  amps = Setting { ..dial("", 0, 0), kind: :current, high: 400 }
+  Problem {
+    settings: [
+      Setting { ..mode("Drive", ["Stopped", "Running"], 1, 1), may_detour: true },
+      mode("Commutation", ["Six-step", "Vector"], 0, 1),
+      Setting { ..amps, name: "Rated current", current: 120, desired: 75 },
+      Setting { ..amps, name: "Peak current", current: 200, desired: 100 },
+    ],
+    clauses: [
+      lock(commutation, versus_value(drive, :equal, 0)),
+      always(versus(rated, :at_most, peak)),
+    ],
+  }
+}

@@ -1,8 +1,8 @@
 import json
 import test_tabs { css }
 import ../driving {
-  choose_example, choose_file, limit, limits, open_example, open_page, sentences, settle, untick,
-  verdict,
+  choose_example, choose_file, flip_mark, limit, limits, marked, open_example, open_page, sentences,
+  settle, untick, verdict,
 }
 import ../rules/examples { Example }
 
@@ -117,4 +117,36 @@ test "a file whose limits can't be kept is turned down with the reason" {
     expect tab.is_disabled("Undo")
     tab.reload()
   }
+}
+
+// As the page wrote it when there were limits, but no mark.
+const unmarked_file = older_file
+  .replace(`"may_detour":true`, `"may_detour":true,"limits":{"highest":250,"unticked":[]}`)
+  .replace(`"may_detour":false`, `"may_detour":false,"limits":{"unticked":[]}`)
+
+test "a file or saved work from before there was a mark opens with none" {
+  tab = open_page()
+  flip_mark(tab, "Drive")
+  text: Text = each(older_file, unmarked_file)
+  if each(true, false) {
+    // An example that has been marked is work of her own.
+    choose_file(tab, text)
+    tab.click("Replace")
+  } else {
+    tab.store(:local, "problem", text)
+    tab.reload()
+  }
+
+  expect verdict(tab) == "Loads in 3 writes" and marked(tab) == []
+}
+
+test "a file whose mark is on no setting is turned down with the reason" {
+  tab = open_page()
+  choose_file(tab, older_file.replace(`"clauses"`, `"marked":2,"clauses"`))
+  expect tab.texts(css(".toast[data-kind=error]"))
+    .join("")
+    .contains("the setting to write last doesn't exist")
+  expect tab.is_disabled("Undo")
+  choose_file(tab, older_file.replace(`"clauses"`, `"marked":1,"clauses"`))
+  expect marked(tab) == ["Commutation"]
 }

@@ -10,10 +10,14 @@ import ../state/workspace
 
 pub view SettingEditor(problem: Problem, at: Size?) {
   var draft = at.map(it => SettingDraft.from_setting(problem.settings[it])) else SettingDraft {}
+  var is_marked = at is not none and problem.marked == at
   var complaint: Text? = none
 
   fn save() {
-    workspace.change(it => edits.put_setting(edit it, at, @draft.build())) catch refusal {
+    workspace.change(it => {
+      edits.put_setting(edit it, at, @draft.build())
+      edits.set_mark(edit it, at else (it.settings.size - 1), @is_marked)
+    }) catch refusal {
       @complaint = refusal.reason
       return
     }
@@ -32,6 +36,10 @@ pub view SettingEditor(problem: Problem, at: Size?) {
         if at is none { "New setting" } else { "Edit setting" }
       </h2>
       <Fields draft={edit @draft}/>
+      <label>
+        <input type="checkbox" role="switch" checked={edit @is_marked}/>
+        "Write this setting last"
+      </label>
       if @complaint is some(reason) { <p class="alert danger" role="alert">{reason}</p> }
       <footer>
         if at is some(position) {

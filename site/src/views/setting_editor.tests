@@ -1,9 +1,10 @@
 import test_tabs { BrowserTab, css, role }
 import ../driving {
-  enter, limit, limits, open_example, open_page, open_problem, sentences, untick, verdict, writes,
+  enter, flip_mark, limit, limits, marked, open_example, open_page, open_problem, sentences, untick,
+  verdict, writes,
 }
 import ../rules/problem { Problem }
-import ../rules/samples { dial, reversible, reversible_with_drive }
+import ../rules/samples { dial, restart, reversible, reversible_with_drive }
 
 with test_tabs
 
@@ -196,4 +197,41 @@ test "a new option is ticked only if all are, and a tick outlasts a move but not
   tab.click("Edit Drive")
   for kind in ["Speed", "Mode"] { tab.type("Kind", kind) }
   expect ticks(tab) == ["Running", "Coasting", "Stopped"]
+}
+
+test "one setting at most is marked to be written last, and moving the mark is one edit" {
+  tab = open_problem(restart())
+  expect marked(tab) == []
+  flip_mark(tab, "Drive")
+  expect marked(tab) == ["Drive"]
+  flip_mark(tab, "Peak current")
+  expect marked(tab) == ["Peak current"]
+  tab.click("Undo")
+  expect marked(tab) == ["Drive"]
+  flip_mark(tab, "Drive")
+  expect marked(tab) == []
+}
+
+test "the mark isn't moved by Cancel, by a save that's turned down, or by saving another setting" {
+  tab = open_problem(Problem { ..restart(), marked: 0 })
+  tab.click("Edit Peak current")
+  expect not tab.is_checked("Write this setting last")
+  tab.click("Write this setting last")
+  tab.type("Name", "Drive")
+  expect complaint(tab) == "There's already a setting called Drive."
+  tab.click("Cancel")
+  tab.click("Edit Peak current")
+  tab.click("Save")
+  expect marked(tab) == ["Drive"] and tab.is_disabled("Undo")
+}
+
+test "a new setting starts with no mark, and can be given it" {
+  tab = open_problem(Problem { ..restart(), marked: each(none, some(0)) })
+  tab.click("Add setting")
+  expect not tab.is_checked("Write this setting last")
+  tab.type("Name", "Max speed")
+  for field in ["Highest value", "Current value", "Desired value"] { tab.type(field, "3000") }
+  tab.click("Write this setting last")
+  tab.click("Save")
+  expect marked(tab) == ["Max speed"]
 }

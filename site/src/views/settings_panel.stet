@@ -62,7 +62,7 @@ pub view SettingsPanel() {
           "desired" => <ValueField line={line} end={:desired}/>
           "detour" => <DetourSwitch line={line}/>
           "actions" => <EditButton line={line}/>
-          else => <Name setting={line.setting}/>
+          else => <Name setting={line.setting} is_marked={workspace.problem.marked == line.at}/>
         }
       }
     </data_table.Table>
@@ -75,12 +75,13 @@ pub view SettingsPanel() {
   </section>
 }
 
-view Name(setting: Setting) {
+view Name(setting: Setting, is_marked: Bool) {
   <span class="name kind-{setting.kind.name}">
     <Icon name={icon_of(setting.kind)}/>
     <span>
       <strong>{setting.name}</strong> " " <small class="muted">{setting.range()}</small>
       if limits_of(setting) is some(limits) { " " <small class="limits">{limits}</small> }
+      if is_marked { " " <span class="badge primary">"Write last"</span> }
     </span>
   </span>
 }
