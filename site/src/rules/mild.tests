@@ -53,7 +53,7 @@ test "a detour comes no nearer than her limits" {
 }
 
 // Steps that make these writes, whether or not a search would.
-fn steps_for(problem: Problem, writes: [(Size, Value)]) -> List<Step> {
+pub fn steps_for(problem: Problem, writes: [(Size, Value)]) -> List<Step> {
   var steps = List<Step>()
   for (setting, value) in writes {
     steps.push(Step { setting, values: model.with_value(problem.after(steps), setting, value) })
@@ -103,7 +103,7 @@ test "two detours that have to keep together are eased in turns, until the trial
     and outcome.may_be_harsh
 }
 
-fn writes_in(steps: [Step]) -> List<(Size, Value)> {
+pub fn writes_in(steps: [Step]) -> List<(Size, Value)> {
   steps.map(step => (step.setting, step.value()))
 }
 

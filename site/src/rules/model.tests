@@ -102,3 +102,16 @@ pub fn could_be_milder(problem: Problem, writes: [(Size, Value)]) -> Bool {
 
   false
 }
+
+// The same writes with the marked setting's final one at the end, whether or not that's accepted.
+pub fn with_marked_last(problem: Problem, writes: [(Size, Value)]) -> List<(Size, Value)> {
+  var moved: List<(Size, Value)> = writes
+  for index in reverse 0..writes.size {
+    if problem.marked != writes[index].0 { continue }
+    final = moved.remove(index)
+    moved.push(final)
+    break
+  }
+
+  moved
+}

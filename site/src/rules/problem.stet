@@ -17,6 +17,8 @@ pub data Step { setting: Size, values: List<Value> }
 pub fn Problem.current(self) -> List<Value> { @settings.map(setting => setting.current) }
 pub fn Problem.desired(self) -> List<Value> { @settings.map(setting => setting.desired) }
 
+pub fn Problem.unmarked(self) -> Problem { Problem { ..self, marked: none } }
+
 pub fn Step.value(self) -> Value { @values[@setting] }
 
 // The positions of the settings that aren't at their desired values in a configuration.

@@ -7,6 +7,7 @@ import ./meaning {
 import ./mild { make_mild }
 import ./problem { Problem, Step }
 import ./search { Limits, Outcome }
+import ./write_last { honor_mark }
 
 pub table Effort | label: Str | trials: Size | stops: Size | next: Effort? {
   quick          | "Quick"    | 2_000        | 20          | :standard
@@ -56,9 +57,12 @@ pub fn Report.new(problem: Problem, effort: Effort) -> Report {
       and are_broken(desired, problem, problem.desired())
   }
 
-  // The answer is that of the level which it's said to be from, with an order's detours eased.
+  // The answer is that of the level which it's said to be from, with an order's detours eased
+  // and then its marked write moved.
+  spec plain = problem.unmarked()
   claim if result.answer is :searched(outcome) {
-    outcome == eased(problem, search.search(problem, result.answered_at.limits()), effort)
+    found = eased(plain, search.search(plain, result.answered_at.limits()), effort)
+    outcome == honor_mark(problem, found, effort.trials)
       and (result.answered_at == effort
         or (Int(result.answered_at) < Int(effort) and outcome.verdict == :found))
   }
@@ -67,10 +71,21 @@ pub fn Report.new(problem: Problem, effort: Effort) -> Report {
   claim if result.answer is :searched(outcome)
       and outcome.verdict is :out_of_trials | :out_of_stops {
     every lesser: Effort {
-      if Int(lesser) <= Int(effort) { search.search(problem, lesser.limits()).verdict != :found }
+      if Int(lesser) <= Int(effort) { search.search(plain, lesser.limits()).verdict != :found }
     }
   }
 
+  // The search never sees the mark, so that can't change what it finds.
+  report = search_report(problem.unmarked(), effort)
+  answer: Answer = match report.answer {
+    :searched(outcome) => :searched(honor_mark(problem, outcome, effort.trials))
+    else => report.answer
+  }
+
+  Report { ..report, problem, answer }
+}
+
+fn search_report(problem: Problem, effort: Effort) -> Report {
   current = broken_clauses(problem, problem.current())
   desired = broken_clauses(problem, problem.desired())
   if not current.is_empty() or not desired.is_empty() {

@@ -1,0 +1,138 @@
+import random
+import ./examples { Example }
+import ./generated { SmallProblem }
+import ./mild { steps_for, writes_in }
+import ./model
+import ./remedies { find_remedies }
+import ./report { Effort, Report }
+import ./samples { dial, lock, restart, versus }
+import ./settings { Value }
+
+fn order_for(problem: Problem, marked: Size?) -> List<(Size, Value)> {
+  :searched(outcome) =
+    Report(Problem { ..problem, marked }, :standard).answer else panic("the values are invalid")
+  expect outcome.verdict == :found and not outcome.may_be_harsh
+  writes_in(outcome.steps)
+}
+
+test "only the marked setting's final write moves" {
+  expect order_for(restart(), none) == [(0, 0), (1, 1), (0, 1), (2, 75), (3, 100)]
+  expect order_for(restart(), 0) == [(0, 0), (1, 1), (2, 75), (3, 100), (0, 1)]
+}
+
+test "nothing moves if the moved write would be rejected, or another that needs it" {
+  // Commutation is locked once the drive has restarted, and Peak current needs Rated current.
+  expect order_for(restart(), each(1, 2)) == order_for(restart(), none)
+
+  // The conveyor's drive can't restart at 4200 rpm.
+  conveyor = Example.conveyor.problem()
+  expect order_for(conveyor, 0) == order_for(conveyor, none)
+}
+
+// `a` has to be 30 below `b` for `c` to change, and `b` comes down from 70 to 50 before that.
+fn trailing() -> Problem {
+  Problem {
+    settings: [dial("a", 60, 60, may_detour: true), dial("b", 70, 50), dial("c", 0, 1)],
+    clauses: [lock(2, versus(0, :at_most, 1, plus: -30))],
+  }
+}
+
+test "a detour that the move leaves room for is made milder" {
+  expect order_for(trailing(), none) == [(0, 20), (1, 50), (2, 1), (0, 60)]
+  expect order_for(trailing(), 1) == [(0, 40), (2, 1), (0, 60), (1, 50)]
+}
+
+test "if the trials run out after a move, a milder order may exist" {
+  steps = steps_for(trailing(), [(1, 50), (0, 20), (2, 1), (0, 60)])
+  outcome = honor_mark(Problem { ..trailing(), marked: 1 }, Outcome { verdict: :found, steps }, 0)
+  expect writes_in(outcome.steps) == [(0, 20), (2, 1), (0, 60), (1, 50)] and outcome.may_be_harsh
+}
+
+test "a move that leaves a detour needless drops no write, and says that it could be milder" {
+  var problem = Problem { ..trailing(), marked: 1 }
+  problem.settings[1].current = 100
+  steps = steps_for(problem, [(1, 50), (0, 20), (2, 1), (0, 60)])
+  outcome = honor_mark(problem, Outcome { verdict: :found, steps, may_be_long: true }, 1000)
+  expect writes_in(outcome.steps) == [(0, 20), (2, 1), (0, 60), (1, 50)] and outcome.may_be_harsh
+}
+
+type Effect = nothing_to_move | rejected | moved | moved_and_eased | left_harsh
+
+// Compares the outcome with a mark to what the model makes of the one with none.
+fn checked_effect(problem: Problem, plain: Outcome, outcome: Outcome) -> Effect {
+  (before, after) = (writes_in(plain.steps), writes_in(outcome.steps))
+  wanted = model.with_marked_last(problem, before)
+  if plain.verdict != :found or wanted == before or not model.accepts_all(problem, wanted) {
+    expect outcome == plain
+    return if plain.verdict != :found or wanted == before { :nothing_to_move } else { :rejected }
+  }
+
+  expect outcome == Outcome { ..plain, steps: outcome.steps, may_be_harsh: outcome.may_be_harsh }
+  expect after.map(write => write.0) == wanted.map(write => write.0)
+  expect outcome.steps == steps_for(problem, after) and model.accepts_all(problem, after)
+  expect problem.after(outcome.steps) == problem.desired()
+  expect model.could_be_milder(problem, after) == outcome.may_be_harsh
+  if outcome.may_be_harsh {
+    expect plain.may_be_long and after == wanted
+    return :left_harsh
+  }
+
+  expect (after != wanted) == model.could_be_milder(problem, wanted)
+  if after == wanted { :moved } else { :moved_and_eased }
+}
+
+test "any mark does to an answer what the model says, and nothing to the ways out" (
+  small: SmallProblem,
+  effort: Effort,
+) {
+  problem = small.built()
+  plain = Report(problem, effort)
+  for marked in 0..problem.settings.size {
+    report = Report(Problem { ..problem, marked }, effort)
+    (:searched(before), :searched(after)) =
+      (plain.answer, report.answer) else panic("generated values are valid")
+    _ = checked_effect(report.problem, before, after)
+    expect report.answered_at == plain.answered_at
+    if plain.order() is none { expect find_remedies(report) == find_remedies(plain) }
+  }
+}
+
+// A move seldom bears on a detour in those problems. So this makes writes at random, with a detour
+// each for S0 and S1, and adds locks which those detours only just pass.
+fn tightly_locked(seed: u64) -> (Problem, List<Step>) {
+  var rng = random.new(seed), problem = Problem {}, steps = List<Step>()
+  for at in 0..5 {
+    problem.settings.push(dial("S{at}", rng.between(40, 60), 0, may_detour: true))
+  }
+
+  var targets: List<Size> = [0, 0, 1, 1, 2, 3, 4]
+  rng.shuffle(edit targets)
+  for at in targets {
+    before = problem.after(steps)
+    value: Value = before[at] + rng.between(1, 20) * if rng.chance(0.5) { 1 } else { -1 }
+    steps.push(Step { setting: at, values: model.with_value(before, at, value) })
+    (low, high) = (rng.below(2), 2 + rng.below(3))
+    problem.clauses.push(lock(at, versus(low, :at_most, high, plus: before[low] - before[high])))
+    if not model.accepts_all(problem, writes_in(steps)) { _ = problem.clauses.pop() }
+  }
+
+  for at, value in copy problem.after(steps) { problem.settings[at].desired = value }
+  (problem, steps)
+}
+
+test "so does a mark on an order that's made at random, where each of its effects is seen" {
+  set_time_limit(120s)
+  var seen = Map<Effect, Int>()
+  for seed in 0..4000 {
+    (problem, order) = tightly_locked(u64(seed))
+    var plain = Outcome { verdict: :found, steps: order, may_be_long: true }
+    expect make_mild(problem, edit plain.steps, 1_000_000)
+    for marked in 0..problem.settings.size {
+      chosen = Problem { ..problem, marked }
+      effect = checked_effect(chosen, plain, honor_mark(chosen, plain, 1_000_000))
+      seen.get_or_insert(effect, 0) += 1
+    }
+  }
+
+  expect Effect.all.all(effect => (seen.get(effect) else 0) >= 10)
+}
