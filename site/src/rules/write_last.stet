@@ -30,6 +30,11 @@ pub fn honor_mark(problem: Problem, outcome: Outcome, max_trials: Size) -> Outco
   Outcome { ..outcome, steps, may_be_harsh: not is_settled }
 }
 
+// Why the marked setting's final write isn't at the end of an order.
+pub fn obstacle_to_mark(problem: Problem, steps: [Step]) -> Obstacle? {
+  first_obstacle(problem, moved_to_end(problem, steps, try write_to_move(problem, steps)))
+}
+
 // The position of the marked setting's final write, unless that's already at the end.
 fn write_to_move(problem: Problem, steps: [Step]) -> Size? {
   at = try steps.find_last_where(step => problem.marked == step.setting)

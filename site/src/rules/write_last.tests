@@ -62,9 +62,16 @@ type Effect = nothing_to_move | rejected | moved | moved_and_eased | left_harsh
 fn checked_effect(problem: Problem, plain: Outcome, outcome: Outcome) -> Effect {
   (before, after) = (writes_in(plain.steps), writes_in(outcome.steps))
   wanted = model.with_marked_last(problem, before)
-  if plain.verdict != :found or wanted == before or not model.accepts_all(problem, wanted) {
+  if plain.verdict != :found {
     expect outcome == plain
-    return if plain.verdict != :found or wanted == before { :nothing_to_move } else { :rejected }
+    return :nothing_to_move
+  }
+
+  is_rejected = not model.accepts_all(problem, wanted)
+  expect (obstacle_to_mark(problem, outcome.steps) is not none) == is_rejected
+  if is_rejected or wanted == before {
+    expect outcome == plain
+    return if is_rejected { :rejected } else { :nothing_to_move }
   }
 
   expect outcome == Outcome { ..plain, steps: outcome.steps, may_be_harsh: outcome.may_be_harsh }
@@ -111,8 +118,12 @@ fn tightly_locked(seed: u64) -> (Problem, List<Step>) {
     before = problem.after(steps)
     value: Value = before[at] + rng.between(1, 20) * if rng.chance(0.5) { 1 } else { -1 }
     steps.push(Step { setting: at, values: model.with_value(before, at, value) })
-    (low, high) = (rng.below(2), 2 + rng.below(3))
-    problem.clauses.push(lock(at, versus(low, :at_most, high, plus: before[low] - before[high])))
+  }
+
+  for done, step in steps {
+    (low, high, before) = (rng.below(2), 2 + rng.below(3), problem.after(steps[..done]))
+    need = versus(low, :at_most, high, plus: before[low] - before[high])
+    problem.clauses.push(lock(step.setting, need))
     if not model.accepts_all(problem, writes_in(steps)) { _ = problem.clauses.pop() }
   }
 
@@ -125,6 +136,7 @@ test "so does a mark on an order that's made at random, where each of its effect
   var seen = Map<Effect, Int>()
   for seed in 0..4000 {
     (problem, order) = tightly_locked(u64(seed))
+    expect model.accepts_all(problem, writes_in(order))
     var plain = Outcome { verdict: :found, steps: order, may_be_long: true }
     expect make_mild(problem, edit plain.steps, 1_000_000)
     for marked in 0..problem.settings.size {

@@ -27,5 +27,7 @@
 .banner p { margin: 0; }
 .banner :global(svg) { width: 1.9rem; height: 1.9rem; color: var(--tone); }
 
+.unmet { margin: 0.6rem 0 0; overflow-wrap: anywhere; }
+
 /* Most searches end before the delay does, so the old answer doesn't flicker. */
 .stale { opacity: 0.2; transition: opacity 150ms 100ms; }

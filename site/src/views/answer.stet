@@ -3,7 +3,8 @@ import icons { Icon }
 import widgets/tabs
 import ../rules/report { Effort, Report }
 import ../rules/search { Outcome }
-import ../rules/wording { tags }
+import ../rules/wording { assignment, tags }
+import ../rules/write_last { obstacle_to_mark }
 import ../state/solver
 import ./bench { Bench }
 import ./blocked { Blocked }
@@ -124,7 +125,21 @@ view Found(report: Report, outcome: Outcome) {
       if outcome.may_be_long { " A shorter order may exist." }
       if outcome.may_be_harsh { " A milder order may exist." }
     </Banner>
+    <UnmetMark report={report}/>
   }
+}
+
+view UnmetMark(report: Report) {
+  problem = report.problem
+  marked = problem.marked else return
+  steps = report.order() else return
+  obstacle = obstacle_to_mark(problem, steps) else return
+  write = assignment(problem.settings[obstacle.step.setting], obstacle.step.value())
+
+  <p class="unmet alert warning">
+    "{problem.settings[marked].name} isn't written last, "
+    "since {tags(obstacle.clauses)} would then reject {write}."
+  </p>
 }
 
 view Stopped(reason: Str) {

@@ -1,6 +1,6 @@
 import test_tabs { BrowserTab, css }
-import ../driving { enter, limit, open_page, open_problem, settle, untick, verdict }
-import ../rules/samples { reversible }
+import ../driving { enter, flip_mark, limit, open_page, open_problem, settle, untick, verdict }
+import ../rules/samples { restart, reversible }
 
 with test_tabs
 
@@ -109,6 +109,19 @@ test "an order that her new limit rules out is still hers to try" {
     "Target speed → 1500 rpm accepted",
   ]
   expect tally(tab).starts_with("The controller accepts 3 of 3.")
+}
+
+test "her order outlasts a change of mark, until she starts from the answer again" {
+  tab = open_problem(restart())
+  tab.click("Try your own order")
+  tab.click("Start from the answer")
+  hers = arranged(tab)
+  flip_mark(tab, "Drive")
+  expect arranged(tab) == hers and hers[2] == "Drive → Running"
+  expect tally(tab) == "The controller accepts 5 of 5. It ends with exactly the desired values."
+  tab.click("Start from the answer")
+  expect arranged(tab) == hers[..2] + hers[3..] + ["Drive → Running"]
+  expect tally(tab).starts_with("The controller accepts 5 of 5.")
 }
 
 type Edit = value | way_back | name | deletion | new_clause | example | nothing

@@ -1,5 +1,9 @@
 import test_tabs { BrowserTab, css }
-import ../driving { open_page, settle }
+import ../driving {
+  choose_example, choose_file, enter, flip_mark, marked, open_page, open_problem, settle, verdict,
+  writes,
+}
+import ../rules/samples { restart }
 
 with test_tabs
 
@@ -44,4 +48,126 @@ test "a step shows the configuration after it, even once the order has shrunk" {
   tab.click("C5 is on")
   settle()
   expect tab.is_visible("After write 5")
+}
+
+const stop = "Drive Running → Stopped"
+const start = "Drive Stopped → Running"
+const vector = "Commutation Six-step → Vector"
+const rated = "Rated current 12 A → 7.5 A"
+const peak = "Peak current 20 A → 10 A"
+
+const unmarked_order: List<Text> = [stop, vector, start, rated, peak]
+const drive_last: List<Text> = [stop, vector, rated, peak, start]
+
+fn restart_with_drive_marked() -> BrowserTab {
+  tab = open_problem(restart())
+  expect writes(tab) == unmarked_order
+  flip_mark(tab, "Drive")
+  tab
+}
+
+fn notices(tab: BrowserTab) -> List<Text> { tab.texts(css(".unmet")) }
+
+test "a marked drive restarts last in the list, the trace and the copy, until that's undone" {
+  tab = restart_with_drive_marked()
+  expect verdict(tab) == "Loads in 5 writes" and writes(tab) == drive_last
+  expect marked(tab) == ["Drive"] and notices(tab) == []
+  expect tab.texts(css(".steps li:nth-of-type(4) .reason")) == ["needs step 3, for C2"]
+
+  tab.click(css(".steps li:nth-of-type(4) button"))
+  expect tab.texts(css(".readout span")) == ["Stopped", "Vector", "7.5 A", "10 A"]
+
+  // Drive's lane comes after the six columns, and it's stopped until the last of them.
+  ends = tab.attribute(css(".lane:nth-of-type(7) .hold.detour .level"), "x2")
+  expect (ends else "").starts_with("83.3")
+
+  tab.click("Copy the order")
+  settle()
+  expect (tab.copied() else "").lines() == [
+    "1. Drive → Stopped",
+    "2. Commutation → Vector",
+    "3. Rated current → 7.5 A",
+    "4. Peak current → 10 A",
+    "5. Drive → Running",
+  ]
+
+  tab.click("Undo")
+  expect writes(tab) == unmarked_order and marked(tab) == []
+}
+
+test "a marked drive restarts last on the way back too" {
+  tab = restart_with_drive_marked()
+  tab.click("Plan the way back")
+  expect writes(tab) == [
+    stop,
+    "Commutation Vector → Six-step",
+    "Peak current 10 A → 20 A",
+    "Rated current 7.5 A → 12 A",
+    start,
+  ]
+}
+
+test "the order follows the mark to another setting, and back" {
+  tab = restart_with_drive_marked()
+  flip_mark(tab, "Peak current")
+  expect writes(tab) == unmarked_order and marked(tab) == ["Peak current"] and notices(tab) == []
+  tab.click("Undo")
+  for button in ["Edit Peak current", "Write this setting last", "Cancel"] { tab.click(button) }
+  expect writes(tab) == drive_last and marked(tab) == ["Drive"]
+}
+
+test "a mark does nothing if its setting isn't written, and goes only with its own setting" {
+  tab = restart_with_drive_marked()
+  tab.click("C1 is on")
+  expect writes(tab) == [vector, rated, peak] and notices(tab) == []
+  flip_mark(tab, "Commutation")
+  expect writes(tab) == [rated, peak, vector]
+  for button in ["Edit Drive", "Delete, with C1"] { tab.click(button) }
+  expect writes(tab) == [rated, peak, vector] and marked(tab) == ["Commutation"]
+  for button in ["Edit Commutation", "Delete"] { tab.click(button) }
+  expect writes(tab) == [rated, peak] and marked(tab) == []
+}
+
+test "a dead end and its ways out take no notice of the mark, which outlasts taking one" {
+  tab = restart_with_drive_marked()
+  tab.click("Drive may detour")
+  expect verdict(tab) == "No order exists" and tab.screen().contains("Drive blocks Commutation.")
+  expect tab.texts(css(".ways-out button"))
+    == ["Let Drive detour · 5 writes", "Switch off C1 · 3 writes"]
+  tab.click("Let Drive detour · 5 writes")
+  expect writes(tab) == drive_last
+}
+
+test "a renamed setting keeps its mark through a reload and a download" {
+  tab = restart_with_drive_marked()
+  tab.click("Edit Drive")
+  enter(tab, "Name", "Inverter")
+  tab.reload()
+  expect writes(tab)[4] == "Inverter Stopped → Running" and marked(tab) == ["Inverter"]
+  choose_example(tab, "Hoist brake")
+  tab.click("Download and replace")
+  expect marked(tab) == []
+  choose_file(tab, tab.downloads()[0].body)
+  expect writes(tab)[4] == "Inverter Stopped → Running" and marked(tab) == ["Inverter"]
+}
+
+test "marking a setting that's already written last changes nothing" {
+  tab = open_page()
+  order = writes(tab)
+  flip_mark(tab, "Target speed")
+  expect writes(tab) == order and order.size == 8 and notices(tab) == []
+  expect order[0] == "Target speed 1500 rpm → 300 rpm"
+  expect order[7] == "Target speed 300 rpm → 4200 rpm"
+}
+
+test "a mark that the clauses don't allow leaves the order as it was, and says why" {
+  tab = open_page()
+  order = writes(tab)
+  flip_mark(tab, "Drive")
+  expect writes(tab) == order and verdict(tab) == "Loads in 8 writes"
+  expect notices(tab) == ["Drive isn't written last, since C6 would then reject Drive → Running."]
+  flip_mark(tab, "Rated current")
+  expect writes(tab) == order
+  expect notices(tab)
+    == ["Rated current isn't written last, since C2 would then reject Peak current → 10 A."]
 }
