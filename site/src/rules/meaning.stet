@@ -206,6 +206,51 @@ pub spec fn is_mild(problem: Problem, steps: [Step]) -> Bool {
   every at in 0..steps.size { is_mild_at(problem, steps, at) }
 }
 
+// Whether `other` writes the same settings in turn, each with the same value or a nearer one.
+pub spec fn is_as_mild(problem: Problem, steps: [Step], other: [Step]) -> Bool {
+  other.size == steps.size and every at, step in steps {
+    is_same_write(step, other[at])
+      or (other[at].setting == step.setting
+        and severity(problem, other[at]) < severity(problem, step))
+  }
+}
+
+pub spec fn is_same_write(one: Step, other: Step) -> Bool {
+  one.setting == other.setting and one.values.get(one.setting) == other.values.get(one.setting)
+}
+
+// Whether the write at `at` is the final one of the setting that's marked "Write last".
+pub spec fn is_marked_write(problem: Problem, steps: [Step], at: Int) -> Bool {
+  0 <= at < steps.size
+    and problem.marked == steps[at].setting
+    and every later in at + 1..steps.size { steps[later].setting != steps[at].setting }
+}
+
+// Whether `moved` has the write at `at` last, and the other writes in the order that they had.
+pub spec fn is_moved(at: Int, steps: [Step], moved: [Step]) -> Bool {
+  0 <= at < steps.size == moved.size and every index, step in moved {
+    was = if index == steps.size - 1 { at } else if index < at { index } else { index + 1 }
+    is_same_write(steps[was], step)
+  }
+}
+
+// Whether `moved` is an order with the marked write moved to the end, and is accepted in full.
+pub spec fn is_accepted_move(problem: Problem, steps: [Step], moved: [Step]) -> Bool {
+  is_path(problem, moved) and any at in 0..steps.size {
+    is_marked_write(problem, steps, at) and is_moved(at, steps, moved)
+  }
+}
+
+// Whether `proposed` is what the mark should make of the order `plain`. That's the moved order,
+// with detours that are no harsher, if the controller accepts it, and otherwise no change.
+pub spec fn honors_mark(problem: Problem, plain: [Step], proposed: [Step]) -> Bool {
+  (any moved: List<Step> {
+    is_accepted_move(problem, plain, moved) and is_as_mild(problem, moved, proposed)
+  })
+    or (proposed == plain
+      and every moved: List<Step> { not is_accepted_move(problem, plain, moved) })
+}
+
 pub spec fn is_at_desired(problem: Problem, values: [Value], at: Int) -> Bool {
   problem.settings.get(at) is some(setting) and values.get(at) == setting.desired
 }

@@ -8,7 +8,7 @@ import ./edges {
   fits, is_accepted_at, is_edge, is_next_write, nothing_is_milder, some_clause_turns, turns_near,
   values_with,
 }
-import ./meaning { is_allowed, is_mild, is_mild_at, is_workable }
+import ./meaning { is_allowed, is_as_mild, is_mild, is_mild_at, is_workable }
 import ./problem { Problem, Step }
 import ./settings { Value }
 
@@ -17,6 +17,7 @@ pub fn make_mild(problem: Problem, edit steps: List<Step>, max_trials: Size) -> 
   proved require is_workable(problem, steps)
   claim is_workable(problem, steps) and steps.size <= (old steps).size
   claim if result { is_mild(problem, steps) }
+  claim if steps.size == (old steps).size { is_as_mild(problem, old steps, steps) }
 
   // One detour that's eased can leave room for another, so this goes round until none moves. Two
   // that each have to stay near the other can take a round for every few values in their ranges.
@@ -45,8 +46,10 @@ pub fn make_mild(problem: Problem, edit steps: List<Step>, max_trials: Size) -> 
 // Gives a detour the nearest value that fits, and returns whether that's a change.
 fn ease(problem: Problem, edit steps: List<Step>, at: Size, edit trials: Int) -> Bool {
   proved require is_workable(problem, steps) and at < steps.size
+  proved require problem.settings[steps[at].setting].kind != :mode
   claim is_workable(problem, steps) and steps.size <= (old steps).size
   claim result or (steps == old steps and is_mild_at(problem, steps, at))
+  claim if steps.size == (old steps).size { is_as_mild(problem, old steps, steps) }
 
   until = next_write(steps, at) else panic("a setting's last write is its desired value")
   value = milder_value(problem, steps, at, until, edit trials) else return false
@@ -77,7 +80,9 @@ fn milder_value(
 ) -> Value? {
   proved require is_workable(problem, steps) and is_next_write(steps, at, until)
   claim if result is some(value) {
+    desired = problem.settings[steps[at].setting].desired
     fits(problem, steps, at, until, value)
+      and (value - desired).abs() < (steps[at].value() - desired).abs()
   } else {
     is_mild_at(problem, steps, at)
   }

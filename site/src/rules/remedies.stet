@@ -296,8 +296,8 @@ fn attempt(blocked: Report, concession: Concession, edit has_stopped: Bool) -> R
   }
 
   changed = concession.applied_to(blocked.problem)
-  :searched(outcome) = Report(changed.unmarked(), blocked.effort).answer
-    else panic("a concession never breaks a clause")
+  :searched(outcome) =
+    Report(changed, blocked.effort).answer else panic("a concession never breaks a clause")
   match outcome.verdict {
     :found => return Remedy { concession, writes: outcome.steps.size }
     :impossible => {

@@ -1,8 +1,8 @@
 // The answer that the page shows, kept together with the problem that it answers.
 import ./controller { broken_clauses }
 import ./meaning {
-  are_broken, are_rivals, end_of, is_best_try, is_mild, is_path, is_shortest, is_valid,
-  is_within_limits, is_workable,
+  are_broken, are_rivals, can_be_made, end_of, honors_mark, is_best_try, is_mild, is_path,
+  is_shortest, is_valid, is_within_limits, is_workable,
 }
 import ./mild { make_mild }
 import ./problem { Problem, Step }
@@ -77,12 +77,31 @@ pub fn Report.new(problem: Problem, effort: Effort) -> Report {
 
   // The search never sees the mark, so that can't change what it finds.
   report = search_report(problem.unmarked(), effort)
+  proof if report.answer is :searched(outcome) { mark_is_no_clause(problem, outcome) }
   answer: Answer = match report.answer {
     :searched(outcome) => :searched(honor_mark(problem, outcome, effort.trials))
     else => report.answer
   }
 
   Report { ..report, problem, answer }
+}
+
+// What holds of an outcome with no mark holds with one.
+proof fn mark_is_no_clause(problem: Problem, outcome: Outcome) {
+  spec plain = problem.unmarked()
+  spec end = end_of(problem, outcome.steps)
+  claim if is_shortest(plain, outcome.steps) { is_shortest(problem, outcome.steps) }
+  claim if is_mild(plain, outcome.steps) { is_mild(problem, outcome.steps) }
+  claim if is_best_try(plain, outcome.steps, none) { is_best_try(problem, outcome.steps, none) }
+  claim if are_rivals(plain, end, outcome.rivals) { are_rivals(problem, end, outcome.rivals) }
+
+  prove every steps: List<Step> { is_path(plain, steps) == is_path(problem, steps) }
+  prove every setting: Size { can_be_made(plain, setting) == can_be_made(problem, setting) }
+  prove every rival in outcome.rivals {
+    every setting: Size {
+      if is_best_try(plain, rival, setting) { is_best_try(problem, rival, setting) }
+    }
+  }
 }
 
 fn search_report(problem: Problem, effort: Effort) -> Report {
@@ -164,5 +183,20 @@ pub proof fn deeper_search_keeps_an_order(problem: Problem, lesser: Effort, deep
   require Int(lesser) <= Int(deeper)
   claim if Report(problem, lesser) returns first and Report(problem, deeper) returns second {
     if first.order() is not none { second.order() is not none }
+  }
+}
+
+// A mark never changes whether an order is found, or its length, and changes no other answer.
+pub proof fn mark_only_reorders(problem: Problem, effort: Effort) {
+  claim if Report(problem, effort) returns marked
+      and Report(problem.unmarked(), effort) returns plain {
+    marked.answered_at == plain.answered_at
+      and if plain.order() is some(before) {
+        marked.order() is some(after)
+          and after.size == before.size
+          and honors_mark(problem, before, after)
+      } else {
+        marked.answer == plain.answer
+      }
   }
 }
