@@ -133,6 +133,7 @@ proof fn write_is_flat(
     clause_is_flat(clause, moved, steps[during].values, value, next)
   }
 
+  // These are the values just before.
   prove every clause in problem.clauses {
     if clause.is_on and during > at {
       is_satisfied(clause, steps[during - 1].values.with_item_at(moved, value))

@@ -142,6 +142,8 @@ pub fn find_remedies(blocked: Report) -> Remedies {
   lifts = limit_remedies(blocked, detours, edit has_stopped)
   switches = clause_remedies(blocked, edit has_stopped)
   offered = detours + lifts + switches
+
+  // With nothing offered and nothing missed, nothing works.
   proof if offered.is_empty() and not has_stopped { nothing_helps(blocked.problem, offered) }
   Remedies { offered, has_stopped }
 }

@@ -97,6 +97,8 @@ pub fn headline(problem: Problem, impasse: Impasse) -> Text {
   }
 
   sentences = if circles.is_empty() { causes + asides } else { circles + causes }
+
+  // Each cause is one of the sentences, and so is in the headline.
   proof joining_keeps(sentences)
   sentences.join(" ")
 }
