@@ -4,7 +4,7 @@ import ./examples { Example }
 import ./generated { SmallProblem }
 import ./model
 import ./report { Effort, Report }
-import ./samples { always, dial, leapfrog, lock, reversible, versus, versus_value }
+import ./samples { always, dial, gantry, leapfrog, lock, reversible, versus, versus_value }
 import ./search { Limits }
 import ./settings { DetourLimits, Setting, max_value }
 import ./wording { assignment }
@@ -50,6 +50,32 @@ test "a detour comes no nearer than her limits" {
     == ["Target speed → 250 rpm", "Commutation → Vector", "Target speed → 1500 rpm"]
   problem.settings[0].limits = DetourLimits { lowest: 300 }
   expect order_for(problem)[0] == "Target speed → 300 rpm"
+}
+
+test "two speeds that have to be equal come down together, and no further than they have to" {
+  var problem = gantry()
+  expect order_for(problem) == [
+    "Left speed → 300 rpm",
+    "Right speed → 300 rpm",
+    "Commutation → Vector",
+    "Left speed → 1500 rpm",
+    "Right speed → 1500 rpm",
+  ]
+
+  problem.settings[2].limits = DetourLimits { highest: 250 }
+  expect order_for(problem)[..2] == ["Left speed → 250 rpm", "Right speed → 250 rpm"]
+  problem = gantry()
+  problem.clauses[1].needs[0].amount = 100
+  expect order_for(problem)[..2] == ["Left speed → 300 rpm", "Right speed → 400 rpm"]
+}
+
+test "so do three" {
+  var problem = gantry()
+  problem.settings.push(Setting { ..problem.settings[0], name: "Belt speed" })
+  problem.clauses.push(lock(1, versus(3, :equal, 2)))
+  order = order_for(problem)
+  expect order.size == 7
+  expect order[..3] == ["Left speed → 300 rpm", "Right speed → 300 rpm", "Belt speed → 300 rpm"]
 }
 
 // Steps that make these writes, whether or not a search would.

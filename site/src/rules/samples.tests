@@ -101,3 +101,13 @@ pub fn restart() -> Problem {
     ],
   }
 }
+
+// Two speeds that have to come down, and to be equal when they have.
+pub fn gantry() -> Problem {
+  (left, commutation, right) = (0, 1, 2)
+  var problem = reversible()
+  problem.settings[left].name = "Left speed"
+  problem.settings.push(Setting { ..problem.settings[left], name: "Right speed" })
+  problem.clauses.push(lock(commutation, versus(right, :equal, left)))
+  problem
+}
