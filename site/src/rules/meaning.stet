@@ -202,16 +202,26 @@ pub spec fn is_mild_at(problem: Problem, steps: [Step], at: Int) -> Bool {
   }
 }
 
-pub spec fn is_mild(problem: Problem, steps: [Step]) -> Bool {
-  every at in 0..steps.size { is_mild_at(problem, steps, at) }
+// Whether `other` is the same write, or one of the same quantity that's no farther out.
+pub spec fn is_no_harsher(problem: Problem, step: Step, other: Step) -> Bool {
+  is_same_write(step, other)
+    or (other.setting == step.setting
+      and problem.settings.get(step.setting) is some(setting)
+      and setting.kind != :mode
+      and severity(problem, other) <= severity(problem, step))
 }
 
-// Whether `other` writes the same settings in turn, each with the same value or a nearer one.
+// Whether `other` writes the same settings in turn, with no value farther out.
 pub spec fn is_as_mild(problem: Problem, steps: [Step], other: [Step]) -> Bool {
-  other.size == steps.size and every at, step in steps {
-    is_same_write(step, other[at])
-      or (other[at].setting == step.setting
-        and severity(problem, other[at]) < severity(problem, step))
+  other.size == steps.size and every at, step in steps { is_no_harsher(problem, step, other[at]) }
+}
+
+// The same writes wouldn't be accepted with some detours nearer and none farther.
+pub spec fn is_mild(problem: Problem, steps: [Step]) -> Bool {
+  every other: List<Step> {
+    if is_as_mild(problem, steps, other) and is_path(problem, other) {
+      every at, step in steps { severity(problem, step) <= severity(problem, other[at]) }
+    }
   }
 }
 

@@ -1,4 +1,5 @@
 import random
+import ./clauses { Relation }
 import ./edits
 import ./examples { Example }
 import ./generated { SmallProblem }
@@ -188,4 +189,42 @@ test "wandering orders often aren't mild, and often need a detour even when they
   }
 
   expect harsh >= 100 and needed >= 30
+}
+
+// Those detours seldom depend on each other. So this adds clauses between two settings, which the
+// order passes with nothing to spare at one of its steps.
+fn tied(seed: u64) -> (Problem, List<Step>) {
+  var rng = random.new(seed), problem = Problem {}, steps = List<Step>()
+  for at in 0..3 {
+    problem.settings.push(Setting { ..dial("S{at}", rng.below(9), 0, may_detour: true), high: 8 })
+  }
+
+  for _ in 0..rng.between(5, 8) {
+    (at, before) = (rng.below(3), problem.after(steps))
+    value: Value = (before[at] + rng.between(1, 8)) % 9
+    steps.push(Step { setting: at, values: model.with_value(before, at, value) })
+  }
+
+  for _ in 0..rng.between(10, 40) {
+    done = rng.below(steps.size)
+    before = problem.after(steps[..done])
+    needs = List.filled_by(rng.between(1, 2), _ => {
+      (left, relation) = (rng.below(3), Relation.all[rng.below(Relation.all.size)])
+      right = (left + rng.between(1, 2)) % 3
+      slack = if relation == :above { -1 } else if relation is :below | :unequal { 1 } else { 0 }
+      versus(left, relation, right, plus: before[left] - before[right] + slack)
+    })
+
+    locked: Size? = if rng.chance(0.8) { steps[done].setting } else { none }
+    problem.clauses.push(Clause { locked, needs })
+    if not model.accepts_all(problem, writes_in(steps)) { _ = problem.clauses.pop() }
+  }
+
+  for at, value in copy problem.after(steps) { problem.settings[at].desired = value }
+  (problem, steps)
+}
+
+test "an order whose detours are tied to each other is made mild" (seed: u64, few: u8) {
+  (problem, steps) = tied(seed)
+  expect_eased(problem, steps, few)
 }

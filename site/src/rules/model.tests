@@ -88,19 +88,31 @@ pub fn accepts_all(problem: Problem, writes: [(Size, Value)]) -> Bool {
   true
 }
 
-// Whether some write alone could be given a value that's nearer to the desired one.
+// Whether the same writes would be accepted with some values nearer to the desired ones, and none
+// farther. It follows every choice of values, and notes for each whether any has been nearer.
 pub fn could_be_milder(problem: Problem, writes: [(Size, Value)]) -> Bool {
-  for index, (at, value) in writes {
+  var reached = Set<(List<Value>, Bool)>()
+  reached.add((problem.settings.map(setting => setting.current), false))
+  for (at, value) in writes {
     setting = problem.settings[at]
-    if setting.kind == :mode { continue }
-    for other in allowed_values(setting) {
-      is_nearer = (other - setting.desired).abs() < (value - setting.desired).abs()
-      changed = writes[..index] + [(at, other)] + writes[index + 1..]
-      if is_nearer and accepts_all(problem, changed) { return true }
+    distance = (value - setting.desired).abs()
+    choices = allowed_values(setting).filter(other => {
+      if setting.kind == :mode { other == value } else { (other - setting.desired).abs() <= distance }
+    })
+
+    var next = Set<(List<Value>, Bool)>()
+    for (before, was_nearer) in reached {
+      for other in choices {
+        if not rejecting(problem, before, at, other).is_empty() { continue }
+        is_nearer = was_nearer or (other - setting.desired).abs() < distance
+        next.add((with_value(before, at, other), is_nearer))
+      }
     }
+
+    reached = next
   }
 
-  false
+  reached.keys().any(((_, is_nearer)) => is_nearer)
 }
 
 // The same writes with the marked setting's final one at the end, whether or not that's accepted.
