@@ -2,8 +2,7 @@ import json
 import test_tabs { css }
 import ./driving { open_example, open_page, open_problem, verdict, writes }
 import ./rules/examples { Example, conveyor_with_skips, skipping_band }
-import ./rules/samples { dial, leapfrog, lock, versus_value }
-import ./rules/settings { max_value }
+import ./rules/samples { dial, gantry, knotted_gantry, lock, versus_value }
 
 with test_tabs
 
@@ -71,9 +70,10 @@ test "a deeper search that stops says so, and keeps the order that a lesser one 
 }
 
 test "an order whose detours couldn't be settled is offered, and says that a milder one may exist" {
-  tab = open_problem(leapfrog(6000))
-  expect writes(tab)[0] == "Target speed 1500 rpm → 300 rpm" and not tab.screen().contains("milder")
-  tab.store(:local, "problem", json.encode(leapfrog(max_value)))
+  tab = open_problem(gantry())
+  expect writes(tab)[..2] == ["Left speed 1500 rpm → 300 rpm", "Right speed 1500 rpm → 300 rpm"]
+  expect verdict(tab) == "Loads in 5 writes" and not tab.screen().contains("milder")
+  tab.store(:local, "problem", json.encode(knotted_gantry()))
   expect verdict(tab) == "Loads in 5 writes"
   expect tab.texts(css(".banner p"))[0].ends_with(" A milder order may exist.")
 }

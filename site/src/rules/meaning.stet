@@ -176,30 +176,11 @@ pub spec fn is_shortest(problem: Problem, steps: [Step]) -> Bool {
   }
 }
 
-// Whether `other` makes the same writes as `steps`, but for the value of the one at `at`.
-pub spec fn differs_only_in_write(at: Int, steps: [Step], other: [Step]) -> Bool {
-  other.size == steps.size and every index, step in steps {
-    other[index].setting == step.setting
-      and (index == at or other[index].values.get(step.setting) == step.values.get(step.setting))
-  }
-}
-
 // How far a write is from its setting's desired value. A mode has no nearer or farther.
 pub spec fn severity(problem: Problem, step: Step) -> Int {
   setting = problem.settings.get(step.setting) else return 0
   value = step.values.get(step.setting) else return 0
   if setting.kind == :mode { 0 } else { (value - setting.desired).abs() }
-}
-
-// Giving the write at `at` alone any nearer value that's allowed would get some write rejected.
-pub spec fn is_mild_at(problem: Problem, steps: [Step], at: Int) -> Bool {
-  require 0 <= at < steps.size
-
-  every other: List<Step> {
-    if differs_only_in_write(at, steps, other) and is_path(problem, other) {
-      severity(problem, steps[at]) <= severity(problem, other[at])
-    }
-  }
 }
 
 // Whether `other` is the same write, or one of the same quantity that's no farther out.

@@ -1,46 +1,103 @@
-// Brings each detour of an order as near its setting's desired value as it can go.
+// Brings the detours of an order as near their settings' desired values as they can go.
 //
-// A range may have millions of values, but a write's fate only changes at a few of them, which are
-// called its edges. So the nearest value that fits is an edge, as edges.stet proves.
+// First each is eased alone, which is quick and usually enough. A write's fate only changes at a
+// few values, which are called its edges, so just those are tried. Then together.stet settles
+// whether several could come nearer at once, which can take more trials than there are.
 import ./clauses { Clause, Comparison }
 import ./controller { accepts, written }
-import ./edges {
-  fits, is_accepted_at, is_edge, is_next_write, nothing_is_milder, some_clause_turns, turns_near,
-  values_with,
+import ./meaning {
+  is_accepted, is_allowed, is_as_mild, is_mild, is_path, is_workable, values_after,
 }
-import ./meaning { is_allowed, is_as_mild, is_mild, is_mild_at, is_workable }
 import ./problem { Problem, Step }
 import ./settings { Value }
+import ./together { ease_together }
 
-// Returns false if the trials ran out before it was settled that no detour could be milder.
+// Returns false if the trials ran out before it was settled that no detours could be milder.
 pub fn make_mild(problem: Problem, edit steps: List<Step>, max_trials: Size) -> Bool {
   proved require is_workable(problem, steps)
   claim is_workable(problem, steps) and steps.size <= (old steps).size
   claim if result { is_mild(problem, steps) }
   claim if steps.size == (old steps).size { is_as_mild(problem, old steps, steps) }
 
+  ease_each(problem, edit steps, max_trials)
+  loop {
+    is_settled = ease_together(problem, edit steps, max_trials)
+    count = steps.size
+    for at in reverse 0..count { drop_if_idle(problem, edit steps, at) }
+    if steps.size == count { return is_settled }
+  }
+}
+
+fn ease_each(problem: Problem, edit steps: List<Step>, max_trials: Size) {
+  proved require is_workable(problem, steps)
+  claim is_workable(problem, steps) and steps.size <= (old steps).size
+  claim if steps.size == (old steps).size { is_as_mild(problem, old steps, steps) }
+
   // One detour that's eased can leave room for another, so this goes round until none moves. Two
   // that each have to stay near the other can take a round for every few values in their ranges.
-  var trials = 0, is_settled = false
-  while not is_settled {
-    is_settled = true
+  var trials = 0, has_moved = true
+  while has_moved {
+    has_moved = false
     var at = 0
     while at < steps.size {
-      invariant if is_settled {
-        at <= steps.size and every earlier in 0..at { is_mild_at(problem, steps, earlier) }
-      }
-
       setting = problem.settings[steps[at].setting]
       if setting.kind != :mode and steps[at].value() != setting.desired {
-        if trials >= max_trials { return false }
-        if ease(problem, edit steps, at, edit trials) { is_settled = false }
+        if trials >= max_trials { return }
+        if ease(problem, edit steps, at, edit trials) { has_moved = true }
       }
 
       at += 1
     }
   }
+}
 
-  true
+// Whether the setting that's written at `at` is next written at `until`.
+spec fn is_next_write(steps: [Step], at: Int, until: Int) -> Bool {
+  0 <= at < until < steps.size
+    and steps[until].setting == steps[at].setting
+    and every between in at + 1..until { steps[between].setting != steps[at].setting }
+}
+
+// The configuration after the first `count` steps, if the write at `at` had another value.
+spec fn values_with(
+  problem: Problem,
+  steps: [Step],
+  at: Int,
+  until: Int,
+  value: Value,
+  count: Int,
+) -> [Value] {
+  require is_path(problem, steps), is_next_write(steps, at, until), 0 <= count <= steps.size
+
+  values = values_after(problem, steps, count)
+  if at < count <= until { values.with_item_at(steps[at].setting, value) } else { values }
+}
+
+// Whether the controller would then accept the write at `during`.
+spec fn is_accepted_at(
+  problem: Problem,
+  steps: [Step],
+  at: Int,
+  until: Int,
+  value: Value,
+  during: Int,
+) -> Bool {
+  require is_path(problem, steps), is_next_write(steps, at, until), at <= during <= until
+
+  is_accepted(
+    problem,
+    steps[during].setting,
+    values_with(problem, steps, at, until, value, during),
+    values_with(problem, steps, at, until, value, during + 1),
+  )
+}
+
+// Whether the write at `at` could have this value instead.
+spec fn fits(problem: Problem, steps: [Step], at: Int, until: Int, value: Value) -> Bool {
+  require is_path(problem, steps), is_next_write(steps, at, until)
+
+  is_allowed(problem.settings[steps[at].setting], value)
+    and every during in at..=until { is_accepted_at(problem, steps, at, until, value, during) }
 }
 
 // Gives a detour the nearest value that fits, and returns whether that's a change.
@@ -48,7 +105,6 @@ fn ease(problem: Problem, edit steps: List<Step>, at: Size, edit trials: Int) ->
   proved require is_workable(problem, steps) and at < steps.size
   proved require problem.settings[steps[at].setting].kind != :mode
   claim is_workable(problem, steps) and steps.size <= (old steps).size
-  claim result or (steps == old steps and is_mild_at(problem, steps, at))
   claim if steps.size == (old steps).size { is_as_mild(problem, old steps, steps) }
 
   until = next_write(steps, at) else panic("a setting's last write is its desired value")
@@ -83,8 +139,6 @@ fn milder_value(
     desired = problem.settings[steps[at].setting].desired
     fits(problem, steps, at, until, value)
       and (value - desired).abs() < (steps[at].value() - desired).abs()
-  } else {
-    is_mild_at(problem, steps, at)
   }
 
   setting = problem.settings[steps[at].setting]
@@ -96,30 +150,15 @@ fn milder_value(
 
   // Finding the edges is about as much work as trying each write that they're taken from.
   trials += until - at
-  prove every edge: Value {
-    if is_edge(problem, steps, at, until, edge)
-        and is_allowed(setting, edge)
-        and (edge - setting.desired).abs() < distance {
-      nearer.has(edge)
-    }
-  }
-
-  for done, edge in nearer {
-    invariant every earlier in 0..done { not fits(problem, steps, at, until, nearer[earlier]) }
-
+  for edge in nearer {
     if is_accepted_with(problem, steps, at, until, edge, edit trials) { return edge }
   }
 
-  proof nothing_is_milder(problem, steps, at, until)
   none
 }
 
+// The values before and after are edges, since a lock doesn't mind a write that changes nothing.
 fn edges_of(problem: Problem, steps: [Step], at: Size, until: Size) -> Set<Value> {
-  proved require is_workable(problem, steps) and is_next_write(steps, at, until)
-  claim every value: Value {
-    if is_edge(problem, steps, at, until, value) { result.has(value) }
-  }
-
   moved = steps[at].setting
   setting = problem.settings[moved]
   var edges = Set.of([
@@ -130,39 +169,19 @@ fn edges_of(problem: Problem, steps: [Step], at: Size, until: Size) -> Set<Value
     steps[until].value(),
   ])
 
-  spec ends = edges
-  for during in at..until {
-    invariant every end in ends { edges.has(end) }
-    invariant every earlier in at..during {
-      every value: Value {
-        if some_clause_turns(problem, moved, steps[earlier].values, value) { edges.has(value) }
-      }
-    }
-
-    add_turns(edit edges, problem, moved, steps[during].values)
-  }
+  for step in steps[at..until] { add_turns(edit edges, problem, moved, step.values) }
 
   edges
 }
 
 // Adds the values of a setting at or beside which a comparison turns.
 fn add_turns(edit edges: Set<Value>, problem: Problem, setting: Size, values: [Value]) {
-  claim every edge in old edges { edges.has(edge) }
-  claim every value: Value {
-    if some_clause_turns(problem, setting, values, value) { edges.has(value) }
-  }
-
   for clause in problem.clauses {
     if clause.is_on { add_clause_turns(edit edges, clause, setting, values) }
   }
 }
 
 fn add_clause_turns(edit edges: Set<Value>, clause: Clause, setting: Size, values: [Value]) {
-  claim every edge in old edges { edges.has(edge) }
-  claim every value: Value {
-    if turns_near(clause, setting, values, value) { edges.has(value) }
-  }
-
   for need in clause.needs { add_turn(edit edges, need, setting, values) }
   for condition in clause.conditions { add_turn(edit edges, condition, setting, values) }
 }

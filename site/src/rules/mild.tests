@@ -5,7 +5,9 @@ import ./examples { Example }
 import ./generated { SmallProblem }
 import ./model
 import ./report { Effort, Report }
-import ./samples { always, dial, gantry, leapfrog, lock, reversible, versus, versus_value }
+import ./samples {
+  always, dial, gantry, knotted_gantry, leapfrog, lock, reversible, versus, versus_value,
+}
 import ./search { Limits }
 import ./settings { DetourLimits, Setting, max_value }
 import ./wording { assignment }
@@ -123,11 +125,37 @@ test "no example needs more trials than its level of Search has, there or back" 
   }
 }
 
-test "two detours that have to keep together are eased in turns, until the trials run out" {
-  expect order_for(leapfrog(6000))[..2] == ["Target speed → 300 rpm", "Trim speed → 310 rpm"]
-  expect Report(leapfrog(max_value), :standard).answer is :searched(outcome)
-    and outcome.verdict == :found
-    and outcome.may_be_harsh
+test "the pump and the fan already climb as far as they can with each write" {
+  pump = Report(Example.pump.problem(), :standard).order() else []
+  expect pump.map(step => step.value()) == [1000, 2200, 2200, 2200, 3400, 3400, 3000, 3800]
+  fan = Report(Example.fan.problem(), :deep).order() else []
+  pairs: List<List<Value>> = List.filled_by(29, at => [2459 + 71 * at, 2531 + 71 * at])
+  expect fan.map(step => step.value()) == pairs.flat_map(pair => pair) + [4500, 4560]
+}
+
+test "two detours that have to keep together come all the way, however wide their ranges" {
+  expect order_for(leapfrog(each(6000, max_value)))[..2]
+    == ["Target speed → 300 rpm", "Trim speed → 310 rpm"]
+}
+
+test "detours that can't be settled are owned up to, and don't leave the others far out" {
+  var problem = knotted_gantry()
+  problem.settings += [0, 2].map(at => Setting { ..gantry().settings[at], name: "Belt {at}" })
+  problem.clauses += [lock(1, versus_value(3, :at_most, 300)), lock(1, versus(4, :equal, 3))]
+  var steps = steps_for(
+    problem,
+    [(0, -max_value), (2, -max_value), (3, -6000), (4, -6000), (1, 1)]
+      + [(0, 1500), (2, 1500), (3, 1500), (4, 1500)],
+  )
+  expect not make_mild(problem, edit steps, 10_000)
+  expect writes_in(steps)[2..4] == [(3, 300), (4, 300)]
+}
+
+test "a write that's left changing nothing by detours that are eased together is dropped" {
+  var problem = gantry()
+  _ = problem.clauses.remove(0)
+  var steps = steps_for(problem, [(0, -6000), (2, -6000), (1, 1), (0, 1500), (2, 1500)])
+  expect make_mild(problem, edit steps, 1000) and writes_in(steps) == [(1, 1)]
 }
 
 pub fn writes_in(steps: [Step]) -> List<(Size, Value)> {
@@ -199,17 +227,18 @@ fn tied(seed: u64) -> (Problem, List<Step>) {
     problem.settings.push(Setting { ..dial("S{at}", rng.below(9), 0, may_detour: true), high: 8 })
   }
 
-  for _ in 0..rng.between(5, 8) {
+  for _ in 0..rng.between(10, 16) {
     (at, before) = (rng.below(3), problem.after(steps))
     value: Value = (before[at] + rng.between(1, 8)) % 9
     steps.push(Step { setting: at, values: model.with_value(before, at, value) })
   }
 
-  for _ in 0..rng.between(10, 40) {
+  for _ in 0..rng.between(20, 100) {
     done = rng.below(steps.size)
     before = problem.after(steps[..done])
     needs = List.filled_by(rng.between(1, 2), _ => {
-      (left, relation) = (rng.below(3), Relation.all[rng.below(Relation.all.size)])
+      left = rng.below(3)
+      relation: Relation = if rng.chance(0.5) { :equal } else { Relation.all[rng.below(6)] }
       right = (left + rng.between(1, 2)) % 3
       slack = if relation == :above { -1 } else if relation is :below | :unequal { 1 } else { 0 }
       versus(left, relation, right, plus: before[left] - before[right] + slack)
@@ -227,4 +256,15 @@ fn tied(seed: u64) -> (Problem, List<Step>) {
 test "an order whose detours are tied to each other is made mild" (seed: u64, few: u8) {
   (problem, steps) = tied(seed)
   expect_eased(problem, steps, few)
+}
+
+test "those orders often have detours that can only come nearer together" {
+  stuck = List.filled_by(1000, seed => tied(u64(seed))).count(((problem, order)) => {
+    var steps = copy order
+    ease_each(problem, edit steps, 1_000_000)
+    for few in [u8(0), 1, 5, 20] { expect_eased(problem, order, few) }
+    model.could_be_milder(problem, writes_in(steps))
+  })
+
+  expect stuck >= 100
 }

@@ -1,7 +1,7 @@
 // Small settings and clauses for the tests of the rules.
 import ./clauses { Clause, Comparison, Relation }
 import ./problem { Problem }
-import ./settings { Setting, Value }
+import ./settings { Setting, Value, max_value }
 
 // A number from 0 to 100.
 pub fn dial(name: Str, current: Value, desired: Value, may_detour: Bool = false) -> Setting {
@@ -109,5 +109,15 @@ pub fn gantry() -> Problem {
   problem.settings[left].name = "Left speed"
   problem.settings.push(Setting { ..problem.settings[left], name: "Right speed" })
   problem.clauses.push(lock(commutation, versus(right, :equal, left)))
+  problem
+}
+
+// The gantry, where the speeds could come nearer if they differed. They never can, but it takes a
+// trial for each value in their vast ranges to find that out.
+pub fn knotted_gantry() -> Problem {
+  (left, right) = (0, 2)
+  var problem = gantry()
+  for at in [left, right] { problem.settings[at].low = -max_value }
+  problem.clauses[0].needs = [versus_value(left, :at_most, -1_000_000), versus(left, :unequal, right)]
   problem
 }
