@@ -1,8 +1,8 @@
 import test_tabs { BoundingBox, BrowserTab, css }
 import ../driving { open_example, open_page, open_problem, settle, verdict, writes }
-import ../rules/examples { retune }
+import ../rules/examples { Example, retune }
 import ../rules/problem { Problem }
-import ../rules/samples { always, dial, lock, my_work, versus_value }
+import ../rules/samples { always, dial, lock, mode, my_work, reversible, versus_value }
 import ../rules/settings { Setting }
 
 with test_tabs
@@ -94,6 +94,44 @@ test "a motor that can stop but never restart is followed to where it's stuck" {
   expect tab.texts(css(".progress"))
     == ["The closest you can get is to write Run → 0 and Mode → 2. But then:"]
   expect tab.texts(css("figcaption strong")) == ["Run is blocked by a clause about itself."]
+}
+
+test "a detour that a dead end never undoes is mild, and its box shows where that leaves it" {
+  (target, top, rated) = (2, 3, 5)
+  var problem = Example.conveyor.problem()
+  problem.settings[target].low = each(-6000, 0)
+  problem.clauses.push(lock(rated, versus_value(top, :at_most, 2000)))
+  tab = open_problem(problem)
+  expect verdict(tab) == "No order exists" and not tab.screen().contains("Milder")
+  expect tab.texts(css(".progress")) == [
+    "The closest you can get is to write Target speed → 300 rpm, Drive → Stopped, "
+      + "Commutation → Vector and Drive → Running. But then:",
+  ]
+  expect tab.texts(css(".party .title"))[0] == "Target speed"
+  expect tab.texts(css(".party .change"))[0] == "300 rpm → 4200 rpm"
+  expect tab.texts(css("figcaption strong"))
+    == ["Max speed, Peak current and Rated current block one another."]
+  expect tab.texts(css(".ways-out button"))
+    == ["Let Max speed detour · 9 writes", "Switch off C7 · 8 writes"]
+}
+
+test "each dead end's detour goes only as far as its own change needs" {
+  (target, commutation, feedback) = (0, 1, 2)
+  var problem = reversible()
+  problem.settings.push(mode("Feedback", ["Hall", "Encoder"], 0, 1))
+  problem.clauses += [
+    lock(commutation, versus_value(feedback, :equal, 0)),
+    lock(feedback, versus_value(target, :at_most, 500)),
+    lock(feedback, versus_value(commutation, :equal, 0)),
+  ]
+
+  tab = open_problem(problem)
+  expect tab.texts(css(".progress")) == [
+    "The closest you can get is to write Target speed → 300 rpm, Commutation → Vector "
+      + "and Target speed → 1500 rpm. But then:",
+    "Or you could write Target speed → 500 rpm, Feedback → Encoder "
+      + "and Target speed → 1500 rpm. But then:",
+  ]
 }
 
 test "a setting that may not detour isn't said to wait for a way back" {
