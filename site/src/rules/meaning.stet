@@ -1,7 +1,7 @@
 // What the claims mean by a valid configuration and a workable order. None of this is compiled, and
 // it calls none of the code that it's used to judge.
 import ./clauses { Clause, Comparison }
-import ./problem { Problem, Step }
+import ./problem { Problem, Rival, Step }
 import ./settings { Setting, Value, no_limits }
 
 pub spec fn is_true(comparison: Comparison, values: [Value]) -> Bool {
@@ -306,15 +306,15 @@ pub spec fn can_be_made(problem: Problem, setting: Int) -> Bool {
 }
 
 // Whether `rivals` are the best tries at each change that `closest` misses and that can be made.
-pub spec fn are_rivals(problem: Problem, closest: [Value], rivals: [List<Step>]) -> Bool {
+pub spec fn are_rivals(problem: Problem, closest: [Value], rivals: [Rival]) -> Bool {
   (every rival in rivals {
     any setting: Size {
-      is_unmade(problem, closest, setting) and is_best_try(problem, rival, setting)
+      is_unmade(problem, closest, setting) and is_best_try(problem, rival.steps, setting)
     }
   })
     and every setting: Size {
       if is_unmade(problem, closest, setting) and can_be_made(problem, setting) {
-        any rival in rivals { is_best_try(problem, rival, setting) }
+        any rival in rivals { is_best_try(problem, rival.steps, setting) }
       }
     }
 }

@@ -35,11 +35,13 @@ pub type Report {
   claim if @answer is :searched(outcome) and outcome.verdict == :found and not outcome.may_be_long {
     is_shortest(@problem, outcome.steps)
   }
-  claim if @answer is :searched(outcome)
-      and outcome.verdict == :found
-      and not outcome.may_be_harsh {
-        is_mild(@problem, outcome.steps)
-      }
+  // Whatever writes she's shown, they're mild or she's told that they may not be.
+  claim if @answer is :searched(outcome) and outcome.verdict is :found | :impossible {
+    outcome.may_be_harsh or is_mild(@problem, outcome.steps)
+  }
+  claim if @answer is :searched(outcome) and outcome.verdict == :impossible {
+    every rival in outcome.rivals { rival.may_be_harsh or is_mild(@problem, rival.steps) }
+  }
   claim if @answer is :searched(outcome) and outcome.verdict == :impossible {
     every steps: List<Step> { not is_workable(@problem, steps) }
   }
@@ -99,7 +101,7 @@ proof fn mark_is_no_clause(problem: Problem, outcome: Outcome) {
   prove every setting: Size { can_be_made(plain, setting) == can_be_made(problem, setting) }
   prove every rival in outcome.rivals {
     every setting: Size {
-      if is_best_try(plain, rival, setting) { is_best_try(problem, rival, setting) }
+      if is_best_try(plain, rival.steps, setting) { is_best_try(problem, rival.steps, setting) }
     }
   }
 }

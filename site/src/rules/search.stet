@@ -5,7 +5,7 @@ import ./meaning {
   are_rivals, can_be_made, end_of, is_accepted, is_allowed, is_best_try, is_path, is_shortest,
   is_unmade, is_workable,
 }
-import ./problem { Problem, Step }
+import ./problem { Problem, Rival, Step }
 import ./reached { Node, Reached, extends, has_within, is_closest_node, most_waste }
 import ./rounding { is_closed, no_order_exists }
 import ./settings { Setting, Value }
@@ -21,12 +21,12 @@ pub type Verdict = found | impossible | out_of_trials | out_of_stops
 
 // If no order was found, `steps` leads as close to the desired values as the search came, and each
 // of the `rivals` makes a change that it doesn't, at the cost of another. An order that was found
-// `may_be_long` if a shorter one could need values that the search didn't list, and `may_be_harsh`
-// if it isn't settled that its detours are mild.
+// `may_be_long` if a shorter one could need values that the search didn't list. The steps
+// `may_be_harsh` if it isn't settled that their detours are mild.
 pub data Outcome {
   verdict: Verdict,
   steps: List<Step>,
-  rivals: List<List<Step>> = [],
+  rivals: List<Rival> = [],
   may_be_long: Bool = false,
   may_be_harsh: Bool = false,
 }
@@ -80,7 +80,7 @@ pub fn search(problem: Problem, limits: Limits) -> Outcome {
 }
 
 // The writes that come closest, and their rivals. Only the claims need the stops.
-fn best_tries(reached: Reached, stops: [List<Value>]) -> (List<Step>, List<List<Step>>) {
+fn best_tries(reached: Reached, stops: [List<Value>]) -> (List<Step>, List<Rival>) {
   spec problem = reached.problem
   claim is_path(problem, result.0)
   claim if is_finished(reached, stops) {
@@ -91,12 +91,14 @@ fn best_tries(reached: Reached, stops: [List<Value>]) -> (List<Step>, List<List<
   closest = reached.closest() else panic("the current configuration is always reached")
   ends = reached.rivals_of(closest)
   steps = reached.path_to(closest)
-  rivals = ends.map(end => reached.path_to(end))
+  rivals = ends.map(end => Rival { steps: reached.path_to(end) })
   proof if is_finished(reached, stops) {
     closest_node_is_closest(reached, stops, closest, none)
     prove every at, end in ends {
       every setting: Size {
-        if is_closest_node(reached, end, setting) { is_best_try(problem, rivals[at], setting) }
+        if is_closest_node(reached, end, setting) {
+          is_best_try(problem, rivals[at].steps, setting)
+        }
       }
     } by {
       closest_node_is_closest(reached, stops, end, setting)

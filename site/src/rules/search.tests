@@ -112,7 +112,7 @@ test "a rival that makes two of the missed changes is given once" {
 
   outcome = search(problem, roomy)
   expect problem.after(outcome.steps) == [1, 1, 1, 0, 0]
-  expect outcome.rivals.map(rival => problem.after(rival)) == [[0, 0, 0, 1, 1]]
+  expect outcome.rivals.map(rival => problem.after(rival.steps)) == [[0, 0, 0, 1, 1]]
 }
 
 test "the search agrees with trying every value, and its order is as short" (
@@ -131,7 +131,7 @@ test "the search agrees with trying every value, and its order is as short" (
 test "no write breaks her limits, in an order or on the way to a dead end" (small: SmallProblem) {
   problem = small.fenced()
   outcome = search(problem, roomy)
-  for step in outcome.steps + outcome.rivals.flat_map(rival => rival) {
+  for step in outcome.steps + outcome.rivals.flat_map(rival => rival.steps) {
     expect model.allowed_values(problem.settings[step.setting]).has(step.value())
   }
 }
@@ -162,7 +162,7 @@ test "the closest try and its rivals get as close as trying every value does" (
   expect reachable.has(closest)
   expect reachable.map(values => shortfall(problem, values)).min() == shortfall(problem, closest)
 
-  ends = outcome.rivals.map(rival => problem.after(rival))
+  ends = outcome.rivals.map(rival => problem.after(rival.steps))
   expect ends.all(end => reachable.has(end) and ends.count(other => other == end) == 1)
   var wanted = Set<List<Value>>()
   for at, setting in problem.settings {

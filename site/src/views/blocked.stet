@@ -11,7 +11,7 @@ pub view Blocked(report: Report, outcome: Outcome) {
   <WaysOut report={report}/>
   <DeadEnd report={report} steps={outcome.steps} opening="The closest you can get is to write"/>
   for at, rival in outcome.rivals key at {
-    <DeadEnd report={report} steps={rival} opening="Or you could write"/>
+    <DeadEnd report={report} steps={rival.steps} opening="Or you could write"/>
   }
 }
 
