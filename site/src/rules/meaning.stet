@@ -246,6 +246,15 @@ pub spec fn is_at_desired(problem: Problem, values: [Value], at: Int) -> Bool {
   problem.settings.get(at) is some(setting) and values.get(at) == setting.desired
 }
 
+// Whether `other` is accepted, and leaves each desired value that `steps` leave.
+pub spec fn gets_as_far(problem: Problem, steps: [Step], other: [Step]) -> Bool {
+  is_path(problem, other) and every at in 0..problem.settings.size {
+    if is_at_desired(problem, end_of(problem, steps), at) {
+      is_at_desired(problem, end_of(problem, other), at)
+    }
+  }
+}
+
 pub spec fn is_change(problem: Problem, at: Int) -> Bool {
   problem.settings.get(at) is some(setting) and setting.current != setting.desired
 }

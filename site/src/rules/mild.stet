@@ -1,4 +1,4 @@
-// Brings the detours of an order as near their settings' desired values as they can go.
+// Brings the detours of some writes as near their settings' desired values as they can go.
 //
 // First each is eased alone, which is quick and usually enough. A write's fate only changes at a
 // few values, which are called its edges, so just those are tried. Then together.stet settles
@@ -6,7 +6,7 @@
 import ./clauses { Clause, Comparison }
 import ./controller { accepts, written }
 import ./meaning {
-  is_accepted, is_allowed, is_as_mild, is_mild, is_path, is_workable, values_after,
+  gets_as_far, is_accepted, is_allowed, is_as_mild, is_mild, is_path, values_after,
 }
 import ./problem { Problem, Step }
 import ./settings { Value }
@@ -14,8 +14,8 @@ import ./together { ease_together }
 
 // Returns false if the trials ran out before it was settled that no detours could be milder.
 pub fn make_mild(problem: Problem, edit steps: List<Step>, max_trials: Size) -> Bool {
-  proved require is_workable(problem, steps)
-  claim is_workable(problem, steps) and steps.size <= (old steps).size
+  proved require is_path(problem, steps)
+  claim gets_as_far(problem, old steps, steps) and steps.size <= (old steps).size
   claim if result { is_mild(problem, steps) }
   claim if steps.size == (old steps).size { is_as_mild(problem, old steps, steps) }
 
@@ -29,8 +29,8 @@ pub fn make_mild(problem: Problem, edit steps: List<Step>, max_trials: Size) -> 
 }
 
 fn ease_each(problem: Problem, edit steps: List<Step>, max_trials: Size) {
-  proved require is_workable(problem, steps)
-  claim is_workable(problem, steps) and steps.size <= (old steps).size
+  proved require is_path(problem, steps)
+  claim gets_as_far(problem, old steps, steps) and steps.size <= (old steps).size
   claim if steps.size == (old steps).size { is_as_mild(problem, old steps, steps) }
 
   // One detour that's eased can leave room for another, so this goes round until none moves. Two
@@ -51,10 +51,11 @@ fn ease_each(problem: Problem, edit steps: List<Step>, max_trials: Size) {
   }
 }
 
-// Whether the setting that's written at `at` is next written at `until`.
+// Whether the setting that's written at `at` is next written at `until`. That's the end of the
+// steps for a detour that's never undone.
 spec fn is_next_write(steps: [Step], at: Int, until: Int) -> Bool {
-  0 <= at < until < steps.size
-    and steps[until].setting == steps[at].setting
+  0 <= at < until <= steps.size
+    and (until == steps.size or steps[until].setting == steps[at].setting)
     and every between in at + 1..until { steps[between].setting != steps[at].setting }
 }
 
@@ -82,7 +83,7 @@ spec fn is_accepted_at(
   value: Value,
   during: Int,
 ) -> Bool {
-  require is_path(problem, steps), is_next_write(steps, at, until), at <= during <= until
+  require is_path(problem, steps), is_next_write(steps, at, until), at <= during < steps.size
 
   is_accepted(
     problem,
@@ -97,33 +98,36 @@ spec fn fits(problem: Problem, steps: [Step], at: Int, until: Int, value: Value)
   require is_path(problem, steps), is_next_write(steps, at, until)
 
   is_allowed(problem.settings[steps[at].setting], value)
-    and every during in at..=until { is_accepted_at(problem, steps, at, until, value, during) }
+    and every during in at..min(until + 1, steps.size) {
+      is_accepted_at(problem, steps, at, until, value, during)
+    }
 }
 
 // Gives a detour the nearest value that fits, and returns whether that's a change.
 fn ease(problem: Problem, edit steps: List<Step>, at: Size, edit trials: Int) -> Bool {
-  proved require is_workable(problem, steps) and at < steps.size
+  proved require is_path(problem, steps) and at < steps.size
   proved require problem.settings[steps[at].setting].kind != :mode
-  claim is_workable(problem, steps) and steps.size <= (old steps).size
+  proved require steps[at].value() != problem.settings[steps[at].setting].desired
+  claim gets_as_far(problem, old steps, steps) and steps.size <= (old steps).size
   claim if steps.size == (old steps).size { is_as_mild(problem, old steps, steps) }
 
-  until = next_write(steps, at) else panic("a setting's last write is its desired value")
+  until = next_write(steps, at)
   value = milder_value(problem, steps, at, until, edit trials) else return false
   rewrite(problem, edit steps, at, until, value)
-  drop_if_idle(problem, edit steps, until)
+  if until < steps.size { drop_if_idle(problem, edit steps, until) }
   drop_if_idle(problem, edit steps, at)
   true
 }
 
-fn next_write(steps: [Step], at: Size) -> Size? {
+fn next_write(steps: [Step], at: Size) -> Size {
   require at < steps.size
-  claim if result is some(until) { is_next_write(steps, at, until) }
+  claim is_next_write(steps, at, result)
 
   for later in at + 1..steps.size {
     if steps[later].setting == steps[at].setting { return later }
   }
 
-  none
+  steps.size
 }
 
 // The setting holds the value of the write at `at` until it's next written, at `until`.
@@ -134,7 +138,7 @@ fn milder_value(
   until: Size,
   edit trials: Int,
 ) -> Value? {
-  proved require is_workable(problem, steps) and is_next_write(steps, at, until)
+  proved require is_path(problem, steps) and is_next_write(steps, at, until)
   claim if result is some(value) {
     desired = problem.settings[steps[at].setting].desired
     fits(problem, steps, at, until, value)
@@ -166,9 +170,9 @@ fn edges_of(problem: Problem, steps: [Step], at: Size, until: Size) -> Set<Value
     setting.limits.lowest else setting.low,
     setting.limits.highest else setting.high,
     problem.after(steps[..at])[moved],
-    steps[until].value(),
   ])
 
+  if until < steps.size { edges.add(steps[until].value()) }
   for step in steps[at..until] { add_turns(edit edges, problem, moved, step.values) }
 
   edges
@@ -213,13 +217,13 @@ fn is_accepted_with(
   value: Value,
   edit trials: Int,
 ) -> Bool {
-  proved require is_workable(problem, steps) and is_next_write(steps, at, until)
+  proved require is_path(problem, steps) and is_next_write(steps, at, until)
   proved require problem.settings[steps[at].setting].allows(value)
   claim result == fits(problem, steps, at, until, value)
 
   setting = steps[at].setting
   var before = problem.after(steps[..at])
-  for during in at..=until {
+  for during in at..min(until + 1, steps.size) {
     invariant before == values_with(problem, steps, at, until, value, during)
     invariant every earlier in at..during {
       is_accepted_at(problem, steps, at, until, value, earlier)
@@ -237,9 +241,10 @@ fn is_accepted_with(
 }
 
 fn rewrite(problem: Problem, edit steps: List<Step>, at: Size, until: Size, value: Value) {
-  proved require is_workable(problem, steps) and is_next_write(steps, at, until)
+  proved require is_path(problem, steps) and is_next_write(steps, at, until)
   proved require fits(problem, steps, at, until, value)
-  claim is_workable(problem, steps) and steps.size == (old steps).size
+  proved require steps[at].value() != problem.settings[steps[at].setting].desired
+  claim gets_as_far(problem, old steps, steps) and steps.size == (old steps).size
 
   setting = steps[at].setting
   for during in at..until { steps[during].values[setting] = value }
@@ -247,8 +252,9 @@ fn rewrite(problem: Problem, edit steps: List<Step>, at: Size, until: Size, valu
 
 // In an order that isn't a shortest one, easing a detour can leave a write that changes nothing.
 fn drop_if_idle(problem: Problem, edit steps: List<Step>, at: Size) {
-  proved require is_workable(problem, steps) and at < steps.size
-  claim is_workable(problem, steps) and (old steps).size - 1 <= steps.size <= (old steps).size
+  proved require is_path(problem, steps) and at < steps.size
+  claim gets_as_far(problem, old steps, steps)
+    and (old steps).size - 1 <= steps.size <= (old steps).size
 
   if steps[at].values == problem.after(steps[..at]) { _ = steps.remove(at) }
 }

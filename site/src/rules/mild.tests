@@ -162,13 +162,15 @@ pub fn writes_in(steps: [Step]) -> List<(Size, Value)> {
   steps.map(step => (step.setting, step.value()))
 }
 
-// The order stays workable and gets no longer, and is mild unless the trials ran out.
+// The writes get as far and no longer, and are mild unless the trials ran out.
 fn expect_eased(problem: Problem, order: [Step], few_trials: u8) {
   for max_trials in [Size(few_trials), 1_000_000] {
     var steps: List<Step> = order
     is_settled = make_mild(problem, edit steps, max_trials)
     writes = writes_in(steps)
-    expect steps == steps_for(problem, writes) and problem.after(steps) == problem.desired()
+    expect steps == steps_for(problem, writes)
+    left = problem.changes_left(problem.after(order))
+    expect problem.changes_left(problem.after(steps)).all(at => left.has(at))
     expect model.accepts_all(problem, writes) and steps.size <= order.size
     expect every at, step in steps { step.values != problem.after(steps[..at]) }
     expect if is_settled { not model.could_be_milder(problem, writes) } else { max_trials < 256 }
@@ -256,6 +258,11 @@ fn tied(seed: u64) -> (Problem, List<Step>) {
 test "an order whose detours are tied to each other is made mild" (seed: u64, few: u8) {
   (problem, steps) = tied(seed)
   expect_eased(problem, steps, few)
+}
+
+test "so are such writes that stop short, with detours that are never undone" (seed: u64, few: u8) {
+  (problem, steps) = tied(seed)
+  expect_eased(problem, steps[..steps.size / 2], few)
 }
 
 test "those orders often have detours that can only come nearer together" {

@@ -59,8 +59,8 @@ pub fn Report.new(problem: Problem, effort: Effort) -> Report {
       and are_broken(desired, problem, problem.desired())
   }
 
-  // The answer is that of the level which it's said to be from, with an order's detours eased
-  // and then its marked write moved.
+  // The answer is that of the level which it's said to be from, with the detours eased and then
+  // an order's marked write moved.
   spec plain = problem.unmarked()
   claim if result.answer is :searched(outcome) {
     found = eased(plain, search.search(plain, result.answered_at.limits()), effort)
@@ -135,20 +135,12 @@ fn search_report(problem: Problem, effort: Effort) -> Report {
   }
 }
 
-// Making an order's detours mild may take as many trials again as the search was allowed.
+// The order, or each dead end, gets as many trials as the search did to make its detours mild.
 fn eased(problem: Problem, take outcome: Outcome, effort: Effort) -> Outcome {
-  proved require if outcome.verdict == :found { is_workable(problem, outcome.steps) }
-  claim result.verdict == (old outcome).verdict and result.may_be_long == (old outcome).may_be_long
-  claim if result.verdict == :found {
-    is_workable(problem, result.steps)
-      and result.steps.size <= (old outcome).steps.size
-      and (result.may_be_harsh or is_mild(problem, result.steps))
-  } else {
-    result == old outcome
-  }
-
-  if outcome.verdict == :found {
-    outcome.may_be_harsh = not make_mild(problem, edit outcome.steps, effort.trials)
+  if outcome.verdict is :out_of_trials | :out_of_stops { return outcome }
+  outcome.may_be_harsh = not make_mild(problem, edit outcome.steps, effort.trials)
+  for edit rival in outcome.rivals {
+    rival.may_be_harsh = not make_mild(problem, edit rival.steps, effort.trials)
   }
 
   outcome

@@ -1,7 +1,11 @@
 import ./examples { Example }
 import ./generated { SmallProblem }
-import ./mild { writes_in }
+import ./mild { steps_for, writes_in }
 import ./model
+import ./problem { Rival }
+import ./samples { dial, knotted_gantry, lock, versus_value }
+import ./settings { max_value }
+import ./wording { lead_up }
 
 fn summary(example: Example, effort: Effort) -> Text {
   :searched(outcome) = Report(example.problem(), effort).answer else return "invalid"
@@ -49,10 +53,40 @@ fn expect_mild_dead_ends(problem: Problem) -> Int {
   shown.count(steps => not found.has(steps))
 }
 
+// A problem that had an order gets a dead end with the same detours.
+fn with_stuck_change(take problem: Problem) -> Problem {
+  stuck = problem.settings.size
+  problem.settings.push(dial("Stuck", 0, 1))
+  problem.clauses.push(lock(stuck, versus_value(stuck, :equal, 1)))
+  problem
+}
+
 test "every dead end is mild, makes the changes that the search did, and can go no further" {
+  set_time_limit(120s)
   eased_count = List
     .filled_by(5000, seed => SmallProblem { seed: u64(seed) })
-    .sum(small => expect_mild_dead_ends(small.crowded()) + expect_mild_dead_ends(small.fenced()))
+    .flat_map(small => [small.crowded(), small.fenced(), with_stuck_change(small.built())])
+    .sum(problem => expect_mild_dead_ends(problem))
 
   expect eased_count >= 50
+}
+
+// No problem is known whose search ends and whose dead end can't be settled, so these are made up.
+test "only a dead end whose detours couldn't be settled says that milder writes may exist" {
+  problem = with_stuck_change(knotted_gantry())
+  hard = steps_for(problem, [(0, -max_value), (2, -max_value), (1, 1)])
+  easy = steps_for(problem, [(0, -max_value)])
+  outcome = eased(
+    problem,
+    Outcome {
+      verdict: :impossible,
+      steps: hard,
+      rivals: [easy, hard].map(steps => Rival { steps }),
+    },
+    :quick,
+  )
+
+  expect outcome.may_be_harsh and outcome.rivals.map(rival => rival.may_be_harsh) == [false, true]
+  expect lead_up(problem, easy, true)
+    == "Left speed → -999999999 rpm. Milder writes may exist. But then:"
 }

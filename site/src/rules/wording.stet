@@ -66,6 +66,12 @@ pub fn limits_of(setting: Setting) -> Text? {
   }
 }
 
+// The writes that lead to a dead end.
+pub fn lead_up(problem: Problem, steps: [Step], may_be_harsh: Bool) -> Text {
+  writes = steps.map(step => assignment(problem.settings[step.setting], step.value()))
+  "{listed(writes)}. {if may_be_harsh { "Milder writes may exist. " } else { "" }}But then:"
+}
+
 // Whether a party is only in the way, and can't get out of it by a write of its own.
 spec fn is_immovable(party: Party) -> Bool { party.wanted is none and not party.can_make_way }
 

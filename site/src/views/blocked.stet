@@ -3,26 +3,35 @@ import ../rules/impasse { Impasse, Party }
 import ../rules/problem { Problem, Step }
 import ../rules/report { Report }
 import ../rules/search { Outcome }
-import ../rules/wording { assignment, headline, listed, sentence, tag }
+import ../rules/wording { assignment, headline, lead_up, sentence, tag }
 import ./wait_diagram { WaitDiagram }
 import ./ways_out { WaysOut }
 
 pub view Blocked(report: Report, outcome: Outcome) {
   <WaysOut report={report}/>
-  <DeadEnd report={report} steps={outcome.steps} opening="The closest you can get is to write"/>
+  <DeadEnd
+    report={report}
+    steps={outcome.steps}
+    may_be_harsh={outcome.may_be_harsh}
+    opening="The closest you can get is to write"
+  />
   for at, rival in outcome.rivals key at {
-    <DeadEnd report={report} steps={rival.steps} opening="Or you could write"/>
+    <DeadEnd
+      report={report}
+      steps={rival.steps}
+      may_be_harsh={rival.may_be_harsh}
+      opening="Or you could write"
+    />
   }
 }
 
-view DeadEnd(report: Report, steps: [Step], opening: Str) {
+view DeadEnd(report: Report, steps: [Step], may_be_harsh: Bool, opening: Str) {
   live impasse = Impasse.at(report.problem, report.problem.after(steps))
 
   problem = report.problem
-  writes = steps.map(step => assignment(problem.settings[step.setting], step.value()))
 
   if not steps.is_empty() {
-    <p class="progress">"{opening} {listed(writes)}. But then:"</p>
+    <p class="progress">"{opening} {lead_up(problem, steps, may_be_harsh)}"</p>
   }
   <figure class="scope">
     <figcaption>
