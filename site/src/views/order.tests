@@ -3,7 +3,8 @@ import ../driving {
   choose_example, choose_file, enter, flip_mark, marked, open_page, open_problem, settle, verdict,
   writes,
 }
-import ../rules/samples { restart }
+import ../rules/problem { Problem }
+import ../rules/samples { lock, mode, restart, versus_value }
 
 with test_tabs
 
@@ -160,14 +161,45 @@ test "marking a setting that's already written last changes nothing" {
   expect order[7] == "Target speed 300 rpm → 4200 rpm"
 }
 
-test "a mark that the clauses don't allow leaves the order as it was, and says why" {
+test "a marked write that can't go last goes as late as it can, and the notice says why" {
   tab = open_page()
   order = writes(tab)
   flip_mark(tab, "Drive")
-  expect writes(tab) == order and verdict(tab) == "Loads in 8 writes"
-  expect notices(tab) == ["Drive isn't written last, since C6 would then reject Drive → Running."]
+  expect writes(tab) == order[..3] + order[4..7] + [start, order[7]]
+  expect verdict(tab) == "Loads in 8 writes"
+  expect notices(tab) == [
+    "Drive isn't written last, since C6 would then reject Drive → Running. No other order was tried.",
+  ]
+
+  tab.click("Copy the order")
+  settle()
+  expect (tab.copied() else "").lines()[6] == "7. Drive → Running"
+
   flip_mark(tab, "Rated current")
   expect writes(tab) == order
-  expect notices(tab)
-    == ["Rated current isn't written last, since C2 would then reject Peak current → 10 A."]
+  expect notices(tab) == [
+    "Rated current isn't written last, since C2 would then reject Peak current → 10 A. "
+      + "No other order was tried.",
+  ]
+}
+
+test "the other writes keep their order, even if another would let the marked one go last" {
+  (brake, commutation, drive) = (0, 1, 2)
+  var clause = lock(commutation, versus_value(brake, :equal, 1))
+  clause.needs.push(versus_value(drive, :equal, 0))
+  tab = open_problem(Problem {
+    settings: [
+      mode("Brake", ["Released", "Engaged"], 0, 1),
+      mode("Commutation", ["Six-step", "Vector"], 0, 1),
+      mode("Drive", ["Stopped", "Running"], 1, 0),
+    ],
+    clauses: [clause],
+  })
+
+  flip_mark(tab, "Brake")
+  expect writes(tab) == ["Brake Released → Engaged", vector, stop]
+  expect notices(tab) == [
+    "Brake isn't written last, since C1 would then reject Commutation → Vector. "
+      + "No other order was tried.",
+  ]
 }
