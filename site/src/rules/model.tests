@@ -115,15 +115,24 @@ pub fn could_be_milder(problem: Problem, writes: [(Size, Value)]) -> Bool {
   reached.keys().any(((_, is_nearer)) => is_nearer)
 }
 
-// The same writes with the marked setting's final one at the end, whether or not that's accepted.
-pub fn with_marked_last(problem: Problem, writes: [(Size, Value)]) -> List<(Size, Value)> {
+pub fn marked_place(problem: Problem, writes: [(Size, Value)]) -> Size? {
+  writes.find_last_where(write => problem.marked == write.0)
+}
+
+// The same writes with the marked setting's final one at a place, whether or not that's accepted.
+pub fn with_marked_at(problem: Problem, writes: [(Size, Value)], place: Size) -> List<(Size, Value)> {
   var moved: List<(Size, Value)> = writes
-  for index in reverse 0..writes.size {
-    if problem.marked != writes[index].0 { continue }
-    final = moved.remove(index)
-    moved.push(final)
-    break
+  final = moved.remove(marked_place(problem, writes) else return writes)
+  moved.insert(place, final)
+  moved
+}
+
+// The same with it at the latest place at which they're all accepted.
+pub fn with_marked_late(problem: Problem, writes: [(Size, Value)]) -> List<(Size, Value)> {
+  for place in reverse 0..writes.size {
+    moved = with_marked_at(problem, writes, place)
+    if accepts_all(problem, moved) { return moved }
   }
 
-  moved
+  writes
 }

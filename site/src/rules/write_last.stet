@@ -76,7 +76,7 @@ spec fn are_writes(problem: Problem, steps: [Step]) -> Bool {
 
 fn moved_to_end(problem: Problem, steps: [Step], at: Size) -> List<Step> {
   proved require is_workable(problem, steps) and is_marked_write(problem, steps, at)
-  claim is_moved(at, steps, result) and are_writes(problem, result)
+  claim is_moved(at, steps.size - 1, steps, result) and are_writes(problem, result)
   claim end_of(problem, result) == problem.desired()
   claim every moved: List<Step> {
     if is_accepted_move(problem, steps, moved) { moved == result }
@@ -87,10 +87,10 @@ fn moved_to_end(problem: Problem, steps: [Step], at: Size) -> List<Step> {
   later = steps[at + 1..].map(step => Step { ..step, values: written(step.values, setting, held) })
   order = steps[..at] + later + [Step { setting, values: problem.desired() }]
   proof final_write_stays(problem, steps, at, steps.size - 1)
-  prove is_moved(at, steps, order)
+  prove is_moved(at, steps.size - 1, steps, order)
   prove are_writes(problem, order)
   prove every moved: List<Step> {
-    if is_moved(at, steps, moved) and is_path(problem, moved) { moved == order }
+    if is_moved(at, steps.size - 1, steps, moved) and is_path(problem, moved) { moved == order }
   } by {
     same_writes_agree(problem, moved, order, order.size)
   }

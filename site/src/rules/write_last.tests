@@ -5,7 +5,7 @@ import ./mild { steps_for, writes_in }
 import ./model
 import ./remedies { find_remedies }
 import ./report { Effort, Report }
-import ./samples { dial, lock, restart, versus }
+import ./samples { dial, lock, restart, versus, versus_value }
 import ./settings { Value }
 
 fn order_for(problem: Problem, marked: Size?) -> List<(Size, Value)> {
@@ -23,10 +23,16 @@ test "only the marked setting's final write moves" {
 test "nothing moves if the moved write would be rejected, or another that needs it" {
   // Commutation is locked once the drive has restarted, and Peak current needs Rated current.
   expect order_for(restart(), each(1, 2)) == order_for(restart(), none)
+}
 
-  // The conveyor's drive can't restart at 4200 rpm.
-  conveyor = Example.conveyor.problem()
-  expect order_for(conveyor, 0) == order_for(conveyor, none)
+test "a write that can't go last goes to the latest place, even past one that rejects it" {
+  // `a` can't change while `b` is ahead of `c`, or once `d` has.
+  problem = Problem {
+    settings: ["a", "b", "c", "d"].map(name => dial(name, 0, 1)),
+    clauses: [lock(0, versus(1, :equal, 2)), lock(0, versus_value(3, :equal, 0))],
+  }
+
+  expect order_for(problem, 0) == [(1, 1), (2, 1), (0, 1), (3, 1)]
 }
 
 // `a` has to be 30 below `b` for `c` to change, and `b` comes down from 70 to 50 before that.
@@ -56,36 +62,63 @@ test "a move that leaves a detour needless drops no write, and says that it coul
   expect writes_in(outcome.steps) == [(0, 20), (2, 1), (0, 60), (1, 50)] and outcome.may_be_harsh
 }
 
-type Effect = nothing_to_move | rejected | moved | moved_and_eased | left_harsh
+type Effect =
+  | nothing_to_move
+  | rejected
+  | moved_last
+  | moved_late
+  | moved_and_eased
+  | moved_again
+  | left_harsh
+
+// There's a notice whenever the marked write isn't last, and it's about the order that's shown.
+fn expect_notice(problem: Problem, steps: [Step]) {
+  writes = writes_in(steps)
+  is_early = model.marked_place(problem, writes) is some(place) and place < writes.size - 1
+  obstacle = obstacle_to_mark(problem, steps)
+  expect (obstacle is not none) == is_early
+  Obstacle { step, clauses } = obstacle else return
+  last = model.with_marked_at(problem, writes, writes.size - 1)
+  var accepted = 0
+  while model.accepts_all(problem, last[..accepted + 1]) { accepted += 1 }
+  before = problem.after(steps_for(problem, last[..accepted]))
+  expect last[accepted] == (step.setting, step.value())
+  expect clauses == model.rejecting(problem, before, step.setting, step.value())
+}
 
 // Compares the outcome with a mark to what the model makes of the one with none.
 fn checked_effect(problem: Problem, plain: Outcome, outcome: Outcome) -> Effect {
-  (before, after) = (writes_in(plain.steps), writes_in(outcome.steps))
-  wanted = model.with_marked_last(problem, before)
   if plain.verdict != :found {
     expect outcome == plain
     return :nothing_to_move
   }
 
-  is_rejected = not model.accepts_all(problem, wanted)
-  expect (obstacle_to_mark(problem, outcome.steps) is not none) == is_rejected
-  if is_rejected or wanted == before {
+  expect_notice(problem, outcome.steps)
+  (before, after) = (writes_in(plain.steps), writes_in(outcome.steps))
+  wanted = model.with_marked_late(problem, before)
+  if wanted == before {
     expect outcome == plain
-    return if is_rejected { :rejected } else { :nothing_to_move }
+    return if obstacle_to_mark(problem, plain.steps) is none { :nothing_to_move } else { :rejected }
   }
 
+  place = model.marked_place(problem, after) else panic("the marked write is lost")
+  least = model.marked_place(problem, wanted) else panic("the model lost the marked write")
+  expect place >= least and model.with_marked_late(problem, after) == after
   expect outcome == Outcome { ..plain, steps: outcome.steps, may_be_harsh: outcome.may_be_harsh }
-  expect after.map(write => write.0) == wanted.map(write => write.0)
+  expect after.map(write => write.0)
+    == model.with_marked_at(problem, before, place).map(write => write.0)
   expect outcome.steps == steps_for(problem, after) and model.accepts_all(problem, after)
   expect problem.after(outcome.steps) == problem.desired()
   expect model.could_be_milder(problem, after) == outcome.may_be_harsh
   if outcome.may_be_harsh {
-    expect plain.may_be_long and after == wanted
+    expect plain.may_be_long and (after == wanted or place > least)
     return :left_harsh
   }
 
   expect (after != wanted) == model.could_be_milder(problem, wanted)
-  if after == wanted { :moved } else { :moved_and_eased }
+  if place > least { return :moved_again }
+  if after != wanted { return :moved_and_eased }
+  if place == after.size - 1 { :moved_last } else { :moved_late }
 }
 
 test "any mark does to an answer what the model says, and nothing to the ways out" (
