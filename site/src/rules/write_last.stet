@@ -1,14 +1,15 @@
-// Moves the marked setting's final write to the end of an order, if the controller accepts that.
-import ./controller { objections_to, written }
+// Moves the marked setting's final write as late in an order as the controller accepts.
+import ./controller { accepts, objections_to, written }
 import ./meaning {
-  differs_only_at, end_of, honors_mark, is_accepted_move, is_allowed, is_marked_write, is_mild,
-  is_moved, is_path, is_same_write, is_step, is_workable, values_after,
+  can_move, differs_only_at, end_of, honors_mark, is_accepted_move, is_allowed, is_marked_write,
+  is_mild, is_moved, is_path, is_same_write, is_step, is_workable, values_after,
 }
 import ./mild { make_mild }
 import ./problem { Problem, Step }
 import ./search { Outcome }
+import ./settings { Value }
 
-// A write of the moved order, and the clauses that reject it.
+// A write that would be rejected if the marked one were last, and the clauses that reject it.
 pub data Obstacle { step: Step, clauses: List<Size> }
 
 // The mark is only a preference, so an order that can't be moved is left as it is.
@@ -27,21 +28,28 @@ pub fn honor_mark(problem: Problem, outcome: Outcome, max_trials: Size) -> Outco
   }
 
   if outcome.verdict != :found { return outcome }
-  at = write_to_move(problem, outcome.steps) else return outcome
-  moved = moved_to_end(problem, outcome.steps, at)
-  if first_obstacle(problem, moved) is not none { return outcome }
+  var at = write_to_move(problem, outcome.steps) else return outcome
+  var honored = copy outcome
 
-  // A detour may only have been so far out because of the write that has moved.
-  var steps = copy moved
-  is_settled = make_mild(problem, edit steps, max_trials)
+  // A detour may only have been so far out because of where the write was, and once it's milder the
+  // write may be able to go later still.
+  loop {
+    place = latest_place(problem, honored.steps, at)
+    if place == at { return honored }
+    moved = moved_to(problem, honored.steps, at, place)
+    var steps = copy moved
+    is_settled = make_mild(problem, edit steps, max_trials)
 
-  // That can drop a write if the order isn't a shortest one, but Ways out promises a count that
-  // takes no notice of the mark.
-  if steps.size < moved.size {
-    return Outcome { ..outcome, steps: moved, may_be_harsh: true }
+    // That can drop a write if the order isn't a shortest one, but Ways out promises a count that
+    // takes no notice of the mark.
+    (honored.steps, honored.may_be_harsh) = if steps.size < moved.size {
+      (moved, true)
+    } else {
+      (steps, not is_settled)
+    }
+
+    at = place
   }
-
-  Outcome { ..outcome, steps, may_be_harsh: not is_settled }
 }
 
 // Why the marked setting's final write isn't at the end of an order.
@@ -56,7 +64,8 @@ pub fn obstacle_to_mark(problem: Problem, steps: [Step]) -> Obstacle? {
     every moved: List<Step> { not is_accepted_move(problem, steps, moved) }
   }
 
-  first_obstacle(problem, moved_to_end(problem, steps, try write_to_move(problem, steps)))
+  at = try write_to_move(problem, steps)
+  first_obstacle(problem, moved_to(problem, steps, at, steps.size - 1))
 }
 
 // The position of the marked setting's final write, unless that's already at the end.
@@ -74,23 +83,53 @@ spec fn are_writes(problem: Problem, steps: [Step]) -> Bool {
   }
 }
 
-fn moved_to_end(problem: Problem, steps: [Step], at: Size) -> List<Step> {
+// The configuration after the step at `later`, if the write at `at` is still to be made.
+fn held_back(problem: Problem, steps: [Step], at: Size, later: Size) -> List<Value> {
+  setting = steps[at].setting
+  written(steps[later].values, setting, problem.after(steps[..at])[setting])
+}
+
+// The latest place for the write at `at` at which the controller accepts the whole order.
+fn latest_place(problem: Problem, steps: [Step], at: Size) -> Size {
   proved require is_workable(problem, steps) and is_marked_write(problem, steps, at)
-  claim is_moved(at, steps.size - 1, steps, result) and are_writes(problem, result)
-  claim end_of(problem, result) == problem.desired()
-  claim every moved: List<Step> {
-    if is_accepted_move(problem, steps, moved) { moved == result }
+  claim at <= result < steps.size and can_move(problem, steps, at, result)
+  claim every later in result + 1..steps.size { not can_move(problem, steps, at, later) }
+
+  // It can't go past a write that needs it, but it can go past a place that rejects it.
+  var latest = at
+  for place in at + 1..steps.size {
+    (before, after) =
+      (held_back(problem, steps, at, place - 1), held_back(problem, steps, at, place))
+    if not accepts(problem, steps[place].setting, before, after) { break }
+    if accepts(problem, steps[at].setting, after, steps[place].values) { latest = place }
   }
 
-  setting = steps[at].setting
-  held = problem.after(steps[..at])[setting]
-  later = steps[at + 1..].map(step => Step { ..step, values: written(step.values, setting, held) })
-  order = steps[..at] + later + [Step { setting, values: problem.desired() }]
-  proof final_write_stays(problem, steps, at, steps.size - 1)
-  prove is_moved(at, steps.size - 1, steps, order)
+  latest
+}
+
+fn moved_to(problem: Problem, steps: [Step], at: Size, place: Size) -> List<Step> {
+  proved require is_workable(problem, steps) and is_marked_write(problem, steps, at)
+  proved require at <= place < steps.size
+  claim is_moved(at, place, steps, result) and are_writes(problem, result)
+  claim end_of(problem, result) == problem.desired()
+  claim every moved: List<Step> {
+    if is_moved(at, place, steps, moved) and is_path(problem, moved) { moved == result }
+  }
+
+  order = List.filled_by(steps.size, index => {
+    if index < at or index > place { return steps[index] }
+    if index == place {
+      return Step { setting: steps[at].setting, values: steps[place].values }
+    }
+
+    Step { setting: steps[index + 1].setting, values: held_back(problem, steps, at, index + 1) }
+  })
+
+  proof final_write_stays(problem, steps, at, place)
+  prove is_moved(at, place, steps, order)
   prove are_writes(problem, order)
   prove every moved: List<Step> {
-    if is_moved(at, steps.size - 1, steps, moved) and is_path(problem, moved) { moved == order }
+    if is_moved(at, place, steps, moved) and is_path(problem, moved) { moved == order }
   } by {
     same_writes_agree(problem, moved, order, order.size)
   }

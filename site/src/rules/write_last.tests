@@ -1,5 +1,5 @@
 import random
-import ./examples { Example }
+import ./clauses { Clause }
 import ./generated { SmallProblem }
 import ./mild { steps_for, writes_in }
 import ./model
@@ -46,6 +46,22 @@ fn trailing() -> Problem {
 test "a detour that the move leaves room for is made milder" {
   expect order_for(trailing(), none) == [(0, 20), (1, 50), (2, 1), (0, 60)]
   expect order_for(trailing(), 1) == [(0, 40), (2, 1), (0, 60), (1, 50)]
+}
+
+test "a write moves again if the milder detour lets it go later still" {
+  // Once `d` has changed, `b` can change only while `a` is from 30 to 45.
+  var problem = trailing()
+  problem.settings.push(dial("d", 0, 1))
+  for need in [versus_value(0, :at_least, 30), versus_value(0, :at_most, 45)] {
+    problem.clauses.push(Clause { ..lock(1, need), conditions: [versus_value(3, :equal, 1)] })
+  }
+
+  problem.marked = 1
+  steps = steps_for(problem, [(0, 20), (1, 50), (2, 1), (3, 1), (0, 60)])
+  plain = Outcome { verdict: :found, steps }
+  outcome = honor_mark(problem, plain, 1000)
+  expect writes_in(outcome.steps) == [(0, 40), (2, 1), (3, 1), (1, 50), (0, 60)]
+  expect checked_effect(problem, plain, outcome) == :moved_again
 }
 
 test "if the trials run out after a move, a milder order may exist" {
@@ -179,5 +195,6 @@ test "so does a mark on an order that's made at random, where each of its effect
     }
   }
 
-  expect Effect.all.all(effect => (seen.get(effect) else 0) >= 10)
+  // A milder detour never helps to pass these locks, so moving again has a test of its own above.
+  expect Effect.all.all(effect => effect == :moved_again or (seen.get(effect) else 0) >= 10)
 }

@@ -138,7 +138,7 @@ view UnmetMark(report: Report) {
 
   <p class="unmet alert warning">
     "{problem.settings[marked].name} isn't written last, "
-    "since {tags(obstacle.clauses)} would then reject {write}."
+    "since {tags(obstacle.clauses)} would then reject {write}. No other order was tried."
   </p>
 }
 
