@@ -2,8 +2,8 @@
 // through any values at all. None of this is compiled.
 import ./controller { written }
 import ./meaning {
-  can_be_made, can_write, changes_to_make, detours_to_undo, end_of, has_made, is_as_close,
-  is_at_desired, is_change, is_closest, is_dead_end, is_path, is_unmade,
+  can_be_made, can_write, changes_to_make, detours_to_undo, end_of, gets_as_far, has_made,
+  is_as_close, is_at_desired, is_best_try, is_change, is_closest, is_dead_end, is_path, is_unmade,
 }
 import ./problem { Problem, Step }
 import ./reached { Reached, is_closest_node }
@@ -142,5 +142,31 @@ pub proof fn some_node_makes(reached: Reached, stops: [List<Value>], setting: Si
     }
   } by {
     some_node_is_as_close(reached, stops, steps, setting)
+  }
+}
+
+// So easing the writes that lead to a dead end leaves a dead end, with the same changes made.
+pub proof fn as_far_is_as_good(problem: Problem, steps: [Step], other: List<Step>, done: Size?) {
+  require is_best_try(problem, steps, done), gets_as_far(problem, steps, other)
+  require other.size < Size.max_items()
+  claim is_best_try(problem, other, done) and gets_as_far(problem, other, steps)
+
+  end = end_of(problem, other)
+  more_is_closer(problem, end_of(problem, steps), end)
+  prove is_as_close(problem, end_of(problem, steps), end)
+  prove keeps_desired(problem, end, end_of(problem, steps))
+  prove is_closest(problem, end, done)
+  prove every at, setting in problem.settings {
+    if not is_at_desired(problem, end, at) { not can_write(problem, end, at, setting.desired) }
+  } by {
+    step = Step { setting: at, values: written(end, at, setting.desired) }
+    more_is_closer(problem, end, step.values)
+    if can_write(problem, end, at, setting.desired) {
+      further = other + [step]
+      prove step.values == end.with_item_at(at, setting.desired)
+      prove is_path(problem, further) and end_of(problem, further) == step.values
+      prove has_made(problem, step.values, done)
+      prove is_as_close(problem, end, end_of(problem, further))
+    }
   }
 }

@@ -222,7 +222,8 @@ pub spec fn index_before(at: Int, place: Int, index: Int) -> Int {
   if index == place { at } else if at <= index < place { index + 1 } else { index }
 }
 
-// Whether `moved` has the write at `at` at `place`, and the other writes in the order that they had.
+// Whether `moved` has the write at `at` at `place`, and the other writes in the order that they
+// had.
 pub spec fn is_moved(at: Int, place: Int, steps: [Step], moved: [Step]) -> Bool {
   0 <= at <= place < steps.size == moved.size
     and every index, step in moved { is_same_write(steps[index_before(at, place, index)], step) }
@@ -230,7 +231,9 @@ pub spec fn is_moved(at: Int, place: Int, steps: [Step], moved: [Step]) -> Bool 
 
 // Whether the controller accepts the whole order with the write at `at` moved to `place`.
 pub spec fn can_move(problem: Problem, steps: [Step], at: Int, place: Int) -> Bool {
-  any moved: List<Step> { is_moved(at, place, steps, moved) and is_path(problem, moved) }
+  any moved: List<Step> {
+    is_moved(at, place, steps, moved) and is_path(problem, moved)
+  }
 }
 
 // Whether the marked write, if there is one, couldn't go at any later place.

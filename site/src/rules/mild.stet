@@ -17,14 +17,18 @@ pub fn make_mild(problem: Problem, edit steps: List<Step>, max_trials: Size) -> 
   proved require is_path(problem, steps)
   claim gets_as_far(problem, old steps, steps) and steps.size <= (old steps).size
   claim if result { is_mild(problem, steps) }
+
+  // So a proof can ask what one more write would do.
+  claim steps.size < Size.max_items()
   claim if steps.size == (old steps).size { is_as_mild(problem, old steps, steps) }
 
   ease_each(problem, edit steps, max_trials)
   loop {
+    invariant gets_as_far(problem, old steps, steps) and steps.size <= (old steps).size
+    invariant if steps.size == (old steps).size { is_as_mild(problem, old steps, steps) }
+
     is_settled = ease_together(problem, edit steps, max_trials)
-    count = steps.size
-    for at in reverse 0..count { drop_if_idle(problem, edit steps, at) }
-    if steps.size == count { return is_settled }
+    if not drop_idle_writes(problem, edit steps) { return is_settled }
   }
 }
 
@@ -248,6 +252,26 @@ fn rewrite(problem: Problem, edit steps: List<Step>, at: Size, until: Size, valu
 
   setting = steps[at].setting
   for during in at..until { steps[during].values[setting] = value }
+  prove every during in at..until {
+    (old steps)[during].values[setting] == (old steps)[at].values[setting]
+  }
+}
+
+// Returns whether there were any.
+fn drop_idle_writes(problem: Problem, edit steps: List<Step>) -> Bool {
+  proved require is_path(problem, steps)
+  claim gets_as_far(problem, old steps, steps)
+  claim if result { steps.size < (old steps).size } else { steps == old steps }
+
+  count = steps.size
+  for at in reverse 0..count {
+    invariant gets_as_far(problem, old steps, steps) and at <= steps.size <= count
+    invariant steps.size < count or steps == old steps
+
+    drop_if_idle(problem, edit steps, at)
+  }
+
+  steps.size < count
 }
 
 // In an order that isn't a shortest one, easing a detour can leave a write that changes nothing.

@@ -97,7 +97,11 @@ pub fn could_be_milder(problem: Problem, writes: [(Size, Value)]) -> Bool {
     setting = problem.settings[at]
     distance = (value - setting.desired).abs()
     choices = allowed_values(setting).filter(other => {
-      if setting.kind == :mode { other == value } else { (other - setting.desired).abs() <= distance }
+      if setting.kind == :mode {
+        other == value
+      } else {
+        (other - setting.desired).abs() <= distance
+      }
     })
 
     var next = Set<(List<Value>, Bool)>()
@@ -120,7 +124,11 @@ pub fn marked_place(problem: Problem, writes: [(Size, Value)]) -> Size? {
 }
 
 // The same writes with the marked setting's final one at a place, whether or not that's accepted.
-pub fn with_marked_at(problem: Problem, writes: [(Size, Value)], place: Size) -> List<(Size, Value)> {
+pub fn with_marked_at(
+  problem: Problem,
+  writes: [(Size, Value)],
+  place: Size,
+) -> List<(Size, Value)> {
   var moved: List<(Size, Value)> = writes
   final = moved.remove(marked_place(problem, writes) else return writes)
   moved.insert(place, final)

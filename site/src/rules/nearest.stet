@@ -5,7 +5,7 @@
 import ./settings { Value, max_value }
 
 // The value at `left`, less the one at `right`, is from `low` to `high`.
-pub data Band { left: Size, right: Size, low: Int, high: Int }
+pub data Band { left: Size, right: Size, low: Int, high: Int } where low <= high
 
 // At least one of the bands has to hold.
 pub data Rule { bands: List<Band> }
@@ -30,9 +30,8 @@ pub spec fn obeys_all(rules: [Rule], values: [Value]) -> Bool {
 
 // Whether none of `other` is farther from its goal than its counterpart in `values`.
 pub spec fn is_as_near(goals: [Value], values: [Value], other: [Value]) -> Bool {
-  values.size == other.size == goals.size and every at, goal in goals {
-    (other[at] - goal).abs() <= (values[at] - goal).abs()
-  }
+  values.size == other.size == goals.size
+    and every at, goal in goals { (other[at] - goal).abs() <= (values[at] - goal).abs() }
 }
 
 // Whether the value at `at` has to be at least this far from its goal, if none is to go farther.
@@ -44,14 +43,18 @@ spec fn is_kept_out(rules: [Rule], goals: [Value], values: [Value], at: Int, lea
   }
 }
 
+spec fn is_nearest_at(rules: [Rule], goals: [Value], values: [Value], at: Int) -> Bool {
+  0 <= at < goals.size == values.size
+    and is_kept_out(rules, goals, values, at, (values[at] - goals[at]).abs())
+}
+
 spec fn is_inside(values: [Value], spans: [Span]) -> Bool {
   values.size == spans.size and every at, span in spans { span.low <= values[at] <= span.high }
 }
 
 spec fn are_inside(inner: [Span], outer: [Span]) -> Bool {
-  inner.size == outer.size and every at, span in outer {
-    span.low <= inner[at].low and inner[at].high <= span.high
-  }
+  inner.size == outer.size
+    and every at, span in outer { span.low <= inner[at].low and inner[at].high <= span.high }
 }
 
 // Whether some spans have only values that are as near, and all of those that obey the rules.
@@ -83,18 +86,31 @@ pub fn approach(rules: [Rule], goals: [Value], edit values: List<Value>, max_che
   // Each gets a share of the checks first, so that a hard one doesn't leave the rest far out.
   var unsettled = List<Size>()
   for at in 0..goals.size {
+    invariant obeys_all(rules, values) and is_room(room, rules, goals, values)
+    invariant is_as_near(goals, old values, values) and every it in unsettled { it < goals.size }
+    invariant every earlier in 0..at {
+      unsettled.has(earlier) or is_nearest_at(rules, goals, values, earlier)
+    }
+
     var share = max_checks / goals.size
     if not bring_near(rules, goals, edit values, edit room, at, edit share) { unsettled.push(at) }
   }
 
-  for at in unsettled {
+  for done, at in unsettled {
+    invariant obeys_all(rules, values) and is_room(room, rules, goals, values)
+    invariant is_as_near(goals, old values, values)
+    invariant every it in 0..goals.size {
+      unsettled[done..].has(it) or is_nearest_at(rules, goals, values, it)
+    }
+
     if not bring_near(rules, goals, edit values, edit room, at, edit checks_left) { return false }
   }
 
   true
 }
 
-// Returns false if the checks ran out before the value at `at` was known to be as near as it can be.
+// Returns false if the checks ran out before the value at `at` was known to be as near as it can
+// be.
 fn bring_near(
   rules: [Rule],
   goals: [Value],
@@ -107,11 +123,17 @@ fn bring_near(
   proved require at < goals.size
   claim obeys_all(rules, values) and is_room(room, rules, goals, values)
   claim is_as_near(goals, old values, values)
-  claim if result { is_kept_out(rules, goals, values, at, (values[at] - goals[at]).abs()) }
+  claim if result { is_nearest_at(rules, goals, values, at) }
+  claim every other in 0..goals.size {
+    if is_nearest_at(rules, goals, old values, other) { is_nearest_at(rules, goals, values, other) }
+  }
 
   goal = goals[at]
   var least = 0, tries = 0
   loop {
+    invariant obeys_all(rules, values) and is_room(room, rules, goals, values)
+    invariant is_as_near(goals, old values, values) and is_kept_out(rules, goals, values, at, least)
+
     least = max(least, (goal.clamp(room[at].low, room[at].high) - goal).abs())
     most = (values[at] - goal).abs() - 1
     if least > most { return true }
@@ -134,6 +156,8 @@ fn bring_near(
 }
 
 fn Span.within(self, low: Int, high: Int) -> Span {
+  proved require max(@low, low) <= min(@high, high)
+
   Span { low: max(@low, low), high: min(@high, high) }
 }
 
@@ -163,15 +187,25 @@ fn find_values(
 ) -> Finding {
   claim if result is :found(values) { obeys_all(rules, values) and is_inside(values, old spans) }
   claim if result is :impossible {
-    every values: List<Value> { not (obeys_all(rules, values) and is_inside(values, old spans)) }
+    every values: List<Value> {
+      not (obeys_all(rules, values) and is_inside(values, old spans))
+    }
   }
 
   var open: List<List<Span>> = [spans]
   while open.pop() is some(next) {
+    invariant every part in open { are_inside(part, old spans) }
+    invariant every values: List<Value> {
+      if obeys_all(rules, values) and is_inside(values, old spans) {
+        any part in open { is_inside(values, part) }
+      }
+    }
+
     if checks_left <= 0 { return :out_of_checks }
     var part = next
     if not narrow(rules, edit part, edit checks_left) { continue }
-    guess: List<Value> = List.filled_by(part.size, at => known[at].clamp(part[at].low, part[at].high))
+    guess: List<Value> =
+      List.filled_by(part.size, at => known[at].clamp(part[at].low, part[at].high))
     checks_left -= rules.size
     broken = rules.first_where(rule => not rule.holds(guess)) else return :found(guess)
     open += halves(broken, part)
@@ -193,6 +227,8 @@ fn Band.can_hold(self, spans: [Span]) -> Bool {
 
 // What's left of its two spans if a band holds.
 fn Band.narrowed(self, spans: [Span]) -> (Span, Span) {
+  proved require @left < spans.size and @right < spans.size and @can_hold(spans)
+
   (left, right) = (spans[@left], spans[@right])
   (
     left.within(right.low + @low, right.high + @high),
@@ -241,6 +277,7 @@ fn narrow_by(rule: Rule, edit spans: List<Span>) -> Bool {
 
 // Cuts one span in two, for a rule that some values in the spans break. None is left if all do.
 fn halves(rule: Rule, spans: [Span]) -> List<List<Span>> {
+  proved require any values: List<Value> { is_inside(values, spans) and not obeys(rule, values) }
   claim every half in result { are_inside(half, spans) }
   claim every values: List<Value> {
     if obeys(rule, values) and is_inside(values, spans) {
@@ -250,8 +287,8 @@ fn halves(rule: Rule, spans: [Span]) -> List<List<Span>> {
 
   // A band with a fixed side takes just a cut or two to decide.
   band = rule.bands
-    .filter(it => it.can_hold(spans))
-    .min_by(it => min(spans[it.left].width(), spans[it.right].width()))
+      .filter(it => it.can_hold(spans))
+      .min_by(it => min(spans[it.left].width(), spans[it.right].width()))
     else return []
 
   (left, right) = band.narrowed(spans)

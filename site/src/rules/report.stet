@@ -1,11 +1,12 @@
 // The answer that the page shows, kept together with the problem that it answers.
+import ./closest { as_far_is_as_good }
 import ./controller { broken_clauses }
 import ./meaning {
-  are_broken, are_rivals, can_be_made, end_of, honors_mark, is_best_try, is_mild, is_path,
-  is_shortest, is_valid, is_within_limits, is_workable,
+  are_broken, are_rivals, can_be_made, end_of, gets_as_far, honors_mark, is_best_try, is_mild,
+  is_path, is_shortest, is_unmade, is_valid, is_within_limits, is_workable,
 }
 import ./mild { make_mild }
-import ./problem { Problem, Step }
+import ./problem { Problem, Rival, Step }
 import ./search { Limits, Outcome }
 import ./write_last { honor_mark }
 
@@ -95,6 +96,10 @@ proof fn mark_is_no_clause(problem: Problem, outcome: Outcome) {
   claim if is_shortest(plain, outcome.steps) { is_shortest(problem, outcome.steps) }
   claim if is_mild(plain, outcome.steps) { is_mild(problem, outcome.steps) }
   claim if is_best_try(plain, outcome.steps, none) { is_best_try(problem, outcome.steps, none) }
+  claim every rival in outcome.rivals {
+    if is_mild(plain, rival.steps) { is_mild(problem, rival.steps) }
+  }
+
   claim if are_rivals(plain, end, outcome.rivals) { are_rivals(problem, end, outcome.rivals) }
 
   prove every steps: List<Step> { is_path(plain, steps) == is_path(problem, steps) }
@@ -136,14 +141,62 @@ fn search_report(problem: Problem, effort: Effort) -> Report {
 }
 
 // The order, or each dead end, gets as many trials as the search did to make its detours mild.
-fn eased(problem: Problem, take outcome: Outcome, effort: Effort) -> Outcome {
-  if outcome.verdict is :out_of_trials | :out_of_stops { return outcome }
-  outcome.may_be_harsh = not make_mild(problem, edit outcome.steps, effort.trials)
-  for edit rival in outcome.rivals {
-    rival.may_be_harsh = not make_mild(problem, edit rival.steps, effort.trials)
+fn eased(problem: Problem, outcome: Outcome, effort: Effort) -> Outcome {
+  proved require is_path(problem, outcome.steps)
+  proved require if outcome.verdict == :impossible { are_dead_ends(problem, outcome) }
+  claim result.verdict == outcome.verdict and result.may_be_long == outcome.may_be_long
+  claim gets_as_far(problem, outcome.steps, result.steps)
+    and result.steps.size <= outcome.steps.size
+  claim if is_workable(problem, outcome.steps) { is_workable(problem, result.steps) }
+  claim if result.verdict is :found | :impossible {
+    result.may_be_harsh or is_mild(problem, result.steps)
+  } else {
+    result == outcome
   }
 
-  outcome
+  claim if result.verdict == :impossible {
+    are_dead_ends(problem, result)
+      and every rival in result.rivals { rival.may_be_harsh or is_mild(problem, rival.steps) }
+  }
+
+  if outcome.verdict is :out_of_trials | :out_of_stops { return outcome }
+  var steps = copy outcome.steps
+  may_be_harsh = not make_mild(problem, edit steps, effort.trials)
+  if outcome.verdict == :found { return Outcome { ..outcome, steps, may_be_harsh } }
+
+  rivals = outcome.rivals.map(rival => eased_rival(problem, rival, effort))
+  proof as_far_is_as_good(problem, outcome.steps, steps, none)
+  prove every setting: Size {
+    is_unmade(problem, end_of(problem, steps), setting)
+      == is_unmade(problem, end_of(problem, outcome.steps), setting)
+  }
+
+  prove every at, rival in outcome.rivals {
+    every setting: Size {
+      if is_best_try(problem, rival.steps, setting) {
+        is_best_try(problem, rivals[at].steps, setting)
+      }
+    }
+  } by {
+    as_far_is_as_good(problem, rival.steps, rivals[at].steps, setting)
+  }
+
+  Outcome { ..outcome, steps, may_be_harsh, rivals }
+}
+
+fn eased_rival(problem: Problem, rival: Rival, effort: Effort) -> Rival {
+  proved require is_path(problem, rival.steps)
+  claim gets_as_far(problem, rival.steps, result.steps) and result.steps.size < Size.max_items()
+  claim result.may_be_harsh or is_mild(problem, result.steps)
+
+  var steps = copy rival.steps
+  may_be_harsh = not make_mild(problem, edit steps, effort.trials)
+  Rival { steps, may_be_harsh }
+}
+
+spec fn are_dead_ends(problem: Problem, outcome: Outcome) -> Bool {
+  is_best_try(problem, outcome.steps, none)
+    and are_rivals(problem, end_of(problem, outcome.steps), outcome.rivals)
 }
 
 // The order to propose, if one was found.
@@ -192,5 +245,25 @@ pub proof fn mark_only_reorders(problem: Problem, effort: Effort) {
       } else {
         marked.answer == plain.answer
       }
+  }
+
+  prove problem.unmarked().unmarked() == problem.unmarked()
+  prove if Report(problem, effort) returns marked
+      and Report(problem.unmarked(), effort) returns plain {
+    marked.answered_at == plain.answered_at
+  }
+
+  prove if Report(problem.unmarked(), effort) returns plain and plain.answer is :searched(outcome) {
+    outcome == eased(
+      problem.unmarked(),
+      search.search(problem.unmarked(), plain.answered_at.limits()),
+      effort,
+    )
+  }
+
+  prove if Report(problem, effort) returns marked
+      and Report(problem.unmarked(), effort) returns plain
+      and plain.answer is :searched(outcome) {
+    marked.answer == :searched(honor_mark(problem, outcome, effort.trials))
   }
 }

@@ -2,7 +2,6 @@ import ./examples { Example }
 import ./generated { SmallProblem }
 import ./mild { steps_for, writes_in }
 import ./model
-import ./problem { Rival }
 import ./samples { dial, knotted_gantry, lock, versus_value }
 import ./settings { max_value }
 import ./wording { lead_up }

@@ -118,6 +118,9 @@ pub fn knotted_gantry() -> Problem {
   (left, right) = (0, 2)
   var problem = gantry()
   for at in [left, right] { problem.settings[at].low = -max_value }
-  problem.clauses[0].needs = [versus_value(left, :at_most, -1_000_000), versus(left, :unequal, right)]
+  problem.clauses[0].needs = [
+    versus_value(left, :at_most, -1_000_000),
+    versus(left, :unequal, right),
+  ]
   problem
 }

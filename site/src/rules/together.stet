@@ -5,8 +5,11 @@
 // that has its value.
 import ./clauses { Clause, Comparison }
 import ./controller { written }
-import ./meaning { is_as_mild, is_mild, is_path }
-import ./nearest { Band, Rule, approach }
+import ./meaning {
+  differs_only_at, gets_as_far, is_allowed, is_as_mild, is_at_desired, is_mild, is_no_harsher,
+  is_path, is_same_write, is_satisfied, is_step, is_true, severity, values_after,
+}
+import ./nearest { Band, Rule, approach, is_as_near, is_in_band, obeys, obeys_all }
 import ./problem { Problem, Step }
 import ./settings { Setting, Value, max_value }
 
@@ -15,20 +18,163 @@ const zero = 0
 // No two values are further apart than this.
 const widest = 2 * max_value
 
+// Whether each setting's holder has the value that it does in a configuration.
+spec fn hold(holders: [Size], slots: [Value], values: [Value]) -> Bool {
+  slots.get(zero) == 0
+    and holders.size == values.size
+    and every at, holder in holders { slots.get(holder) == values[at] }
+}
+
+// Whether these are the slots of some writes.
+spec fn are_slots_of(slots: [Value], problem: Problem, steps: [Step]) -> Bool {
+  slots.size == 1 + steps.size + problem.settings.size
+    and slots[zero] == 0
+    and (every at, setting in problem.settings { slots[1 + steps.size + at] == setting.current })
+    and every at, step in steps {
+      step.values.size == problem.settings.size
+        and differs_only_at(step.setting, values_after(problem, steps, at), step.values)
+        and slots[1 + at] == step.values[step.setting]
+    }
+}
+
+// Whether `other` writes the same settings in turn, and the same options of any modes.
+spec fn are_alike(problem: Problem, steps: [Step], other: [Step]) -> Bool {
+  other.size == steps.size and every at, step in steps {
+    other[at].setting == step.setting
+      and problem.settings.get(step.setting) is some(setting)
+      and (setting.kind != :mode or is_same_write(step, other[at]))
+  }
+}
+
+spec fn are_the_rules(rules: [Rule], problem: Problem, steps: [Step]) -> Bool {
+  every other: List<Step> {
+    every slots: List<Value> {
+      if are_alike(problem, steps, other) and are_slots_of(slots, problem, other) {
+        obeys_all(rules, slots) == is_path(problem, other)
+      }
+    }
+  }
+}
+
+spec fn are_the_goals(goals: [Value], problem: Problem, steps: [Step]) -> Bool {
+  goals.size == 1 + steps.size + problem.settings.size
+    and goals[zero] == 0
+    and (every at, setting in problem.settings { goals[1 + steps.size + at] == setting.current })
+    and every at, step in steps {
+      problem.settings.get(step.setting) is some(setting)
+        and if setting.kind == :mode {
+          step.values.get(step.setting) == goals[1 + at]
+        } else {
+          setting.desired == goals[1 + at]
+        }
+    }
+}
+
 // Returns false if the trials ran out before it was settled that nothing could be milder.
 pub fn ease_together(problem: Problem, edit steps: List<Step>, max_trials: Size) -> Bool {
   proved require is_path(problem, steps)
-  claim is_path(problem, steps) and is_as_mild(problem, old steps, steps)
+  claim gets_as_far(problem, old steps, steps) and is_as_mild(problem, old steps, steps)
   claim if result { is_mild(problem, steps) }
+  claim steps.size < Size.max_items()
 
   var slots = slots_of(problem, steps.map(step => step.value()))
   goals = slots_of(problem, steps.map(step => goal_of(problem, step)))
 
   // A trial write is judged by every clause, and by her limits.
   max_checks = max_trials * (problem.clauses.size + 1)
-  is_settled = approach(rules_of(problem, steps), goals, edit slots, max_checks)
-  steps = with_values(problem, steps, slots)
+  rules = rules_of(problem, steps)
+  spec first = slots
+  prove are_slots_of(slots, problem, steps) and are_alike(problem, steps, steps)
+  prove are_the_goals(goals, problem, steps)
+  is_settled = approach(rules, goals, edit slots, max_checks)
+  prove slots[zero] == 0
+  prove every at, setting in problem.settings { slots[1 + steps.size + at] == setting.current }
+  eased = with_values(problem, steps, slots)
+  proof nearer_is_milder(problem, goals, steps, first, eased, slots)
+  prove are_alike(problem, steps, eased)
+  prove is_path(problem, eased)
+  proof milder_keeps_desired(problem, steps, eased, steps.size)
+  proof if is_settled { nearest_is_mild(problem, rules, goals, steps, eased, slots) }
+  steps = eased
   is_settled
+}
+
+// Comparing two orders is comparing their slots.
+proof fn nearer_is_milder(
+  problem: Problem,
+  goals: [Value],
+  steps: [Step],
+  slots: [Value],
+  other: [Step],
+  other_slots: [Value],
+) {
+  require are_the_goals(goals, problem, steps), other.size == steps.size
+  require every at, step in steps { other[at].setting == step.setting }
+  require are_slots_of(slots, problem, steps), are_slots_of(other_slots, problem, other)
+  claim is_as_near(goals, slots, other_slots) == is_as_mild(problem, steps, other)
+
+  prove every at in 0..goals.size {
+    if at == 0 or at > steps.size { slots[at] == goals[at] == other_slots[at] }
+  }
+
+  prove every at in 1..=steps.size {
+    ((other_slots[at] - goals[at]).abs() <= (slots[at] - goals[at]).abs())
+      == is_no_harsher(problem, steps[at - 1], other[at - 1])
+  }
+}
+
+proof fn nearest_is_mild(
+  problem: Problem,
+  rules: [Rule],
+  goals: [Value],
+  steps: [Step],
+  eased: [Step],
+  slots: List<Value>,
+) {
+  require are_the_rules(rules, problem, steps), are_the_goals(goals, problem, steps)
+  require are_alike(problem, steps, eased), are_slots_of(slots, problem, eased)
+  require every other: List<Value> {
+    if obeys_all(rules, other) and is_as_near(goals, slots, other) {
+      is_as_near(goals, other, slots)
+    }
+  }
+
+  claim is_mild(problem, eased)
+
+  prove are_the_goals(goals, problem, eased)
+  prove every other: List<Step> {
+    if is_as_mild(problem, eased, other) and is_path(problem, other) {
+      every at, step in eased { severity(problem, step) <= severity(problem, other[at]) }
+    }
+  } by {
+    theirs: List<Value> = [0]
+      + other.map(step => step.values.get(step.setting) else 0)
+      + problem.settings.map(it => it.current)
+    prove are_slots_of(theirs, problem, other)
+    prove are_alike(problem, steps, other)
+    prove obeys_all(rules, theirs)
+    nearer_is_milder(problem, goals, eased, slots, other, theirs)
+    prove is_as_near(goals, theirs, slots)
+    prove are_the_goals(goals, problem, other)
+    nearer_is_milder(problem, goals, other, theirs, eased, slots)
+
+    // So each of the two is as mild as the other.
+    prove is_as_mild(problem, other, eased)
+    prove every at, step in eased { is_no_harsher(problem, other[at], step) }
+  }
+}
+
+// By induction on `count`, writes that are no harsher leave each desired value that `steps` do.
+proof fn milder_keeps_desired(problem: Problem, steps: [Step], other: [Step], count: Int) {
+  require is_path(problem, steps), is_path(problem, other), is_as_mild(problem, steps, other)
+  require 0 <= count <= steps.size
+  claim every at in 0..problem.settings.size {
+    if is_at_desired(problem, values_after(problem, steps, count), at) {
+      is_at_desired(problem, values_after(problem, other, count), at)
+    }
+  }
+
+  if count > 0 { milder_keeps_desired(problem, steps, other, count - 1) }
 }
 
 fn slots_of(problem: Problem, writes: [Value]) -> List<Value> { [0] + writes + problem.current() }
@@ -41,8 +187,24 @@ fn goal_of(problem: Problem, step: Step) -> Value {
 
 // The same writes, with the values that their slots have.
 fn with_values(problem: Problem, steps: [Step], slots: [Value]) -> List<Step> {
+  proved require is_path(problem, steps) and slots.size == 1 + steps.size + problem.settings.size
+  proved require slots[zero] == 0
+  proved require every at, setting in problem.settings {
+    slots[1 + steps.size + at] == setting.current
+  }
+
+  claim result.size == steps.size and are_slots_of(slots, problem, result)
+  claim every at, step in steps { result[at].setting == step.setting }
+
   var changed = List<Step>()
   for at, step in steps {
+    invariant changed.size == at and every earlier, it in changed {
+      it.setting == steps[earlier].setting
+        and it.values.size == problem.settings.size
+        and differs_only_at(it.setting, values_after(problem, changed, earlier), it.values)
+        and slots[1 + earlier] == it.values[it.setting]
+    }
+
     values = written(problem.after(changed), step.setting, slots[1 + at])
     changed.push(Step { setting: step.setting, values })
   }
@@ -52,34 +214,79 @@ fn with_values(problem: Problem, steps: [Step], slots: [Value]) -> List<Step> {
 
 // What the slots have to obey for these writes to be allowed and accepted.
 fn rules_of(problem: Problem, steps: [Step]) -> List<Rule> {
-  var rules = Set<Rule>()
+  proved require is_path(problem, steps)
+  claim are_the_rules(result, problem, steps)
+
+  var rules = List<Rule>()
   var holders: List<Size> = List.filled_by(problem.settings.size, at => 1 + steps.size + at)
   for at, step in steps {
+    invariant holders.size == problem.settings.size
+    invariant every other: List<Step> {
+      every slots: List<Value> {
+        if are_alike(problem, steps, other) and are_slots_of(slots, problem, other) {
+          hold(holders, slots, values_after(problem, other, at))
+        }
+      }
+    }
+
+    invariant every other: List<Step> {
+      every slots: List<Value> {
+        if are_alike(problem, steps, other) and are_slots_of(slots, problem, other) {
+          obeys_all(rules, slots) == every earlier in 0..at {
+            is_step(problem, values_after(problem, other, earlier), other[earlier])
+          }
+        }
+      }
+    }
+
     before = copy holders
     holders[step.setting] = 1 + at
-    for rule in write_rules(problem, step.setting, before, holders) { rules.add(rule) }
+    rules += write_rules(problem, step.setting, before, holders)
   }
 
-  rules.keys()
+  // A clause gives the same rule for each write that it doesn't name.
+  Set.of(rules).keys()
 }
 
 // `before` and `after` are the holders on each side of the write.
 fn write_rules(problem: Problem, setting: Size, before: [Size], after: [Size]) -> List<Rule> {
-  var rules: List<Rule> = [limits_rule(problem.settings[setting], after[setting])]
-  for clause in problem.clauses {
-    if not clause.is_on { continue }
-    if clause.locked is none { rules.push(Rule { bands: clause_bands(clause, after) }) }
-    if clause.locked == setting {
-      is_unchanged = Band { left: after[setting], right: before[setting], low: 0, high: 0 }
-      rules.push(Rule { bands: clause_bands(clause, before) + [is_unchanged] })
+  claim every slots: List<Value> {
+    every values: List<Value> {
+      every step: Step {
+        if hold(before, slots, values)
+            and hold(after, slots, step.values)
+            and values.size == problem.settings.size
+            and step.setting == setting
+            and differs_only_at(setting, values, step.values)
+            and (problem.settings[setting].kind != :mode
+              or is_allowed(problem.settings[setting], step.values[setting])) {
+          obeys_all(result, slots) == is_step(problem, values, step)
+        }
+      }
     }
   }
 
-  rules
+  unchanged = Band { left: after[setting], right: before[setting], low: 0, high: 0 }
+  always = problem.clauses
+    .filter(clause => clause.is_on and clause.locked is none)
+    .map(clause => Rule { bands: clause_bands(clause, after) })
+  locks = problem.clauses
+    .filter(clause => clause.is_on and clause.locked == setting)
+    .map(clause => Rule { bands: clause_bands(clause, before) + [unchanged] })
+
+  [limits_rule(problem.settings[setting], after[setting])] + always + locks
 }
 
 // A mode's ticks are left out, since its writes keep their values.
 fn limits_rule(setting: Setting, slot: Size) -> Rule {
+  claim every slots: List<Value> {
+    if slots.get(zero) == 0
+        and slots.get(slot) is some(value)
+        and (setting.kind != :mode or is_allowed(setting, value)) {
+      obeys(result, slots) == is_allowed(setting, value)
+    }
+  }
+
   desired = Band { left: slot, right: zero, low: setting.desired, high: setting.desired }
   if not setting.may_detour { return Rule { bands: [desired] } }
   (low, high) = (setting.limits.lowest else setting.low, setting.limits.highest else setting.high)
@@ -88,11 +295,27 @@ fn limits_rule(setting: Setting, slot: Size) -> Rule {
 }
 
 fn clause_bands(clause: Clause, holders: [Size]) -> List<Band> {
+  claim every slots: List<Value> {
+    every values: List<Value> {
+      if hold(holders, slots, values) {
+        (any band in result { is_in_band(band, slots) }) == is_satisfied(clause, values)
+      }
+    }
+  }
+
   clause.needs.flat_map(need => comparison_bands(need, holders))
     + clause.conditions.flat_map(condition => comparison_bands(condition.negated(), holders))
 }
 
 fn comparison_bands(comparison: Comparison, holders: [Size]) -> List<Band> {
+  claim every slots: List<Value> {
+    every values: List<Value> {
+      if hold(holders, slots, values) {
+        (any band in result { is_in_band(band, slots) }) == is_true(comparison, values)
+      }
+    }
+  }
+
   right = if comparison.other is some(other) { holders[other] } else { zero }
   whole = Band { left: holders[comparison.setting], right, low: -widest, high: widest }
   amount = comparison.amount

@@ -1,8 +1,9 @@
 // Moves the marked setting's final write as late in an order as the controller accepts.
 import ./controller { accepts, objections_to, written }
 import ./meaning {
-  can_move, differs_only_at, end_of, honors_mark, is_accepted_move, is_allowed, is_marked_write,
-  is_mild, is_moved, is_path, is_same_write, is_step, is_workable, values_after,
+  can_move, differs_only_at, end_of, honors_mark, is_accepted_move, is_accepted, is_allowed,
+  is_eased_move, is_marked_late, is_marked_write, is_mild, is_moved, is_path, is_same_write,
+  is_step, is_workable, values_after,
 }
 import ./mild { make_mild }
 import ./problem { Problem, Step }
@@ -33,7 +34,22 @@ pub fn honor_mark(problem: Problem, outcome: Outcome, max_trials: Size) -> Outco
 
   // A detour may only have been so far out because of where the write was, and once it's milder the
   // write may be able to go later still.
+  spec first = at
   loop {
+    invariant is_workable(problem, honored.steps) and is_marked_write(problem, honored.steps, at)
+    invariant honored
+      == Outcome { ..outcome, steps: honored.steps, may_be_harsh: honored.may_be_harsh }
+    invariant is_eased_move(problem, first, at, outcome.steps, honored.steps)
+    invariant if at == first {
+      honored == outcome
+    } else {
+      not is_marked_late(problem, outcome.steps)
+        and (honored.may_be_harsh or is_mild(problem, honored.steps))
+        and every later in at + 1..outcome.steps.size {
+          not can_move(problem, outcome.steps, first, later)
+        }
+    }
+
     place = latest_place(problem, honored.steps, at)
     if place == at { return honored }
     moved = moved_to(problem, honored.steps, at, place)
@@ -97,7 +113,12 @@ fn latest_place(problem: Problem, steps: [Step], at: Size) -> Size {
 
   // It can't go past a write that needs it, but it can go past a place that rejects it.
   var latest = at
+  proof moving_is_passing(problem, steps, at)
   for place in at + 1..steps.size {
+    invariant at <= latest < place and can_land(problem, steps, at, latest)
+    invariant every passed in at + 1..place { can_pass(problem, steps, at, passed) }
+    invariant every later in latest + 1..place { not can_land(problem, steps, at, later) }
+
     (before, after) =
       (held_back(problem, steps, at, place - 1), held_back(problem, steps, at, place))
     if not accepts(problem, steps[place].setting, before, after) { break }
@@ -105,6 +126,65 @@ fn latest_place(problem: Problem, steps: [Step], at: Size) -> Size {
   }
 
   latest
+}
+
+spec fn values_before_move(problem: Problem, steps: [Step], at: Int, later: Int) -> [Value] {
+  require is_path(problem, steps), 0 <= at <= later < steps.size
+
+  setting = steps[at].setting
+  steps[later].values.with_item_at(setting, values_after(problem, steps, at)[setting])
+}
+
+// Whether the write at `later` is accepted without the one at `at`.
+spec fn can_pass(problem: Problem, steps: [Step], at: Int, later: Int) -> Bool {
+  require is_path(problem, steps), 0 <= at < later < steps.size
+
+  is_accepted(
+    problem,
+    steps[later].setting,
+    values_before_move(problem, steps, at, later - 1),
+    values_before_move(problem, steps, at, later),
+  )
+}
+
+// Whether the write at `at` is accepted just after the one at `later`.
+spec fn can_land(problem: Problem, steps: [Step], at: Int, later: Int) -> Bool {
+  require is_path(problem, steps), 0 <= at <= later < steps.size
+
+  is_accepted(
+    problem,
+    steps[at].setting,
+    values_before_move(problem, steps, at, later),
+    steps[later].values,
+  )
+}
+
+// A move changes nothing for the writes before it or after it.
+proof fn moving_is_passing(problem: Problem, steps: [Step], at: Size) {
+  require is_workable(problem, steps), is_marked_write(problem, steps, at)
+  claim every place in at..steps.size {
+    can_move(problem, steps, at, place)
+      == (can_land(problem, steps, at, place)
+        and every passed in at + 1..=place { can_pass(problem, steps, at, passed) })
+  } by {
+    moved = moved_to(problem, steps, at, place)
+    prove can_move(problem, steps, at, place) == is_path(problem, moved)
+    prove every count in at..=place {
+      values_after(problem, moved, count) == values_before_move(problem, steps, at, count)
+    }
+
+    prove is_step(problem, values_after(problem, moved, place), moved[place])
+      == can_land(problem, steps, at, place)
+    prove every passed in at + 1..=place {
+      is_step(problem, values_after(problem, moved, passed - 1), moved[passed - 1])
+        == can_pass(problem, steps, at, passed)
+    }
+
+    prove every index in at..place {
+      is_step(problem, values_after(problem, moved, index), moved[index])
+        == can_pass(problem, steps, at, index + 1)
+    }
+  }
 }
 
 fn moved_to(problem: Problem, steps: [Step], at: Size, place: Size) -> List<Step> {
