@@ -82,6 +82,30 @@ test "changes and opened examples can be undone and redone" {
   expect tab.value("Desired Max speed") == "3900"
 }
 
+const rated_field = "Desired Rated current"
+
+// The desired Rated current as the table shows it, and as the order writes it.
+fn rated_amps(tab: BrowserTab) -> (Text, Text) {
+  write = writes(tab).first_where(it => it.starts_with("Rated current")) else "missing"
+  (tab.value(rated_field), write.replace("Rated current 12 A → ", "").replace(" A", ""))
+}
+
+test "Undo and Redo work from a value's field, once what's typed there has been put back" {
+  tab = open_page()
+  enter(tab, rated_field, "6")
+  tab.press("ctrl+z")
+  expect rated_amps(tab) == ("7.5", "7.5") and tab.is_focused(rated_field)
+  tab.press("ctrl+shift+z")
+  expect rated_amps(tab) == ("6", "6")
+  tab.type(rated_field, "9")
+  tab.press("ctrl+z")
+  expect rated_amps(tab) == ("6", "6")
+  tab.press("ctrl+z")
+  expect rated_amps(tab) == ("7.5", "7.5")
+  tab.reload()
+  expect rated_amps(tab) == ("7.5", "7.5")
+}
+
 test "work outlasts a reload, and Undo can't erase another tab's" {
   (first, second) = (open_page(), open_page())
   enter(first, "Desired Max speed", "5500")
