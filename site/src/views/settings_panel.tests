@@ -1,3 +1,4 @@
+import random
 import test_tabs { BrowserTab, css }
 import ../driving { enter, open_example, open_page, verdict, writes }
 
@@ -104,6 +105,54 @@ test "Undo and Redo work from a value's field, once what's typed there has been 
   expect rated_amps(tab) == ("7.5", "7.5")
   tab.reload()
   expect rated_amps(tab) == ("7.5", "7.5")
+}
+
+type Key = digit | enter | undo | redo | leave_and_return
+
+test "whatever keys are pressed in a field, it agrees with the order unless she's typing there" {
+  set_time_limit(120s)
+  var rng = random.new(u64(each(0..3)))
+  tab = open_page()
+  tab.focus(rated_field)
+  var entered: List<Text> = ["7.5"], at = 0, typed: Text? = none
+  for _ in 0..30 {
+    key = Key.all[rng.below(Key.all.size)]
+    match key {
+      :digit => {
+        digit = "{rng.between(5, 7)}"
+        tab.press("ctrl+a")
+        tab.press(digit)
+        typed = if digit == entered[at] { none } else { digit }
+      }
+      :enter => tab.press("enter")
+      :undo => tab.press("ctrl+z")
+      :redo => tab.press("ctrl+shift+z")
+      :leave_and_return => for it in ["tab", "shift+tab"] { tab.press(it) }
+    }
+
+    if key is :enter | :leave_and_return and typed is some(text) {
+      entered = entered[..=at] + [text]
+      at += 1
+    }
+
+    if key == :undo and typed is none { at = max(at - 1, 0) }
+    if key == :redo { at = min(at + 1, entered.size - 1) }
+    if key != :digit { typed = none }
+    expect rated_amps(tab) == (typed else entered[at], entered[at])
+  }
+}
+
+test "a dialog's field keeps the browser's undo, which never reaches the table behind it" {
+  tab = open_page()
+  enter(tab, rated_field, "6")
+  tab.click("Edit Peak current")
+  tab.focus("Name")
+  for key in ["end", "x"] { tab.press(key) }
+  expect tab.value("Name") == "Peak currentx"
+  for _ in 0..3 { tab.press("ctrl+z") }
+  expect tab.value("Name") == "Peak current"
+  tab.click("Cancel")
+  expect rated_amps(tab) == ("6", "6")
 }
 
 test "work outlasts a reload, and Undo can't erase another tab's" {
