@@ -19,23 +19,13 @@ claim before workspace.replace_work(opened) {
 
 claim never uses workspace.take_agreed except [ReplaceQuestion]
 
-type Shortcut = undo | redo
-
-const commands = [
-  shortcuts.Command { id: Shortcut.undo, label: "Undo", keys: "mod+z" },
-  shortcuts.Command { id: Shortcut.redo, label: "Redo", keys: "mod+shift+z" },
-]
-
 view Page() {
   var listener = shortcuts.Listener()
 
   fn press(key: KeyEvent) {
     // A dialog is about the problem as it is, so that mustn't change behind it.
     if workspace.has_dialog { return }
-    match @listener.press(key, commands) else return {
-      :undo => workspace.step_back()
-      :redo => workspace.step_forward()
-    }
+    workspace.step(@listener.press(key, workspace.history_keys) else return)
   }
 
   <div class="page" on.keydown={press(event)}>

@@ -1,12 +1,20 @@
 // The problem that's being edited. It's saved in the browser, and every change can be undone.
 import storage
 import extra/undo
+import widgets/shortcuts
 import widgets/toasts
 import ../rules/examples { Example, would_lose_work }
 import ../rules/problem { Problem }
 
 // What the open dialog is for. The position is none for something new.
 pub type Subject = setting(Size?) | clause(Size?)
+
+pub type Direction = undo | redo
+
+pub const history_keys = [
+  shortcuts.Command { id: Direction.undo, label: "Undo", keys: "mod+z" },
+  shortcuts.Command { id: Direction.redo, label: "Redo", keys: "mod+shift+z" },
+]
 
 live saved =
   storage.slot("problem", Example.conveyor.problem(), on.outside_change: follow_other_tab())
@@ -64,14 +72,14 @@ fn save(changed: Problem) {
   @saved.set(changed)
 }
 
-pub fn step_back() {
-  var earlier = copy @problem
-  if @history.undo(edit earlier) { @saved.set(earlier) }
-}
+pub fn step(direction: Direction) {
+  var other = copy @problem
+  has_moved = match direction {
+    :undo => @history.undo(edit other)
+    :redo => @history.redo(edit other)
+  }
 
-pub fn step_forward() {
-  var later = copy @problem
-  if @history.redo(edit later) { @saved.set(later) }
+  if has_moved { @saved.set(other) }
 }
 
 pub fn start_editing(subject: Subject) { @editing = subject }

@@ -2,6 +2,7 @@
 import fields
 import icons { Icon }
 import extra/data_table
+import widgets/shortcuts
 import widgets/toasts
 import ../rules/edits { End }
 import ../rules/settings { Kind, Setting }
@@ -104,11 +105,37 @@ view ValueField(line: Line, end: End) {
       </select>
     } else {
       <span class="input">
-        <input aria-label={label} value={setting.entry(held)} on.change={enter(value)}/>
+        <NumberField label={label} entered={setting.entry(held)} on.enter={enter(value)}/>
         <span>{setting.kind.unit}</span>
       </span>
     }
   </span>
+}
+
+// The browser's own undo would change the text and not the value, so this takes over its keys.
+view NumberField(label: Str, entered: Text, on.enter: Text) {
+  // What has been typed and isn't entered yet.
+  var typed: Text? = none
+
+  fn press(key: KeyEvent) {
+    keys = shortcuts.keys_of(key) else return
+    command = workspace.history_keys.first_where(it => it.keys == keys) else return
+    key.prevent_default()
+    was_typing = @typed.take() is not none
+    if not (was_typing and command.id == :undo) { workspace.step(command.id) }
+  }
+
+  <input
+    aria-label={label}
+    value={@typed else entered}
+    on.input={@typed = if value == entered { none } else { value }}
+    on.change={
+      @typed = none
+      on.enter(value)
+    }
+    on.blur={@typed = none}
+    on.keydown={press(event)}
+  />
 }
 
 view EditButton(line: Line) {

@@ -13,7 +13,7 @@ pub view Toolbar() {
       aria-label="Undo"
       data-tip="Undo"
       disabled={not workspace.can_undo}
-      on.click={workspace.step_back()}
+      on.click={workspace.step(:undo)}
     >
       <Icon name={icons.undo_2}/>
     </button>
@@ -22,7 +22,7 @@ pub view Toolbar() {
       aria-label="Redo"
       data-tip="Redo"
       disabled={not workspace.can_redo}
-      on.click={workspace.step_forward()}
+      on.click={workspace.step(:redo)}
     >
       <Icon name={icons.redo_2}/>
     </button>
