@@ -43,6 +43,22 @@ test "a file is turned down if its order wouldn't say which setting to write" {
   expect tab.is_disabled("Undo")
 }
 
+test "so is one whose names or options differ only by characters that don't show" {
+  tab = open_page()
+  good = json.encode(Example.conveyor.problem())
+  for count, (text, reason) in [
+    (good.replace("Peak current", "Rated current\u{200b}"), "There's already a setting called"),
+    (good.replace("Peak current", "Rated\u{ad} current"), "There's already a setting called"),
+    (good.replace("Peak current", "\u{200b}"), "Every setting needs a name."),
+    (good.replace("Stopped", "On").replace("Running", "On\u{200b}"), "reads like another"),
+  ] {
+    choose_file(tab, text)
+    errors = tab.texts(css(".toast[data-kind=error]"))
+    expect errors.size == count + 1 and errors.any(error => error.contains(reason))
+    expect tab.is_disabled("Undo")
+  }
+}
+
 test "the order is copied as numbered lines" {
   tab = open_page()
   tab.click("Copy the order")

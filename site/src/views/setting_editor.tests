@@ -4,7 +4,7 @@ import ../driving {
   verdict, writes,
 }
 import ../rules/problem { Problem }
-import ../rules/samples { dial, restart, reversible, reversible_with_drive }
+import ../rules/samples { dial, mode, restart, reversible, reversible_with_drive }
 
 with test_tabs
 
@@ -62,6 +62,26 @@ test "a name isn't made new by a space that the page wouldn't show" {
   tab.click("Edit Target speed")
   tab.type("Name", "Max  speed")
   expect complaint(tab) == "There's already a setting called Max speed."
+}
+
+test "nor by a character that doesn't show, and a name with nothing else is blank" {
+  tab = open_page()
+  tab.click("Edit Peak current")
+  for name in ["Rated current\u{200b}", "Rated\u{ad} current"] {
+    tab.type("Name", name)
+    expect complaint(tab) == "There's already a setting called Rated current."
+  }
+
+  tab.type("Name", "\u{200b}")
+  expect complaint(tab) == "Give the setting a name." and tab.is_disabled("Undo")
+  enter(tab, "Name", "Peak limit\u{200b}")
+  expect tab.count(css("dialog")) == 0 and writes(tab)[5].starts_with("Peak limit")
+}
+
+test "saved work whose names differ only by such characters still opens" {
+  switch = mode("\u{200b}", ["On", "On\u{200b}"], 0, 1)
+  tab = open_problem(Problem { settings: [dial("Gain", 0, 1), dial("Gain\u{200b}", 0, 2), switch] })
+  expect verdict(tab) == "Loads in 3 writes"
 }
 
 test "clauses follow a renamed mode and its reordered options" {
