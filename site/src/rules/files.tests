@@ -1,3 +1,4 @@
+import random
 import ./edits { put_setting }
 import ./generated { SmallProblem }
 import ./samples { dial }
@@ -20,6 +21,7 @@ const spellings: List<(Text, Text)> = [
   ("D\u{e9}lai", "Délai"),
   ("De\u{301}lai", "Délai"),
   ("Delai", "Delai"),
+  ("D\u{435}lai", "Delai, with a Cyrillic e"),
   (" ", ""),
   ("\u{a0}", ""),
 ]
@@ -42,10 +44,29 @@ fn can_be_entered(settings: [Setting]) -> Bool {
   true
 }
 
-fn drawn(picks: [u8]) -> List<(Text, Text)> { picks.map(pick => spellings[pick % spellings.size]) }
+// Zero-width spaces and joiners, a soft hyphen, direction marks, fillers, selectors, a tag, an
+// annotation's anchor and control characters.
+const unseen = "\u{200b}\u{200c}\u{200d}\u{2060}\u{feff}\u{34f}\u{ad}\u{200e}\u{200f}\u{61c}"
+  + "\u{202e}\u{2066}\u{180e}\u{3164}\u{fe0f}\u{e0041}\u{fff9}\u{0}\u{7f}"
+
+// A spelling, with some of those put in at any places.
+data Pick { spelling: u8, seed: u64 }
+
+fn drawn(picks: [Pick]) -> List<(Text, Text)> {
+  picks.map(pick => {
+    (spelled, seen) = spellings[pick.spelling % spellings.size]
+    var rng = random.new(pick.seed), chars = spelled.chars.list()
+    extras = unseen.chars.list()
+    for _ in 0..rng.below(3) {
+      chars.insert(rng.below(chars.size + 1), extras[rng.below(extras.size)])
+    }
+
+    (chars.map(char => "{char}").join(""), seen)
+  })
+}
 
 test "by file or by dialog, settings get in exactly when their names differ by more than case" (
-  picks: [u8; 3],
+  picks: [Pick; 3],
 ) {
   names = drawn(picks)
   settings = names.map(((spelled, _)) => dial(spelled, 0, 1))
@@ -54,7 +75,7 @@ test "by file or by dialog, settings get in exactly when their names differ by m
 }
 
 test "by file or by dialog, a mode gets in exactly when its options can be told apart" (
-  picks: [u8; 3],
+  picks: [Pick; 3],
 ) {
   names = drawn(picks)
   options = names.map(((spelled, _)) => spelled)
