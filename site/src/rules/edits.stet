@@ -133,8 +133,18 @@ spec fn reads_the_same(
     and (setting.kind == original.kind or not is_named(at, was))
 }
 
+// Unicode's list of what's invisible leaves out control characters, and the marks round an annotation.
+fn is_unseen(char: Char) -> Bool {
+  unicode.is_default_ignorable(char)
+    or (unicode.category(char) == :control and not char.is_space())
+    or char is '\u{fff9}'..='\u{fffb}'
+}
+
 // A name as a browser draws it.
-fn as_seen(name: Str) -> Text { unicode.nfc(unicode.words(name).join(" ")) }
+pub fn as_seen(name: Str) -> Text {
+  shown = unicode.split_where(name, is_unseen).join("")
+  unicode.nfc(unicode.words(shown).join(" "))
+}
 
 // An order gives settings and options by name, so a reader has to be able to tell them apart. The
 // setting is to have this `position` among `all`, or else be added to them.

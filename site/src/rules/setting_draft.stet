@@ -1,6 +1,6 @@
 // A setting while it's being defined, when its numbers are still just what has been typed.
 import unicode
-import ./edits { Refusal, read_value }
+import ./edits { Refusal, as_seen, read_value }
 import ./settings { DetourLimits, Kind, Setting, Value }
 
 // A mode has `options` and `ticks`, and any other kind has a range and the two detour limits. An
@@ -72,7 +72,7 @@ fn SettingDraft.usable(self, typed: Str) -> Text {
 
 pub fn SettingDraft.build(self) -> Setting {
   name = unicode.trim(@name)
-  if name.is_empty() { fail Refusal { reason: "Give the setting a name." } }
+  if as_seen(name).is_empty() { fail Refusal { reason: "Give the setting a name." } }
   (low, high) = @bounds()
   options: List<Text> = if @kind == :mode { @options } else { [] }
   blank = Setting {
