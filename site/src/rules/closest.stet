@@ -153,20 +153,15 @@ pub proof fn as_far_is_as_good(problem: Problem, steps: [Step], other: List<Step
 
   end = end_of(problem, other)
   more_is_closer(problem, end_of(problem, steps), end)
-  prove is_as_close(problem, end_of(problem, steps), end)
-  prove keeps_desired(problem, end, end_of(problem, steps))
-  prove is_closest(problem, end, done)
   prove every at, setting in problem.settings {
     if not is_at_desired(problem, end, at) { not can_write(problem, end, at, setting.desired) }
   } by {
     step = Step { setting: at, values: written(end, at, setting.desired) }
     more_is_closer(problem, end, step.values)
     if can_write(problem, end, at, setting.desired) {
+      // One more write would then get closer than the closest.
       further = other + [step]
-      prove step.values == end.with_item_at(at, setting.desired)
       prove is_path(problem, further) and end_of(problem, further) == step.values
-      prove has_made(problem, step.values, done)
-      prove is_as_close(problem, end, end_of(problem, further))
     }
   }
 }

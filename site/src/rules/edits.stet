@@ -133,7 +133,8 @@ spec fn reads_the_same(
     and (setting.kind == original.kind or not is_named(at, was))
 }
 
-// Unicode's list of what's invisible leaves out control characters, and the marks round an annotation.
+// Unicode's list of what's invisible leaves out control characters, and the marks round an
+// annotation.
 fn is_unseen(char: Char) -> Bool {
   unicode.is_default_ignorable(char)
     or (unicode.category(char) == :control and not char.is_space())

@@ -17,10 +17,10 @@ pub fn make_mild(problem: Problem, edit steps: List<Step>, max_trials: Size) -> 
   proved require is_path(problem, steps)
   claim gets_as_far(problem, old steps, steps) and steps.size <= (old steps).size
   claim if result { is_mild(problem, steps) }
+  claim if steps.size == (old steps).size { is_as_mild(problem, old steps, steps) }
 
   // So a proof can ask what one more write would do.
   claim steps.size < Size.max_items()
-  claim if steps.size == (old steps).size { is_as_mild(problem, old steps, steps) }
 
   ease_each(problem, edit steps, max_trials)
   loop {
@@ -266,7 +266,6 @@ fn drop_idle_writes(problem: Problem, edit steps: List<Step>) -> Bool {
   count = steps.size
   for at in reverse 0..count {
     invariant gets_as_far(problem, old steps, steps) and at <= steps.size <= count
-    invariant steps.size < count or steps == old steps
 
     drop_if_idle(problem, edit steps, at)
   }

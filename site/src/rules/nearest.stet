@@ -86,7 +86,6 @@ pub fn approach(rules: [Rule], goals: [Value], edit values: List<Value>, max_che
   // Each gets a share of the checks first, so that a hard one doesn't leave the rest far out.
   var unsettled = List<Size>()
   for at in 0..goals.size {
-    invariant obeys_all(rules, values) and is_room(room, rules, goals, values)
     invariant is_as_near(goals, old values, values) and every it in unsettled { it < goals.size }
     invariant every earlier in 0..at {
       unsettled.has(earlier) or is_nearest_at(rules, goals, values, earlier)
@@ -97,8 +96,6 @@ pub fn approach(rules: [Rule], goals: [Value], edit values: List<Value>, max_che
   }
 
   for done, at in unsettled {
-    invariant obeys_all(rules, values) and is_room(room, rules, goals, values)
-    invariant is_as_near(goals, old values, values)
     invariant every it in 0..goals.size {
       unsettled[done..].has(it) or is_nearest_at(rules, goals, values, it)
     }

@@ -171,6 +171,7 @@ fn eased(problem: Problem, outcome: Outcome, effort: Effort) -> Outcome {
       == is_unmade(problem, end_of(problem, outcome.steps), setting)
   }
 
+  // Each rival is still the best try at its change, for the same reason as the closest.
   prove every at, rival in outcome.rivals {
     every setting: Size {
       if is_best_try(problem, rival.steps, setting) {
@@ -178,6 +179,7 @@ fn eased(problem: Problem, outcome: Outcome, effort: Effort) -> Outcome {
       }
     }
   } by {
+    // The lemma is used once for each change.
     as_far_is_as_good(problem, rival.steps, rivals[at].steps, setting)
   }
 
@@ -247,6 +249,7 @@ pub proof fn mark_only_reorders(problem: Problem, effort: Effort) {
       }
   }
 
+  // Both answers come from the same search, and the mark is applied to what that found.
   prove problem.unmarked().unmarked() == problem.unmarked()
   prove if Report(problem, effort) returns marked
       and Report(problem.unmarked(), effort) returns plain {

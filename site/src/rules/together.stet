@@ -83,16 +83,9 @@ pub fn ease_together(problem: Problem, edit steps: List<Step>, max_trials: Size)
   // A trial write is judged by every clause, and by her limits.
   max_checks = max_trials * (problem.clauses.size + 1)
   rules = rules_of(problem, steps)
-  spec first = slots
-  prove are_slots_of(slots, problem, steps) and are_alike(problem, steps, steps)
-  prove are_the_goals(goals, problem, steps)
   is_settled = approach(rules, goals, edit slots, max_checks)
-  prove slots[zero] == 0
-  prove every at, setting in problem.settings { slots[1 + steps.size + at] == setting.current }
   eased = with_values(problem, steps, slots)
-  proof nearer_is_milder(problem, goals, steps, first, eased, slots)
   prove are_alike(problem, steps, eased)
-  prove is_path(problem, eased)
   proof milder_keeps_desired(problem, steps, eased, steps.size)
   proof if is_settled { nearest_is_mild(problem, rules, goals, steps, eased, slots) }
   steps = eased
@@ -112,15 +105,6 @@ proof fn nearer_is_milder(
   require every at, step in steps { other[at].setting == step.setting }
   require are_slots_of(slots, problem, steps), are_slots_of(other_slots, problem, other)
   claim is_as_near(goals, slots, other_slots) == is_as_mild(problem, steps, other)
-
-  prove every at in 0..goals.size {
-    if at == 0 or at > steps.size { slots[at] == goals[at] == other_slots[at] }
-  }
-
-  prove every at in 1..=steps.size {
-    ((other_slots[at] - goals[at]).abs() <= (slots[at] - goals[at]).abs())
-      == is_no_harsher(problem, steps[at - 1], other[at - 1])
-  }
 }
 
 proof fn nearest_is_mild(
@@ -150,17 +134,11 @@ proof fn nearest_is_mild(
     theirs: List<Value> = [0]
       + other.map(step => step.values.get(step.setting) else 0)
       + problem.settings.map(it => it.current)
-    prove are_slots_of(theirs, problem, other)
     prove are_alike(problem, steps, other)
-    prove obeys_all(rules, theirs)
     nearer_is_milder(problem, goals, eased, slots, other, theirs)
-    prove is_as_near(goals, theirs, slots)
-    prove are_the_goals(goals, problem, other)
-    nearer_is_milder(problem, goals, other, theirs, eased, slots)
 
     // So each of the two is as mild as the other.
     prove is_as_mild(problem, other, eased)
-    prove every at, step in eased { is_no_harsher(problem, other[at], step) }
   }
 }
 
@@ -198,13 +176,6 @@ fn with_values(problem: Problem, steps: [Step], slots: [Value]) -> List<Step> {
 
   var changed = List<Step>()
   for at, step in steps {
-    invariant changed.size == at and every earlier, it in changed {
-      it.setting == steps[earlier].setting
-        and it.values.size == problem.settings.size
-        and differs_only_at(it.setting, values_after(problem, changed, earlier), it.values)
-        and slots[1 + earlier] == it.values[it.setting]
-    }
-
     values = written(problem.after(changed), step.setting, slots[1 + at])
     changed.push(Step { setting: step.setting, values })
   }
@@ -220,7 +191,6 @@ fn rules_of(problem: Problem, steps: [Step]) -> List<Rule> {
   var rules = List<Rule>()
   var holders: List<Size> = List.filled_by(problem.settings.size, at => 1 + steps.size + at)
   for at, step in steps {
-    invariant holders.size == problem.settings.size
     invariant every other: List<Step> {
       every slots: List<Value> {
         if are_alike(problem, steps, other) and are_slots_of(slots, problem, other) {

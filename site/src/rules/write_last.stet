@@ -13,7 +13,7 @@ import ./settings { Value }
 // A write that would be rejected if the marked one were last, and the clauses that reject it.
 pub data Obstacle { step: Step, clauses: List<Size> }
 
-// The mark is only a preference, so an order that can't be moved is left as it is.
+// The mark is only a preference, so a write that can go no later is left where it is.
 pub fn honor_mark(problem: Problem, outcome: Outcome, max_trials: Size) -> Outcome {
   proved require if outcome.verdict == :found { is_workable(problem, outcome.steps) }
   claim result == Outcome { ..outcome, steps: result.steps, may_be_harsh: result.may_be_harsh }
@@ -128,6 +128,7 @@ fn latest_place(problem: Problem, steps: [Step], at: Size) -> Size {
   latest
 }
 
+// What `held_back` works out.
 spec fn values_before_move(problem: Problem, steps: [Step], at: Int, later: Int) -> [Value] {
   require is_path(problem, steps), 0 <= at <= later < steps.size
 
