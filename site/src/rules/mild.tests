@@ -118,7 +118,9 @@ test "no example needs more trials than its level of Search has, there or back" 
   var problem = Example.all[each(0..Example.all.size)].problem()
   for _ in 0..2 {
     for effort in Effort.all {
-      expect Report(problem, effort).answer is :searched(outcome) and not outcome.may_be_harsh
+      expect Report(problem, effort).answer is :searched(outcome)
+        and not outcome.may_be_harsh
+        and not outcome.rivals.any(rival => rival.may_be_harsh)
     }
 
     edits.swap_ends(edit problem)
