@@ -2,7 +2,7 @@ import test_tabs { BoundingBox, BrowserTab, css }
 import ../driving { open_example, open_page, open_problem, settle, verdict, writes }
 import ../rules/examples { Example, retune }
 import ../rules/problem { Problem }
-import ../rules/samples { always, dial, lock, mode, my_work, reversible, versus_value }
+import ../rules/samples { always, dial, gantry, lock, mode, my_work, reversible, versus_value }
 import ../rules/settings { Setting }
 
 with test_tabs
@@ -132,6 +132,20 @@ test "each dead end's detour goes only as far as its own change needs" {
     "Or you could write Target speed → 500 rpm, Feedback → Encoder "
       + "and Target speed → 1500 rpm. But then:",
   ]
+}
+
+test "tied detours are mild on the way to a change that locks itself" {
+  feedback = 3
+  var problem = gantry()
+  problem.settings.push(mode("Feedback", ["Hall", "Encoder"], 0, 1))
+  problem.clauses.push(lock(feedback, versus_value(feedback, :equal, 1)))
+  tab = open_problem(problem)
+  expect tab.texts(css(".progress")) == [
+    "The closest you can get is to write Left speed → 300 rpm, Right speed → 300 rpm, "
+      + "Commutation → Vector, Left speed → 1500 rpm and Right speed → 1500 rpm. But then:",
+  ]
+  expect tab.texts(css("figcaption strong")) == ["Feedback is blocked by a clause about itself."]
+  expect tab.texts(css(".ways-out button")) == ["Switch off C3 · 6 writes"]
 }
 
 test "a setting that may not detour isn't said to wait for a way back" {

@@ -1,10 +1,13 @@
 import test_tabs { BrowserTab, css }
 import ../driving {
-  choose_example, choose_file, enter, flip_mark, marked, open_page, open_problem, settle, verdict,
-  writes,
+  choose_example, choose_file, enter, flip_mark, marked, open_page, open_problem, settle, untick,
+  verdict, writes,
 }
+import ../rules/clauses { Clause }
+import ../rules/examples { conveyor_with_skips }
 import ../rules/problem { Problem }
-import ../rules/samples { lock, mode, restart, versus_value }
+import ../rules/samples { dial, gantry, lock, mode, restart, versus_value }
+import ../rules/settings { Setting }
 
 with test_tabs
 
@@ -202,4 +205,66 @@ test "the other writes keep their order, even if another would let the marked on
     "Brake isn't written last, since C1 would then reject Commutation → Vector. "
       + "No other order was tried.",
   ]
+}
+
+test "tied detours stay mild whether a marked write can go last or can't move at all" {
+  (left_down, right_down) = ("Left speed 1500 rpm → 300 rpm", "Right speed 1500 rpm → 300 rpm")
+  (left_up, right_up) = ("Left speed 300 rpm → 1500 rpm", "Right speed 300 rpm → 1500 rpm")
+  tab = open_problem(gantry())
+  flip_mark(tab, "Left speed")
+  expect writes(tab) == [left_down, right_down, vector, right_up, left_up] and notices(tab) == []
+  flip_mark(tab, "Commutation")
+  expect writes(tab) == [left_down, right_down, vector, left_up, right_up]
+  expect notices(tab) == [
+    "Commutation isn't written last, since C1 would then reject Commutation → Vector. "
+      + "No other order was tried.",
+  ]
+}
+
+test "an order from a lower level of Search is made mild, and has its marked write moved" {
+  set_time_limit(120s)
+  tab = open_problem(conveyor_with_skips())
+  flip_mark(tab, "Drive")
+  tab.type(css(".effort select"), "Deep")
+  expect verdict(tab) == "Loads in 8 writes"
+  expect tab.texts(css(".banner p"))[0].ends_with(
+    "The Deep search stopped at its limit, so this order is from Standard. "
+      + "A shorter order may exist."
+  )
+  expect writes(tab)[0] == "Target speed 1500 rpm → 300 rpm" and writes(tab)[6] == start
+  expect notices(tab) == [
+    "Drive isn't written last, since C6 would then reject Drive → Running. No other order was tried.",
+  ]
+}
+
+test "a mode detours through Reverse if that's listed before Stopped, until it's unticked" {
+  (drive, commutation, forward) = (0, 1, 2)
+  options: List<Text> = ["Reverse", "Stopped", "Forward"]
+  tab = open_problem(Problem {
+    settings: [
+      Setting { ..mode("Drive", options, forward, forward), may_detour: true },
+      mode("Commutation", ["Six-step", "Vector"], 0, 1),
+    ],
+    clauses: [lock(commutation, versus_value(drive, :unequal, forward))],
+  })
+
+  expect writes(tab) == ["Drive Forward → Reverse", vector, "Drive Reverse → Forward"]
+  untick(tab, "Drive", ["Reverse"])
+  expect writes(tab) == ["Drive Forward → Stopped", vector, "Drive Stopped → Forward"]
+}
+
+test "a lock with a condition on its own setting guards one direction only" {
+  (drive, top) = (0, 1)
+  is_fast = versus_value(top, :above, 4000)
+  tab = open_problem(Problem {
+    settings: [
+      Setting { ..mode("Drive", ["Stopped", "Running"], 1, 1), may_detour: true },
+      Setting { ..dial("Max speed", 0, 0), kind: :speed, high: 6000, current: 3000, desired: 5000 },
+    ],
+    clauses: [Clause { ..lock(top, versus_value(drive, :equal, 0)), conditions: [is_fast] }],
+  })
+
+  expect verdict(tab) == "Loads in 1 write"
+  tab.click("Plan the way back")
+  expect writes(tab) == [stop, "Max speed 5000 rpm → 3000 rpm", start]
 }

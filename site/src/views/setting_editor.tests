@@ -78,6 +78,17 @@ test "nor by a character that doesn't show, and a name with nothing else is blan
   expect tab.count(css("dialog")) == 0 and writes(tab)[5].starts_with("Peak limit")
 }
 
+test "an option is made new by its case, but not by a character that doesn't show" {
+  tab = open_page()
+  tab.click("Edit Drive")
+  enter(tab, "Options", "Running\u{200b}")
+  expect complaint(tab) == "Drive has an option that's blank, or reads like another."
+  for button in ["Cancel", "Edit Drive"] { tab.click(button) }
+  enter(tab, "Options", "RUNNING")
+  tab.click("Save")
+  expect tab.texts(css(".name .muted"))[0] == "Stopped, Running, RUNNING"
+}
+
 test "saved work whose names differ only by such characters still opens" {
   switch = mode("\u{200b}", ["On", "On\u{200b}"], 0, 1)
   tab = open_problem(Problem { settings: [dial("Gain", 0, 1), dial("Gain\u{200b}", 0, 2), switch] })

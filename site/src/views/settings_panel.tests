@@ -107,6 +107,22 @@ test "Undo and Redo work from a value's field, once what's typed there has been 
   expect rated_amps(tab) == ("7.5", "7.5")
 }
 
+test "Undo and Redo work after an entry that was turned down, and from a mode's list" {
+  tab = open_page()
+  for typed in ["6", "41"] { enter(tab, rated_field, typed) }
+  expect rated_amps(tab) == ("6", "6")
+  tab.press("ctrl+z")
+  expect rated_amps(tab) == ("7.5", "7.5")
+
+  drive = "Desired Drive"
+  tab.type(drive, "Stopped")
+  expect verdict(tab) == "Loads in 7 writes" and tab.is_focused(drive)
+  tab.press("ctrl+z")
+  expect verdict(tab) == "Loads in 8 writes" and tab.value(drive) == "Running"
+  tab.press("ctrl+shift+z")
+  expect verdict(tab) == "Loads in 7 writes" and tab.value(drive) == "Stopped"
+}
+
 type Key = digit | enter | undo | redo | leave_and_return
 
 test "whatever keys are pressed in a field, it agrees with the order unless she's typing there" {

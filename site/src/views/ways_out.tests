@@ -3,7 +3,7 @@ import test_tabs { BrowserTab, css, wait }
 import ../driving { limit, limits, open_example, open_problem, settle, untick, verdict, writes }
 import ../rules/examples { fixed_fan, retune, running_fan }
 import ../rules/problem { Problem }
-import ../rules/samples { dial, lock, reversible, reversible_with_drive, versus_value }
+import ../rules/samples { dial, gantry, lock, reversible, reversible_with_drive, versus_value }
 import ../rules/settings { DetourLimits, Setting }
 
 with test_tabs
@@ -39,6 +39,16 @@ test "detours that only help together are offered together, without any that are
 
   tab.click("Let Run and Speed detour · 5 writes")
   expect verdict(tab) == "Loads in 5 writes"
+}
+
+test "two tied speeds are offered their detours together, and then come down only as far as needed" {
+  tab = open_problem(gantry())
+  for switch in ["Left speed may detour", "Right speed may detour"] { tab.click(switch) }
+  detours = "Let Left speed and Right speed detour · 5 writes"
+  expect ways_out(tab, "Standard") == [detours, "Switch off C1 · 1 write"]
+  expect tab.texts(css("figcaption strong")) == ["Left speed blocks Commutation."]
+  tab.click(detours)
+  expect writes(tab)[..2] == ["Left speed 1500 rpm → 300 rpm", "Right speed 1500 rpm → 300 rpm"]
 }
 
 test "the page says when it found no way out" {
