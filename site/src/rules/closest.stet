@@ -2,8 +2,9 @@
 // through any values at all. None of this is compiled.
 import ./controller { written }
 import ./meaning {
-  can_be_made, can_write, changes_to_make, detours_to_undo, end_of, gets_as_far, has_made,
-  is_as_close, is_at_desired, is_best_try, is_change, is_closest, is_dead_end, is_path, is_unmade,
+  are_dead_ends, can_be_made, can_write, changes_to_make, detours_to_undo, end_of, gets_as_far,
+  has_made, is_as_close, is_at_desired, is_best_try, is_change, is_closest, is_dead_end, is_path,
+  is_unmade,
 }
 import ./problem { Problem, Step }
 import ./reached { Reached, is_closest_node }
@@ -146,7 +147,7 @@ pub proof fn some_node_makes(reached: Reached, stops: [List<Value>], setting: Si
 }
 
 // So easing the writes that lead to a dead end leaves a dead end, with the same changes made.
-pub proof fn as_far_is_as_good(problem: Problem, steps: [Step], other: List<Step>, done: Size?) {
+proof fn as_far_is_as_good(problem: Problem, steps: [Step], other: List<Step>, done: Size?) {
   require is_best_try(problem, steps, done), gets_as_far(problem, steps, other)
   require other.size < Size.max_items()
   claim is_best_try(problem, other, done) and gets_as_far(problem, other, steps)
@@ -163,5 +164,37 @@ pub proof fn as_far_is_as_good(problem: Problem, steps: [Step], other: List<Step
       further = other + [step]
       prove is_path(problem, further) and end_of(problem, further) == step.values
     }
+  }
+}
+
+// The closest and its rivals are still that once each has been eased.
+pub proof fn easing_keeps_dead_ends(
+  problem: Problem,
+  closest: [Step],
+  rivals: [List<Step>],
+  eased_closest: List<Step>,
+  eased_rivals: [List<Step>],
+) {
+  require are_dead_ends(problem, closest, rivals), eased_rivals.size == rivals.size
+  require gets_as_far(problem, closest, eased_closest), eased_closest.size < Size.max_items()
+  require every at, eased in eased_rivals {
+    gets_as_far(problem, rivals[at], eased) and eased.size < Size.max_items()
+  }
+
+  claim are_dead_ends(problem, eased_closest, eased_rivals)
+
+  as_far_is_as_good(problem, closest, eased_closest, none)
+  prove every setting: Size {
+    is_unmade(problem, end_of(problem, eased_closest), setting)
+      == is_unmade(problem, end_of(problem, closest), setting)
+  }
+
+  prove every at, rival in rivals {
+    every setting: Size {
+      if is_best_try(problem, rival, setting) { is_best_try(problem, eased_rivals[at], setting) }
+    }
+  } by {
+    // The lemma is used once for each change.
+    as_far_is_as_good(problem, rival, eased_rivals[at], setting)
   }
 }

@@ -61,8 +61,8 @@ pub fn SmallProblem.fenced(self) -> Problem {
 
 // The search only steers the choice of clauses. The test below checks that they come out hard.
 fn order_of(problem: Problem) -> List<Step> {
-  outcome = search.search(problem, Limits { trials: 2000, stops: 20 })
-  if outcome.verdict == :found { outcome.steps } else { [] }
+  :found(steps, _) = search.search(problem, Limits { trials: 2000, stops: 20 }) else return []
+  steps
 }
 
 // Such a problem is never searched.

@@ -18,10 +18,9 @@ test "separate circles are told apart from each other, and from a change that on
 
 test "when there's no order, every change that's left has a clause to blame" (small: SmallProblem) {
   problem = small.built()
-  outcome = search.search(problem, Limits { trials: 1_000_000, stops: 20 })
-  if outcome.verdict != :impossible { return }
-  waiting =
-    Impasse.at(problem, problem.after(outcome.steps)).parties.filter(it => it.wanted is not none)
+  :impossible(closest, _) =
+    search.search(problem, Limits { trials: 1_000_000, stops: 20 }) else return
+  waiting = Impasse.at(problem, problem.after(closest)).parties.filter(it => it.wanted is not none)
   expect not waiting.is_empty() and waiting.all(party => not party.rejected_by.is_empty())
 }
 

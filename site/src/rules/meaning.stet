@@ -1,7 +1,7 @@
 // What the claims mean by a valid configuration and a workable order. None of this is compiled, and
 // it calls none of the code that it's used to judge.
 import ./clauses { Clause, Comparison }
-import ./problem { Problem, Rival, Step }
+import ./problem { Problem, Step }
 import ./settings { Setting, Value, no_limits }
 
 pub spec fn is_true(comparison: Comparison, values: [Value]) -> Bool {
@@ -355,17 +355,22 @@ pub spec fn can_be_made(problem: Problem, setting: Int) -> Bool {
 }
 
 // Whether `rivals` are the best tries at each change that `closest` misses and that can be made.
-pub spec fn are_rivals(problem: Problem, closest: [Value], rivals: [Rival]) -> Bool {
+pub spec fn are_rivals(problem: Problem, closest: [Value], rivals: [List<Step>]) -> Bool {
   (every rival in rivals {
     any setting: Size {
-      is_unmade(problem, closest, setting) and is_best_try(problem, rival.steps, setting)
+      is_unmade(problem, closest, setting) and is_best_try(problem, rival, setting)
     }
   })
     and every setting: Size {
       if is_unmade(problem, closest, setting) and can_be_made(problem, setting) {
-        any rival in rivals { is_best_try(problem, rival.steps, setting) }
+        any rival in rivals { is_best_try(problem, rival, setting) }
       }
     }
+}
+
+// Whether these are "the closest you can get" and each "Or you could write".
+pub spec fn are_dead_ends(problem: Problem, closest: [Step], rivals: [List<Step>]) -> Bool {
+  is_best_try(problem, closest, none) and are_rivals(problem, end_of(problem, closest), rivals)
 }
 
 pub spec fn has_order(problem: Problem) -> Bool {

@@ -12,23 +12,27 @@ import ./problem { Problem, Step }
 import ./settings { Value }
 import ./together { ease_together }
 
-// Returns false if the trials ran out before it was settled that no detours could be milder.
-pub fn make_mild(problem: Problem, edit steps: List<Step>, max_trials: Size) -> Bool {
-  proved require is_path(problem, steps)
-  claim gets_as_far(problem, old steps, steps) and steps.size <= (old steps).size
-  claim if result { is_mild(problem, steps) }
-  claim if steps.size == (old steps).size { is_as_mild(problem, old steps, steps) }
+// Writes to show the engineer, as an order or as the way to a dead end. They `may_be_harsh` if the
+// trials ran out before it was settled that no detours could be milder.
+pub data Plan { steps: List<Step>, may_be_harsh: Bool = false }
+
+pub fn make_mild(problem: Problem, given: [Step], max_trials: Size) -> Plan {
+  proved require is_path(problem, given)
+  claim gets_as_far(problem, given, result.steps) and result.steps.size <= given.size
+  claim result.may_be_harsh or is_mild(problem, result.steps)
+  claim if result.steps.size == given.size { is_as_mild(problem, given, result.steps) }
 
   // So a proof can ask what one more write would do.
-  claim steps.size < Size.max_items()
+  claim result.steps.size < Size.max_items()
 
+  var steps: List<Step> = given
   ease_each(problem, edit steps, max_trials)
   loop {
-    invariant gets_as_far(problem, old steps, steps) and steps.size <= (old steps).size
-    invariant if steps.size == (old steps).size { is_as_mild(problem, old steps, steps) }
+    invariant gets_as_far(problem, given, steps) and steps.size <= given.size
+    invariant if steps.size == given.size { is_as_mild(problem, given, steps) }
 
-    is_settled = ease_together(problem, edit steps, max_trials)
-    if not drop_idle_writes(problem, edit steps) { return is_settled }
+    may_be_harsh = not ease_together(problem, edit steps, max_trials)
+    if not drop_idle_writes(problem, edit steps) { return Plan { steps, may_be_harsh } }
   }
 }
 

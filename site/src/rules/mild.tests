@@ -13,9 +13,9 @@ import ./settings { DetourLimits, Setting, max_value }
 import ./wording { assignment }
 
 fn order_for(problem: Problem) -> List<Text> {
-  :searched(outcome) = Report(problem, :standard).answer else panic("the values are invalid")
-  expect outcome.verdict == :found and not outcome.may_be_harsh
-  outcome.steps.map(step => assignment(problem.settings[step.setting], step.value()))
+  :found(order, _) = Report(problem, :standard).answer else panic("no order was found")
+  expect not order.may_be_harsh
+  order.steps.map(step => assignment(problem.settings[step.setting], step.value()))
 }
 
 test "a speed comes down only as far as it has to, however wide its range" {
@@ -98,8 +98,8 @@ test "a detour crosses to the other side of the desired value if that's nearer" 
     clauses: [outside],
   }
 
-  var steps = steps_for(problem, [(0, 0), (1, 1), (0, 50)])
-  expect make_mild(problem, edit steps, 1000) and steps[0].value() == 61
+  plan = make_mild(problem, steps_for(problem, [(0, 0), (1, 1), (0, 50)]), 1000)
+  expect not plan.may_be_harsh and plan.steps[0].value() == 61
 }
 
 test "a write that's left changing nothing is dropped" {
@@ -108,9 +108,9 @@ test "a write that's left changing nothing is dropped" {
     clauses: [lock(1, versus_value(0, :at_most, 30))],
   }
 
-  var steps = steps_for(problem, [(0, 90), (0, 0), (1, 1), (0, 10), (0, 50)])
-  expect make_mild(problem, edit steps, 1000)
-  expect steps == steps_for(problem, [(0, 30), (1, 1), (0, 50)])
+  steps = steps_for(problem, [(0, 90), (0, 0), (1, 1), (0, 10), (0, 50)])
+  expect make_mild(problem, steps, 1000)
+    == Plan { steps: steps_for(problem, [(0, 30), (1, 1), (0, 50)]), may_be_harsh: false }
 }
 
 test "no example needs more trials than its level of Search has, there or back" {
@@ -118,9 +118,12 @@ test "no example needs more trials than its level of Search has, there or back" 
   var problem = Example.all[each(0..Example.all.size)].problem()
   for _ in 0..2 {
     for effort in Effort.all {
-      expect Report(problem, effort).answer is :searched(outcome)
-        and not outcome.may_be_harsh
-        and not outcome.rivals.any(rival => rival.may_be_harsh)
+      match Report(problem, effort).answer {
+        :found(order, _) => expect not order.may_be_harsh
+        :impossible(closest, rivals) => expect not ([closest] + rivals).any(it => it.may_be_harsh)
+        :stopped(_) => {}
+        :invalid(_, _) => panic("an example's values are invalid")
+      }
     }
 
     edits.swap_ends(edit problem)
@@ -144,20 +147,21 @@ test "detours that can't be settled are owned up to, and don't leave the others 
   var problem = knotted_gantry()
   problem.settings += [0, 2].map(at => Setting { ..gantry().settings[at], name: "Belt {at}" })
   problem.clauses += [lock(1, versus_value(3, :at_most, 300)), lock(1, versus(4, :equal, 3))]
-  var steps = steps_for(
+  steps = steps_for(
     problem,
     [(0, -max_value), (2, -max_value), (3, -6000), (4, -6000), (1, 1)]
       + [(0, 1500), (2, 1500), (3, 1500), (4, 1500)],
   )
-  expect not make_mild(problem, edit steps, 10_000)
-  expect writes_in(steps)[2..4] == [(3, 300), (4, 300)]
+  plan = make_mild(problem, steps, 10_000)
+  expect plan.may_be_harsh and writes_in(plan.steps)[2..4] == [(3, 300), (4, 300)]
 }
 
 test "a write that's left changing nothing by detours that are eased together is dropped" {
   var problem = gantry()
   _ = problem.clauses.remove(0)
-  var steps = steps_for(problem, [(0, -6000), (2, -6000), (1, 1), (0, 1500), (2, 1500)])
-  expect make_mild(problem, edit steps, 1000) and writes_in(steps) == [(1, 1)]
+  steps = steps_for(problem, [(0, -6000), (2, -6000), (1, 1), (0, 1500), (2, 1500)])
+  plan = make_mild(problem, steps, 1000)
+  expect not plan.may_be_harsh and writes_in(plan.steps) == [(1, 1)]
 }
 
 pub fn writes_in(steps: [Step]) -> List<(Size, Value)> {
@@ -167,15 +171,14 @@ pub fn writes_in(steps: [Step]) -> List<(Size, Value)> {
 // The writes get as far and no longer, and are mild unless the trials ran out.
 fn expect_eased(problem: Problem, order: [Step], few_trials: u8) {
   for max_trials in [Size(few_trials), 1_000_000] {
-    var steps: List<Step> = order
-    is_settled = make_mild(problem, edit steps, max_trials)
+    Plan { steps, may_be_harsh } = make_mild(problem, order, max_trials)
     writes = writes_in(steps)
     expect steps == steps_for(problem, writes)
     left = problem.changes_left(problem.after(order))
     expect problem.changes_left(problem.after(steps)).all(at => left.has(at))
     expect model.accepts_all(problem, writes) and steps.size <= order.size
     expect every at, step in steps { step.values != problem.after(steps[..at]) }
-    expect if is_settled { not model.could_be_milder(problem, writes) } else { max_trials < 256 }
+    expect if may_be_harsh { max_trials < 256 } else { not model.could_be_milder(problem, writes) }
   }
 }
 
@@ -183,7 +186,7 @@ test "any order that a search finds is made mild" (small: SmallProblem, is_fence
   problem = if is_fenced { small.fenced() } else { small.built() }
   for stops in [0, 3, 20] {
     outcome = search.search(problem, Limits { trials: 1_000_000, stops })
-    if outcome.verdict == :found { expect_eased(problem, outcome.steps, few) }
+    if outcome is :found(steps, _) { expect_eased(problem, steps, few) }
   }
 }
 
@@ -215,8 +218,7 @@ test "wandering orders often aren't mild, and often need a detour even when they
   for seed in 0..300 {
     (problem, order) = wandering(SmallProblem { seed: u64(seed) })
     if model.could_be_milder(problem, writes_in(order)) { harsh += 1 }
-    var steps = copy order
-    _ = make_mild(problem, edit steps, 1_000_000)
+    steps = make_mild(problem, order, 1_000_000).steps
     if steps.size > problem.changes_left(problem.current()).size { needed += 1 }
   }
 

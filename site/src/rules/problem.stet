@@ -14,10 +14,6 @@ Problem is Json
 // One write of an order: the setting that's written, and the whole configuration after it.
 pub data Step { setting: Size, values: List<Value> }
 
-// Writes that lead to a dead end other than the closest. They `may_be_harsh` if it isn't settled
-// that their detours are mild.
-pub data Rival { steps: List<Step>, may_be_harsh: Bool = false }
-
 pub fn Problem.current(self) -> List<Value> { @settings.map(setting => setting.current) }
 pub fn Problem.desired(self) -> List<Value> { @settings.map(setting => setting.desired) }
 

@@ -115,16 +115,13 @@ spec fn misses_no_clause(problem: Problem, offered: [Remedy], count: Int) -> Boo
 
 // Detours come first, since they leave the controller's rules as they are.
 pub fn find_remedies(blocked: Report) -> Remedies {
-  require blocked.answer is :searched(_)
+  require blocked.answer is not :invalid(_, _)
   claim every remedy in result.offered { keeps_promise(blocked, remedy) }
 
   // Each search goes as far as the engineer chose, and none is left undecided without her being
   // told.
   claim before Report.new(_, effort) { effort == blocked.effort }
-  claim result.has_stopped
-    == any Report.new(_, _) returned report {
-      report.answer is :searched(outcome) and outcome.verdict is :out_of_trials | :out_of_stops
-    }
+  claim result.has_stopped == any Report.new(_, _) returned report { report.answer is :stopped(_) }
 
   // Nobody is told that there's no way out when there is one.
   claim if result.offered.is_empty() and not result.has_stopped { is_hopeless(blocked.problem) }
@@ -298,14 +295,13 @@ fn attempt(blocked: Report, concession: Concession, edit has_stopped: Bool) -> R
   }
 
   changed = concession.applied_to(blocked.problem)
-  :searched(outcome) =
-    Report(changed, blocked.effort).answer else panic("a concession never breaks a clause")
-  match outcome.verdict {
-    :found => return Remedy { concession, writes: outcome.steps.size }
-    :impossible => {
+  match Report(changed, blocked.effort).answer {
+    :found(order, _) => return Remedy { concession, writes: order.steps.size }
+    :impossible(_, _) => {
       proof settles(blocked.problem, concession, changed)
     }
-    :out_of_trials | :out_of_stops => has_stopped = true
+    :stopped(_) => has_stopped = true
+    :invalid(_, _) => panic("a concession never breaks a clause")
   }
 
   none

@@ -1,14 +1,13 @@
-// The answer that the page shows, kept together with the problem that it answers.
-import ./closest { as_far_is_as_good }
+// The answer that the page shows, kept together with the problem that it answers. `Report.new` is
+// the whole way there: search, make the detours mild, and move the marked write.
+import ./answer { Answer, eased, mark_is_no_clause, plans_in, steps_of, with_mark }
 import ./controller { broken_clauses }
 import ./meaning {
-  are_broken, are_rivals, can_be_made, end_of, gets_as_far, honors_mark, is_best_try, is_mild,
-  is_path, is_shortest, is_unmade, is_valid, is_within_limits, is_workable,
+  are_broken, are_dead_ends, honors_mark, is_mild, is_path, is_shortest, is_valid, is_within_limits,
+  is_workable,
 }
-import ./mild { make_mild }
-import ./problem { Problem, Rival, Step }
+import ./problem { Problem, Step }
 import ./search { Limits, Outcome }
-import ./write_last { honor_mark }
 
 pub table Effort | label: Str | trials: Size | stops: Size | next: Effort? {
   quick          | "Quick"    | 2_000        | 20          | :standard
@@ -18,9 +17,6 @@ pub table Effort | label: Str | trials: Size | stops: Size | next: Effort? {
 
 fn Effort.limits(self) -> Limits { Limits { trials: @trials, stops: @stops } }
 
-// There's no search while the current or the desired values break a clause themselves.
-pub type Answer = invalid(current: List<Size>, desired: List<Size>) | searched(Outcome)
-
 // No handler can pair an order with a problem that it doesn't solve, since only this file can make
 // a Report. The answer is from a level below `effort` if that found an order and `effort` stopped.
 pub type Report {
@@ -29,31 +25,21 @@ pub type Report {
   pub readonly answered_at: Effort,
   pub readonly answer: Answer,
 }
-  claim if @answer is :searched(outcome) { is_path(@problem, outcome.steps) }
-  claim if @answer is :searched(outcome) and outcome.verdict == :found {
-    is_workable(@problem, outcome.steps)
-  }
-  claim if @answer is :searched(outcome) and outcome.verdict == :found and not outcome.may_be_long {
-    is_shortest(@problem, outcome.steps)
-  }
-  // Whatever writes she's shown, they're mild or she's told that they may not be.
-  claim if @answer is :searched(outcome) and outcome.verdict is :found | :impossible {
-    outcome.may_be_harsh or is_mild(@problem, outcome.steps)
-  }
-  claim if @answer is :searched(outcome) and outcome.verdict == :impossible {
-    every rival in outcome.rivals { rival.may_be_harsh or is_mild(@problem, rival.steps) }
-  }
-  claim if @answer is :searched(outcome) and outcome.verdict == :impossible {
+  claim if @answer is :found(order, _) { is_workable(@problem, order.steps) }
+  claim if @answer is :found(order, false) { is_shortest(@problem, order.steps) }
+  claim if @answer is :impossible(_, _) {
     every steps: List<Step> { not is_workable(@problem, steps) }
   }
-  claim if @answer is :searched(outcome) and outcome.verdict == :impossible {
-    is_best_try(@problem, outcome.steps, none)
-      and are_rivals(@problem, end_of(@problem, outcome.steps), outcome.rivals)
+  claim if @answer is :impossible(closest, rivals) {
+    are_dead_ends(@problem, closest.steps, steps_of(rivals))
   }
+  // Whatever writes she's shown are accepted, and they're mild or she's told that they may not be.
+  claim every plan in plans_in(@answer) { is_path(@problem, plan.steps) }
+  claim every plan in plans_in(@answer) { plan.may_be_harsh or is_mild(@problem, plan.steps) }
 
 pub fn Report.new(problem: Problem, effort: Effort) -> Report {
   claim identical(result.problem, problem) and result.effort == effort
-  claim (result.answer is :searched(_))
+  claim (result.answer is not :invalid(_, _))
     == (is_valid(problem, problem.current()) and is_valid(problem, problem.desired()))
   claim if result.answer is :invalid(current, desired) {
     are_broken(current, problem, problem.current())
@@ -63,142 +49,47 @@ pub fn Report.new(problem: Problem, effort: Effort) -> Report {
   // The answer is that of the level which it's said to be from, with the detours eased and then
   // an order's marked write moved.
   spec plain = problem.unmarked()
-  claim if result.answer is :searched(outcome) {
-    found = eased(plain, search.search(plain, result.answered_at.limits()), effort)
-    outcome == honor_mark(problem, found, effort.trials)
+  claim if result.answer is not :invalid(_, _) {
+    found = eased(plain, search.search(plain, result.answered_at.limits()), effort.trials)
+    result.answer == with_mark(problem, found, effort.trials)
       and (result.answered_at == effort
-        or (Int(result.answered_at) < Int(effort) and outcome.verdict == :found))
+        or (Int(result.answered_at) < Int(effort) and result.answer is :found(_, _)))
   }
 
   // She's only left with a stop if no level up to hers finds an order.
-  claim if result.answer is :searched(outcome)
-      and outcome.verdict is :out_of_trials | :out_of_stops {
+  claim if result.answer is :stopped(_) {
     every lesser: Effort {
-      if Int(lesser) <= Int(effort) { search.search(plain, lesser.limits()).verdict != :found }
+      if Int(lesser) <= Int(effort) { search.search(plain, lesser.limits()) is not :found(_, _) }
     }
   }
 
-  // The search never sees the mark, so that can't change what it finds.
-  report = search_report(problem.unmarked(), effort)
-  proof if report.answer is :searched(outcome) { mark_is_no_clause(problem, outcome) }
-  answer: Answer = match report.answer {
-    :searched(outcome) => :searched(honor_mark(problem, outcome, effort.trials))
-    else => report.answer
-  }
-
-  Report { ..report, problem, answer }
-}
-
-// What holds of an outcome with no mark holds with one.
-proof fn mark_is_no_clause(problem: Problem, outcome: Outcome) {
-  spec plain = problem.unmarked()
-  spec end = end_of(problem, outcome.steps)
-  claim if is_shortest(plain, outcome.steps) { is_shortest(problem, outcome.steps) }
-  claim if is_mild(plain, outcome.steps) { is_mild(problem, outcome.steps) }
-  claim if is_best_try(plain, outcome.steps, none) { is_best_try(problem, outcome.steps, none) }
-  claim every rival in outcome.rivals {
-    if is_mild(plain, rival.steps) { is_mild(problem, rival.steps) }
-  }
-
-  claim if are_rivals(plain, end, outcome.rivals) { are_rivals(problem, end, outcome.rivals) }
-
-  prove every steps: List<Step> { is_path(plain, steps) == is_path(problem, steps) }
-  prove every setting: Size { can_be_made(plain, setting) == can_be_made(problem, setting) }
-  prove every rival in outcome.rivals {
-    every setting: Size {
-      if is_best_try(plain, rival.steps, setting) { is_best_try(problem, rival.steps, setting) }
-    }
-  }
-}
-
-fn search_report(problem: Problem, effort: Effort) -> Report {
   current = broken_clauses(problem, problem.current())
   desired = broken_clauses(problem, problem.desired())
   if not current.is_empty() or not desired.is_empty() {
     return Report { problem, effort, answered_at: effort, answer: :invalid(current, desired) }
   }
 
-  outcome = search.search(problem, effort.limits())
+  // The search never sees the mark, so that can't change what it finds.
+  unmarked = problem.unmarked()
+  (answered_at, outcome) = search_up_to(unmarked, effort)
+  mild = eased(unmarked, outcome, effort.trials)
+  proof mark_is_no_clause(problem, mild)
+  Report { problem, effort, answered_at, answer: with_mark(problem, mild, effort.trials) }
+}
 
-  // A lower level lists fewer values, so it may get to an order in far fewer trials.
-  if outcome.verdict is :out_of_trials | :out_of_stops {
+// A search's outcome, and the level that it's from. If the one at `effort` stops, a lower level may
+// still get to an order, since it lists fewer values and so needs far fewer trials.
+fn search_up_to(problem: Problem, effort: Effort) -> (Effort, Outcome) {
+  outcome = search.search(problem, effort.limits())
+  if outcome is :stopped(_) {
     for level in reverse 0..Int(effort) {
       lesser = Effort.all[level]
       other = search.search(problem, lesser.limits())
-      if other.verdict == :found {
-        answer = Answer.searched(eased(problem, other, effort))
-        return Report { problem, effort, answered_at: lesser, answer }
-      }
+      if other is :found(_, _) { return (lesser, other) }
     }
   }
 
-  Report {
-    problem,
-    effort,
-    answered_at: effort,
-    answer: :searched(eased(problem, outcome, effort)),
-  }
-}
-
-// The order, or each dead end, gets as many trials as the search did to make its detours mild.
-fn eased(problem: Problem, outcome: Outcome, effort: Effort) -> Outcome {
-  proved require is_path(problem, outcome.steps)
-  proved require if outcome.verdict == :impossible { are_dead_ends(problem, outcome) }
-  claim result.verdict == outcome.verdict and result.may_be_long == outcome.may_be_long
-  claim gets_as_far(problem, outcome.steps, result.steps)
-    and result.steps.size <= outcome.steps.size
-  claim if is_workable(problem, outcome.steps) { is_workable(problem, result.steps) }
-  claim if result.verdict is :found | :impossible {
-    result.may_be_harsh or is_mild(problem, result.steps)
-  } else {
-    result == outcome
-  }
-
-  claim if result.verdict == :impossible {
-    are_dead_ends(problem, result)
-      and every rival in result.rivals { rival.may_be_harsh or is_mild(problem, rival.steps) }
-  }
-
-  if outcome.verdict is :out_of_trials | :out_of_stops { return outcome }
-  var steps = copy outcome.steps
-  may_be_harsh = not make_mild(problem, edit steps, effort.trials)
-  if outcome.verdict == :found { return Outcome { ..outcome, steps, may_be_harsh } }
-
-  rivals = outcome.rivals.map(rival => eased_rival(problem, rival, effort))
-  proof as_far_is_as_good(problem, outcome.steps, steps, none)
-  prove every setting: Size {
-    is_unmade(problem, end_of(problem, steps), setting)
-      == is_unmade(problem, end_of(problem, outcome.steps), setting)
-  }
-
-  // Each rival is still the best try at its change, for the same reason as the closest.
-  prove every at, rival in outcome.rivals {
-    every setting: Size {
-      if is_best_try(problem, rival.steps, setting) {
-        is_best_try(problem, rivals[at].steps, setting)
-      }
-    }
-  } by {
-    // The lemma is used once for each change.
-    as_far_is_as_good(problem, rival.steps, rivals[at].steps, setting)
-  }
-
-  Outcome { ..outcome, steps, may_be_harsh, rivals }
-}
-
-fn eased_rival(problem: Problem, rival: Rival, effort: Effort) -> Rival {
-  proved require is_path(problem, rival.steps)
-  claim gets_as_far(problem, rival.steps, result.steps) and result.steps.size < Size.max_items()
-  claim result.may_be_harsh or is_mild(problem, result.steps)
-
-  var steps = copy rival.steps
-  may_be_harsh = not make_mild(problem, edit steps, effort.trials)
-  Rival { steps, may_be_harsh }
-}
-
-spec fn are_dead_ends(problem: Problem, outcome: Outcome) -> Bool {
-  is_best_try(problem, outcome.steps, none)
-    and are_rivals(problem, end_of(problem, outcome.steps), outcome.rivals)
+  (effort, outcome)
 }
 
 // The order to propose, if one was found.
@@ -224,7 +115,7 @@ pub fn Report.order(self) -> List<Step>? {
     every at, setting in @problem.settings { last.values.get(at) == setting.desired }
   }
 
-  if @answer is :searched(outcome) and outcome.verdict == :found { outcome.steps } else { none }
+  if @answer is :found(order, _) { order.steps } else { none }
 }
 
 // Searching further never loses an order.
@@ -256,17 +147,17 @@ pub proof fn mark_only_reorders(problem: Problem, effort: Effort) {
     marked.answered_at == plain.answered_at
   }
 
-  prove if Report(problem.unmarked(), effort) returns plain and plain.answer is :searched(outcome) {
-    outcome == eased(
+  prove if Report(problem.unmarked(), effort) returns plain and plain.answer is not :invalid(_, _) {
+    plain.answer == eased(
       problem.unmarked(),
       search.search(problem.unmarked(), plain.answered_at.limits()),
-      effort,
+      effort.trials,
     )
   }
 
   prove if Report(problem, effort) returns marked
       and Report(problem.unmarked(), effort) returns plain
-      and plain.answer is :searched(outcome) {
-    marked.answer == :searched(honor_mark(problem, outcome, effort.trials))
+      and plain.answer is not :invalid(_, _) {
+    marked.answer == with_mark(problem, plain.answer, effort.trials)
   }
 }

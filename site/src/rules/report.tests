@@ -1,14 +1,18 @@
 import ./examples { Example }
 import ./generated { SmallProblem }
-import ./mild { steps_for, writes_in }
+import ./mild { Plan, steps_for, writes_in }
 import ./model
 import ./samples { dial, knotted_gantry, lock, versus_value }
 import ./settings { max_value }
 import ./wording { lead_up }
 
 fn summary(example: Example, effort: Effort) -> Text {
-  :searched(outcome) = Report(example.problem(), effort).answer else return "invalid"
-  if outcome.verdict == :found { "{outcome.steps.size} writes" } else { outcome.verdict.name }
+  match Report(example.problem(), effort).answer {
+    :found(order, _) => "{order.steps.size} writes"
+    :impossible(_, _) => "impossible"
+    :stopped(shortage) => shortage.name
+    :invalid(_, _) => "invalid"
+  }
 }
 
 test "each example gets the answer that it's there to show" {
@@ -28,16 +32,16 @@ test "values that break a clause themselves aren't searched from or to" {
   expect Report(problem, :quick).answer == :invalid([0], [2])
 }
 
-fn dead_ends(outcome: Outcome) -> List<List<Step>> {
-  [outcome.steps] + outcome.rivals.map(rival => rival.steps)
-}
-
 // Returns how many of the dead ends differ from those that the search found.
 fn expect_mild_dead_ends(problem: Problem) -> Int {
-  :searched(outcome) = Report(problem, :standard).answer else panic("generated values are valid")
-  if outcome.verdict != :impossible { return 0 }
-  expect not outcome.may_be_harsh and not outcome.rivals.any(rival => rival.may_be_harsh)
-  (shown, found) = (dead_ends(outcome), dead_ends(search.search(problem, Effort.standard.limits())))
+  answer = Report(problem, :standard).answer
+  expect answer is not :invalid(_, _)
+  :impossible(closest, rivals) = answer else return 0
+  :impossible(first, others) =
+    search.search(problem, Effort.standard.limits()) else panic("the search has no dead end")
+  plans = [closest] + rivals
+  expect not plans.any(plan => plan.may_be_harsh)
+  (shown, found) = (plans.map(plan => plan.steps), [first] + others)
   expect shown.size == found.size
   for at, steps in shown {
     (writes, end) = (writes_in(steps), problem.after(steps))
@@ -75,17 +79,9 @@ test "only a dead end whose detours couldn't be settled says that milder writes 
   problem = with_stuck_change(knotted_gantry())
   hard = steps_for(problem, [(0, -max_value), (2, -max_value), (1, 1)])
   easy = steps_for(problem, [(0, -max_value)])
-  outcome = eased(
-    problem,
-    Outcome {
-      verdict: :impossible,
-      steps: hard,
-      rivals: [easy, hard].map(steps => Rival { steps }),
-    },
-    :quick,
-  )
-
-  expect outcome.may_be_harsh and outcome.rivals.map(rival => rival.may_be_harsh) == [false, true]
-  expect lead_up(problem, easy, true)
+  :impossible(closest, rivals) =
+    eased(problem, :impossible(hard, [easy, hard]), Effort.quick.trials) else panic("no dead end")
+  expect closest.may_be_harsh and rivals.map(rival => rival.may_be_harsh) == [false, true]
+  expect lead_up(problem, Plan { steps: easy, may_be_harsh: true })
     == "Left speed → -999999999 rpm. Milder writes may exist. But then:"
 }

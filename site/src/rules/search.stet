@@ -2,10 +2,10 @@
 import ./closest { closest_node_is_closest, is_finished, some_node_makes }
 import ./controller { accepts, written }
 import ./meaning {
-  are_rivals, can_be_made, end_of, is_accepted, is_allowed, is_best_try, is_path, is_shortest,
-  is_unmade, is_workable,
+  are_dead_ends, can_be_made, end_of, is_accepted, is_allowed, is_best_try, is_shortest, is_unmade,
+  is_workable,
 }
-import ./problem { Problem, Rival, Step }
+import ./problem { Problem, Step }
 import ./reached { Node, Reached, extends, has_within, is_closest_node, most_waste }
 import ./rounding { is_closed, no_order_exists }
 import ./settings { Setting, Value }
@@ -16,42 +16,31 @@ import ./waste { Waste, waste_of, wastes }
 // How many writes the search may try, and how many values it may list for one setting.
 pub data Limits { trials: Size, stops: Size }
 
-// The last two say which limit the search stopped at.
-pub type Verdict = found | impossible | out_of_trials | out_of_stops
+// Which limit a search stopped at.
+pub type Shortage = out_of_trials | out_of_stops
 
-// If no order was found, `steps` leads as close to the desired values as the search came, and each
-// of the `rivals` makes a change that it doesn't, at the cost of another. An order that was found
-// `may_be_long` if a shorter one could need values that the search didn't list. The steps
-// `may_be_harsh` if it isn't settled that their detours are mild.
-pub data Outcome {
-  verdict: Verdict,
-  steps: List<Step>,
-  rivals: List<Rival> = [],
-  may_be_long: Bool = false,
-  may_be_harsh: Bool = false,
-}
+// An order `may_be_long` if a shorter one could need values that the search didn't list. If there's
+// none, `closest` leads as close to the desired values as any writes can, and each of the `rivals`
+// makes a change that it doesn't, at the cost of another.
+pub type Outcome =
+  | found(steps: List<Step>, may_be_long: Bool)
+  | impossible(closest: List<Step>, rivals: List<List<Step>>)
+  | stopped(Shortage)
 
 pub fn search(problem: Problem, limits: Limits) -> Outcome {
-  // The controller accepts every step that's returned, even if they don't go all the way.
-  claim is_path(problem, result.steps)
-  claim if result.verdict == :found { is_workable(problem, result.steps) }
-  claim if result.verdict == :found and not result.may_be_long {
-    is_shortest(problem, result.steps)
-  }
+  claim if result is :found(steps, _) { is_workable(problem, steps) }
+  claim if result is :found(steps, false) { is_shortest(problem, steps) }
 
   // However low the limits are, nobody is told to give up on a change that could be made.
-  claim if result.verdict == :impossible {
+  claim if result is :impossible(_, _) {
     every steps: List<Step> { not is_workable(problem, steps) }
   }
 
   // Then "the closest you can get" is so, and no change that could be made is passed over.
-  claim if result.verdict == :impossible {
-    is_best_try(problem, result.steps, none)
-      and are_rivals(problem, end_of(problem, result.steps), result.rivals)
-  }
+  claim if result is :impossible(closest, rivals) { are_dead_ends(problem, closest, rivals) }
 
   // The limit on values is only blamed when it was reached.
-  claim if result.verdict == :out_of_stops or result.may_be_long {
+  claim if result is :stopped(:out_of_stops) | :found(_, true) {
     any stops in choose(problem, limits.stops).values { stops.size > limits.stops }
   }
 
@@ -63,54 +52,41 @@ pub fn search(problem: Problem, limits: Limits) -> Outcome {
     may_be_long = not stops.is_complete and reached.nodes[goal].waste > 0
     steps = reached.path_to(goal)
     proof if not may_be_long { first_way_is_shortest(reached, stops.values, goal, steps) }
-    return Outcome { verdict: :found, steps, may_be_long }
+    return :found(steps, may_be_long)
   }
 
-  verdict: Verdict = if not is_exhausted {
-    :out_of_trials
-  } else if not stops.is_complete {
-    :out_of_stops
-  } else {
-    proof no_order_exists(problem, stops.values, reached.places)
-    :impossible
-  }
-
-  (steps, rivals) = best_tries(reached, stops.values)
-  Outcome { verdict, steps, rivals }
+  if not is_exhausted { return :stopped(:out_of_trials) }
+  if not stops.is_complete { return :stopped(:out_of_stops) }
+  proof no_order_exists(problem, stops.values, reached.places)
+  (closest, rivals) = best_tries(reached, stops.values)
+  :impossible(closest, rivals)
 }
 
 // The writes that come closest, and their rivals. Only the claims need the stops.
-fn best_tries(reached: Reached, stops: [List<Value>]) -> (List<Step>, List<Rival>) {
+fn best_tries(reached: Reached, stops: [List<Value>]) -> (List<Step>, List<List<Step>>) {
   spec problem = reached.problem
-  claim is_path(problem, result.0)
-  claim if is_finished(reached, stops) {
-    is_best_try(problem, result.0, none)
-      and are_rivals(problem, end_of(problem, result.0), result.1)
-  }
+  proved require is_finished(reached, stops)
+  claim are_dead_ends(problem, result.0, result.1)
 
   closest = reached.closest() else panic("the current configuration is always reached")
   ends = reached.rivals_of(closest)
   steps = reached.path_to(closest)
-  rivals = ends.map(end => Rival { steps: reached.path_to(end) })
-  proof if is_finished(reached, stops) {
-    closest_node_is_closest(reached, stops, closest, none)
-    prove every at, end in ends {
-      every setting: Size {
-        if is_closest_node(reached, end, setting) {
-          is_best_try(problem, rivals[at].steps, setting)
-        }
-      }
-    } by {
-      closest_node_is_closest(reached, stops, end, setting)
+  rivals = ends.map(end => reached.path_to(end))
+  proof closest_node_is_closest(reached, stops, closest, none)
+  prove every at, end in ends {
+    every setting: Size {
+      if is_closest_node(reached, end, setting) { is_best_try(problem, rivals[at], setting) }
     }
+  } by {
+    closest_node_is_closest(reached, stops, end, setting)
+  }
 
-    prove every setting: Size {
-      if is_unmade(problem, end_of(problem, steps), setting) and can_be_made(problem, setting) {
-        any end in ends { is_closest_node(reached, end, setting) }
-      }
-    } by {
-      some_node_makes(reached, stops, setting)
+  prove every setting: Size {
+    if is_unmade(problem, end_of(problem, steps), setting) and can_be_made(problem, setting) {
+      any end in ends { is_closest_node(reached, end, setting) }
     }
+  } by {
+    some_node_makes(reached, stops, setting)
   }
 
   (steps, rivals)

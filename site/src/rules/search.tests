@@ -6,9 +6,12 @@ import ./settings { DetourLimits }
 const roomy = Limits { trials: 1_000_000, stops: 200 }
 
 fn writes(problem: Problem) -> Text {
-  outcome = search(problem, roomy)
-  if outcome.verdict != :found { return outcome.verdict.name }
-  outcome.steps.map(step => "{problem.settings[step.setting].name}={step.value()}").join(" ")
+  match search(problem, roomy) {
+    :found(steps, _) =>
+      steps.map(step => "{problem.settings[step.setting].name}={step.value()}").join(" ")
+    :impossible(_, _) => "impossible"
+    :stopped(shortage) => shortage.name
+  }
 }
 
 test "a ceiling rises first and falls last" {
@@ -24,8 +27,7 @@ test "with nothing to change, the order is empty" {
 
 test "many changes that don't get in each other's way need no exploring" {
   problem = Problem { settings: List.filled_by(40, at => dial("dial {at}", 0, 1)) }
-  outcome = search(problem, Limits { trials: 10, stops: 10 })
-  expect outcome.verdict == :found and outcome.steps.size == 40
+  expect search(problem, Limits { trials: 10, stops: 10 }) is :found(steps, _) and steps.size == 40
 }
 
 fn locked_mode(may_stop: Bool) -> Problem {
@@ -88,15 +90,14 @@ test "a window is walked along through values that nobody entered" {
 }
 
 test "a search that reaches a limit says which" {
-  expect search(window, Limits { ..roomy, trials: each(0, 1, 20) }).verdict == :out_of_trials
-  expect search(window, Limits { ..roomy, stops: each(0, 2) }).verdict == :out_of_stops
+  expect search(window, Limits { ..roomy, trials: each(0, 1, 20) }) == :stopped(:out_of_trials)
+  expect search(window, Limits { ..roomy, stops: each(0, 2) }) == :stopped(:out_of_stops)
 }
 
 test "a blocked search goes as far as it can" {
   problem = locked_mode(false)
   outcome = search(Problem { ..problem, settings: problem.settings + [dial("free", 1, 7)] }, roomy)
-  expect outcome.verdict == :impossible
-  expect outcome.steps == [Step { setting: 2, values: [1, 1, 7] }]
+  expect outcome is :impossible(closest, _) and closest == [Step { setting: 2, values: [1, 1, 7] }]
 }
 
 test "a rival that makes two of the missed changes is given once" {
@@ -110,9 +111,9 @@ test "a rival that makes two of the missed changes is given once" {
     }
   }
 
-  outcome = search(problem, roomy)
-  expect problem.after(outcome.steps) == [1, 1, 1, 0, 0]
-  expect outcome.rivals.map(rival => problem.after(rival.steps)) == [[0, 0, 0, 1, 1]]
+  :impossible(closest, rivals) = search(problem, roomy) else panic("there's no dead end")
+  expect problem.after(closest) == [1, 1, 1, 0, 0]
+  expect rivals.map(rival => problem.after(rival)) == [[0, 0, 0, 1, 1]]
 }
 
 test "the search agrees with trying every value, and its order is as short" (
@@ -122,16 +123,21 @@ test "the search agrees with trying every value, and its order is as short" (
   problem = if is_fenced { small.fenced() } else { small.built() }
   outcome = search(problem, roomy)
   if model.fewest_writes(problem) is some(count) {
-    expect outcome.verdict == :found and outcome.steps.size == count
+    expect outcome is :found(steps, _) and steps.size == count
   } else {
-    expect outcome.verdict == :impossible
+    expect outcome is :impossible(_, _)
   }
 }
 
 test "no write breaks her limits, in an order or on the way to a dead end" (small: SmallProblem) {
   problem = small.fenced()
-  outcome = search(problem, roomy)
-  for step in outcome.steps + outcome.rivals.flat_map(rival => rival.steps) {
+  steps = match search(problem, roomy) {
+    :found(order, _) => order
+    :impossible(closest, rivals) => closest + rivals.flat_map(rival => rival)
+    :stopped(_) => panic("the limits are roomy")
+  }
+
+  for step in steps {
     expect model.allowed_values(problem.settings[step.setting]).has(step.value())
   }
 }
@@ -142,7 +148,7 @@ test "a lower limit never changes the answer, other than to stop" (
 ) {
   problem = small.built()
   outcome = search(problem, Limits { ..roomy, trials })
-  expect outcome.verdict == :out_of_trials or outcome == search(problem, roomy)
+  expect outcome == :stopped(:out_of_trials) or outcome == search(problem, roomy)
 }
 
 // The changes that a configuration has yet to make, and the detours that it has yet to undo.
@@ -155,14 +161,13 @@ test "the closest try and its rivals get as close as trying every value does" (
   small: SmallProblem,
 ) {
   problem = small.built()
-  outcome = search(problem, roomy)
-  if outcome.verdict != :impossible { return }
+  :impossible(steps, rivals) = search(problem, roomy) else return
   reachable = model.reachable(problem).keys()
-  closest = problem.after(outcome.steps)
+  closest = problem.after(steps)
   expect reachable.has(closest)
   expect reachable.map(values => shortfall(problem, values)).min() == shortfall(problem, closest)
 
-  ends = outcome.rivals.map(rival => problem.after(rival.steps))
+  ends = rivals.map(rival => problem.after(rival))
   expect ends.all(end => reachable.has(end) and ends.count(other => other == end) == 1)
   var wanted = Set<List<Value>>()
   for at, setting in problem.settings {
@@ -186,14 +191,15 @@ test "under any limits, an order is a shortest one or owns up that it may not be
   for stops in 0..=8 {
     is_cut_short = not choose(problem, stops).is_complete
     for limits in [Limits { trials, stops }, Limits { ..roomy, stops }] {
-      outcome = search(problem, limits)
-      has_detour = outcome.steps.size > problem.changes_left(problem.current()).size
-      expect outcome.may_be_long == (outcome.verdict == :found and is_cut_short and has_detour)
-      match outcome.verdict {
-        :found => expect outcome.may_be_long or fewest == outcome.steps.size
-        :impossible => expect fewest is none
-        :out_of_stops => expect is_cut_short
-        :out_of_trials => expect limits.trials < roomy.trials
+      match search(problem, limits) {
+        :found(steps, may_be_long) => {
+          has_detour = steps.size > problem.changes_left(problem.current()).size
+          expect may_be_long == (is_cut_short and has_detour)
+          expect may_be_long or fewest == steps.size
+        }
+        :impossible(_, _) => expect fewest is none
+        :stopped(:out_of_stops) => expect is_cut_short
+        :stopped(:out_of_trials) => expect limits.trials < roomy.trials
       }
     }
   }

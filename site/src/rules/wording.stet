@@ -1,6 +1,7 @@
 // Clauses, writes and dead ends in words.
 import ./clauses { Clause, Comparison, Relation }
 import ./impasse { Impasse, Party }
+import ./mild { Plan }
 import ./problem { Problem, Step }
 import ./settings { Kind, Setting, Value }
 
@@ -67,9 +68,9 @@ pub fn limits_of(setting: Setting) -> Text? {
 }
 
 // The writes that lead to a dead end.
-pub fn lead_up(problem: Problem, steps: [Step], may_be_harsh: Bool) -> Text {
-  writes = steps.map(step => assignment(problem.settings[step.setting], step.value()))
-  "{listed(writes)}. {if may_be_harsh { "Milder writes may exist. " } else { "" }}But then:"
+pub fn lead_up(problem: Problem, plan: Plan) -> Text {
+  writes = plan.steps.map(step => assignment(problem.settings[step.setting], step.value()))
+  "{listed(writes)}. {if plan.may_be_harsh { "Milder writes may exist. " } else { "" }}But then:"
 }
 
 // Whether a party is only in the way, and can't get out of it by a write of its own.

@@ -5,65 +5,48 @@ import ./meaning {
   is_eased_move, is_marked_late, is_marked_write, is_mild, is_moved, is_path, is_same_write,
   is_step, is_workable, values_after,
 }
-import ./mild { make_mild }
+import ./mild { Plan, make_mild }
 import ./problem { Problem, Step }
-import ./search { Outcome }
 import ./settings { Value }
 
 // A write that would be rejected if the marked one were last, and the clauses that reject it.
 pub data Obstacle { step: Step, clauses: List<Size> }
 
 // The mark is only a preference, so a write that can go no later is left where it is.
-pub fn honor_mark(problem: Problem, outcome: Outcome, max_trials: Size) -> Outcome {
-  proved require if outcome.verdict == :found { is_workable(problem, outcome.steps) }
-  claim result == Outcome { ..outcome, steps: result.steps, may_be_harsh: result.may_be_harsh }
-  claim result.steps.size == outcome.steps.size
-  claim if outcome.verdict == :found {
-    is_workable(problem, result.steps) and honors_mark(problem, outcome.steps, result.steps)
-  }
+pub fn honor_mark(problem: Problem, plain: Plan, max_trials: Size) -> Plan {
+  proved require is_workable(problem, plain.steps)
+  claim result.steps.size == plain.steps.size
+  claim is_workable(problem, result.steps) and honors_mark(problem, plain.steps, result.steps)
+  claim result == plain or result.may_be_harsh or is_mild(problem, result.steps)
+  claim if every step in plain.steps { problem.marked != step.setting } { result == plain }
 
-  claim result == outcome or result.may_be_harsh or is_mild(problem, result.steps)
-  claim if outcome.verdict != :found
-      or every step in outcome.steps { problem.marked != step.setting } {
-    result == outcome
-  }
-
-  if outcome.verdict != :found { return outcome }
-  var at = write_to_move(problem, outcome.steps) else return outcome
-  var honored = copy outcome
+  var at = write_to_move(problem, plain.steps) else return plain
+  var order = copy plain
 
   // A detour may only have been so far out because of where the write was, and once it's milder the
   // write may be able to go later still.
   spec first = at
   loop {
-    invariant is_workable(problem, honored.steps) and is_marked_write(problem, honored.steps, at)
-    invariant honored
-      == Outcome { ..outcome, steps: honored.steps, may_be_harsh: honored.may_be_harsh }
-    invariant is_eased_move(problem, first, at, outcome.steps, honored.steps)
+    invariant is_workable(problem, order.steps) and is_marked_write(problem, order.steps, at)
+    invariant is_eased_move(problem, first, at, plain.steps, order.steps)
     invariant if at == first {
-      honored == outcome
+      order == plain
     } else {
-      not is_marked_late(problem, outcome.steps)
-        and (honored.may_be_harsh or is_mild(problem, honored.steps))
-        and every later in at + 1..outcome.steps.size {
-          not can_move(problem, outcome.steps, first, later)
+      not is_marked_late(problem, plain.steps)
+        and (order.may_be_harsh or is_mild(problem, order.steps))
+        and every later in at + 1..plain.steps.size {
+          not can_move(problem, plain.steps, first, later)
         }
     }
 
-    place = latest_place(problem, honored.steps, at)
-    if place == at { return honored }
-    moved = moved_to(problem, honored.steps, at, place)
-    var steps = copy moved
-    is_settled = make_mild(problem, edit steps, max_trials)
+    place = latest_place(problem, order.steps, at)
+    if place == at { return order }
+    moved = moved_to(problem, order.steps, at, place)
+    order = make_mild(problem, moved, max_trials)
 
     // That can drop a write if the order isn't a shortest one, but Ways out promises a count that
     // takes no notice of the mark.
-    (honored.steps, honored.may_be_harsh) = if steps.size < moved.size {
-      (moved, true)
-    } else {
-      (steps, not is_settled)
-    }
-
+    if order.steps.size < moved.size { order = Plan { steps: moved, may_be_harsh: true } }
     at = place
   }
 }

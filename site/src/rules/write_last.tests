@@ -9,10 +9,10 @@ import ./samples { dial, lock, restart, versus, versus_value }
 import ./settings { Value }
 
 fn order_for(problem: Problem, marked: Size?) -> List<(Size, Value)> {
-  :searched(outcome) =
-    Report(Problem { ..problem, marked }, :standard).answer else panic("the values are invalid")
-  expect outcome.verdict == :found and not outcome.may_be_harsh
-  writes_in(outcome.steps)
+  :found(order, _) =
+    Report(Problem { ..problem, marked }, :standard).answer else panic("no order was found")
+  expect not order.may_be_harsh
+  writes_in(order.steps)
 }
 
 test "only the marked setting's final write moves" {
@@ -58,24 +58,24 @@ test "a write moves again if the milder detour lets it go later still" {
 
   problem.marked = 1
   steps = steps_for(problem, [(0, 20), (1, 50), (2, 1), (3, 1), (0, 60)])
-  plain = Outcome { verdict: :found, steps }
-  outcome = honor_mark(problem, plain, 1000)
-  expect writes_in(outcome.steps) == [(0, 40), (2, 1), (3, 1), (1, 50), (0, 60)]
-  expect checked_effect(problem, plain, outcome) == :moved_again
+  plain = Plan { steps }
+  order = honor_mark(problem, plain, 1000)
+  expect writes_in(order.steps) == [(0, 40), (2, 1), (3, 1), (1, 50), (0, 60)]
+  expect checked_effect(problem, plain, order, may_be_long: false) == :moved_again
 }
 
 test "if the trials run out after a move, a milder order may exist" {
   steps = steps_for(trailing(), [(1, 50), (0, 20), (2, 1), (0, 60)])
-  outcome = honor_mark(Problem { ..trailing(), marked: 1 }, Outcome { verdict: :found, steps }, 0)
-  expect writes_in(outcome.steps) == [(0, 20), (2, 1), (0, 60), (1, 50)] and outcome.may_be_harsh
+  order = honor_mark(Problem { ..trailing(), marked: 1 }, Plan { steps }, 0)
+  expect writes_in(order.steps) == [(0, 20), (2, 1), (0, 60), (1, 50)] and order.may_be_harsh
 }
 
 test "a move that leaves a detour needless drops no write, and says that it could be milder" {
   var problem = Problem { ..trailing(), marked: 1 }
   problem.settings[1].current = 100
   steps = steps_for(problem, [(1, 50), (0, 20), (2, 1), (0, 60)])
-  outcome = honor_mark(problem, Outcome { verdict: :found, steps, may_be_long: true }, 1000)
-  expect writes_in(outcome.steps) == [(0, 20), (2, 1), (0, 60), (1, 50)] and outcome.may_be_harsh
+  order = honor_mark(problem, Plan { steps }, 1000)
+  expect writes_in(order.steps) == [(0, 20), (2, 1), (0, 60), (1, 50)] and order.may_be_harsh
 }
 
 type Effect =
@@ -102,32 +102,26 @@ fn expect_notice(problem: Problem, steps: [Step]) {
   expect clauses == model.rejecting(problem, before, step.setting, step.value())
 }
 
-// Compares the outcome with a mark to what the model makes of the one with none.
-fn checked_effect(problem: Problem, plain: Outcome, outcome: Outcome) -> Effect {
-  if plain.verdict != :found {
-    expect outcome == plain
-    return :nothing_to_move
-  }
-
-  expect_notice(problem, outcome.steps)
-  (before, after) = (writes_in(plain.steps), writes_in(outcome.steps))
+// Compares the order with a mark to what the model makes of the one with none.
+fn checked_effect(problem: Problem, plain: Plan, order: Plan, may_be_long: Bool) -> Effect {
+  expect_notice(problem, order.steps)
+  (before, after) = (writes_in(plain.steps), writes_in(order.steps))
   wanted = model.with_marked_late(problem, before)
   if wanted == before {
-    expect outcome == plain
+    expect order == plain
     return if obstacle_to_mark(problem, plain.steps) is none { :nothing_to_move } else { :rejected }
   }
 
   place = model.marked_place(problem, after) else panic("the marked write is lost")
   least = model.marked_place(problem, wanted) else panic("the model lost the marked write")
   expect place >= least and model.with_marked_late(problem, after) == after
-  expect outcome == Outcome { ..plain, steps: outcome.steps, may_be_harsh: outcome.may_be_harsh }
   expect after.map(write => write.0)
     == model.with_marked_at(problem, before, place).map(write => write.0)
-  expect outcome.steps == steps_for(problem, after) and model.accepts_all(problem, after)
-  expect problem.after(outcome.steps) == problem.desired()
-  expect model.could_be_milder(problem, after) == outcome.may_be_harsh
-  if outcome.may_be_harsh {
-    expect plain.may_be_long and (after == wanted or place > least)
+  expect order.steps == steps_for(problem, after) and model.accepts_all(problem, after)
+  expect problem.after(order.steps) == problem.desired()
+  expect model.could_be_milder(problem, after) == order.may_be_harsh
+  if order.may_be_harsh {
+    expect may_be_long and (after == wanted or place > least)
     return :left_harsh
   }
 
@@ -145,9 +139,14 @@ test "any mark does to an answer what the model says, and nothing to the ways ou
   plain = Report(problem, effort)
   for marked in 0..problem.settings.size {
     report = Report(Problem { ..problem, marked }, effort)
-    (:searched(before), :searched(after)) =
-      (plain.answer, report.answer) else panic("generated values are valid")
-    _ = checked_effect(report.problem, before, after)
+    if plain.answer is :found(before, was_long) {
+      :found(after, may_be_long) = report.answer else panic("the mark lost the order")
+      expect may_be_long == was_long
+      _ = checked_effect(report.problem, before, after, may_be_long: may_be_long)
+    } else {
+      expect report.answer == plain.answer and plain.answer is not :invalid(_, _)
+    }
+
     expect report.answered_at == plain.answered_at
     if plain.order() is none { expect find_remedies(report) == find_remedies(plain) }
   }
@@ -186,11 +185,12 @@ test "so does a mark on an order that's made at random, where each of its effect
   for seed in 0..4000 {
     (problem, order) = tightly_locked(u64(seed))
     expect model.accepts_all(problem, writes_in(order))
-    var plain = Outcome { verdict: :found, steps: order, may_be_long: true }
-    expect make_mild(problem, edit plain.steps, 1_000_000)
+    plain = make_mild(problem, order, 1_000_000)
+    expect not plain.may_be_harsh
     for marked in 0..problem.settings.size {
       chosen = Problem { ..problem, marked }
-      effect = checked_effect(chosen, plain, honor_mark(chosen, plain, 1_000_000))
+      moved = honor_mark(chosen, plain, 1_000_000)
+      effect = checked_effect(chosen, plain, moved, may_be_long: true)
       seen.get_or_insert(effect, 0) += 1
     }
   }

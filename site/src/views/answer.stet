@@ -1,8 +1,8 @@
 // The verdict, and what goes with it.
 import icons { Icon }
 import widgets/tabs
+import ../rules/mild { Plan }
 import ../rules/report { Effort, Report }
-import ../rules/search { Outcome }
 import ../rules/wording { assignment, tags }
 import ../rules/write_last { obstacle_to_mark }
 import ../state/solver
@@ -30,9 +30,9 @@ pub view AnswerPanel() {
         </Banner>
       }
     </div>
-    if solver.latest is some(report) and report.answer is :searched(outcome) {
+    if solver.latest is some(report) and report.answer is not :invalid(_, _) {
       <div class="stack" class.stale={not solver.is_up_to_date} inert={not solver.is_up_to_date}>
-        <Findings report={report} outcome={outcome}/>
+        <Findings report={report}/>
       </div>
     }
   </section>
@@ -43,7 +43,7 @@ table Section | label: Str {
   bench       | "Try your own order"
 }
 
-view Findings(report: Report, outcome: Outcome) {
+view Findings(report: Report) {
   var shown = Section.answer
 
   if report.problem.current() == report.problem.desired() { return }
@@ -58,33 +58,36 @@ view Findings(report: Report, outcome: Outcome) {
   </tabs.Tabs>
   <tabs.Panel id="findings">
     // Both stay drawn, so that a look at the bench doesn't start the search for ways out again.
-    <div class="stack" hidden={@shown != :answer}><Details report={report} outcome={outcome}/></div>
+    <div class="stack" hidden={@shown != :answer}><Details report={report}/></div>
     <div class="stack" hidden={@shown != :bench}>
       <Bench key={report.problem.settings} report={report}/>
     </div>
   </tabs.Panel>
 }
 
-view Details(report: Report, outcome: Outcome) {
-  match outcome.verdict {
-    :found => <Order problem={report.problem} steps={outcome.steps}/>
-    :impossible => <Blocked report={report} outcome={outcome}/>
-    :out_of_trials | :out_of_stops => <SearchFurther effort={report.effort}/>
+view Details(report: Report) {
+  match report.answer {
+    :found(order, _) => <Order problem={report.problem} steps={order.steps}/>
+    :impossible(closest, rivals) => <Blocked report={report} closest={closest} rivals={rivals}/>
+    :stopped(_) => <SearchFurther effort={report.effort}/>
+    :invalid(_, _) => {}
   }
 }
 
 view Verdict(report: Report) {
   match report.answer {
     :invalid(current, desired) => <Invalid current={current} desired={desired}/>
-    :searched(outcome) => match outcome.verdict {
-      :found => <Found report={report} outcome={outcome}/>
-      :impossible => <Banner tone="bad" icon={icons.octagon_x} title="No order exists">
-        "The desired values are valid, but no writes that you allow can reach them."
-      </Banner>
-      :out_of_trials => <Stopped reason="It used up its {report.effort.trials.with_commas()} trial writes."/>
-      :out_of_stops => <Stopped reason={too_many_values(report.effort)}/>
-    }
+    :found(order, may_be_long) => <Found report={report} order={order} may_be_long={may_be_long}/>
+    :impossible(_, _) => <Banner tone="bad" icon={icons.octagon_x} title="No order exists">
+      "The desired values are valid, but no writes that you allow can reach them."
+    </Banner>
+    :stopped(:out_of_trials) => <Stopped reason={too_many_trials(report.effort)}/>
+    :stopped(:out_of_stops) => <Stopped reason={too_many_values(report.effort)}/>
   }
+}
+
+fn too_many_trials(effort: Effort) -> Text {
+  "It used up its {effort.trials.with_commas()} trial writes."
 }
 
 fn too_many_values(effort: Effort) -> Text {
@@ -99,9 +102,9 @@ view Invalid(current: [Size], desired: [Size]) {
   </Banner>
 }
 
-view Found(report: Report, outcome: Outcome) {
+view Found(report: Report, order: Plan, may_be_long: Bool) {
   changes = report.problem.changes_left(report.problem.current()).size
-  writes = outcome.steps.size
+  writes = order.steps.size
 
   if writes == 0 {
     <Banner tone="good" icon={icons.circle_check} title="Nothing to write">
@@ -119,11 +122,11 @@ view Found(report: Report, outcome: Outcome) {
       if report.answered_at != report.effort {
         " The {report.effort.label} search stopped at its limit, "
         "so this order is from {report.answered_at.label}."
-      } else if outcome.may_be_long {
+      } else if may_be_long {
         " {too_many_values(report.effort)}"
       }
-      if outcome.may_be_long { " A shorter order may exist." }
-      if outcome.may_be_harsh { " A milder order may exist." }
+      if may_be_long { " A shorter order may exist." }
+      if order.may_be_harsh { " A milder order may exist." }
     </Banner>
     <UnmetMark report={report}/>
   }

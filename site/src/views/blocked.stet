@@ -1,38 +1,24 @@
 // Which changes block one another, and by which clauses.
 import ../rules/impasse { Impasse, Party }
-import ../rules/problem { Problem, Step }
+import ../rules/mild { Plan }
+import ../rules/problem { Problem }
 import ../rules/report { Report }
-import ../rules/search { Outcome }
 import ../rules/wording { assignment, headline, lead_up, sentence, tag }
 import ./wait_diagram { WaitDiagram }
 import ./ways_out { WaysOut }
 
-pub view Blocked(report: Report, outcome: Outcome) {
+pub view Blocked(report: Report, closest: Plan, rivals: [Plan]) {
   <WaysOut report={report}/>
-  <DeadEnd
-    report={report}
-    steps={outcome.steps}
-    may_be_harsh={outcome.may_be_harsh}
-    opening="The closest you can get is to write"
-  />
-  for at, rival in outcome.rivals key at {
-    <DeadEnd
-      report={report}
-      steps={rival.steps}
-      may_be_harsh={rival.may_be_harsh}
-      opening="Or you could write"
-    />
+  <DeadEnd problem={report.problem} plan={closest} opening="The closest you can get is to write"/>
+  for at, rival in rivals key at {
+    <DeadEnd problem={report.problem} plan={rival} opening="Or you could write"/>
   }
 }
 
-view DeadEnd(report: Report, steps: [Step], may_be_harsh: Bool, opening: Str) {
-  live impasse = Impasse.at(report.problem, report.problem.after(steps))
+view DeadEnd(problem: Problem, plan: Plan, opening: Str) {
+  live impasse = Impasse.at(problem, problem.after(plan.steps))
 
-  problem = report.problem
-
-  if not steps.is_empty() {
-    <p class="progress">"{opening} {lead_up(problem, steps, may_be_harsh)}"</p>
-  }
+  if not plan.steps.is_empty() { <p class="progress">"{opening} {lead_up(problem, plan)}"</p> }
   <figure class="scope">
     <figcaption>
       <strong>{headline(problem, @impasse)}</strong>
