@@ -2,7 +2,7 @@
 // through any values at all. None of this is compiled.
 import ./controller { written }
 import ./meaning {
-  are_dead_ends, can_be_made, can_write, changes_to_make, detours_to_undo, end_of, gets_as_far,
+  are_dead_ends, can_be_extended, can_be_made, can_write, changes_to_make, detours_to_undo, end_of, gets_as_far,
   has_made, is_as_close, is_at_desired, is_best_try, is_change, is_closest, is_dead_end, is_path,
   is_unmade,
 }
@@ -149,7 +149,7 @@ pub proof fn some_node_makes(reached: Reached, stops: [List<Value>], setting: Si
 // So easing the writes that lead to a dead end leaves a dead end, with the same changes made.
 proof fn as_far_is_as_good(problem: Problem, steps: [Step], other: List<Step>, done: Size?) {
   require is_best_try(problem, steps, done), gets_as_far(problem, steps, other)
-  require other.size < Size.max_items()
+  require can_be_extended(other)
   claim is_best_try(problem, other, done) and gets_as_far(problem, other, steps)
 
   end = end_of(problem, other)
@@ -176,9 +176,9 @@ pub proof fn easing_keeps_dead_ends(
   eased_rivals: [List<Step>],
 ) {
   require are_dead_ends(problem, closest, rivals), eased_rivals.size == rivals.size
-  require gets_as_far(problem, closest, eased_closest), eased_closest.size < Size.max_items()
+  require gets_as_far(problem, closest, eased_closest), can_be_extended(eased_closest)
   require every at, eased in eased_rivals {
-    gets_as_far(problem, rivals[at], eased) and eased.size < Size.max_items()
+    gets_as_far(problem, rivals[at], eased) and can_be_extended(eased)
   }
 
   claim are_dead_ends(problem, eased_closest, eased_rivals)

@@ -341,6 +341,11 @@ pub spec fn is_dead_end(problem: Problem, values: [Value]) -> Bool {
   }
 }
 
+// Whether one more write would still fit in a List, which is true of any writes that fit in memory.
+// The proof that eased writes still end at a dead end has to ask what one more write would do, so
+// whatever eases them claims this.
+pub spec fn can_be_extended(steps: [Step]) -> Bool { steps.size < Size.max_items() }
+
 // Whether `steps` get as close as any that make the change `done`, and can then go no further.
 pub spec fn is_best_try(problem: Problem, steps: [Step], done: Size?) -> Bool {
   is_path(problem, steps)

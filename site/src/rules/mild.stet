@@ -1,15 +1,17 @@
-// Brings the detours of some writes as near their settings' desired values as they can go.
+// Brings the detours of some writes as near their settings' desired values as they can go. There
+// are two passes, and both always run.
 //
-// First each is eased alone, which is quick and usually enough. A write's fate only changes at a
-// few values, which are called its edges, so just those are tried. Then together.stet settles
-// whether several could come nearer at once, which can take more trials than there are.
-import ./clauses { Clause, Comparison }
-import ./controller { accepts, written }
-import ./meaning {
-  gets_as_far, is_accepted, is_allowed, is_as_mild, is_mild, is_path, values_after,
-}
+// 1. alone.stet eases one detour at a time. It's cheap, and settles nothing.
+// 2. together.stet eases them all at once, and settles that none could be milder. That can take
+//    more trials than there are.
+//
+// The claims would hold without the first pass. It stays because it leaves the second less to do
+// within its trials, and because writes can be mild in more than one way. Where they can, the first
+// pass largely decides which values she's shown.
+import ./alone { ease_alone }
+import ./idle { drop_idle_writes }
+import ./meaning { can_be_extended, gets_as_far, is_as_mild, is_mild, is_path }
 import ./problem { Problem, Step }
-import ./settings { Value }
 import ./together { ease_together }
 
 // Writes to show the engineer, as an order or as the way to a dead end. They `may_be_harsh` if the
@@ -21,267 +23,19 @@ pub fn make_mild(problem: Problem, given: [Step], max_trials: Size) -> Plan {
   claim gets_as_far(problem, given, result.steps) and result.steps.size <= given.size
   claim result.may_be_harsh or is_mild(problem, result.steps)
   claim if result.steps.size == given.size { is_as_mild(problem, given, result.steps) }
-
-  // So a proof can ask what one more write would do.
-  claim result.steps.size < Size.max_items()
+  claim can_be_extended(result.steps)
 
   var steps: List<Step> = given
-  ease_each(problem, edit steps, max_trials)
+  ease_alone(problem, edit steps, max_trials)
   loop {
     invariant gets_as_far(problem, given, steps) and steps.size <= given.size
     invariant if steps.size == given.size { is_as_mild(problem, given, steps) }
 
     may_be_harsh = not ease_together(problem, edit steps, max_trials)
-    if not drop_idle_writes(problem, edit steps) { return Plan { steps, may_be_harsh } }
+
+    // What was settled for some writes isn't settled for fewer, so a drop means another round.
+    count = steps.size
+    drop_idle_writes(problem, edit steps, 0, count)
+    if steps.size == count { return Plan { steps, may_be_harsh } }
   }
-}
-
-fn ease_each(problem: Problem, edit steps: List<Step>, max_trials: Size) {
-  proved require is_path(problem, steps)
-  claim gets_as_far(problem, old steps, steps) and steps.size <= (old steps).size
-  claim if steps.size == (old steps).size { is_as_mild(problem, old steps, steps) }
-
-  // One detour that's eased can leave room for another, so this goes round until none moves. Two
-  // that each have to stay near the other can take a round for every few values in their ranges.
-  var trials = 0, has_moved = true
-  while has_moved {
-    has_moved = false
-    var at = 0
-    while at < steps.size {
-      setting = problem.settings[steps[at].setting]
-      if setting.kind != :mode and steps[at].value() != setting.desired {
-        if trials >= max_trials { return }
-        if ease(problem, edit steps, at, edit trials) { has_moved = true }
-      }
-
-      at += 1
-    }
-  }
-}
-
-// Whether the setting that's written at `at` is next written at `until`. That's the end of the
-// steps for a detour that's never undone.
-spec fn is_next_write(steps: [Step], at: Int, until: Int) -> Bool {
-  0 <= at < until <= steps.size
-    and (until == steps.size or steps[until].setting == steps[at].setting)
-    and every between in at + 1..until { steps[between].setting != steps[at].setting }
-}
-
-// The configuration after the first `count` steps, if the write at `at` had another value.
-spec fn values_with(
-  problem: Problem,
-  steps: [Step],
-  at: Int,
-  until: Int,
-  value: Value,
-  count: Int,
-) -> [Value] {
-  require is_path(problem, steps), is_next_write(steps, at, until), 0 <= count <= steps.size
-
-  values = values_after(problem, steps, count)
-  if at < count <= until { values.with_item_at(steps[at].setting, value) } else { values }
-}
-
-// Whether the controller would then accept the write at `during`.
-spec fn is_accepted_at(
-  problem: Problem,
-  steps: [Step],
-  at: Int,
-  until: Int,
-  value: Value,
-  during: Int,
-) -> Bool {
-  require is_path(problem, steps), is_next_write(steps, at, until), at <= during < steps.size
-
-  is_accepted(
-    problem,
-    steps[during].setting,
-    values_with(problem, steps, at, until, value, during),
-    values_with(problem, steps, at, until, value, during + 1),
-  )
-}
-
-// Whether the write at `at` could have this value instead.
-spec fn fits(problem: Problem, steps: [Step], at: Int, until: Int, value: Value) -> Bool {
-  require is_path(problem, steps), is_next_write(steps, at, until)
-
-  is_allowed(problem.settings[steps[at].setting], value)
-    and every during in at..min(until + 1, steps.size) {
-      is_accepted_at(problem, steps, at, until, value, during)
-    }
-}
-
-// Gives a detour the nearest value that fits, and returns whether that's a change.
-fn ease(problem: Problem, edit steps: List<Step>, at: Size, edit trials: Int) -> Bool {
-  proved require is_path(problem, steps) and at < steps.size
-  proved require problem.settings[steps[at].setting].kind != :mode
-  proved require steps[at].value() != problem.settings[steps[at].setting].desired
-  claim gets_as_far(problem, old steps, steps) and steps.size <= (old steps).size
-  claim if steps.size == (old steps).size { is_as_mild(problem, old steps, steps) }
-
-  until = next_write(steps, at)
-  value = milder_value(problem, steps, at, until, edit trials) else return false
-  rewrite(problem, edit steps, at, until, value)
-  if until < steps.size { drop_if_idle(problem, edit steps, until) }
-  drop_if_idle(problem, edit steps, at)
-  true
-}
-
-fn next_write(steps: [Step], at: Size) -> Size {
-  require at < steps.size
-  claim is_next_write(steps, at, result)
-
-  for later in at + 1..steps.size {
-    if steps[later].setting == steps[at].setting { return later }
-  }
-
-  steps.size
-}
-
-// The setting holds the value of the write at `at` until it's next written, at `until`.
-fn milder_value(
-  problem: Problem,
-  steps: [Step],
-  at: Size,
-  until: Size,
-  edit trials: Int,
-) -> Value? {
-  proved require is_path(problem, steps) and is_next_write(steps, at, until)
-  claim if result is some(value) {
-    desired = problem.settings[steps[at].setting].desired
-    fits(problem, steps, at, until, value)
-      and (value - desired).abs() < (steps[at].value() - desired).abs()
-  }
-
-  setting = problem.settings[steps[at].setting]
-  distance = (steps[at].value() - setting.desired).abs()
-  nearer = edges_of(problem, steps, at, until)
-    .keys()
-    .filter(edge => (edge - setting.desired).abs() < distance and setting.allows(edge))
-    .sorted_by(edge => (edge - setting.desired).abs())
-
-  // Finding the edges is about as much work as trying each write that they're taken from.
-  trials += until - at
-  for edge in nearer {
-    if is_accepted_with(problem, steps, at, until, edge, edit trials) { return edge }
-  }
-
-  none
-}
-
-// The values before and after are edges, since a lock doesn't mind a write that changes nothing.
-fn edges_of(problem: Problem, steps: [Step], at: Size, until: Size) -> Set<Value> {
-  moved = steps[at].setting
-  setting = problem.settings[moved]
-  var edges = Set.of([
-    setting.desired,
-    setting.limits.lowest else setting.low,
-    setting.limits.highest else setting.high,
-    problem.after(steps[..at])[moved],
-  ])
-
-  if until < steps.size { edges.add(steps[until].value()) }
-  for step in steps[at..until] { add_turns(edit edges, problem, moved, step.values) }
-
-  edges
-}
-
-// Adds the values of a setting at or beside which a comparison turns.
-fn add_turns(edit edges: Set<Value>, problem: Problem, setting: Size, values: [Value]) {
-  for clause in problem.clauses {
-    if clause.is_on { add_clause_turns(edit edges, clause, setting, values) }
-  }
-}
-
-fn add_clause_turns(edit edges: Set<Value>, clause: Clause, setting: Size, values: [Value]) {
-  for need in clause.needs { add_turn(edit edges, need, setting, values) }
-  for condition in clause.conditions { add_turn(edit edges, condition, setting, values) }
-}
-
-fn add_turn(edit edges: Set<Value>, comparison: Comparison, setting: Size, values: [Value]) {
-  turn: Int = if comparison.setting == setting {
-    if comparison.other is some(other) {
-      values[other] + comparison.amount
-    } else {
-      comparison.amount
-    }
-  } else if comparison.other == setting {
-    values[comparison.setting] - comparison.amount
-  } else {
-    return
-  }
-
-  for near in turn - 1..=turn + 1 {
-    if Value.of(near) is some(edge) { edges.add(edge) }
-  }
-}
-
-// Tries the writes from `at` to `until`, with another value for the first of them.
-fn is_accepted_with(
-  problem: Problem,
-  steps: [Step],
-  at: Size,
-  until: Size,
-  value: Value,
-  edit trials: Int,
-) -> Bool {
-  proved require is_path(problem, steps) and is_next_write(steps, at, until)
-  proved require problem.settings[steps[at].setting].allows(value)
-  claim result == fits(problem, steps, at, until, value)
-
-  setting = steps[at].setting
-  var before = problem.after(steps[..at])
-  for during in at..min(until + 1, steps.size) {
-    invariant before == values_with(problem, steps, at, until, value, during)
-    invariant every earlier in at..during {
-      is_accepted_at(problem, steps, at, until, value, earlier)
-    }
-
-    step = steps[during]
-    after = written(step.values, setting, if during < until { value } else { step.value() })
-    prove after == values_with(problem, steps, at, until, value, during + 1)
-    trials += 1
-    if not accepts(problem, step.setting, before, after) { return false }
-    before = after
-  }
-
-  true
-}
-
-fn rewrite(problem: Problem, edit steps: List<Step>, at: Size, until: Size, value: Value) {
-  proved require is_path(problem, steps) and is_next_write(steps, at, until)
-  proved require fits(problem, steps, at, until, value)
-  proved require steps[at].value() != problem.settings[steps[at].setting].desired
-  claim gets_as_far(problem, old steps, steps) and steps.size == (old steps).size
-
-  setting = steps[at].setting
-  for during in at..until { steps[during].values[setting] = value }
-  prove every during in at..until {
-    (old steps)[during].values[setting] == (old steps)[at].values[setting]
-  }
-}
-
-// Returns whether there were any.
-fn drop_idle_writes(problem: Problem, edit steps: List<Step>) -> Bool {
-  proved require is_path(problem, steps)
-  claim gets_as_far(problem, old steps, steps)
-  claim if result { steps.size < (old steps).size } else { steps == old steps }
-
-  count = steps.size
-  for at in reverse 0..count {
-    invariant gets_as_far(problem, old steps, steps) and at <= steps.size <= count
-
-    drop_if_idle(problem, edit steps, at)
-  }
-
-  steps.size < count
-}
-
-// In an order that isn't a shortest one, easing a detour can leave a write that changes nothing.
-fn drop_if_idle(problem: Problem, edit steps: List<Step>, at: Size) {
-  proved require is_path(problem, steps) and at < steps.size
-  claim gets_as_far(problem, old steps, steps)
-    and (old steps).size - 1 <= steps.size <= (old steps).size
-
-  if steps[at].values == problem.after(steps[..at]) { _ = steps.remove(at) }
 }

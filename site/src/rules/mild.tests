@@ -1,5 +1,6 @@
 import random
-import ./clauses { Relation }
+import ./alone { ease_alone }
+import ./clauses { Clause, Relation }
 import ./edits
 import ./examples { Example }
 import ./generated { SmallProblem }
@@ -9,7 +10,7 @@ import ./samples {
   always, dial, gantry, knotted_gantry, leapfrog, lock, reversible, versus, versus_value,
 }
 import ./search { Limits }
-import ./settings { DetourLimits, Setting, max_value }
+import ./settings { DetourLimits, Setting, Value, max_value }
 import ./wording { assignment }
 
 fn order_for(problem: Problem) -> List<Text> {
@@ -111,6 +112,32 @@ test "a write that's left changing nothing is dropped" {
   steps = steps_for(problem, [(0, 90), (0, 0), (1, 1), (0, 10), (0, 50)])
   expect make_mild(problem, steps, 1000)
     == Plan { steps: steps_for(problem, [(0, 30), (1, 1), (0, 50)]), may_be_harsh: false }
+}
+
+// Without the first pass, `b` would detour to 14, and `c` would wait for `a`.
+test "of two ways to be mild, the one that easing a detour at a time comes to is kept" {
+  problem = Problem {
+    settings: [dial("a", 6, 9), dial("b", 21, 30), dial("c", 30, 25)].map(it => Setting {
+      ..it,
+      high: 30,
+      may_detour: true,
+    }),
+    clauses: [lock(2, versus(1, :below, 0, plus: 6))],
+  }
+
+  steps = steps_for(problem, [(1, 11), (2, 11), (2, 20), (0, 9), (2, 25), (1, 30)])
+  expect writes_in(make_mild(problem, steps, 1000).steps) == [(1, 11), (2, 25), (0, 9), (1, 30)]
+}
+
+// If it were dropped later, `a` would end up being written before `b`.
+test "an idle write is dropped before the next detour is eased" {
+  problem = Problem {
+    settings: [dial("a", 14, 22, may_detour: true), dial("b", 17, 23, may_detour: true)],
+    clauses: [lock(0, versus_value(0, :at_most, 14))],
+  }
+
+  steps = steps_for(problem, [(0, 5), (1, 13), (0, 2), (1, 23), (0, 22)])
+  expect writes_in(make_mild(problem, steps, 1000).steps) == [(1, 23), (0, 22)]
 }
 
 test "no example needs more trials than its level of Search has, there or back" {
@@ -272,7 +299,7 @@ test "so are such writes that stop short, with detours that are never undone" (s
 test "those orders often have detours that can only come nearer together" {
   stuck = List.filled_by(1000, seed => tied(u64(seed))).count(((problem, order)) => {
     var steps = copy order
-    ease_each(problem, edit steps, 1_000_000)
+    ease_alone(problem, edit steps, 1_000_000)
     for few in [u8(0), 1, 5, 20] { expect_eased(problem, order, few) }
     model.could_be_milder(problem, writes_in(steps))
   })

@@ -1,39 +1,48 @@
-// Eases the detours of some writes all at once, by putting them as a question for nearest.stet.
+// The second pass of making writes mild. It eases their detours all at once, by putting them as a
+// question for nearest.stet.
 //
-// Every value that a clause may be judged on gets a slot. The first slot is zero, then there's one
-// for each write, and then one for each current value. At any step, a setting's holder is the slot
-// that has its value.
+// Every value that a clause may be judged on gets a slot. At any step, a setting's holder is the
+// slot that has its value.
 import ./clauses { Clause, Comparison }
 import ./controller { written }
 import ./meaning {
-  differs_only_at, gets_as_far, is_allowed, is_as_mild, is_at_desired, is_mild, is_no_harsher,
+  can_be_extended, differs_only_at, gets_as_far, is_allowed, is_as_mild, is_at_desired, is_mild, is_no_harsher,
   is_path, is_same_write, is_satisfied, is_step, is_true, severity, values_after,
 }
 import ./nearest { Band, Rule, approach, is_as_near, is_in_band, obeys, obeys_all }
 import ./problem { Problem, Step }
 import ./settings { Setting, Value, max_value }
 
-const zero = 0
+// The first slot always has 0, for comparing with a fixed amount. Then there's one for the value of
+// each write, and then one for the current value of each setting.
+const zero_slot = 0
+
+fn write_slot(write: Size) -> Int { 1 + write }
+fn current_slot(steps: [Step], setting: Size) -> Int { 1 + steps.size + setting }
+
+spec fn slot_count(problem: Problem, steps: [Step]) -> Int {
+  1 + steps.size + problem.settings.size
+}
 
 // No two values are further apart than this.
 const widest = 2 * max_value
 
 // Whether each setting's holder has the value that it does in a configuration.
 spec fn hold(holders: [Size], slots: [Value], values: [Value]) -> Bool {
-  slots.get(zero) == 0
+  slots.get(zero_slot) == 0
     and holders.size == values.size
     and every at, holder in holders { slots.get(holder) == values[at] }
 }
 
 // Whether these are the slots of some writes.
 spec fn are_slots_of(slots: [Value], problem: Problem, steps: [Step]) -> Bool {
-  slots.size == 1 + steps.size + problem.settings.size
-    and slots[zero] == 0
-    and (every at, setting in problem.settings { slots[1 + steps.size + at] == setting.current })
+  slots.size == slot_count(problem, steps)
+    and slots[zero_slot] == 0
+    and (every at, setting in problem.settings { slots[current_slot(steps, at)] == setting.current })
     and every at, step in steps {
       step.values.size == problem.settings.size
         and differs_only_at(step.setting, values_after(problem, steps, at), step.values)
-        and slots[1 + at] == step.values[step.setting]
+        and slots[write_slot(at)] == step.values[step.setting]
     }
 }
 
@@ -57,15 +66,15 @@ spec fn are_the_rules(rules: [Rule], problem: Problem, steps: [Step]) -> Bool {
 }
 
 spec fn are_the_goals(goals: [Value], problem: Problem, steps: [Step]) -> Bool {
-  goals.size == 1 + steps.size + problem.settings.size
-    and goals[zero] == 0
-    and (every at, setting in problem.settings { goals[1 + steps.size + at] == setting.current })
+  goals.size == slot_count(problem, steps)
+    and goals[zero_slot] == 0
+    and (every at, setting in problem.settings { goals[current_slot(steps, at)] == setting.current })
     and every at, step in steps {
       problem.settings.get(step.setting) is some(setting)
         and if setting.kind == :mode {
-          step.values.get(step.setting) == goals[1 + at]
+          step.values.get(step.setting) == goals[write_slot(at)]
         } else {
-          setting.desired == goals[1 + at]
+          setting.desired == goals[write_slot(at)]
         }
     }
 }
@@ -75,7 +84,7 @@ pub fn ease_together(problem: Problem, edit steps: List<Step>, max_trials: Size)
   proved require is_path(problem, steps)
   claim gets_as_far(problem, old steps, steps) and is_as_mild(problem, old steps, steps)
   claim if result { is_mild(problem, steps) }
-  claim steps.size < Size.max_items()
+  claim can_be_extended(steps)
 
   var slots = slots_of(problem, steps.map(step => step.value()))
   goals = slots_of(problem, steps.map(step => goal_of(problem, step)))
@@ -165,10 +174,10 @@ fn goal_of(problem: Problem, step: Step) -> Value {
 
 // The same writes, with the values that their slots have.
 fn with_values(problem: Problem, steps: [Step], slots: [Value]) -> List<Step> {
-  proved require is_path(problem, steps) and slots.size == 1 + steps.size + problem.settings.size
-  proved require slots[zero] == 0
+  proved require is_path(problem, steps) and slots.size == slot_count(problem, steps)
+  proved require slots[zero_slot] == 0
   proved require every at, setting in problem.settings {
-    slots[1 + steps.size + at] == setting.current
+    slots[current_slot(steps, at)] == setting.current
   }
 
   claim result.size == steps.size and are_slots_of(slots, problem, result)
@@ -176,7 +185,7 @@ fn with_values(problem: Problem, steps: [Step], slots: [Value]) -> List<Step> {
 
   var changed = List<Step>()
   for at, step in steps {
-    values = written(problem.after(changed), step.setting, slots[1 + at])
+    values = written(problem.after(changed), step.setting, slots[write_slot(at)])
     changed.push(Step { setting: step.setting, values })
   }
 
@@ -189,7 +198,7 @@ fn rules_of(problem: Problem, steps: [Step]) -> List<Rule> {
   claim are_the_rules(result, problem, steps)
 
   var rules = List<Rule>()
-  var holders: List<Size> = List.filled_by(problem.settings.size, at => 1 + steps.size + at)
+  var holders: List<Size> = List.filled_by(problem.settings.size, at => current_slot(steps, at))
   for at, step in steps {
     invariant every other: List<Step> {
       every slots: List<Value> {
@@ -210,7 +219,7 @@ fn rules_of(problem: Problem, steps: [Step]) -> List<Rule> {
     }
 
     before = copy holders
-    holders[step.setting] = 1 + at
+    holders[step.setting] = write_slot(at)
     rules += write_rules(problem, step.setting, before, holders)
   }
 
@@ -250,14 +259,14 @@ fn write_rules(problem: Problem, setting: Size, before: [Size], after: [Size]) -
 // A mode's ticks are left out, since its writes keep their values.
 fn limits_rule(setting: Setting, slot: Size) -> Rule {
   claim every slots: List<Value> {
-    if slots.get(zero) == 0
+    if slots.get(zero_slot) == 0
         and slots.get(slot) is some(value)
         and (setting.kind != :mode or is_allowed(setting, value)) {
       obeys(result, slots) == is_allowed(setting, value)
     }
   }
 
-  desired = Band { left: slot, right: zero, low: setting.desired, high: setting.desired }
+  desired = Band { left: slot, right: zero_slot, low: setting.desired, high: setting.desired }
   if not setting.may_detour { return Rule { bands: [desired] } }
   (low, high) = (setting.limits.lowest else setting.low, setting.limits.highest else setting.high)
   detour = Band { ..desired, low, high }
@@ -286,7 +295,7 @@ fn comparison_bands(comparison: Comparison, holders: [Size]) -> List<Band> {
     }
   }
 
-  right = if comparison.other is some(other) { holders[other] } else { zero }
+  right = if comparison.other is some(other) { holders[other] } else { zero_slot }
   whole = Band { left: holders[comparison.setting], right, low: -widest, high: widest }
   amount = comparison.amount
   match comparison.relation {
