@@ -1,8 +1,9 @@
 import json
 import test_tabs { css }
 import ./driving { open_example, open_page, open_problem, verdict, writes }
-import ./rules/examples { Example, conveyor_with_skips, skipping_band }
-import ./rules/samples { dial, gantry, knotted_gantry, lock, versus_value }
+import ./rules/examples { Example }
+import ./rules/samples { conveyor_with_skips, dial, gantry, knotted_gantry, skipping_band }
+import ./rules/shorthand { lock, versus_value }
 
 with test_tabs
 

@@ -2,9 +2,9 @@
 // through any values at all. None of this is compiled.
 import ./controller { written }
 import ./meaning {
-  are_dead_ends, can_be_extended, can_be_made, can_write, changes_to_make, detours_to_undo, end_of, gets_as_far,
-  has_made, is_as_close, is_at_desired, is_best_try, is_change, is_closest, is_dead_end, is_path,
-  is_unmade,
+  are_dead_ends, can_be_extended, can_be_made, can_write, changes_to_make, detours_to_undo, end_of,
+  gets_as_far, has_made, is_as_close, is_at_desired, is_best_try, is_change, is_closest,
+  is_dead_end, is_path, is_unmade,
 }
 import ./problem { Problem, Step }
 import ./reached { Reached, is_closest_node }

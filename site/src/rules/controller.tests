@@ -1,6 +1,7 @@
 import ./generated { SmallProblem }
 import ./model
-import ./samples { always, dial, lock, versus, versus_value }
+import ./samples { dial }
+import ./shorthand { always, lock, versus, versus_value }
 
 // The speed stays within the limit, and the limit changes only while the speed is 0.
 const motor = Problem {

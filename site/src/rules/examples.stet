@@ -1,7 +1,7 @@
 // Problems to start from, which between them show each kind of answer.
-import ./clauses { Clause, Comparison, Relation }
+import ./clauses { Clause }
 import ./problem { Problem }
-import ./settings { Setting, Value }
+import ./shorthand { always, amps, detouring, lock, mode, speed, versus, versus_value, when }
 
 pub table Example | title: Str          | summary: Str {
   conveyor        | "Conveyor retune"   | "Has to slow, stop and restart on the way"
@@ -32,7 +32,7 @@ const running = 1
 fn conveyor() -> Problem {
   (drive, commutation, target, top, peak, rated) = (0, 1, 2, 3, 4, 5)
   (six_step, vector) = (0, 1)
-  is_fast = to_value(top, :above, 4000)
+  is_fast = versus_value(top, :above, 4000)
   Problem {
     settings: [
       detouring(mode("Drive", ["Stopped", "Running"], running, running)),
@@ -43,12 +43,12 @@ fn conveyor() -> Problem {
       amps("Rated current", 120, 75),
     ],
     clauses: [
-      Clause { needs: [to_setting(target, :at_most, top, -200)] },
-      Clause { needs: [to_setting(rated, :at_most, peak, 0)] },
-      Clause { conditions: [is_fast], needs: [to_value(peak, :at_most, 120)] },
-      Clause { conditions: [is_fast], needs: [to_value(commutation, :equal, vector)] },
-      Clause { locked: commutation, needs: [to_value(drive, :equal, stopped)] },
-      Clause { locked: drive, needs: [to_value(target, :at_most, 300)] },
+      always(versus(target, :at_most, top, plus: -200)),
+      always(versus(rated, :at_most, peak)),
+      when(is_fast, versus_value(peak, :at_most, 120)),
+      when(is_fast, versus_value(commutation, :equal, vector)),
+      lock(commutation, versus_value(drive, :equal, stopped)),
+      lock(drive, versus_value(target, :at_most, 300)),
     ],
   }
 }
@@ -65,16 +65,13 @@ fn hoist() -> Problem {
       amps("Peak current", 80, 140),
     ],
     clauses: [
-      Clause { locked: brake, needs: [to_value(holding, :at_least, 30)] },
+      lock(brake, versus_value(holding, :at_least, 30)),
+      when(versus_value(drive, :equal, stopped), versus_value(holding, :at_most, 10)),
       Clause {
-        conditions: [to_value(drive, :equal, stopped)],
-        needs: [to_value(holding, :at_most, 10)],
+        conditions: [versus_value(drive, :equal, running)],
+        needs: [versus_value(brake, :equal, released), versus_value(target, :equal, 0)],
       },
-      Clause {
-        conditions: [to_value(drive, :equal, running)],
-        needs: [to_value(brake, :equal, released), to_value(target, :equal, 0)],
-      },
-      Clause { needs: [to_setting(holding, :at_most, peak, 0)] },
+      always(versus(holding, :at_most, peak)),
     ],
   }
 }
@@ -88,9 +85,9 @@ fn pump() -> Problem {
       detouring(speed("Target speed", 1000, 3400)),
     ],
     clauses: [
-      Clause { needs: [to_setting(target, :at_least, bottom, 0)] },
-      Clause { needs: [to_setting(target, :at_most, top, 0)] },
-      Clause { needs: [to_setting(top, :at_most, bottom, 1200)] },
+      always(versus(target, :at_least, bottom)),
+      always(versus(target, :at_most, top)),
+      always(versus(top, :at_most, bottom, plus: 1200)),
     ],
   }
 }
@@ -102,32 +99,6 @@ fn fan() -> Problem {
       detouring(speed("Band start", 2400, 4500)),
       detouring(speed("Band end", 2460, 4560)),
     ],
-    clauses: [
-      Clause { needs: [to_setting(end, :above, start, 0)] },
-      Clause { needs: [to_setting(end, :at_most, start, 72)] },
-    ],
+    clauses: [always(versus(end, :above, start)), always(versus(end, :at_most, start, plus: 72))],
   }
-}
-
-fn speed(name: Str, current: Value, desired: Value) -> Setting {
-  Setting { name, kind: :speed, low: 0, high: 6000, current, desired }
-}
-
-// The values are in tenths of an amp.
-fn amps(name: Str, current: Value, desired: Value) -> Setting {
-  Setting { name, kind: :current, low: 0, high: 400, current, desired }
-}
-
-fn mode(name: Str, options: [Text], current: Value, desired: Value) -> Setting {
-  Setting { name, kind: :mode, options, low: 0, high: options.size - 1, current, desired }
-}
-
-fn detouring(setting: Setting) -> Setting { Setting { ..setting, may_detour: true } }
-
-fn to_value(setting: Size, relation: Relation, amount: Value) -> Comparison {
-  Comparison { setting, relation, amount }
-}
-
-fn to_setting(setting: Size, relation: Relation, other: Size, amount: Value) -> Comparison {
-  Comparison { setting, relation, other, amount }
 }

@@ -4,6 +4,7 @@ import ./generated { SmallProblem }
 import ./samples { dial }
 import ./setting_draft { SettingDraft }
 import ./settings { Setting }
+import ./shorthand { mode }
 
 test "any problem opens as it was saved" (small: SmallProblem) {
   expect read_problem(text_of(small.built())) == small.built()
@@ -82,7 +83,7 @@ test "by file or by dialog, a mode gets in exactly when its options can be told 
 
   // The type already rules out the very same spelling twice.
   if Set.of(options).size < options.size { return }
-  mode = Setting { ..dial("Mode", 0, 1), kind: :mode, options, high: 2 }
+  setting = mode("Mode", options, 0, 1)
   is_clear = can_tell_apart(names.map(((_, seen)) => seen))
-  expect opens([mode]) == is_clear and can_be_entered([mode]) == is_clear
+  expect opens([setting]) == is_clear and can_be_entered([setting]) == is_clear
 }

@@ -1,7 +1,8 @@
 import ./generated { SmallProblem }
 import ./model
-import ./samples { always, dial, lock, versus, versus_value }
+import ./samples { dial }
 import ./search { Limits }
+import ./shorthand { always, lock, versus, versus_value }
 import ./wording { headline, plight, sentence }
 
 test "separate circles are told apart from each other, and from a change that only waits" {

@@ -6,11 +6,10 @@ import ./examples { Example }
 import ./generated { SmallProblem }
 import ./model
 import ./report { Effort, Report }
-import ./samples {
-  always, dial, gantry, knotted_gantry, leapfrog, lock, reversible, versus, versus_value,
-}
+import ./samples { dial, gantry, knotted_gantry, leapfrog, reversible }
 import ./search { Limits }
 import ./settings { DetourLimits, Setting, Value, max_value }
+import ./shorthand { always, lock, versus, versus_value }
 import ./wording { assignment }
 
 fn order_for(problem: Problem) -> List<Text> {

@@ -2,7 +2,8 @@ import random
 import ./generated { SmallProblem }
 import ./model
 import ./report { Report }
-import ./samples { dial, lock, versus_value }
+import ./samples { dial }
+import ./shorthand { lock, versus_value }
 
 test "a locked setting stays as it was, until an earlier write unlocks it" {
   problem = Problem {

@@ -2,8 +2,9 @@ import ./examples { Example }
 import ./generated { SmallProblem }
 import ./mild { Plan, steps_for, writes_in }
 import ./model
-import ./samples { dial, knotted_gantry, lock, versus_value }
+import ./samples { dial, knotted_gantry }
 import ./settings { max_value }
+import ./shorthand { lock, versus_value }
 import ./wording { lead_up }
 
 fn summary(example: Example, effort: Effort) -> Text {

@@ -1,53 +1,22 @@
-// Small settings and clauses for the tests of the rules.
-import ./clauses { Clause, Comparison, Relation }
+// Sample problems for the tests: first those that have an order, and then those that have none.
+import ./examples { Example }
 import ./problem { Problem }
 import ./settings { Setting, Value, max_value }
+import ./shorthand { always, amps, detouring, lock, mode, speed, versus, versus_value, when }
+
+const stopped = 0
+const running = 1
 
 // A number from 0 to 100.
 pub fn dial(name: Str, current: Value, desired: Value, may_detour: Bool = false) -> Setting {
   Setting { name, kind: :number, low: 0, high: 100, current, desired, may_detour }
 }
 
-pub fn versus(setting: Size, relation: Relation, other: Size, plus: Value = 0) -> Comparison {
-  Comparison { setting, relation, other, amount: plus }
-}
-
-pub fn versus_value(setting: Size, relation: Relation, amount: Value) -> Comparison {
-  Comparison { setting, relation, amount }
-}
-
-pub fn always(need: Comparison) -> Clause { Clause { needs: [need] } }
-
-pub fn lock(locked: Size, need: Comparison) -> Clause { Clause { locked, needs: [need] } }
-
-// Two currents that have to come down in turns, which they could if the drive might stop.
-pub fn my_work() -> Problem {
-  (drive, rated, limit) = (0, 1, 2)
-  amps = Setting { ..dial("", 0, 0, may_detour: true), kind: :current, high: 400 }
-  Problem {
-    settings: [
-      Setting { ..dial("Drive", 1, 1), kind: :mode, options: ["Stopped", "Running"], high: 1 },
-      Setting { ..amps, name: "Rated current", current: 120, desired: 60 },
-      Setting { ..amps, name: "Current limit", current: 180, desired: 90 },
-    ],
-    clauses: [
-      always(versus(rated, :at_most, limit)),
-      always(versus(limit, :at_most, rated, plus: 80)),
-      lock(rated, versus_value(drive, :equal, 0)),
-    ],
-  }
-}
-
-pub fn mode(name: Str, options: [Text], current: Value, desired: Value) -> Setting {
-  Setting { name, kind: :mode, options, low: 0, high: options.size - 1, current, desired }
-}
-
 // A speed that has to come down for a moment, and whose range goes to full speed in reverse.
 pub fn reversible() -> Problem {
-  speed = dial("Target speed", 0, 0, may_detour: true)
   Problem {
     settings: [
-      Setting { ..speed, kind: :speed, low: -6000, high: 6000, current: 1500, desired: 1500 },
+      Setting { ..detouring(speed("Target speed", 1500, 1500)), low: -6000 },
       mode("Commutation", ["Six-step", "Vector"], 0, 1),
     ],
     clauses: [lock(1, versus_value(0, :at_most, 300))],
@@ -56,17 +25,14 @@ pub fn reversible() -> Problem {
 
 // The same with a drive, which can stop at any speed but stands by only at a low one.
 pub fn reversible_with_drive() -> Problem {
-  (target, commutation, drive, standby, running) = (0, 1, 2, 1, 2)
-  options: List<Text> = ["Stopped", "Standby", "Running"]
+  (target, commutation, drive) = (0, 1, 2)
+  (standby, driving) = (1, 2)
   Problem {
     settings: reversible().settings
-      + [Setting { ..mode("Drive", options, running, running), may_detour: true }],
+      + [detouring(mode("Drive", ["Stopped", "Standby", "Running"], driving, driving))],
     clauses: [
-      lock(commutation, versus_value(drive, :unequal, running)),
-      Clause {
-        conditions: [versus_value(drive, :equal, standby)],
-        needs: [versus_value(target, :at_most, 300)],
-      },
+      lock(commutation, versus_value(drive, :unequal, driving)),
+      when(versus_value(drive, :equal, standby), versus_value(target, :at_most, 300)),
     ],
   }
 }
@@ -87,16 +53,15 @@ pub fn leapfrog(reach: Value) -> Problem {
 // A drive that has to stop for one change, and needn't for two others.
 pub fn restart() -> Problem {
   (drive, commutation, rated, peak) = (0, 1, 2, 3)
-  amps = Setting { ..dial("", 0, 0), kind: :current, high: 400 }
   Problem {
     settings: [
-      Setting { ..mode("Drive", ["Stopped", "Running"], 1, 1), may_detour: true },
+      detouring(mode("Drive", ["Stopped", "Running"], running, running)),
       mode("Commutation", ["Six-step", "Vector"], 0, 1),
-      Setting { ..amps, name: "Rated current", current: 120, desired: 75 },
-      Setting { ..amps, name: "Peak current", current: 200, desired: 100 },
+      amps("Rated current", 120, 75),
+      amps("Peak current", 200, 100),
     ],
     clauses: [
-      lock(commutation, versus_value(drive, :equal, 0)),
+      lock(commutation, versus_value(drive, :equal, stopped)),
       always(versus(rated, :at_most, peak)),
     ],
   }
@@ -123,4 +88,106 @@ pub fn knotted_gantry() -> Problem {
     versus(left, :unequal, right),
   ]
   problem
+}
+
+// The band can be walked up in four writes, or moved in six by stopping. The walk needs values that
+// a quick search never lists, since the speeds to skip have used up its limit.
+pub fn skipping_band() -> Problem {
+  (drive, target, start, end) = (0, 1, 2, 3)
+  skips = List.filled_by(20, at => always(versus_value(target, :unequal, 100 * (at + 1))))
+  Problem {
+    settings: [
+      detouring(mode("Drive", ["Stopped", "Running"], running, running)),
+      detouring(speed("Target speed", 3000, 3000)),
+      detouring(speed("Band start", 0, 400)),
+      detouring(speed("Band end", 100, 500)),
+    ],
+    clauses: [
+      always(versus(end, :at_least, start, plus: 100)),
+      when(versus_value(drive, :equal, running), versus(end, :at_most, start, plus: 300)),
+      lock(drive, versus_value(target, :equal, 0)),
+    ] + skips,
+  }
+}
+
+// The conveyor, with two speeds that only have to differ. That makes every value of theirs worth
+// trying, so the more that a search lists, the more trials it needs.
+pub fn conveyor_with_skips() -> Problem {
+  (first, second) = (6, 7)
+  var problem = Example.conveyor.problem()
+  problem.settings.push(detouring(speed("Skip speed 1", 1000, 1000)))
+  problem.settings.push(detouring(speed("Skip speed 2", 2000, 2000)))
+  problem.clauses.push(always(versus(second, :unequal, first)))
+  problem
+}
+
+// The rest have no order.
+
+// Two currents that have to come down in turns, which they could if the drive might stop.
+pub fn my_work() -> Problem {
+  (drive, rated, limit) = (0, 1, 2)
+  Problem {
+    settings: [
+      mode("Drive", ["Stopped", "Running"], running, running),
+      detouring(amps("Rated current", 120, 60)),
+      detouring(amps("Current limit", 180, 90)),
+    ],
+    clauses: [
+      always(versus(rated, :at_most, limit)),
+      always(versus(limit, :at_most, rated, plus: 80)),
+      lock(rated, versus_value(drive, :equal, stopped)),
+    ],
+  }
+}
+
+// The fan, with neither end of its band allowed to detour. Its way out takes a long search to find.
+pub fn fixed_fan() -> Problem {
+  var problem = Example.fan.problem()
+  for edit setting in problem.settings { setting.may_detour = false }
+  problem
+}
+
+// The same, with a change that needs the drive to stop as well.
+pub fn running_fan() -> Problem {
+  (drive, control) = (2, 3)
+  var problem = fixed_fan()
+  problem.settings.push(mode("Drive", ["Stopped", "Running"], running, running))
+  problem.settings.push(mode("Control", ["V/f", "Vector"], 0, 1))
+  problem.clauses.push(lock(control, versus_value(drive, :equal, stopped)))
+  problem
+}
+
+// Four detours free this. With all ten allowed, it takes a deep search.
+pub fn retune() -> Problem {
+  (drive, control, bottom, target, top, overspeed) = (0, 1, 2, 3, 4, 5)
+  (rated, limit, overcurrent, pwm) = (6, 7, 8, 9)
+  is_stopped = versus_value(drive, :equal, stopped)
+  Problem {
+    settings: [
+      mode("Drive", ["Stopped", "Running"], running, running),
+      mode("Control", ["V/f", "Sensorless", "Encoder"], 0, 2),
+      speed("Min speed", 300, 1800),
+      speed("Target speed", 900, 3200),
+      speed("Max speed", 1500, 3600),
+      Setting { ..speed("Overspeed trip", 1800, 4000), high: 7000 },
+      amps("Rated current", 120, 60),
+      amps("Current limit", 180, 90),
+      Setting { ..amps("Overcurrent trip", 220, 120), high: 600 },
+      Setting { name: "PWM kHz", kind: :number, low: 2, high: 20, current: 4, desired: 16 },
+    ],
+    clauses: [
+      when(versus_value(drive, :equal, running), versus(bottom, :at_most, target)),
+      always(versus(target, :at_most, top)),
+      always(versus(overspeed, :at_least, top, plus: 200)),
+      always(versus(overspeed, :at_most, top, plus: 1000)),
+      always(versus(rated, :at_most, limit)),
+      always(versus(limit, :at_most, rated, plus: 80)),
+      always(versus(overcurrent, :at_least, limit, plus: 20)),
+      when(versus_value(pwm, :above, 8), versus_value(limit, :at_most, 100)),
+      when(versus_value(top, :above, 3000), versus_value(pwm, :at_least, 8)),
+      lock(control, is_stopped),
+      lock(pwm, is_stopped),
+      lock(rated, is_stopped),
+    ],
+  }
 }

@@ -1,7 +1,8 @@
 import ./generated { SmallProblem }
 import ./model
-import ./samples { always, dial, lock, versus, versus_value }
+import ./samples { dial }
 import ./settings { DetourLimits }
+import ./shorthand { always, detouring, lock, mode, versus, versus_value }
 
 const roomy = Limits { trials: 1_000_000, stops: 200 }
 
@@ -68,10 +69,7 @@ test "a value outside her limits can be written only if it's the desired one" {
 test "a mode detours past an option that isn't ticked" {
   var problem = locked_mode(true)
   problem.settings[0] = Setting {
-    ..dial("run", 0, 0, may_detour: true),
-    kind: :mode,
-    options: ["Running", "Stopped", "Standby"],
-    high: 2,
+    ..detouring(mode("run", ["Running", "Stopped", "Standby"], 0, 0)),
     limits: DetourLimits { unticked: [1] },
   }
 

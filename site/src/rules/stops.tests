@@ -1,4 +1,5 @@
-import ./samples { always, dial, versus, versus_value }
+import ./samples { dial }
+import ./shorthand { always, versus, versus_value }
 
 test "a setting that may not detour has only its two values" {
   problem = Problem { settings: [dial("a", 10, 40)], clauses: [always(versus_value(0, :above, 4))] }

@@ -6,8 +6,8 @@
 import ./clauses { Clause, Comparison }
 import ./controller { written }
 import ./meaning {
-  can_be_extended, differs_only_at, gets_as_far, is_allowed, is_as_mild, is_at_desired, is_mild, is_no_harsher,
-  is_path, is_same_write, is_satisfied, is_step, is_true, severity, values_after,
+  can_be_extended, differs_only_at, gets_as_far, is_allowed, is_as_mild, is_at_desired, is_mild,
+  is_no_harsher, is_path, is_same_write, is_satisfied, is_step, is_true, severity, values_after,
 }
 import ./nearest { Band, Rule, approach, is_as_near, is_in_band, obeys, obeys_all }
 import ./problem { Problem, Step }
@@ -38,7 +38,9 @@ spec fn hold(holders: [Size], slots: [Value], values: [Value]) -> Bool {
 spec fn are_slots_of(slots: [Value], problem: Problem, steps: [Step]) -> Bool {
   slots.size == slot_count(problem, steps)
     and slots[zero_slot] == 0
-    and (every at, setting in problem.settings { slots[current_slot(steps, at)] == setting.current })
+    and (every at, setting in problem.settings {
+      slots[current_slot(steps, at)] == setting.current
+    })
     and every at, step in steps {
       step.values.size == problem.settings.size
         and differs_only_at(step.setting, values_after(problem, steps, at), step.values)
@@ -68,7 +70,9 @@ spec fn are_the_rules(rules: [Rule], problem: Problem, steps: [Step]) -> Bool {
 spec fn are_the_goals(goals: [Value], problem: Problem, steps: [Step]) -> Bool {
   goals.size == slot_count(problem, steps)
     and goals[zero_slot] == 0
-    and (every at, setting in problem.settings { goals[current_slot(steps, at)] == setting.current })
+    and (every at, setting in problem.settings {
+      goals[current_slot(steps, at)] == setting.current
+    })
     and every at, step in steps {
       problem.settings.get(step.setting) is some(setting)
         and if setting.kind == :mode {

@@ -5,8 +5,9 @@ import ./mild { steps_for, writes_in }
 import ./model
 import ./remedies { find_remedies }
 import ./report { Effort, Report }
-import ./samples { dial, lock, restart, versus, versus_value }
+import ./samples { dial, restart }
 import ./settings { Value }
+import ./shorthand { lock, versus, versus_value }
 
 fn order_for(problem: Problem, marked: Size?) -> List<(Size, Value)> {
   :found(order, _) =

@@ -1,9 +1,9 @@
 import test_tabs { BoundingBox, BrowserTab, css }
 import ../driving { open_example, open_page, open_problem, settle, verdict, writes }
-import ../rules/examples { Example, retune }
+import ../rules/examples { Example }
 import ../rules/problem { Problem }
-import ../rules/samples { always, dial, gantry, lock, mode, my_work, reversible, versus_value }
-import ../rules/settings { Setting }
+import ../rules/samples { dial, gantry, my_work, retune, reversible }
+import ../rules/shorthand { always, lock, mode, speed, versus_value }
 
 with test_tabs
 
@@ -240,13 +240,12 @@ test "the other causes follow a circle in the diagram's order, with no aside abo
 }
 
 // Two speeds, which change only while a mode is at the option that it may not go back to.
-fn held_speeds(mode: Str, option: Str, first: Str, second: Str) -> Problem {
-  speed = Setting { ..dial("", 0, 0), kind: :speed, high: 6000, current: 100, desired: 200 }
+fn held_speeds(drive: Str, option: Str, first: Str, second: Str) -> Problem {
   Problem {
     settings: [
-      Setting { ..dial(mode, 1, 1), kind: :mode, options: ["Stopped", option], high: 1 },
-      Setting { ..speed, name: first },
-      Setting { ..speed, name: second },
+      mode(drive, ["Stopped", option], 1, 1),
+      speed(first, 100, 200),
+      speed(second, 100, 200),
     ],
     clauses: [lock(1, versus_value(0, :equal, 0)), lock(2, versus_value(0, :equal, 0))],
   }

@@ -4,10 +4,9 @@ import ../driving {
   verdict, writes,
 }
 import ../rules/clauses { Clause }
-import ../rules/examples { conveyor_with_skips }
 import ../rules/problem { Problem }
-import ../rules/samples { dial, gantry, lock, mode, restart, versus_value }
-import ../rules/settings { Setting }
+import ../rules/samples { conveyor_with_skips, gantry, restart }
+import ../rules/shorthand { detouring, lock, mode, speed, versus_value, when }
 
 with test_tabs
 
@@ -242,7 +241,7 @@ test "a mode detours through Reverse if that's listed before Stopped, until it's
   options: List<Text> = ["Reverse", "Stopped", "Forward"]
   tab = open_problem(Problem {
     settings: [
-      Setting { ..mode("Drive", options, forward, forward), may_detour: true },
+      detouring(mode("Drive", options, forward, forward)),
       mode("Commutation", ["Six-step", "Vector"], 0, 1),
     ],
     clauses: [lock(commutation, versus_value(drive, :unequal, forward))],
@@ -258,10 +257,10 @@ test "a lock with a condition on its own setting guards one direction only" {
   is_fast = versus_value(top, :above, 4000)
   tab = open_problem(Problem {
     settings: [
-      Setting { ..mode("Drive", ["Stopped", "Running"], 1, 1), may_detour: true },
-      Setting { ..dial("Max speed", 0, 0), kind: :speed, high: 6000, current: 3000, desired: 5000 },
+      detouring(mode("Drive", ["Stopped", "Running"], 1, 1)),
+      speed("Max speed", 3000, 5000),
     ],
-    clauses: [Clause { ..lock(top, versus_value(drive, :equal, 0)), conditions: [is_fast] }],
+    clauses: [Clause { ..when(is_fast, versus_value(drive, :equal, 0)), locked: top }],
   })
 
   expect verdict(tab) == "Loads in 1 write"

@@ -4,7 +4,8 @@ import ../driving {
   verdict, writes,
 }
 import ../rules/problem { Problem }
-import ../rules/samples { dial, mode, restart, reversible, reversible_with_drive }
+import ../rules/samples { dial, restart, reversible, reversible_with_drive }
+import ../rules/shorthand { mode }
 
 with test_tabs
 

@@ -1,10 +1,12 @@
 import json
 import test_tabs { BrowserTab, css, wait }
 import ../driving { limit, limits, open_example, open_problem, settle, untick, verdict, writes }
-import ../rules/examples { fixed_fan, retune, running_fan }
 import ../rules/problem { Problem }
-import ../rules/samples { dial, gantry, lock, reversible, reversible_with_drive, versus_value }
+import ../rules/samples {
+  dial, fixed_fan, gantry, retune, reversible, reversible_with_drive, running_fan,
+}
 import ../rules/settings { DetourLimits, Setting }
+import ../rules/shorthand { lock, mode, versus_value }
 
 with test_tabs
 
@@ -114,12 +116,7 @@ test "a deep search that stops says so, and can't be taken further" {
 // Two pairs of modes, each of which waits for its partner.
 fn two_deadlocks() -> Problem {
   Problem {
-    settings: ["Fan", "Pump", "Brake", "Clutch"].map(name => Setting {
-      ..dial(name, 0, 1),
-      kind: :mode,
-      options: ["Off", "On"],
-      high: 1,
-    }),
+    settings: ["Fan", "Pump", "Brake", "Clutch"].map(name => mode(name, ["Off", "On"], 0, 1)),
     clauses: [(0, 1), (1, 0), (2, 3), (3, 2)].map(
       ((locked, partner)) => lock(locked, versus_value(partner, :equal, 1))
     ),
