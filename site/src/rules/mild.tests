@@ -1,10 +1,11 @@
-import random
 import ./alone { ease_alone }
-import ./clauses { Clause, Relation }
+import ./clauses { Clause }
 import ./edits
 import ./examples { Example }
 import ./generated { SmallProblem }
 import ./model
+import ./orders { proposed_order, steps_for, writes_in }
+import ./random_orders { tied, wandering }
 import ./report { Effort, Report }
 import ./samples { dial, gantry, knotted_gantry, leapfrog, reversible }
 import ./search { Limits }
@@ -12,19 +13,17 @@ import ./settings { DetourLimits, Setting, Value, max_value }
 import ./shorthand { always, lock, versus, versus_value }
 import ./wording { assignment }
 
-fn order_for(problem: Problem) -> List<Text> {
-  :found(order, _) = Report(problem, :standard).answer else panic("no order was found")
-  expect not order.may_be_harsh
-  order.steps.map(step => assignment(problem.settings[step.setting], step.value()))
+fn order_in_words(problem: Problem) -> List<Text> {
+  proposed_order(problem).map(step => assignment(problem.settings[step.setting], step.value()))
 }
 
 test "a speed comes down only as far as it has to, however wide its range" {
   var problem = reversible()
-  expect order_for(problem)
+  expect order_in_words(problem)
     == ["Target speed → 300 rpm", "Commutation → Vector", "Target speed → 1500 rpm"]
   problem.settings[0] = Setting { ..problem.settings[0], low: -max_value, high: max_value }
   problem.clauses[0].needs[0].relation = :below
-  expect order_for(problem)[0] == "Target speed → 299 rpm"
+  expect order_in_words(problem)[0] == "Target speed → 299 rpm"
 }
 
 test "a detour is eased again once a later one has left it room" {
@@ -37,7 +36,7 @@ test "a detour is eased again once a later one has left it room" {
   })
 
   problem.clauses.push(always(versus(2, :at_most, 0, plus: -100)))
-  expect order_for(problem) == [
+  expect order_in_words(problem) == [
     "Min speed → 200 rpm",
     "Target speed → 300 rpm",
     "Commutation → Vector",
@@ -49,15 +48,15 @@ test "a detour is eased again once a later one has left it room" {
 test "a detour comes no nearer than her limits" {
   var problem = reversible()
   problem.settings[0].limits = DetourLimits { highest: 250 }
-  expect order_for(problem)
+  expect order_in_words(problem)
     == ["Target speed → 250 rpm", "Commutation → Vector", "Target speed → 1500 rpm"]
   problem.settings[0].limits = DetourLimits { lowest: 300 }
-  expect order_for(problem)[0] == "Target speed → 300 rpm"
+  expect order_in_words(problem)[0] == "Target speed → 300 rpm"
 }
 
 test "two speeds that have to be equal come down together, and no further than they have to" {
   var problem = gantry()
-  expect order_for(problem) == [
+  expect order_in_words(problem) == [
     "Left speed → 300 rpm",
     "Right speed → 300 rpm",
     "Commutation → Vector",
@@ -66,29 +65,19 @@ test "two speeds that have to be equal come down together, and no further than t
   ]
 
   problem.settings[2].limits = DetourLimits { highest: 250 }
-  expect order_for(problem)[..2] == ["Left speed → 250 rpm", "Right speed → 250 rpm"]
+  expect order_in_words(problem)[..2] == ["Left speed → 250 rpm", "Right speed → 250 rpm"]
   problem = gantry()
   problem.clauses[1].needs[0].amount = 100
-  expect order_for(problem)[..2] == ["Left speed → 300 rpm", "Right speed → 400 rpm"]
+  expect order_in_words(problem)[..2] == ["Left speed → 300 rpm", "Right speed → 400 rpm"]
 }
 
 test "so do three" {
   var problem = gantry()
   problem.settings.push(Setting { ..problem.settings[0], name: "Belt speed" })
   problem.clauses.push(lock(1, versus(3, :equal, 2)))
-  order = order_for(problem)
+  order = order_in_words(problem)
   expect order.size == 7
   expect order[..3] == ["Left speed → 300 rpm", "Right speed → 300 rpm", "Belt speed → 300 rpm"]
-}
-
-// Steps that make these writes, whether or not a search would.
-pub fn steps_for(problem: Problem, writes: [(Size, Value)]) -> List<Step> {
-  var steps = List<Step>()
-  for (setting, value) in writes {
-    steps.push(Step { setting, values: model.with_value(problem.after(steps), setting, value) })
-  }
-
-  steps
 }
 
 test "a detour crosses to the other side of the desired value if that's nearer" {
@@ -165,7 +154,7 @@ test "the pump and the fan already climb as far as they can with each write" {
 }
 
 test "two detours that have to keep together come all the way, however wide their ranges" {
-  expect order_for(leapfrog(each(6000, max_value)))[..2]
+  expect order_in_words(leapfrog(each(6000, max_value)))[..2]
     == ["Target speed → 300 rpm", "Trim speed → 310 rpm"]
 }
 
@@ -190,10 +179,6 @@ test "a write that's left changing nothing by detours that are eased together is
   expect not plan.may_be_harsh and writes_in(plan.steps) == [(1, 1)]
 }
 
-pub fn writes_in(steps: [Step]) -> List<(Size, Value)> {
-  steps.map(step => (step.setting, step.value()))
-}
-
 // The writes get as far and no longer, and are mild unless the trials ran out.
 fn expect_eased(problem: Problem, order: [Step], few_trials: u8) {
   for max_trials in [Size(few_trials), 1_000_000] {
@@ -216,24 +201,6 @@ test "any order that a search finds is made mild" (small: SmallProblem, is_fence
   }
 }
 
-// A search's detours are seldom far out in so small a range. So this makes detours at random, and
-// takes wherever they end as the desired values.
-fn wandering(small: SmallProblem) -> (Problem, List<Step>) {
-  var problem = small.crowded(), steps = List<Step>(), rng = random.new(small.seed)
-  for _ in 0..30 {
-    (at, before) = (rng.below(problem.settings.size), problem.after(steps))
-    setting = problem.settings[at]
-    value: Value = rng.between(setting.low, setting.high)
-    if not setting.may_detour or model.breaks_limits(setting, value) { continue }
-    if value != before[at] and model.rejecting(problem, before, at, value).is_empty() {
-      steps.push(Step { setting: at, values: model.with_value(before, at, value) })
-    }
-  }
-
-  for at, value in copy problem.after(steps) { problem.settings[at].desired = value }
-  (problem, steps)
-}
-
 test "so is an order that wanders at random" (small: SmallProblem, few: u8) {
   (problem, steps) = wandering(small)
   expect_eased(problem, steps, few)
@@ -249,40 +216,6 @@ test "wandering orders often aren't mild, and often need a detour even when they
   }
 
   expect harsh >= 100 and needed >= 30
-}
-
-// Those detours seldom depend on each other. So this adds clauses between two settings, which the
-// order passes with nothing to spare at one of its steps.
-fn tied(seed: u64) -> (Problem, List<Step>) {
-  var rng = random.new(seed), problem = Problem {}, steps = List<Step>()
-  for at in 0..3 {
-    problem.settings.push(Setting { ..dial("S{at}", rng.below(9), 0, may_detour: true), high: 8 })
-  }
-
-  for _ in 0..rng.between(10, 16) {
-    (at, before) = (rng.below(3), problem.after(steps))
-    value: Value = (before[at] + rng.between(1, 8)) % 9
-    steps.push(Step { setting: at, values: model.with_value(before, at, value) })
-  }
-
-  for _ in 0..rng.between(20, 100) {
-    done = rng.below(steps.size)
-    before = problem.after(steps[..done])
-    needs = List.filled_by(rng.between(1, 2), _ => {
-      left = rng.below(3)
-      relation: Relation = if rng.chance(0.5) { :equal } else { Relation.all[rng.below(6)] }
-      right = (left + rng.between(1, 2)) % 3
-      slack = if relation == :above { -1 } else if relation is :below | :unequal { 1 } else { 0 }
-      versus(left, relation, right, plus: before[left] - before[right] + slack)
-    })
-
-    locked: Size? = if rng.chance(0.8) { steps[done].setting } else { none }
-    problem.clauses.push(Clause { locked, needs })
-    if not model.accepts_all(problem, writes_in(steps)) { _ = problem.clauses.pop() }
-  }
-
-  for at, value in copy problem.after(steps) { problem.settings[at].desired = value }
-  (problem, steps)
 }
 
 test "an order whose detours are tied to each other is made mild" (seed: u64, few: u8) {

@@ -1,7 +1,8 @@
 import ./examples { Example }
 import ./generated { SmallProblem }
-import ./mild { Plan, steps_for, writes_in }
+import ./mild { Plan }
 import ./model
+import ./orders { steps_for, writes_in }
 import ./samples { dial, knotted_gantry }
 import ./settings { max_value }
 import ./shorthand { lock, versus_value }

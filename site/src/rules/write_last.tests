@@ -1,29 +1,26 @@
-import random
 import ./clauses { Clause }
 import ./generated { SmallProblem }
-import ./mild { steps_for, writes_in }
 import ./model
+import ./orders { proposed_order, steps_for, writes_in }
+import ./random_orders { tightly_locked }
 import ./remedies { find_remedies }
 import ./report { Effort, Report }
 import ./samples { dial, restart }
 import ./settings { Value }
 import ./shorthand { lock, versus, versus_value }
 
-fn order_for(problem: Problem, marked: Size?) -> List<(Size, Value)> {
-  :found(order, _) =
-    Report(Problem { ..problem, marked }, :standard).answer else panic("no order was found")
-  expect not order.may_be_harsh
-  writes_in(order.steps)
+fn writes_with_mark(problem: Problem, marked: Size?) -> List<(Size, Value)> {
+  writes_in(proposed_order(Problem { ..problem, marked }))
 }
 
 test "only the marked setting's final write moves" {
-  expect order_for(restart(), none) == [(0, 0), (1, 1), (0, 1), (2, 75), (3, 100)]
-  expect order_for(restart(), 0) == [(0, 0), (1, 1), (2, 75), (3, 100), (0, 1)]
+  expect writes_with_mark(restart(), none) == [(0, 0), (1, 1), (0, 1), (2, 75), (3, 100)]
+  expect writes_with_mark(restart(), 0) == [(0, 0), (1, 1), (2, 75), (3, 100), (0, 1)]
 }
 
 test "nothing moves if the moved write would be rejected, or another that needs it" {
   // Commutation is locked once the drive has restarted, and Peak current needs Rated current.
-  expect order_for(restart(), each(1, 2)) == order_for(restart(), none)
+  expect writes_with_mark(restart(), each(1, 2)) == writes_with_mark(restart(), none)
 }
 
 test "a write that can't go last goes to the latest place, even past one that rejects it" {
@@ -33,7 +30,7 @@ test "a write that can't go last goes to the latest place, even past one that re
     clauses: [lock(0, versus(1, :equal, 2)), lock(0, versus_value(3, :equal, 0))],
   }
 
-  expect order_for(problem, 0) == [(1, 1), (2, 1), (0, 1), (3, 1)]
+  expect writes_with_mark(problem, 0) == [(1, 1), (2, 1), (0, 1), (3, 1)]
 }
 
 // `a` has to be 30 below `b` for `c` to change, and `b` comes down from 70 to 50 before that.
@@ -45,8 +42,8 @@ fn trailing() -> Problem {
 }
 
 test "a detour that the move leaves room for is made milder" {
-  expect order_for(trailing(), none) == [(0, 20), (1, 50), (2, 1), (0, 60)]
-  expect order_for(trailing(), 1) == [(0, 40), (2, 1), (0, 60), (1, 50)]
+  expect writes_with_mark(trailing(), none) == [(0, 20), (1, 50), (2, 1), (0, 60)]
+  expect writes_with_mark(trailing(), 1) == [(0, 40), (2, 1), (0, 60), (1, 50)]
 }
 
 test "a write moves again if the milder detour lets it go later still" {
@@ -151,33 +148,6 @@ test "any mark does to an answer what the model says, and nothing to the ways ou
     expect report.answered_at == plain.answered_at
     if plain.order() is none { expect find_remedies(report) == find_remedies(plain) }
   }
-}
-
-// A move seldom bears on a detour in those problems. So this makes writes at random, with a detour
-// each for S0 and S1, and adds locks which those detours only just pass.
-fn tightly_locked(seed: u64) -> (Problem, List<Step>) {
-  var rng = random.new(seed), problem = Problem {}, steps = List<Step>()
-  for at in 0..5 {
-    problem.settings.push(dial("S{at}", rng.between(40, 60), 0, may_detour: true))
-  }
-
-  var targets: List<Size> = [0, 0, 1, 1, 2, 3, 4]
-  rng.shuffle(edit targets)
-  for at in targets {
-    before = problem.after(steps)
-    value: Value = before[at] + rng.between(1, 20) * if rng.chance(0.5) { 1 } else { -1 }
-    steps.push(Step { setting: at, values: model.with_value(before, at, value) })
-  }
-
-  for done, step in steps {
-    (low, high, before) = (rng.below(2), 2 + rng.below(3), problem.after(steps[..done]))
-    need = versus(low, :at_most, high, plus: before[low] - before[high])
-    problem.clauses.push(lock(step.setting, need))
-    if not model.accepts_all(problem, writes_in(steps)) { _ = problem.clauses.pop() }
-  }
-
-  for at, value in copy problem.after(steps) { problem.settings[at].desired = value }
-  (problem, steps)
 }
 
 test "so does a mark on an order that's made at random, where each of its effects is seen" {
