@@ -12,4 +12,6 @@ test "an example's clause that's opened and saved is unchanged" {
   for example in Example.all { expect_clauses_survive_editing(example.problem()) }
 }
 
-test "so is any other" (small: SmallProblem) { expect_clauses_survive_editing(small.built()) }
+test "a generated clause that's opened and saved is unchanged" (small: SmallProblem) {
+  expect_clauses_survive_editing(small.built())
+}

@@ -71,7 +71,7 @@ test "two speeds that have to be equal come down together, and no further than t
   expect order_in_words(problem)[..2] == ["Left speed → 300 rpm", "Right speed → 400 rpm"]
 }
 
-test "so do three" {
+test "three speeds that have to be equal come down together, and no further than they have to" {
   var problem = gantry()
   problem.settings.push(Setting { ..problem.settings[0], name: "Belt speed" })
   problem.clauses.push(lock(1, versus(3, :equal, 2)))
@@ -201,7 +201,7 @@ test "any order that a search finds is made mild" (small: SmallProblem, is_fence
   }
 }
 
-test "so is an order that wanders at random" (small: SmallProblem, few: u8) {
+test "an order that wanders at random is made mild" (small: SmallProblem, few: u8) {
   (problem, steps) = wandering(small)
   expect_eased(problem, steps, few)
 }
@@ -223,12 +223,12 @@ test "an order whose detours are tied to each other is made mild" (seed: u64, fe
   expect_eased(problem, steps, few)
 }
 
-test "so are such writes that stop short, with detours that are never undone" (seed: u64, few: u8) {
+test "tied detours are made mild even if they're never undone" (seed: u64, few: u8) {
   (problem, steps) = tied(seed)
   expect_eased(problem, steps[..steps.size / 2], few)
 }
 
-test "those orders often have detours that can only come nearer together" {
+test "tied orders often have detours that can only come nearer together" {
   stuck = List.filled_by(1000, seed => tied(u64(seed))).count(((problem, order)) => {
     var steps = copy order
     ease_alone(problem, edit steps, 1_000_000)

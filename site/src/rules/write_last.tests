@@ -150,7 +150,7 @@ test "any mark does to an answer what the model says, and nothing to the ways ou
   }
 }
 
-test "so does a mark on an order that's made at random, where each of its effects is seen" {
+test "a mark does to a random order what the model says, and each of its effects is seen" {
   set_time_limit(120s)
   var seen = Map<Effect, Int>()
   for seed in 0..4000 {

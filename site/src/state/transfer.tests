@@ -43,7 +43,7 @@ test "a file is turned down if its order wouldn't say which setting to write" {
   expect tab.is_disabled("Undo")
 }
 
-test "so is one whose names or options differ only by characters that don't show" {
+test "a file is turned down if its names or options differ only by characters that don't show" {
   tab = open_page()
   good = json.encode(Example.conveyor.problem())
   for count, (text, reason) in [

@@ -65,7 +65,7 @@ test "a name isn't made new by a space that the page wouldn't show" {
   expect complaint(tab) == "There's already a setting called Max speed."
 }
 
-test "nor by a character that doesn't show, and a name with nothing else is blank" {
+test "a name isn't made new by a character that doesn't show, and is blank with nothing else" {
   tab = open_page()
   tab.click("Edit Peak current")
   for name in ["Rated current\u{200b}", "Rated\u{ad} current"] {
@@ -90,7 +90,7 @@ test "an option is made new by its case, but not by a character that doesn't sho
   expect tab.texts(css(".name .muted"))[0] == "Stopped, Running, RUNNING"
 }
 
-test "saved work whose names differ only by such characters still opens" {
+test "saved work whose names differ only by characters that don't show still opens" {
   switch = mode("\u{200b}", ["On", "On\u{200b}"], 0, 1)
   tab = open_problem(Problem { settings: [dial("Gain", 0, 1), dial("Gain\u{200b}", 0, 2), switch] })
   expect verdict(tab) == "Loads in 3 writes"
