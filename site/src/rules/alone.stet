@@ -6,7 +6,8 @@
 import ./clauses { Clause, Comparison }
 import ./controller { accepts, written }
 import ./idle { drop_idle_writes }
-import ./meaning { gets_as_far, is_accepted, is_allowed, is_as_mild, is_path, values_after }
+import ./meaning { is_accepted, is_allowed, is_path, values_after }
+import ./meaning/mildness { gets_as_far, is_as_mild }
 import ./problem { Problem, Step }
 import ./settings { Value }
 

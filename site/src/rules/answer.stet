@@ -1,8 +1,8 @@
 // What the page says of a problem, and the two stages that turn a search's outcome into that.
 import ./closest { easing_keeps_dead_ends }
-import ./meaning {
-  are_dead_ends, can_be_made, gets_as_far, is_best_try, is_mild, is_path, is_shortest, is_workable,
-}
+import ./meaning { is_path, is_shortest, is_workable }
+import ./meaning/dead_ends { are_dead_ends, can_be_made, is_best_try }
+import ./meaning/mildness { gets_as_far, is_mild }
 import ./mild { Plan, make_mild }
 import ./problem { Problem, Step }
 import ./search { Outcome, Shortage }

@@ -1,6 +1,6 @@
 // Clauses, and whether they hold. A clause names a setting by its position, and a configuration is
 // a list with a value for each setting.
-import ./meaning { compares, is_named }
+import ./meaning/rejections { compares, is_named }
 import ./settings { Setting, Value }
 
 pub table Relation | symbol: Str | opposite: Relation {

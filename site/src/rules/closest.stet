@@ -1,11 +1,13 @@
 // The proof that the closest configuration that a finished search reached is the closest there is,
 // through any values at all. None of this is compiled.
 import ./controller { written }
-import ./meaning {
-  are_dead_ends, can_be_extended, can_be_made, can_write, changes_to_make, detours_to_undo, end_of,
-  gets_as_far, has_made, is_as_close, is_at_desired, is_best_try, is_change, is_closest,
-  is_dead_end, is_path, is_unmade,
+import ./meaning { end_of, is_at_desired, is_path }
+import ./meaning/dead_ends {
+  are_dead_ends, can_be_extended, can_be_made, changes_to_make, detours_to_undo, has_made,
+  is_as_close, is_best_try, is_change, is_closest, is_dead_end, is_unmade,
 }
+import ./meaning/mildness { gets_as_far }
+import ./meaning/rejections { can_write }
 import ./problem { Problem, Step }
 import ./reached { Reached, is_closest_node }
 import ./rounding { end_is_matched, is_closed, keeps_desired }

@@ -1,6 +1,7 @@
 // The controller's answer to a write.
 import ./clauses { Clause }
-import ./meaning { are_broken, are_objections, can_write, differs_only_at, is_accepted, is_valid }
+import ./meaning { differs_only_at, is_accepted, is_valid }
+import ./meaning/rejections { are_broken, are_objections, can_write }
 import ./problem { Problem }
 import ./settings { Value }
 

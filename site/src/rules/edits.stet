@@ -1,7 +1,8 @@
 // The changes that the engineer can make to a problem.
 import unicode
 import ./clauses { Clause, Comparison }
-import ./meaning { is_named, is_satisfied }
+import ./meaning { is_satisfied }
+import ./meaning/rejections { is_named }
 import ./wording { tags }
 import ./problem { Problem }
 import ./settings { Setting, Value, are_names }

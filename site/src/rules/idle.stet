@@ -1,6 +1,7 @@
 // A write is idle if it gives its setting the value that it already has. Easing a detour can leave
 // one, though only in writes that weren't as few as they could be.
-import ./meaning { gets_as_far, is_path, values_after }
+import ./meaning { is_path, values_after }
+import ./meaning/mildness { gets_as_far }
 import ./problem { Problem, Step }
 
 // Drops each idle write from position `from` until just before `to`.

@@ -1,7 +1,8 @@
 // Why the writes that are left can't be made, at the closest that a search came.
 import ./arrows { Arrows, leads_on, leads_to, leads_within, stays_inside }
 import ./controller { objections_to, written }
-import ./meaning { are_objections, is_allowed, is_named }
+import ./meaning { is_allowed }
+import ./meaning/rejections { are_objections, is_named }
 import ./problem { Problem }
 import ./settings { Value }
 import ./stops

@@ -10,7 +10,9 @@
 // pass largely decides which values she's shown.
 import ./alone { ease_alone }
 import ./idle { drop_idle_writes }
-import ./meaning { can_be_extended, gets_as_far, is_as_mild, is_mild, is_path }
+import ./meaning { is_path }
+import ./meaning/dead_ends { can_be_extended }
+import ./meaning/mildness { gets_as_far, is_as_mild, is_mild }
 import ./problem { Problem, Step }
 import ./together { ease_together }
 

@@ -1,7 +1,7 @@
 // All that the engineer has entered.
 import json { Json }
 import ./clauses { Clause }
-import ./meaning { ascends, is_named }
+import ./meaning/rejections { ascends, is_named }
 import ./settings { Setting, Value }
 
 // `marked` is the position of the setting that she would like to be written last.

@@ -1,8 +1,6 @@
 // The configurations that a search has reached, each with the write that first led to it.
-import ./meaning {
-  changes_to_make, detours_to_undo, has_made, is_as_close, is_at_desired, is_path, is_unmade,
-  values_after,
-}
+import ./meaning { is_at_desired, is_path, values_after }
+import ./meaning/dead_ends { changes_to_make, detours_to_undo, has_made, is_as_close, is_unmade }
 import ./problem { Problem, Step }
 import ./settings { Value }
 import ./waste { step_is_accounted_for, still_to_write, wastes }

@@ -1,8 +1,7 @@
 // What the controller makes of writes that the engineer has put in order herself.
 import ./controller { objections_to }
-import ./meaning {
-  are_objections, can_write, is_valid, is_within_limits, is_workable, values_after,
-}
+import ./meaning { is_valid, is_within_limits, is_workable, values_after }
+import ./meaning/rejections { are_objections, can_write }
 import ./problem { Problem, Step }
 import ./settings { Setting, Value, no_limits }
 

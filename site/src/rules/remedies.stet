@@ -1,7 +1,8 @@
 // Small changes to a problem that has no order, after which it has one.
-import ./meaning {
+import ./meaning { has_order }
+import ./meaning/ways_out {
   are_too_few, are_too_few_to_free, differs_only_in_detours, differs_only_in_leeway, has_clause_off,
-  has_order, is_hopeless, is_no_help,
+  is_hopeless, is_no_help,
 }
 import ./problem { Problem }
 import ./report { Report }

@@ -2,10 +2,11 @@
 // the whole way there: search, make the detours mild, and move the marked write.
 import ./answer { Answer, eased, mark_is_no_clause, plans_in, steps_of, with_mark }
 import ./controller { broken_clauses }
-import ./meaning {
-  are_broken, are_dead_ends, honors_mark, is_mild, is_path, is_shortest, is_valid, is_within_limits,
-  is_workable,
-}
+import ./meaning { has_order, is_path, is_shortest, is_valid, is_within_limits, is_workable }
+import ./meaning/dead_ends { are_dead_ends }
+import ./meaning/marks { honors_mark }
+import ./meaning/mildness { is_mild }
+import ./meaning/rejections { are_broken }
 import ./problem { Problem, Step }
 import ./search { Limits, Outcome }
 
@@ -27,9 +28,7 @@ pub type Report {
 }
   claim if @answer is :found(order, _) { is_workable(@problem, order.steps) }
   claim if @answer is :found(order, false) { is_shortest(@problem, order.steps) }
-  claim if @answer is :impossible(_, _) {
-    every steps: List<Step> { not is_workable(@problem, steps) }
-  }
+  claim if @answer is :impossible(_, _) { not has_order(@problem) }
   claim if @answer is :impossible(closest, rivals) {
     are_dead_ends(@problem, closest.steps, steps_of(rivals))
   }

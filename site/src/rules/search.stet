@@ -1,10 +1,8 @@
 // The search for a shortest workable order.
 import ./closest { closest_node_is_closest, is_finished, some_node_makes }
 import ./controller { accepts, written }
-import ./meaning {
-  are_dead_ends, can_be_made, end_of, is_accepted, is_allowed, is_best_try, is_shortest, is_unmade,
-  is_workable,
-}
+import ./meaning { end_of, has_order, is_accepted, is_allowed, is_shortest, is_workable }
+import ./meaning/dead_ends { are_dead_ends, can_be_made, is_best_try, is_unmade }
 import ./problem { Problem, Step }
 import ./reached { Node, Reached, extends, has_within, is_closest_node, most_waste }
 import ./rounding { is_closed, no_order_exists }
@@ -32,9 +30,7 @@ pub fn search(problem: Problem, limits: Limits) -> Outcome {
   claim if result is :found(steps, false) { is_shortest(problem, steps) }
 
   // However low the limits are, nobody is told to give up on a change that could be made.
-  claim if result is :impossible(_, _) {
-    every steps: List<Step> { not is_workable(problem, steps) }
-  }
+  claim if result is :impossible(_, _) { not has_order(problem) }
 
   // Then "the closest you can get" is so, and no change that could be made is passed over.
   claim if result is :impossible(closest, rivals) { are_dead_ends(problem, closest, rivals) }

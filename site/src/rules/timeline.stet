@@ -1,6 +1,7 @@
 // What an order does to each setting, and why its writes come when they do.
 import ./controller { objections_to }
-import ./meaning { are_objections, can_write, is_named, is_path, values_after }
+import ./meaning { is_path, values_after }
+import ./meaning/rejections { are_objections, can_write, is_named }
 import ./problem { Problem, Step }
 import ./settings { Value }
 

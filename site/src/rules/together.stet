@@ -6,9 +6,10 @@
 import ./clauses { Clause, Comparison }
 import ./controller { written }
 import ./meaning {
-  can_be_extended, differs_only_at, gets_as_far, is_allowed, is_as_mild, is_at_desired, is_mild,
-  is_no_harsher, is_path, is_same_write, is_satisfied, is_step, is_true, severity, values_after,
+  differs_only_at, is_allowed, is_at_desired, is_path, is_satisfied, is_step, is_true, values_after,
 }
+import ./meaning/dead_ends { can_be_extended }
+import ./meaning/mildness { gets_as_far, is_as_mild, is_mild, is_same_write, severity }
 import ./nearest { Band, Rule, approach, is_as_near, is_in_band, obeys, obeys_all }
 import ./problem { Problem, Step }
 import ./settings { Setting, Value, max_value }

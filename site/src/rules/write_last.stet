@@ -1,10 +1,12 @@
 // Moves the marked setting's final write as late in an order as the controller accepts.
 import ./controller { accepts, objections_to, written }
 import ./meaning {
-  can_move, differs_only_at, end_of, honors_mark, is_accepted_move, is_accepted, is_allowed,
-  is_eased_move, is_marked_late, is_marked_write, is_mild, is_moved, is_path, is_same_write,
-  is_step, is_workable, values_after,
+  differs_only_at, end_of, is_accepted, is_allowed, is_path, is_step, is_workable, values_after,
 }
+import ./meaning/marks {
+  can_move, honors_mark, is_accepted_move, is_eased_move, is_marked_late, is_marked_write, is_moved,
+}
+import ./meaning/mildness { is_mild, is_same_write }
 import ./mild { Plan, make_mild }
 import ./problem { Problem, Step }
 import ./settings { Value }
