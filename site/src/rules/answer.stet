@@ -6,7 +6,7 @@ import ./meaning/mildness { gets_as_far, is_mild }
 import ./mild { Plan, make_mild }
 import ./problem { Problem, Step }
 import ./search { Outcome, Shortage }
-import ./write_last { honor_mark }
+import ./write_last { move_marked_write }
 
 // There's no search while the current or the desired values break a clause themselves. The other
 // cases are those of a search's Outcome, with each list of writes made into a plan.
@@ -71,7 +71,7 @@ pub fn with_mark(problem: Problem, take answer: Answer, max_trials: Size) -> Ans
   proved require if answer is :found(order, _) { is_workable(problem, order.steps) }
 
   :found(order, may_be_long) = answer else return answer
-  :found(honor_mark(problem, order, max_trials), may_be_long)
+  :found(move_marked_write(problem, order, max_trials), may_be_long)
 }
 
 // What holds of an answer with no mark holds with one.

@@ -4,7 +4,7 @@ import ./answer { Answer, eased, mark_is_no_clause, plans_in, steps_of, with_mar
 import ./controller { broken_clauses }
 import ./meaning { has_order, is_path, is_shortest, is_valid, is_within_limits, is_workable }
 import ./meaning/dead_ends { are_dead_ends }
-import ./meaning/marks { honors_mark }
+import ./meaning/marks { is_latest_move }
 import ./meaning/mildness { is_mild }
 import ./meaning/rejections { are_broken }
 import ./problem { Problem, Step }
@@ -133,7 +133,7 @@ pub proof fn mark_only_reorders(problem: Problem, effort: Effort) {
       and if plain.order() is some(before) {
         marked.order() is some(after)
           and after.size == before.size
-          and honors_mark(problem, before, after)
+          and is_latest_move(problem, before, after)
       } else {
         marked.answer == plain.answer
       }

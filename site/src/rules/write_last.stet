@@ -4,7 +4,7 @@ import ./meaning {
   differs_only_at, end_of, is_accepted, is_allowed, is_path, is_step, is_workable, values_after,
 }
 import ./meaning/marks {
-  can_move, honors_mark, is_accepted_move, is_eased_move, is_marked_late, is_marked_write, is_moved,
+  can_move, is_latest_move, is_eased_move, is_marked_late, is_marked_write, is_moved,
 }
 import ./meaning/mildness { is_mild, is_same_write }
 import ./mild { Plan, make_mild }
@@ -15,10 +15,10 @@ import ./settings { Value }
 pub data Obstacle { step: Step, clauses: List<Size> }
 
 // The mark is only a preference, so a write that can go no later is left where it is.
-pub fn honor_mark(problem: Problem, plain: Plan, max_trials: Size) -> Plan {
+pub fn move_marked_write(problem: Problem, plain: Plan, max_trials: Size) -> Plan {
   proved require is_workable(problem, plain.steps)
   claim result.steps.size == plain.steps.size
-  claim is_workable(problem, result.steps) and honors_mark(problem, plain.steps, result.steps)
+  claim is_workable(problem, result.steps) and is_latest_move(problem, plain.steps, result.steps)
   claim result == plain or result.may_be_harsh or is_mild(problem, result.steps)
   claim if every step in plain.steps { problem.marked != step.setting } { result == plain }
 
@@ -54,15 +54,12 @@ pub fn honor_mark(problem: Problem, plain: Plan, max_trials: Size) -> Plan {
 }
 
 // Why the marked setting's final write isn't at the end of an order.
-pub fn obstacle_to_mark(problem: Problem, steps: [Step]) -> Obstacle? {
+pub fn obstacle_to_last_place(problem: Problem, steps: [Step]) -> Obstacle? {
   proved require is_workable(problem, steps)
 
   // She's told whenever the mark goes unmet, and only then.
-  claim if result is none {
-    (every step in steps { problem.marked != step.setting })
-      or any moved: List<Step> { is_accepted_move(problem, steps, moved) }
-  } else {
-    every moved: List<Step> { not is_accepted_move(problem, steps, moved) }
+  claim (result is not none) == any final in 0..steps.size {
+    is_marked_write(problem, steps, final) and not can_move(problem, steps, final, steps.size - 1)
   }
 
   at = try write_to_move(problem, steps)

@@ -57,14 +57,14 @@ test "a write moves again if the milder detour lets it go later still" {
   problem.marked = 1
   steps = steps_for(problem, [(0, 20), (1, 50), (2, 1), (3, 1), (0, 60)])
   plain = Plan { steps }
-  order = honor_mark(problem, plain, 1000)
+  order = move_marked_write(problem, plain, 1000)
   expect writes_in(order.steps) == [(0, 40), (2, 1), (3, 1), (1, 50), (0, 60)]
   expect checked_effect(problem, plain, order, may_be_long: false) == :moved_again
 }
 
 test "if the trials run out after a move, a milder order may exist" {
   steps = steps_for(trailing(), [(1, 50), (0, 20), (2, 1), (0, 60)])
-  order = honor_mark(Problem { ..trailing(), marked: 1 }, Plan { steps }, 0)
+  order = move_marked_write(Problem { ..trailing(), marked: 1 }, Plan { steps }, 0)
   expect writes_in(order.steps) == [(0, 20), (2, 1), (0, 60), (1, 50)] and order.may_be_harsh
 }
 
@@ -72,7 +72,7 @@ test "a move that leaves a detour needless drops no write, and says that it coul
   var problem = Problem { ..trailing(), marked: 1 }
   problem.settings[1].current = 100
   steps = steps_for(problem, [(1, 50), (0, 20), (2, 1), (0, 60)])
-  order = honor_mark(problem, Plan { steps }, 1000)
+  order = move_marked_write(problem, Plan { steps }, 1000)
   expect writes_in(order.steps) == [(0, 20), (2, 1), (0, 60), (1, 50)] and order.may_be_harsh
 }
 
@@ -89,7 +89,7 @@ type Effect =
 fn expect_notice(problem: Problem, steps: [Step]) {
   writes = writes_in(steps)
   is_early = model.marked_place(problem, writes) is some(place) and place < writes.size - 1
-  obstacle = obstacle_to_mark(problem, steps)
+  obstacle = obstacle_to_last_place(problem, steps)
   expect (obstacle is not none) == is_early
   Obstacle { step, clauses } = obstacle else return
   last = model.with_marked_at(problem, writes, writes.size - 1)
@@ -107,7 +107,11 @@ fn checked_effect(problem: Problem, plain: Plan, order: Plan, may_be_long: Bool)
   wanted = model.with_marked_late(problem, before)
   if wanted == before {
     expect order == plain
-    return if obstacle_to_mark(problem, plain.steps) is none { :nothing_to_move } else { :rejected }
+    return if obstacle_to_last_place(problem, plain.steps) is none {
+      :nothing_to_move
+    } else {
+      :rejected
+    }
   }
 
   place = model.marked_place(problem, after) else panic("the marked write is lost")
@@ -160,7 +164,7 @@ test "a mark does to a random order what the model says, and each of its effects
     expect not plain.may_be_harsh
     for marked in 0..problem.settings.size {
       chosen = Problem { ..problem, marked }
-      moved = honor_mark(chosen, plain, 1_000_000)
+      moved = move_marked_write(chosen, plain, 1_000_000)
       effect = checked_effect(chosen, plain, moved, may_be_long: true)
       seen.get_or_insert(effect, 0) += 1
     }

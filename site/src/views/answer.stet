@@ -4,7 +4,7 @@ import widgets/tabs
 import ../rules/mild { Plan }
 import ../rules/report { Effort, Report }
 import ../rules/wording { assignment, tags }
-import ../rules/write_last { obstacle_to_mark }
+import ../rules/write_last { obstacle_to_last_place }
 import ../state/solver
 import ./bench { Bench }
 import ./blocked { Blocked }
@@ -136,7 +136,7 @@ view UnmetMark(report: Report) {
   problem = report.problem
   marked = problem.marked else return
   steps = report.order() else return
-  obstacle = obstacle_to_mark(problem, steps) else return
+  obstacle = obstacle_to_last_place(problem, steps) else return
   write = assignment(problem.settings[obstacle.step.setting], obstacle.step.value())
 
   <p class="unmet alert warning">

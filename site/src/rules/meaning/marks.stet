@@ -53,9 +53,9 @@ pub spec fn is_eased_move(
   }
 }
 
-// Whether `proposed` is what the mark should make of the order `plain`. The marked write can go no
-// later in it, and is at least as late as it could have gone in `plain`.
-pub spec fn honors_mark(problem: Problem, plain: [Step], proposed: [Step]) -> Bool {
+// Whether `proposed` is the order `plain` with its marked write moved as late as it can go. That
+// write can go no later in it, and is at least as late as it could have gone in `plain`.
+pub spec fn is_latest_move(problem: Problem, plain: [Step], proposed: [Step]) -> Bool {
   is_marked_late(problem, proposed)
     and if is_marked_late(problem, plain) {
       proposed == plain
@@ -67,11 +67,4 @@ pub spec fn honors_mark(problem: Problem, plain: [Step], proposed: [Step]) -> Bo
         }
       }
     }
-}
-
-// Whether `moved` is an order with the marked write moved to the end, and is accepted in full.
-pub spec fn is_accepted_move(problem: Problem, steps: [Step], moved: [Step]) -> Bool {
-  is_path(problem, moved) and any at in 0..steps.size {
-    is_marked_write(problem, steps, at) and is_moved(at, steps.size - 1, steps, moved)
-  }
 }
