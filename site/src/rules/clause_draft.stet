@@ -1,6 +1,7 @@
 // A clause while it's being built, when its numbers are still just what has been typed.
 import ./clauses { Clause, Comparison, Relation }
-import ./edits { Refusal, read_value }
+import ./edits { read_value }
+import ./refusal { Refusal }
 import ./settings { Setting }
 
 // For a mode, `amount` is the name of an option.

@@ -1,14 +1,12 @@
 // The changes that the engineer can make to a problem.
-import unicode
 import ./clauses { Clause, Comparison }
 import ./meaning { is_satisfied }
 import ./meaning/rejections { is_named }
-import ./wording { tags }
+import ./names { check_names }
 import ./problem { Problem }
-import ./settings { Setting, Value, are_names }
-
-// Why an entry or a change was turned down, as a sentence for the engineer.
-pub data Refusal { reason: Text }
+import ./refusal { Refusal }
+import ./settings { Setting, Value }
+import ./wording { tags }
 
 // The two configurations that she enters.
 pub table End | label: Str {
@@ -132,36 +130,6 @@ spec fn reads_the_same(
     and say_the_same(clause.conditions, was.conditions, at, setting, original)
     and say_the_same(clause.needs, was.needs, at, setting, original)
     and (setting.kind == original.kind or not is_named(at, was))
-}
-
-// Unicode's list of what's invisible leaves out control characters, and the marks round an
-// annotation.
-fn is_unseen(char: Char) -> Bool {
-  unicode.is_default_ignorable(char)
-    or (unicode.category(char) == :control and not char.is_space())
-    or char is '\u{fff9}'..='\u{fffb}'
-}
-
-// A name as a browser draws it.
-pub fn as_seen(name: Str) -> Text {
-  shown = unicode.split_where(name, is_unseen).join("")
-  unicode.nfc(unicode.words(shown).join(" "))
-}
-
-// An order gives settings and options by name, so a reader has to be able to tell them apart. The
-// setting is to have this `position` among `all`, or else be added to them.
-pub fn check_names(setting: Setting, all: [Setting], position: Size?) {
-  key = unicode.name_key(as_seen(setting.name))
-  if key.is_empty() { fail Refusal { reason: "Every setting needs a name." } }
-  for at, other in all {
-    if position != at and unicode.name_key(as_seen(other.name)) == key {
-      fail Refusal { reason: "There's already a setting called {other.name}." }
-    }
-  }
-
-  if not are_names(setting.options.map(option => as_seen(option))) {
-    fail Refusal { reason: "{setting.name} has an option that's blank, or reads like another." }
-  }
 }
 
 // Adds a setting, or puts it in place of the one at a position.

@@ -1,7 +1,8 @@
 // A problem as the text of a file.
 import json
-import ./edits { Refusal, check_names }
+import ./names { check_names }
 import ./problem { Problem }
+import ./refusal { Refusal }
 
 pub fn text_of(problem: Problem) -> Text { json.pretty(json.encode(problem)) }
 
@@ -11,8 +12,6 @@ pub fn read_problem(text: Str) -> Problem {
     fail Refusal { reason: "That isn't a file of settings and clauses: {e}" }
   }
 
-  // This isn't a `where` on Problem, since work that a browser has already saved must stay
-  // readable.
   for at, setting in problem.settings {
     check_names(setting, problem.settings[..at], none) catch refusal {
       fail Refusal { reason: "That file wasn't opened. {refusal.reason}" }

@@ -1,6 +1,8 @@
 // A setting while it's being defined, when its numbers are still just what has been typed.
 import unicode
-import ./edits { Refusal, as_seen, read_value }
+import ./edits { read_value }
+import ./names { check_typed_name, check_typed_options }
+import ./refusal { Refusal }
 import ./settings { DetourLimits, Kind, Setting, Value }
 
 // A mode has `options` and `ticks`, and any other kind has a range and the two detour limits. An
@@ -72,7 +74,7 @@ fn SettingDraft.usable(self, typed: Str) -> Text {
 
 pub fn SettingDraft.build(self) -> Setting {
   name = unicode.trim(@name)
-  if as_seen(name).is_empty() { fail Refusal { reason: "Give the setting a name." } }
+  check_typed_name(name)
   (low, high) = @bounds()
   options: List<Text> = if @kind == :mode { @options } else { [] }
   blank = Setting {
@@ -139,10 +141,7 @@ fn read_limit(setting: Setting, typed: Str) -> Value? {
 
 fn SettingDraft.bounds(self) -> (Value, Value) {
   if @kind == :mode {
-    if @options.size < 2 or not settings.are_names(@options) {
-      fail Refusal { reason: "A mode needs at least two options, all different." }
-    }
-
+    check_typed_options(@options)
     return (0, @options.size - 1)
   }
 

@@ -1,4 +1,5 @@
 // A controller's settings, and how their values are shown and read.
+import ./names { are_filled_and_unequal }
 
 // A register holds nine digits and a sign.
 pub const max_value = 999_999_999
@@ -49,18 +50,13 @@ pub data Setting {
   limits: DetourLimits = DetourLimits {},
 }
   where low <= current <= high and low <= desired <= high,
-    kind != :mode or (low == 0 and high == options.size - 1 and are_names(options)),
+    kind != :mode or (low == 0 and high == options.size - 1 and are_filled_and_unequal(options)),
     limits.suit(kind), "a mode's detours are limited by ticks, and any other kind's by numbers",
     limits.lie_within(low, high), "a detour limit is outside the setting's range",
     (limits.lowest else low) <= (limits.highest else high),
     "the lower detour limit is above the higher",
     limits.unticked.is_empty() or Set.of(limits.unticked).size < options.size,
     "a mode has no option ticked to detour through"
-
-// Whether a person could tell all of these apart, and choose each from a list.
-pub fn are_names(names: [Text]) -> Bool {
-  names.all(name => not name.is_empty() and names.count(other => other == name) == 1)
-}
 
 type Tenths = Decimal(1)
 
