@@ -3,7 +3,7 @@ import icons { Icon }
 import widgets/shortcuts
 import widgets/toasts
 import widgets/tooltips
-import ./rules/examples { would_lose_work }
+import ./rules/own_work { would_lose_work }
 import ./state/workspace
 import ./views/answer { AnswerPanel }
 import ./views/clauses_panel { ClausesPanel }

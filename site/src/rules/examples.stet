@@ -19,13 +19,6 @@ pub fn Example.problem(self) -> Problem {
   }
 }
 
-// Whether opening one problem in place of another would lose anything that she has entered.
-pub fn would_lose_work(present: Problem, opened: Problem) -> Bool {
-  not present.settings.is_empty()
-    and present != opened
-    and not Example.all.any(example => example.problem() == present)
-}
-
 const stopped = 0
 const running = 1
 

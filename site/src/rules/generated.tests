@@ -7,7 +7,7 @@ import random { Rng }
 import ./clauses { Clause, Comparison, Relation }
 import ./model
 import ./problem { Problem, Step }
-import ./search { Limits }
+import ./search { Budget }
 import ./settings { DetourLimits, Kind, Setting, Value }
 
 const option_names: List<Text> = ["Off", "Low", "High"]
@@ -61,7 +61,7 @@ pub fn SmallProblem.fenced(self) -> Problem {
 
 // The search only steers the choice of clauses. The test below checks that they come out hard.
 fn order_of(problem: Problem) -> List<Step> {
-  :found(steps, _) = search.search(problem, Limits { trials: 2000, stops: 20 }) else return []
+  :found(steps, _) = search.search(problem, Budget { trials: 2000, stops: 20 }) else return []
   steps
 }
 

@@ -1,7 +1,7 @@
 import ./generated { SmallProblem }
 import ./model
 import ./samples { dial }
-import ./search { Limits }
+import ./search { Budget }
 import ./shorthand { always, lock, versus, versus_value }
 import ./wording { headline, plight, sentence }
 
@@ -20,7 +20,7 @@ test "separate circles are told apart from each other, and from a change that on
 test "when there's no order, every change that's left has a clause to blame" (small: SmallProblem) {
   problem = small.built()
   :impossible(closest, _) =
-    search.search(problem, Limits { trials: 1_000_000, stops: 20 }) else return
+    search.search(problem, Budget { trials: 1_000_000, stops: 20 }) else return
   waiting = Impasse.at(problem, problem.after(closest)).parties.filter(it => it.wanted is not none)
   expect not waiting.is_empty() and waiting.all(party => not party.rejected_by.is_empty())
 }

@@ -8,7 +8,7 @@ import ./orders { proposed_order, steps_for, writes_in }
 import ./random_orders { tied, wandering }
 import ./report { Effort, Report }
 import ./samples { dial, gantry, knotted_gantry, leapfrog, reversible }
-import ./search { Limits }
+import ./search { Budget }
 import ./settings { DetourLimits, Setting, Value, max_value }
 import ./shorthand { always, lock, versus, versus_value }
 import ./wording { assignment }
@@ -196,7 +196,7 @@ fn expect_eased(problem: Problem, order: [Step], few_trials: u8) {
 test "any order that a search finds is made mild" (small: SmallProblem, is_fenced: Bool, few: u8) {
   problem = if is_fenced { small.fenced() } else { small.built() }
   for stops in [0, 3, 20] {
-    outcome = search.search(problem, Limits { trials: 1_000_000, stops })
+    outcome = search.search(problem, Budget { trials: 1_000_000, stops })
     if outcome is :found(steps, _) { expect_eased(problem, steps, few) }
   }
 }

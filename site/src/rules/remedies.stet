@@ -180,7 +180,8 @@ fn detour_remedies(blocked: Report, edit has_stopped: Bool) -> List<Remedy> {
     }
   }
 
-  if offered.is_empty() and several(blocked, :keep, fixed, edit has_stopped) is some(remedy) {
+  if offered.is_empty()
+      and remedy_by_set(blocked, :within_limits, fixed, edit has_stopped) is some(remedy) {
     offered.push(remedy)
   }
 
@@ -228,7 +229,10 @@ fn limit_remedies(blocked: Report, detours: [Remedy], edit has_stopped: Bool) ->
 
   if not detours.is_empty() or not offered.is_empty() { return offered }
   held = positions(settings.size).filter(at => not is_free(settings[at]))
-  if several(blocked, :lift, held, edit has_stopped) is some(remedy) { return [remedy] }
+  if remedy_by_set(blocked, :without_limits, held, edit has_stopped) is some(remedy) {
+    return [remedy]
+  }
+
   proof if not has_stopped { the_rest_are_free(problem, held) }
   []
 }
@@ -308,46 +312,50 @@ fn attempt(blocked: Report, concession: Concession, edit has_stopped: Bool) -> R
   none
 }
 
-// What becomes of the limits of the settings that are let detour.
-type Limits = keep | lift
+// How far the settings that are let detour may go.
+type Leeway = within_limits | without_limits
 
-fn letting(settings: List<Size>, limits: Limits) -> Concession {
-  if limits == :keep { :allow_detours(settings) } else { :lift_limits(settings) }
+fn detour_concession(settings: List<Size>, leeway: Leeway) -> Concession {
+  if leeway == :within_limits { :allow_detours(settings) } else { :lift_limits(settings) }
 }
 
-// Lets all of the `held` settings detour, and then takes back each that turns out not to be needed.
-fn several(blocked: Report, limits: Limits, held: [Size], edit has_stopped: Bool) -> Remedy? {
+// A remedy that lets a set of the `held` settings detour. It starts with all of them, and then
+// takes back each that turns out not to be needed.
+fn remedy_by_set(blocked: Report, leeway: Leeway, held: [Size], edit has_stopped: Bool) -> Remedy? {
   spec problem = blocked.problem
   claim if old has_stopped { has_stopped }
   claim if result is some(remedy) {
     keeps_promise(blocked, remedy)
-      and (any set: List<Size> { remedy.concession == letting(set, limits) })
+      and (any set: List<Size> { remedy.concession == detour_concession(set, leeway) })
       and (has_stopped or has_none_to_spare(problem, remedy.concession))
   } else {
-    has_stopped or is_in_vain(problem, letting(held, limits))
+    has_stopped or is_in_vain(problem, detour_concession(held, leeway))
   }
 
   var needed: List<Size> = held
-  var best = try attempt(blocked, letting(needed, limits), edit has_stopped)
+  var best = try attempt(blocked, detour_concession(needed, leeway), edit has_stopped)
   for done, at in held {
-    invariant best.concession == letting(needed, limits) and keeps_promise(blocked, best)
+    invariant best.concession == detour_concession(needed, leeway) and keeps_promise(blocked, best)
     invariant every kept in needed { held.has(kept) }
     invariant every earlier in 0..done {
       if needed.has(held[earlier]) and not has_stopped {
-        is_in_vain(problem, letting(needed.filter(other => other != held[earlier]), limits))
+        is_in_vain(
+          problem,
+          detour_concession(needed.filter(other => other != held[earlier]), leeway),
+        )
       }
     }
 
     fewer = needed.filter(other => other != at)
-    if attempt(blocked, letting(fewer, limits), edit has_stopped) is some(remedy) {
+    if attempt(blocked, detour_concession(fewer, leeway), edit has_stopped) is some(remedy) {
       prove every kept in fewer {
-        if is_in_vain(problem, letting(needed.filter(other => other != kept), limits)) {
-          is_in_vain(problem, letting(fewer.filter(other => other != kept), limits))
+        if is_in_vain(problem, detour_concession(needed.filter(other => other != kept), leeway)) {
+          is_in_vain(problem, detour_concession(fewer.filter(other => other != kept), leeway))
         }
       } by {
         fewer_are_too_few(
           problem,
-          limits,
+          leeway,
           needed.filter(other => other != kept),
           fewer.filter(other => other != kept),
         )
@@ -366,7 +374,7 @@ proof fn settles(problem: Problem, concession: Concession, changed: Problem) {
   claim is_in_vain(problem, concession)
 }
 
-proof fn fewer_are_too_few(problem: Problem, limits: Limits, more: List<Size>, fewer: List<Size>) {
-  require is_in_vain(problem, letting(more, limits)), every at in fewer { more.has(at) }
-  claim is_in_vain(problem, letting(fewer, limits))
+proof fn fewer_are_too_few(problem: Problem, leeway: Leeway, more: List<Size>, fewer: List<Size>) {
+  require is_in_vain(problem, detour_concession(more, leeway)), every at in fewer { more.has(at) }
+  claim is_in_vain(problem, detour_concession(fewer, leeway))
 }

@@ -8,7 +8,7 @@ import ./meaning/marks { is_latest_move }
 import ./meaning/mildness { is_mild }
 import ./meaning/rejections { are_broken }
 import ./problem { Problem, Step }
-import ./search { Limits, Outcome }
+import ./search { Budget, Outcome }
 
 pub table Effort | label: Str | trials: Size | stops: Size | next: Effort? {
   quick          | "Quick"    | 2_000        | 20          | :standard
@@ -16,7 +16,7 @@ pub table Effort | label: Str | trials: Size | stops: Size | next: Effort? {
   deep           | "Deep"     | 5_000_000    | 1_000       | none
 }
 
-fn Effort.limits(self) -> Limits { Limits { trials: @trials, stops: @stops } }
+fn Effort.budget(self) -> Budget { Budget { trials: @trials, stops: @stops } }
 
 // No handler can pair an order with a problem that it doesn't solve, since only this file can make
 // a Report. The answer is from a level below `effort` if that found an order and `effort` stopped.
@@ -49,7 +49,7 @@ pub fn Report.new(problem: Problem, effort: Effort) -> Report {
   // an order's marked write moved.
   spec plain = problem.unmarked()
   claim if result.answer is not :invalid(_, _) {
-    found = eased(plain, search.search(plain, result.answered_at.limits()), effort.trials)
+    found = eased(plain, search.search(plain, result.answered_at.budget()), effort.trials)
     result.answer == with_mark(problem, found, effort.trials)
       and (result.answered_at == effort
         or (Int(result.answered_at) < Int(effort) and result.answer is :found(_, _)))
@@ -58,7 +58,7 @@ pub fn Report.new(problem: Problem, effort: Effort) -> Report {
   // She's only left with a stop if no level up to hers finds an order.
   claim if result.answer is :stopped(_) {
     every lesser: Effort {
-      if Int(lesser) <= Int(effort) { search.search(plain, lesser.limits()) is not :found(_, _) }
+      if Int(lesser) <= Int(effort) { search.search(plain, lesser.budget()) is not :found(_, _) }
     }
   }
 
@@ -79,11 +79,11 @@ pub fn Report.new(problem: Problem, effort: Effort) -> Report {
 // A search's outcome, and the level that it's from. If the one at `effort` stops, a lower level may
 // still get to an order, since it lists fewer values and so needs far fewer trials.
 fn search_up_to(problem: Problem, effort: Effort) -> (Effort, Outcome) {
-  outcome = search.search(problem, effort.limits())
+  outcome = search.search(problem, effort.budget())
   if outcome is :stopped(_) {
     for level in reverse 0..Int(effort) {
       lesser = Effort.all[level]
-      other = search.search(problem, lesser.limits())
+      other = search.search(problem, lesser.budget())
       if other is :found(_, _) { return (lesser, other) }
     }
   }
@@ -149,7 +149,7 @@ pub proof fn mark_only_reorders(problem: Problem, effort: Effort) {
   prove if Report(problem.unmarked(), effort) returns plain and plain.answer is not :invalid(_, _) {
     plain.answer == eased(
       problem.unmarked(),
-      search.search(problem.unmarked(), plain.answered_at.limits()),
+      search.search(problem.unmarked(), plain.answered_at.budget()),
       effort.trials,
     )
   }

@@ -40,7 +40,7 @@ fn expect_mild_dead_ends(problem: Problem) -> Int {
   expect answer is not :invalid(_, _)
   :impossible(closest, rivals) = answer else return 0
   :impossible(first, others) =
-    search.search(problem, Effort.standard.limits()) else panic("the search has no dead end")
+    search.search(problem, Effort.standard.budget()) else panic("the search has no dead end")
   plans = [closest] + rivals
   expect not plans.any(plan => plan.may_be_harsh)
   (shown, found) = (plans.map(plan => plan.steps), [first] + others)

@@ -12,9 +12,9 @@ import ./stops { choose }
 import ./waste { Waste, waste_of, wastes }
 
 // How many writes the search may try, and how many values it may list for one setting.
-pub data Limits { trials: Size, stops: Size }
+pub data Budget { trials: Size, stops: Size }
 
-// Which limit a search stopped at.
+// Which part of its budget a search ran out of. The page calls that stopping at its limit.
 pub type Shortage = out_of_trials | out_of_stops
 
 // An order `may_be_long` if a shorter one could need values that the search didn't list. If there's
@@ -25,25 +25,25 @@ pub type Outcome =
   | impossible(closest: List<Step>, rivals: List<List<Step>>)
   | stopped(Shortage)
 
-pub fn search(problem: Problem, limits: Limits) -> Outcome {
+pub fn search(problem: Problem, budget: Budget) -> Outcome {
   claim if result is :found(steps, _) { is_workable(problem, steps) }
   claim if result is :found(steps, false) { is_shortest(problem, steps) }
 
-  // However low the limits are, nobody is told to give up on a change that could be made.
+  // However small the budget is, nobody is told to give up on a change that could be made.
   claim if result is :impossible(_, _) { not has_order(problem) }
 
   // Then "the closest you can get" is so, and no change that could be made is passed over.
   claim if result is :impossible(closest, rivals) { are_dead_ends(problem, closest, rivals) }
 
-  // The limit on values is only blamed when it was reached.
+  // The budget for values is only blamed when it was used up.
   claim if result is :stopped(:out_of_stops) | :found(_, true) {
-    any stops in choose(problem, limits.stops).values { stops.size > limits.stops }
+    any stops in choose(problem, budget.stops).values { stops.size > budget.stops }
   }
 
-  stops = choose(problem, limits.stops)
+  stops = choose(problem, budget.stops)
   var reached = Reached(problem)
   dive(edit reached, stops.values)
-  is_exhausted = explore(edit reached, stops.values, limits.trials)
+  is_exhausted = explore(edit reached, stops.values, budget.trials)
   if reached.places.get(problem.desired()) is some(goal) {
     may_be_long = not stops.is_complete and reached.nodes[goal].waste > 0
     steps = reached.path_to(goal)

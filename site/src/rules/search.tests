@@ -4,7 +4,7 @@ import ./samples { dial }
 import ./settings { DetourLimits }
 import ./shorthand { always, detouring, lock, mode, versus, versus_value }
 
-const roomy = Limits { trials: 1_000_000, stops: 200 }
+const roomy = Budget { trials: 1_000_000, stops: 200 }
 
 fn writes(problem: Problem) -> Text {
   match search(problem, roomy) {
@@ -28,7 +28,7 @@ test "with nothing to change, the order is empty" {
 
 test "many changes that don't get in each other's way need no exploring" {
   problem = Problem { settings: List.filled_by(40, at => dial("dial {at}", 0, 1)) }
-  expect search(problem, Limits { trials: 10, stops: 10 }) is :found(steps, _) and steps.size == 40
+  expect search(problem, Budget { trials: 10, stops: 10 }) is :found(steps, _) and steps.size == 40
 }
 
 fn locked_mode(may_stop: Bool) -> Problem {
@@ -87,9 +87,9 @@ test "a window is walked along through values that nobody entered" {
   expect writes(window) == "high=30 low=20 high=50 low=40 high=70 low=60"
 }
 
-test "a search that reaches a limit says which" {
-  expect search(window, Limits { ..roomy, trials: each(0, 1, 20) }) == :stopped(:out_of_trials)
-  expect search(window, Limits { ..roomy, stops: each(0, 2) }) == :stopped(:out_of_stops)
+test "a search that runs out of its budget says which part" {
+  expect search(window, Budget { ..roomy, trials: each(0, 1, 20) }) == :stopped(:out_of_trials)
+  expect search(window, Budget { ..roomy, stops: each(0, 2) }) == :stopped(:out_of_stops)
 }
 
 test "a blocked search goes as far as it can" {
@@ -132,7 +132,7 @@ test "no write breaks her limits, in an order or on the way to a dead end" (smal
   steps = match search(problem, roomy) {
     :found(order, _) => order
     :impossible(closest, rivals) => closest + rivals.flat_map(rival => rival)
-    :stopped(_) => panic("the limits are roomy")
+    :stopped(_) => panic("the budget is roomy")
   }
 
   for step in steps {
@@ -140,12 +140,12 @@ test "no write breaks her limits, in an order or on the way to a dead end" (smal
   }
 }
 
-test "a lower limit never changes the answer, other than to stop" (
+test "a smaller budget never changes the answer, other than to stop" (
   small: SmallProblem,
   trials: u8,
 ) {
   problem = small.built()
-  outcome = search(problem, Limits { ..roomy, trials })
+  outcome = search(problem, Budget { ..roomy, trials })
   expect outcome == :stopped(:out_of_trials) or outcome == search(problem, roomy)
 }
 
@@ -180,7 +180,7 @@ test "the closest try and its rivals get as close as trying every value does" (
   expect wanted == Set.of(ends)
 }
 
-test "under any limits, an order is a shortest one or owns up that it may not be" (
+test "under any budget, an order is a shortest one or owns up that it may not be" (
   small: SmallProblem,
   trials: u8,
 ) {
@@ -188,8 +188,8 @@ test "under any limits, an order is a shortest one or owns up that it may not be
   fewest = model.fewest_writes(problem)
   for stops in 0..=8 {
     is_cut_short = not choose(problem, stops).is_complete
-    for limits in [Limits { trials, stops }, Limits { ..roomy, stops }] {
-      match search(problem, limits) {
+    for budget in [Budget { trials, stops }, Budget { ..roomy, stops }] {
+      match search(problem, budget) {
         :found(steps, may_be_long) => {
           has_detour = steps.size > problem.changes_left(problem.current()).size
           expect may_be_long == (is_cut_short and has_detour)
@@ -197,7 +197,7 @@ test "under any limits, an order is a shortest one or owns up that it may not be
         }
         :impossible(_, _) => expect fewest is none
         :stopped(:out_of_stops) => expect is_cut_short
-        :stopped(:out_of_trials) => expect limits.trials < roomy.trials
+        :stopped(:out_of_trials) => expect budget.trials < roomy.trials
       }
     }
   }

@@ -3,7 +3,8 @@ import storage
 import extra/undo
 import widgets/shortcuts
 import widgets/toasts
-import ../rules/examples { Example, would_lose_work }
+import ../rules/examples { Example }
+import ../rules/own_work { would_lose_work }
 import ../rules/problem { Problem }
 
 // What the open dialog is for. The position is none for something new.

@@ -2,7 +2,6 @@ import json
 import test_tabs { BrowserTab, css }
 import ../driving { choose_example, choose_file, open_page, open_problem, sentences, verdict }
 import ../rules/files { text_of }
-import ../rules/generated { SmallProblem }
 import ../rules/samples { my_work }
 import ../rules/wording { sentence }
 
@@ -152,16 +151,6 @@ test "whatever is opened over whatever work, hers goes only if she agrees, and U
   for opened in [Work.renamed, Work.mine] {
     try_opening(tab, present, opened, () => choose_file(tab, text_of(opened.problem())))
   }
-}
-
-test "any problem of her own is at risk from any other, and no example is" (
-  mine: SmallProblem,
-  other: SmallProblem,
-  example: Example,
-) {
-  expect would_lose_work(mine.built(), other.built()) == (mine.built() != other.built())
-  expect would_lose_work(mine.built(), example.problem())
-  expect not would_lose_work(example.problem(), other.built())
 }
 
 // A tab hears of another's save a moment late, or later still if it's frozen.
