@@ -1,6 +1,6 @@
 import json
 import test_tabs { css }
-import ./driving { open_example, open_page, open_problem, verdict, writes }
+import ./driving { open_example, open_page, open_problem, sentences, verdict, writes }
 import ./rules/examples { Example }
 import ./rules/samples { conveyor_with_skips, dial, gantry, knotted_gantry, skipping_band }
 import ./rules/shorthand { lock, versus_value }
@@ -21,6 +21,46 @@ test "the first screen has an order for the conveyor" {
     "Max speed 3000 rpm → 5000 rpm",
     "Target speed 300 rpm → 4200 rpm",
   ]
+}
+
+test "README.md's first problem goes exactly as it says" {
+  tab = open_example("Start from nothing")
+  tab.click("Add setting")
+  tab.type("Name", "Drive")
+  tab.type("Kind", "Mode")
+  for field in ["Current value", "Desired value"] { tab.type(field, "Running") }
+  tab.click("Save")
+  speeds = [("Target speed", "2500", "4500"), ("Max speed", "3000", "5000")]
+  for (name, current, desired) in speeds {
+    tab.click("Add setting")
+    tab.type("Name", name)
+    tab.type("Highest value", "6000")
+    tab.type("Current value", current)
+    tab.type("Desired value", desired)
+    tab.click("Save")
+  }
+
+  (target, top) = ("Target speed 2500 rpm → 4500 rpm", "Max speed 3000 rpm → 5000 rpm")
+  expect verdict(tab) == "Loads in 2 writes" and writes(tab) == [target, top]
+
+  tab.click("Add clause")
+  tab.type("Requirement 1 setting", "Target speed")
+  tab.type("Requirement 1 compared with", "Max speed")
+  tab.click("Save")
+  expect sentences(tab) == ["Target speed ≤ Max speed"] and writes(tab) == [top, target]
+
+  tab.click("Add clause")
+  tab.type("Kind of clause", "Max speed changes only while…")
+  tab.click("Save")
+  expect sentences(tab)[1] == "Max speed changes only while Drive is Stopped"
+  expect verdict(tab) == "No order exists"
+  expect tab.texts(css("figcaption strong")) == ["Drive blocks Target speed and Max speed."]
+
+  tab.click("Let Drive detour · 4 writes")
+  expect verdict(tab) == "Loads in 4 writes" and tab.is_checked("Drive may detour")
+  expect writes(tab) == ["Drive Running → Stopped", top, "Drive Stopped → Running", target]
+  expect tab.texts(css(".step .reason")) == ["needs step 1, for C2", "needs step 2, for C1"]
+  expect tab.texts(css(".step:has(.badge) .count")) == ["1"]
 }
 
 test "a search that stops at its limit says so, and can be taken further" {
