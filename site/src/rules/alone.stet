@@ -98,7 +98,7 @@ fn ease(problem: Problem, edit steps: List<Step>, at: Size, edit trials: Int) ->
   value = milder_value(problem, steps, at, until, edit trials) else return false
   rewrite(problem, edit steps, at, until, value)
 
-  // An idle write would tie the next detour that's eased to its value, so this can't wait.
+  // This can't wait for the second pass, since an idle write changes how later detours are eased.
   drop_idle_writes(problem, edit steps, at, min(until + 1, steps.size))
   true
 }

@@ -26,9 +26,11 @@ pub type Report {
   pub readonly answered_at: Effort,
   pub readonly answer: Answer,
 }
+  // These two are the brief's three rules.
   claim if @answer is :found(order, _) { is_workable(@problem, order.steps) }
-  claim if @answer is :found(order, false) { is_shortest(@problem, order.steps) }
   claim if @answer is :impossible(_, _) { not has_order(@problem) }
+  // An order is a shortest one unless it may be long, and the dead ends are the closest there are.
+  claim if @answer is :found(order, false) { is_shortest(@problem, order.steps) }
   claim if @answer is :impossible(closest, rivals) {
     are_dead_ends(@problem, closest.steps, steps_of(rivals))
   }
